@@ -1,0 +1,84 @@
+// Arithmetic modulo a small prime, and a supply of such primes.
+
+// Below this, a double holds a sum of 128 products of residues exactly.
+pub const prime_limit = 1 << 23
+
+pub type Modulus = Int where 2 <= it < prime_limit
+
+// A number modulo a Field's prime. The Field's methods return one that's below the prime.
+pub type Residue = u32
+
+pub type Field { pub readonly prime: Modulus }
+
+fn is_prime(n: Modulus) -> Bool {
+  claim result == every divisor in 2..n {
+    if divisor * divisor <= n { n % divisor != 0 }
+  }
+
+  var divisor = 2
+  while divisor * divisor <= n {
+    invariant 2 <= divisor <= n
+    invariant every smaller in 2..divisor { n % smaller != 0 }
+
+    if n % divisor == 0 { return false }
+    divisor += 1
+  }
+
+  true
+}
+
+pub fn Field.new(prime: Modulus) -> Field {
+  require is_prime(prime)
+
+  Field { prime }
+}
+
+pub fn Field.of(self, n: Int) -> Residue {
+  claim result == n.floor_mod(@prime)
+
+  u32(n.floor_mod(@prime))
+}
+
+pub fn Field.add(self, a: Residue, b: Residue) -> Residue { @of(Int(a) + Int(b)) }
+
+pub fn Field.negate(self, a: Residue) -> Residue { @of(-Int(a)) }
+
+pub fn Field.multiply(self, a: Residue, b: Residue) -> Residue { @of(Int(a) * Int(b)) }
+
+pub fn Field.power(self, base: Residue, exponent: Size) -> Residue {
+  var answer: Residue = 1, square = base, rest = exponent
+  while rest > 0 {
+    if rest % 2 == 1 { answer = @multiply(answer, square) }
+    square = @multiply(square, square)
+    rest /= 2
+  }
+
+  answer
+}
+
+// Returns none for zero.
+pub fn Field.inverse(self, a: Residue) -> Residue? {
+  if @of(a) == 0 { none } else { @power(a, @prime - 2) }
+}
+
+// Hands out primes in falling order, so that each is new.
+pub type Primes { pub readonly below: Int where 2 <= it <= prime_limit }
+
+// The seed chooses where to start, in the top quarter of the range.
+pub fn Primes.new(seed: u64) -> Primes {
+  Primes { below: prime_limit - Int(seed % (prime_limit / 4)) }
+}
+
+pub fn Primes.draw(edit self) -> Field {
+  claim result.prime < old @below and @below == result.prime
+  claim is_prime(result.prime)
+
+  while @below > 2 {
+    invariant @below <= old @below
+
+    @below -= 1
+    if is_prime(@below) { return Field(@below) }
+  }
+
+  panic("a search never needs all of the 400,000 primes below its start")
+}
