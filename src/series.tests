@@ -1,0 +1,47 @@
+import random
+
+const prime = 8_388_593
+
+fn random_series(size: Size, seed: u64) -> Series {
+  var rng = random.new(seed)
+  List.filled_by(size, _ => u32(if rng.below(2) == 0 { prime - 1 } else { rng.below(prime) }))
+}
+
+fn plain_multiply(a: [Residue], b: [Residue]) -> Series {
+  List.filled_by(min(a.size, b.size), n => {
+    var total = 0
+    for k in 0..=n { total = (total + Int(a[k]) * Int(b[n - k])) % prime }
+    u32(total)
+  })
+}
+
+test "multiplication in tiles equals plain multiplication" (size: u8, other: u8, seed: u64) {
+  (a, b) = (random_series(size, seed), random_series(other, seed ^ 1))
+  expect multiply(Field(prime), a, b) == plain_multiply(a, b)
+}
+
+test "they're equal at the edges of blocks" {
+  size = each(1, 191, 192, 193, 384, 385, 800)
+  (a, b) = (random_series(size, 1), random_series(size, 2))
+  expect multiply(Field(prime), a, b) == plain_multiply(a, b)
+}
+
+test "a series times its inverse is 1" (extra: u8, seed: u64) {
+  a = random_series(1 + Int(extra), seed)
+  match inverse(Field(prime), a) {
+    some(b) => expect plain_multiply(a, b) == constant(1, a.size)
+    none => expect a[0] == 0
+  }
+}
+
+expect inverse(Field(prime), [0, 1]) is none
+expect power(Field(prime), [1, 1, 0, 0], 5) == [1, 5, 10, 10]
+expect power(Field(prime), [0, 1], 0) == [1, 0]
+expect add(Field(7), [5, 1, 1], [4, 1]) == [2, 2]
+expect derivative(Field(7), [5, 1, 4]) == [0, 1, 1]
+
+test "a substitution knows as many coefficients as its operand determines" {
+  expect substitute(Field(7), [1, 2, 3], :minus, 2, 100) == [1, 0, 5, 0, 3, 0]
+  expect substitute(Field(7), [1, 2, 3], :plus, 2, 3) == [1, 0, 2]
+  expect substitute(Field(7), [1, 2, 3], :plus, 1 << 55, 2) == [1, 0]
+}
