@@ -1,0 +1,42 @@
+const prime = 8_388_593
+
+type Small = Int where 1 <= it <= 6
+type Weights = List<u8> where it.size > 0
+
+test "a divisor sum equals one by trial division" (power: Small, a: Weights, b: Weights, size: u8) {
+  expected = List.filled_by(size, n => {
+    var total = 0
+    for d in 1..=n {
+      if n % d != 0 { continue }
+      total += d.pow(power - 1) * a[(d - 1) % a.size] * b[(n / d - 1) % b.size]
+    }
+
+    u32(total % prime)
+  })
+
+  expect divisor_sum(Field(prime), power - 1, a.map(w => u32(w)), b.map(w => u32(w)), size)
+    == expected
+}
+
+test "an infinite product equals its factors multiplied out" (
+  sign: Sign,
+  first: Small,
+  step: Small,
+  size: u8,
+) {
+  var expected = List.filled_by(size, n => Int(n == 0))
+  for exponent in first..Int(size) by step {
+    for n in reverse exponent..Int(size) {
+      expected[n] = (expected[n] + sign.value * expected[n - exponent]).floor_mod(prime)
+    }
+  }
+
+  expect infinite_product(Field(prime), Progression { sign, first, step }, size)
+    == expected.map(value => u32(value))
+}
+
+expect divisor_sum(Field(prime), 3, [1], [1], 5) == [0, 1, 9, 28, 73]
+
+// These are Euler's pentagonal numbers.
+expect infinite_product(Field(7), Progression { sign: :minus, first: 1, step: 1 }, 8)
+  == [1, 6, 6, 0, 0, 1, 0, 1]
