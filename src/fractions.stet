@@ -1,0 +1,79 @@
+// Fractions of any size, and their reconstruction from residues.
+import big { Integer, Nat }
+import ./field { Field, Residue }
+
+pub data Fraction { numerator: Integer, denominator: Nat } where not denominator.is_zero()
+
+pub Fraction is Shown {
+  fn text(self) -> Text {
+    if @denominator == Nat.from_u64(1) { "{@numerator}" } else { "{@numerator}/{@denominator}" }
+  }
+}
+
+pub fn Fraction.whole(n: Integer) -> Fraction {
+  Fraction { numerator: n, denominator: Nat.from_u64(1) }
+}
+
+pub fn Fraction.abs(self) -> Fraction { Fraction { ..self, numerator: @numerator.abs() } }
+
+// Returns none if the prime divides the denominator.
+pub fn Fraction.residue(self, field: Field) -> Residue? {
+  size = field.multiply(
+    residue_of(field, @numerator.magnitude),
+    try field.inverse(residue_of(field, @denominator)),
+  )
+
+  if @numerator.negative { field.negate(size) } else { size }
+}
+
+fn residue_of(field: Field, n: Nat) -> Residue {
+  var residue: Residue = 0
+  for limb in reverse n.limbs {
+    residue = field.of((Int(residue) << 32) + Int(limb >> 32))
+    residue = field.of((Int(residue) << 32) + Int(limb & 0xffff_ffff))
+  }
+
+  residue
+}
+
+// The product of the primes whose residues have been combined, by the Chinese remainder theorem.
+pub type Lifting { modulus: Nat }
+
+pub fn Lifting.new() -> Lifting { Lifting { modulus: Nat.from_u64(1) } }
+
+// Adds a prime. Each value keeps its residues modulo the earlier primes, and gets the given one.
+pub fn Lifting.add(edit self, field: Field, edit values: [Nat], residues: [Residue]) {
+  require values.size == residues.size
+
+  inverse = field.inverse(residue_of(field, @modulus)) else panic("no prime is used twice")
+  for index, edit value in values {
+    missing = field.add(residues[index], field.negate(residue_of(field, value)))
+    value = value.add(@modulus.mul(Nat.from_u64(field.multiply(missing, inverse))))
+  }
+
+  @modulus = @modulus.mul(Nat.from_u64(u64(field.prime)))
+}
+
+// Most residues are some fraction whose parts are near the modulus's square root. Leaving these
+// bits spare makes such an accident rare, which saves checks that would fail.
+const spare_bits = 12
+
+// The largest numerator or denominator that can be reconstructed so far.
+pub fn Lifting.reach(self) -> Nat { @modulus.shr(spare_bits).sqrt() }
+
+// Returns the fraction in lowest terms that has this value, if both its parts are at most `bound`.
+// Within `reach` there's at most one. This is Wang's half of the extended Euclidean algorithm.
+pub fn Lifting.fraction(self, value: Nat, bound: Nat) -> Fraction? {
+  var previous = @modulus, remainder = value
+  var previous_factor = Integer.from_int(0), factor = Integer.from_int(1)
+  while remainder.compare(bound) > 0 {
+    division = previous.div_rem(remainder) else panic("a remainder above the bound isn't zero")
+    next_factor = previous_factor.sub(factor.mul(division.quotient.to_integer()))
+    previous = replace(edit remainder, division.remainder)
+    previous_factor = replace(edit factor, next_factor)
+  }
+
+  denominator = factor.magnitude
+  if denominator.compare(bound) > 0 or remainder.gcd(denominator) != Nat.from_u64(1) { return none }
+  Fraction { numerator: Integer.from_sign_and_magnitude(factor.negative, remainder), denominator }
+}
