@@ -75,7 +75,7 @@ simd fn convolve_block(
 
 pub fn power(field: Field, base: [Residue], exponent: Size) -> Series {
   if exponent == 0 { return constant(1, base.size) }
-  if exponent == 1 { return base }
+  if exponent == 1 { return copy base }
 
   root = power(field, base, exponent / 2)
   square = multiply(field, root, root)

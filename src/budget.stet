@@ -1,0 +1,39 @@
+// Decides which coefficients a search may use, and which are kept back for the check.
+
+const least_searched = 10
+
+// Where the series never end, a check goes at least this far.
+const least_checked = 1000
+
+// Relations are found from the first `searched` coefficients, and checked on the first `checked`.
+//
+// Keeping back half matters for series that begin late. If f begins at q^s, some power of f is zero
+// on all of the searched coefficients. The first such power begins before twice their number, so
+// the check sees that it isn't zero.
+pub type Split { pub readonly searched: Size, pub readonly checked: Size }
+  claim @searched >= 10 and @checked - @searched >= @searched
+
+pub fn Split.unused(self) -> Size { @checked - @searched }
+
+// The fewest coefficients with which this many products can be searched.
+pub fn needed(products: Size) -> Int { 2 * max(products, least_searched) }
+
+// Searches `wanted` coefficients, or as near to that as the products and the limit allow. Returns
+// none if there are too few. With no limit, there are as many coefficients as we like.
+pub fn split(products: Size, wanted: Size, limit: Size?) -> Split? {
+  claim (result is none) == (limit is some(terms) and (terms < 2 * products or terms < 20))
+  claim if result is some(made) { made.searched >= products }
+  claim if result is some(made) and limit is some(terms) { made.checked == terms }
+  claim if result is some(made) { made.searched >= wanted or made.searched == made.checked / 2 }
+
+  searched = max(wanted, max(products, least_searched))
+  terms = limit else return Split { searched, checked: max(2 * searched, least_checked) }
+  if terms < needed(products) { return none }
+  Split { searched: min(searched, terms / 2), checked: terms }
+}
+
+expect split(30, 46, none) == Split { searched: 46, checked: 1000 }
+expect split(600, 0, none) == Split { searched: 600, checked: 1200 }
+expect split(30, 46, 61) == Split { searched: 30, checked: 61 }
+expect split(30, 46, 59) is none
+expect split(2, 18, 19) is none

@@ -1,0 +1,87 @@
+// Products of the searched series, and the order in which they're tried.
+import parallel
+import ./field { Field }
+import ./series { Series }
+
+// A product, as the sorted positions of its factors among the searched series.
+pub type Monomial { pub readonly degree: Size, pub readonly factors: List<Size> }
+
+// Monomials are ordered by degree and then by their factors, which is the graded reverse
+// lexicographic order. Multiplying two by the same monomial keeps their order, and leaving out
+// multiples depends on that.
+pub Monomial is Ordered, Equal
+
+pub fn Monomial.new(take factors: List<Size>) -> Monomial {
+  factors.sort()
+  Monomial { degree: factors.size, factors }
+}
+
+pub fn Monomial.times(self, other: Monomial) -> Monomial { Monomial(@factors + other.factors) }
+
+pub fn Monomial.divides(self, other: Monomial) -> Bool {
+  var matched = 0
+  for factor in other.factors {
+    if matched == @factors.size or @factors[matched] < factor { break }
+    if @factors[matched] == factor { matched += 1 }
+  }
+
+  matched == @factors.size
+}
+
+// Returns whether this is a multiple of one of the others, and of a higher degree than that one.
+pub fn Monomial.is_above_any(self, others: [Monomial]) -> Bool {
+  others.any(other => other.degree < @degree and other.divides(self))
+}
+
+// Shows a product as `E4^2*E6`, and the empty one as 1.
+pub fn Monomial.show(self, names: [Text]) -> Text {
+  if @degree == 0 { return "1" }
+
+  @factors
+    .chunks_by(factor => factor)
+    .map(run => if run.size == 1 { copy names[run[0]] } else { "{names[run[0]]}^{run.size}" })
+    .join("*")
+}
+
+// Returns, in order, the monomials that add a last factor to one of these, which have one degree.
+pub fn next_degree(level: [Monomial], series_count: Size) -> List<Monomial> {
+  var next = List<Monomial>()
+  for monomial in level {
+    first = monomial.factors.last() else 0
+    for factor in first..series_count { next.push(Monomial(monomial.factors + [factor])) }
+  }
+
+  next
+}
+
+// Returns the first `size` coefficients of each of the monomials, which have to be in order.
+pub fn multiply_out(
+  field: Field,
+  searched: [Series],
+  monomials: [Monomial],
+  size: Size,
+) -> List<Series> {
+  require monomials.is_sorted(), searched.all(each => each.size >= size)
+
+  // Each product is one multiplication away from its prefix, so a degree needs only the one below.
+  var products = List<Series>(), below = Map<List<Size>, Series>()
+  top = monomials.last()?.degree else 0
+  for degree in 0..=top {
+    rest = monomials[products.size..]
+    prefixes = Set.of(rest.map(monomial => copy monomial.factors[..degree])).keys()
+    built = parallel.map(prefixes, prefix => {
+      last = prefix.last() else return series.constant(1, size)
+      shorter = below.get(prefix[..degree - 1]) else panic("a prefix's prefix has been built")
+      series.multiply(field, shorter, searched[last])
+    })
+
+    below.clear()
+    for index, product in take built { below[prefixes[index]] = product }
+    for monomial in rest {
+      if monomial.degree > degree { break }
+      products.push(below.get(monomial.factors) else panic("a monomial is its own prefix"))
+    }
+  }
+
+  products
+}

@@ -1,0 +1,35 @@
+type Factor = Int where 0 <= it < 3
+
+fn monomial_of(factors: [Factor]) -> Monomial { Monomial(factors.map(factor => factor)) }
+
+fn exponent(monomial: Monomial, factor: Int) -> Int { monomial.factors.count(f => f == factor) }
+
+test "each monomial of a degree comes once, in order" {
+  var level: List<Monomial> = [Monomial([])]
+  for degree in 1..=6 {
+    level = next_degree(level, 3)
+    expect level.size == (degree + 1) * (degree + 2) / 2
+    for i in 1..level.size { expect level[i - 1] < level[i] and level[i].degree == degree }
+  }
+}
+
+test "multiplying keeps the order" (a: List<Factor>, b: List<Factor>, c: List<Factor>) {
+  (x, y, z) = (monomial_of(a), monomial_of(b), monomial_of(c))
+  expect (x < y) == (x.times(z) < y.times(z))
+}
+
+test "division compares exponents" (a: List<Factor>, b: List<Factor>) {
+  (x, y) = (monomial_of(a), monomial_of(b))
+  expect x.divides(y) == [0, 1, 2].all(factor => exponent(x, factor) <= exponent(y, factor))
+  expect y.is_above_any([x]) == (x.divides(y) and x != y)
+}
+
+expect Monomial([1, 0, 0]).show(["E4", "E6"]) == "E4^2*E6"
+expect Monomial([]).show(["E4"]) == "1"
+
+test "a product is built even if its prefixes weren't asked for" {
+  searched: List<Series> = [[1, 1, 0, 0, 0], [0, 2, 0, 0, 0]]
+  monomials = [Monomial([]), Monomial([1]), Monomial([0, 0, 0]), Monomial([0, 1, 1])]
+  expect multiply_out(Field(101), searched, monomials, 4)
+    == [[1, 0, 0, 0], [0, 2, 0, 0], [1, 3, 3, 1], [0, 0, 4, 4]]
+}
