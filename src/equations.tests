@@ -1,0 +1,42 @@
+import big { Integer, Nat }
+import ./relations { Mismatch }
+
+const largest_prime = 8_388_593
+
+fn term(numerator: Int, denominator: u64, factors: [Size]) -> Term {
+  coefficient = Fraction {
+    numerator: Integer.from_int(numerator),
+    denominator: Nat.from_u64(denominator),
+  }
+
+  Term { monomial: Monomial(factors), coefficient }
+}
+
+fn shown(terms: [Term]) -> Text { Equation { lead: Monomial([1, 1]), terms }.show(["f", "g"]) }
+
+expect shown([]) == "g^2 = 0"
+expect shown([term(1, 1, []), term(-3, 4, [0]), term(1, 1, [0, 1])]) == "g^2 = f*g - 3/4*f + 1"
+expect shown([term(-1, 1, []), term(-1, 1, [1])]) == "g^2 = -g - 1"
+
+// Checks that g is this multiple of f, on 40 coefficients.
+fn check_multiple(text: Str, numerator: Int, denominator: u64) -> Checked {
+  var primes = Primes(0)
+  equation = Equation { lead: Monomial([1]), terms: [term(numerator, denominator, [0])] }
+  check(
+    definitions.parse(text),
+    [equation],
+    budget.split(3, 0, 40) else panic("40 is enough"),
+    edit primes,
+  )
+}
+
+test "the check reaches the last coefficient, and no further" {
+  expect check_multiple("f = sigma(1)\ng = f/2 + q^40", 1, 2).prime == largest_prime
+  expect check_multiple("f = sigma(1)\ng = f/2 + q^39", 1, 2) fails Mismatch { exponent: 39, .. }
+  expect check_multiple("f = sigma(1)\ng = f/2", 1, 3) fails Mismatch { exponent: 1, .. }
+}
+
+test "the check passes over a prime that divides a denominator" {
+  text = "f = {largest_prime}*g0\ng = g0"
+  expect check_multiple("let g0 = sigma(1)\n{text}", 1, largest_prime).prime == 8_388_587
+}
