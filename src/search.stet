@@ -1,0 +1,181 @@
+// Finds the equations among the products of the searched series.
+//
+// An attempt surveys the products modulo one prime, solves again modulo more until the coefficients
+// can be read as fractions, and has those checked. If a prime turns out to be unlucky, or a
+// relation fails on later coefficients, the search starts again with new primes.
+import big { Nat }
+import ./budget { Split }
+import ./definitions { Definition }
+import ./equations { Checked, Equation, Term }
+import ./expansion
+import ./field { Field, Primes, Residue }
+import ./fractions { Lifting }
+import ./monomials { Monomial }
+import ./relations { Mismatch, Relation }
+
+pub data Request {
+  degree: Size where it > 0,
+  terms: Size?,  // how many coefficients there are to use, or none for as many as it takes
+  digits: Size,  // the most in a numerator or a denominator
+}
+
+pub type Refusal =
+  | too_few(degree: Size, products: Size)
+  | unsettled(Mismatch)  // a relation failed, and there are too few coefficients to search more
+  | too_many_digits
+
+type StartAgain {}
+
+type Search {
+  definitions: [Definition],
+  request: Request,
+
+  // This never falls, so a coefficient that's unused in the end was never used.
+  wanted: Size = 0,
+}
+
+// Returns an equation for each product that depends on earlier ones, unless it's a multiple of
+// another such product. Every relation up to the degree follows from these.
+pub fn find(definitions: [Definition], request: Request, edit primes: Primes) -> Checked {
+  var search = Search { definitions, request }
+  loop {
+    return search.attempt(edit primes) catch StartAgain(_) { continue }
+  }
+}
+
+fn Search.attempt(edit self, edit primes: Primes) -> Checked {
+  field = expansion.draw_field(@definitions, edit primes)
+  survey = @survey(field)
+  @reconstruct(field, survey, edit primes)
+}
+
+data Survey { relations: List<Relation>, split: Split }
+
+// Goes up through the degrees. Multiples of a dependent product are never built, so where there are
+// many relations, the products are far fewer than the degree suggests.
+fn Search.survey(edit self, field: Field) -> Survey {
+  series_count = @definitions.count(definition => definition.is_searched)
+  var products: List<Monomial> = [Monomial([])], leads = List<Monomial>(), solved = 0
+  var level = monomials.next_degree(products, series_count)
+  loop {
+    degree = level[0].degree
+    products.append(level)
+    level = if degree < @request.degree { monomials.next_degree(level, series_count) } else { [] }
+    level.retain(product => not product.is_above_any(leads))
+
+    // Each elimination starts from nothing, so we wait until the products are about to double.
+    total = products.size + level.size
+    has_room = budget.split(total, 0, @request.terms) is not none
+    if not level.is_empty() and total <= 2 * solved and has_room { continue }
+
+    survey = @solve(field, products, degree)
+    found = survey.relations.map(relation => relation.lead)
+
+    // With more coefficients a relation may be gone, and then its multiples have been missed.
+    if not Set.of(found).has_all(Set.of(leads)) { fail StartAgain {} }
+
+    leads = found
+    products.retain(product => not product.is_above_any(leads))
+    level.retain(product => not product.is_above_any(leads))
+    if level.is_empty() { return survey }
+    solved = products.size
+  }
+}
+
+// The rank often stops growing a little after the number of products, so we search a few more.
+fn with_margin(terms: Size) -> Size { terms + terms / 16 + 16 }
+
+fn Search.solve(edit self, field: Field, products: [Monomial], degree: Size) -> Survey {
+  split = budget.split(products.size, max(@wanted, with_margin(products.size)), @request.terms)
+    else fail Refusal.too_few(degree, products.size)
+  @wanted = split.searched
+
+  // Relations that only come from searching too little have huge coefficients, so they're caught
+  // here, before any primes are spent on them.
+  screened = 2 * split.searched
+  searched = expansion.expand(field, @definitions, screened)
+  found = relations.find(field, searched, products, split.searched)
+  if relations.first_mismatch(field, searched, found, screened) is some(mismatch) {
+    fail @widen(mismatch, split)
+  }
+
+  Survey { relations: found, split }
+}
+
+// Plans to search past a mismatch, or refuses if there's no more to search.
+fn Search.widen(edit self, mismatch: Mismatch, split: Split) -> StartAgain {
+  if @request.terms is some(terms) and split.searched == terms / 2 {
+    fail Refusal.unsettled(mismatch)
+  }
+
+  @wanted = max(2 * split.searched, with_margin(mismatch.exponent))
+  StartAgain {}
+}
+
+fn Search.reconstruct(edit self, first: Field, survey: Survey, edit primes: Primes) -> Checked {
+  split = survey.split
+  products = relations.support(survey.relations)
+  too_large = Nat.from_u64(10).pow(@request.digits)
+  largest = too_large.checked_sub(Nat.from_u64(1)) else panic("a power of 10 is at least 1")
+
+  var field = first, found = survey.relations, lifting = Lifting()
+  var values = List.filled(found.sum(relation => relation.terms.size), Nat.zero())
+  loop {
+    lifting.add(field, edit values, coefficients(survey.relations, found) else fail StartAgain {})
+    is_last = lifting.reach().compare(largest) >= 0
+    bound = if is_last { largest } else { lifting.reach() }
+    if as_equations(survey.relations, lifting, values, bound) is some(candidates) {
+      if @check(candidates, split, edit primes) is some(checked) { return checked }
+    }
+
+    if is_last { fail Refusal.too_many_digits }
+
+    field = expansion.draw_field(@definitions, edit primes)
+    searched = expansion.expand(field, @definitions, split.searched)
+    found = relations.find(field, searched, products, split.searched)
+  }
+}
+
+// Returns none for a mismatch among the searched coefficients, which only means that the fractions
+// were misread.
+fn Search.check(edit self, candidates: [Equation], split: Split, edit primes: Primes) -> Checked? {
+  equations.check(@definitions, candidates, split, edit primes) catch Mismatch(mismatch) {
+    if mismatch.exponent < split.searched { return none }
+    fail @widen(mismatch, split)
+  }
+}
+
+// Lists one prime's coefficients in the places of the first prime's terms. Returns none if they
+// don't fit there, which means that one of the two primes is unlucky.
+fn coefficients(first: [Relation], found: [Relation]) -> List<Residue>? {
+  if found.size != first.size { return none }
+
+  var all = List<Residue>()
+  for index, relation in first {
+    if found[index].lead != relation.lead { return none }
+
+    var left = Map.of(found[index].terms, term => (term.monomial, term.coefficient))
+
+    // A term is missing if this prime divides its numerator.
+    for term in relation.terms { all.push(left.swap_remove(term.monomial) else 0) }
+    if not left.is_empty() { return none }
+  }
+
+  all
+}
+
+fn as_equations(first: [Relation], lifting: Lifting, values: [Nat], bound: Nat) -> List<Equation>? {
+  var all = List<Equation>(), at = 0
+  for relation in first {
+    var terms = List<Term>()
+    for term in relation.terms {
+      coefficient = try lifting.fraction(values[at], bound)
+      terms.push(Term { monomial: term.monomial, coefficient })
+      at += 1
+    }
+
+    all.push(Equation { lead: relation.lead, terms })
+  }
+
+  all
+}

@@ -1,0 +1,80 @@
+// These are the first primes that `Primes(0)` draws.
+const first_primes = [8_388_593, 8_388_587, 8_388_581, 8_388_571, 8_388_547]
+
+const eisenstein = "E4 = 1 + 240*sigma(3)\nE6 = 1 - 504*sigma(5)\n"
+
+fn run(text: Str, degree: Size, terms: Size? = none, digits: Size = 100) -> Checked {
+  var primes = Primes(0)
+  find(definitions.parse(text), Request { degree, terms, digits }, edit primes)
+}
+
+fn found(text: Str, degree: Size, terms: Size? = none, digits: Size = 100) -> List<Text> {
+  names = definitions.parse(text).filter(each => each.is_searched).map(each => each.name)
+  run(text, degree, terms, digits).equations.map(equation => equation.show(names))
+}
+
+test "classical identities are found, once each" {
+  expect found(eisenstein + "Delta = q*prod(1-q^n)^24", 6) == ["E4^3 = E6^2 + 1728*Delta"]
+  expect found(eisenstein + "E12 = 1 + 65520/691*sigma(11)", 3)
+    == ["E4^3 = -250/441*E6^2 + 691/441*E12"]
+}
+
+expect found(eisenstein, 8) == []
+expect found("zero = q - q\nhalf = 1/2", 1_000_000) == ["zero = 0", "half = 1/2"]
+
+test "no choice of unlucky prime changes the answer" {
+  p = first_primes[each(0..5)]
+  base = "f = sigma(1)\ng = sigma(3)\n"
+  expect found(base + "h = 1000*f + {p}*g", 1) == ["h = {p}*g + 1000*f"]
+  expect found(base + "h = (f + g)/{p}", 1) == ["h = 1/{p}*g + 1/{p}*f"]
+  expect found("f = {p}*sigma(1)\ng = sigma(1)", 2) == ["g = 1/{p}*f"]
+  expect found(base + "h = 1000*f + {p}*q^5", 1) == []
+}
+
+// No modular check can see a multiple of the check's own prime, which here is the second. The
+// command guards against that by choosing its primes from the input, and main.tests tries that
+// case.
+test "a fraction that looks small modulo the first prime isn't believed" {
+  disguised = 3 + first_primes[0] * each(1, first_primes[2])
+  expect found("f = sigma(1)\ng = {disguised}*f", 1) == ["g = {disguised}*f"]
+}
+
+test "series that agree for a long time are still told apart" {
+  expect found("f = sigma(1)\ng = f + q^{each(20, 38, 39, 100, 999)}", 1) == []
+}
+
+test "a power that begins after the searched coefficients isn't taken for zero" {
+  expect found("f = q^300", 5) == []
+  expect found("f = sigma(1)\ng = f + q^100", 4) == []
+}
+
+test "sparse series get as many coefficients as they need" {
+  expect found("let f = sigma(3)\nE4 = 1 + 240*f(q^40)\nlet g = sigma(7)\nE8 = 1 + 480*g(q^40)", 4)
+    == ["E4^2 = E8"]
+}
+
+test "multiples are tried again if a relation goes away at a later degree" {
+  // Degree 1 is screened on 50 coefficients, where g = f, and degree 2 searches 55.
+  others = [2, 4, 6, 8].map(k => "s{k} = sigma({k})\n").join("")
+  expect found(others + "e = 1 + sigma(0)\nf = sigma(10)\ng = f + q^52\nh = e*g", 2) == ["e*g = h"]
+}
+
+test "too few coefficients are refused" {
+  expect run(eisenstein, 5, terms: 42).split.unused() == 21
+  expect run(eisenstein, 5, terms: 41) fails Refusal.too_few(5, 21)
+  expect run("f = q", 1, terms: 19) fails Refusal.too_few(1, 2)
+  expect run("f = q^30", 2, terms: 100) fails Refusal.unsettled(Mismatch { exponent: 30 | 60, .. })
+  expect run("f = sigma(1)\ng = f + q^99", 1, terms: 100) fails Refusal.unsettled(Mismatch {
+    exponent: 99,
+    ..,
+  })
+}
+
+test "multiples of a dependent product need no coefficients" {
+  expect found("f = sigma(1)\ng = 2*f\nh = 3*f", 19, terms: 44) == ["g = 2*f", "h = 3*f"]
+}
+
+test "a coefficient may have as many digits as were asked for, and no more" {
+  expect found("f = sigma(1)\ng = (10^30 - 1)*f", 1, digits: 30) == ["g = {"9".repeat(30)}*f"]
+  expect run("f = sigma(1)\ng = f/10^30", 1, digits: 30) fails Refusal.too_many_digits
+}
