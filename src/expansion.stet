@@ -9,11 +9,11 @@ import ./series { Series }
 pub data DivisionByZero { name: Text }
 
 // A searched series that comes from a list, and how many of its coefficients that determines.
-pub data Known { name: Text, terms: Int }
+pub data Known { name: Text, terms: Size }
 
 // Returns the searched series that has the fewest coefficients, or none if none of them ever ends.
 pub fn least_known(definitions: [Definition]) -> Known? {
-  var earlier = List<Int?>(), searched = List<Known>()
+  var earlier = List<Size?>(), searched = List<Known>()
   for definition in definitions {
     known = known_terms(definition.expression, earlier)
     earlier.push(known)
@@ -25,13 +25,13 @@ pub fn least_known(definitions: [Definition]) -> Known? {
   searched.min_by(known => known.terms)
 }
 
-fn known_terms(expression: Expression, earlier: [Int?]) -> Int? {
+fn known_terms(expression: Expression, earlier: [Size?]) -> Size? {
   match expression {
     :number(_) | :q | :divisor_sum(_, _, _) | :infinite_product(_) => none
     :list(entries) => entries.size
 
     // No search can reach the end of a series whose length overflows.
-    :earlier(index, _, step) => (try earlier[index]).checked_mul(step)
+    :earlier(index, _, step) => Size.of(try (try earlier[index]).checked_mul(step))
     :sum(parts) | :product(parts) => parts.filter_map(part => known_terms(part, earlier)).min()
     :negated(inner) | :inverse(inner) | :power(inner, _) | :derivative(inner) => {
       known_terms(inner, earlier)

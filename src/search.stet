@@ -123,7 +123,7 @@ fn Search.reconstruct(edit self, first: Field, survey: Survey, edit primes: Prim
   loop {
     lifting.add(field, edit values, coefficients(survey.relations, found) else fail StartAgain {})
     is_last = lifting.reach().compare(largest) >= 0
-    bound = if is_last { largest } else { lifting.reach() }
+    bound = if is_last { copy largest } else { lifting.reach() }
     if as_equations(survey.relations, lifting, values, bound) is some(candidates) {
       if @check(candidates, split, edit primes) is some(checked) { return checked }
     }

@@ -1,0 +1,97 @@
+// Runs a search on the text of a file, and words what comes of it.
+import fnv
+import scan
+import ./budget
+import ./definitions { Definition }
+import ./equations { Checked }
+import ./expansion { DivisionByZero, Known }
+import ./field { Primes }
+import ./search { Refusal, Request }
+
+// Each holds the message for the user.
+pub type Failure = invalid(Text) | refused(Text)
+
+// Returns all that the command prints. If the request has no number of terms, the search uses all
+// that the lists determine.
+pub fn run(text: Str, asked: Request) -> Text {
+  found = definitions.parse(text) catch scan.ParseError(e) {
+    fail Failure.invalid("line {e.line}, column {e.column}: {e.message}")
+  }
+
+  known = expansion.least_known(found)
+  request = Request { ..asked, terms: terms_to_use(asked.terms, known) }
+  names = found.filter_map(each => if each.is_searched { copy each.name } else { none })
+
+  // A run can be repeated exactly, but no prime is special to every input.
+  var primes = Primes(fnv.hash_64(text))
+  checked = search.find(found, request, edit primes) catch e {
+    fail match e {
+      Refusal(refusal) => Failure.refused(explain(refusal, request, known, names))
+      DivisionByZero(zero) => {
+        Failure.invalid("{zero.name} divides by zero, or by a series whose constant term is zero")
+      }
+    }
+  }
+
+  show(checked, names, request.degree)
+}
+
+fn terms_to_use(asked: Size?, known: Known?) -> Size? {
+  // No coefficient past the end of a list is ever used.
+  claim if succeeds and known is some(least) { result is some(terms) and terms <= least.terms }
+  claim if succeeds and asked is not none { result == asked }
+  claim fails == (asked is some(terms) and known is some(least) and terms > least.terms)
+
+  least = known else return asked
+  terms = asked else return least.terms
+  if terms > least.terms {
+    fail Failure.refused("too few coefficients: --terms asks for {terms}, but {has_only(least)}")
+  }
+
+  terms
+}
+
+fn has_only(known: Known) -> Text { "{known.name} has only {known.terms}" }
+
+fn explain(refusal: Refusal, request: Request, known: Known?, names: [Text]) -> Text {
+  match refusal {
+    :too_few(degree, products) => {
+      need = "the {products} products up to degree {degree} need {budget.needed(products)}"
+      "too few coefficients: {need}, but {shortage(request, known)}"
+    }
+    :unsettled(mismatch) => {
+      miss = "a relation for {mismatch.lead.show(names)} holds until q^{mismatch.exponent}"
+      "too few coefficients: {miss} and fails there, and {shortage(request, known)}"
+    }
+    :too_many_digits => {
+      digits = request.digits.with_noun("digit", "digits")
+      "a relation needs a coefficient of more than {digits}, so try a larger --digits"
+    }
+  }
+}
+
+// Says what limits the coefficients.
+fn shortage(request: Request, known: Known?) -> Text {
+  terms = request.terms else panic("only a limit can leave too few coefficients")
+  if known is some(least) and least.terms == terms { return has_only(least) }
+  "--terms allows only {terms}"
+}
+
+fn show(checked: Checked, names: [Text], degree: Size) -> Text {
+  split = checked.split
+  if checked.equations.is_empty() {
+    reason = "the products are independent to O(q^{split.searched})"
+    return "# No identities up to degree {degree}: {reason}.\n"
+  }
+
+  var output = ""
+  for equation in checked.equations {
+    output.add("{equation.show(names)}  # {split.checked} terms checked\n")
+  }
+
+  count = checked.equations.size.with_noun("identity", "identities")
+  output.add("# {count} up to degree {degree}, checked to O(q^{split.checked}) but not proved.\n")
+  output.add("# The search used {split.searched} terms. The check used those and ")
+  output.add("{split.unused()} more, modulo the fresh prime {checked.prime}.\n")
+  output
+}
