@@ -73,6 +73,15 @@ pub type Checked {
   pub readonly prime: Int,
 }
 
+pub fn Checked.omit(edit self, is_omitted: fn(Size) -> Bool) {
+  var kept = List<Equation>()
+  for index, equation in @equations {
+    if not is_omitted(index) { kept.push(equation) }
+  }
+
+  @equations = kept
+}
+
 // Expands the series afresh modulo a new prime, and fails with the first Mismatch if there is one.
 pub fn check(
   definitions: [Definition],

@@ -38,6 +38,18 @@ test "an identity is labeled with how far it was checked" with scenarios {
   })
 }
 
+test "a sum of multiples of earlier identities is left out" with scenarios {
+  with_tool(() => {
+    // E6*E8 = E4*E10 is E4 times the second of these, less E6 times the first.
+    input = forms + "E6 = 1 - 504*sigma(5)\nE10 = 1 - 264*sigma(9)"
+    expect run_command("-d 4", input: input).stdout.lines()[..3] == [
+      "E4^2 = E8  # 1000 terms checked",
+      "E4*E6 = E10  # 1000 terms checked",
+      "# 2 identities up to degree 4, checked to O(q^1000) but not proved.",
+    ]
+  })
+}
+
 test "a list is checked to its end, and no further" with scenarios {
   with_tool(() => {
     expect first_line(run_command("tau")) == "Delta = tau  # 25 terms checked"

@@ -28,6 +28,17 @@ pub fn Monomial.divides(self, other: Monomial) -> Bool {
   matched == @factors.size
 }
 
+// Cancels the factors that this has in common with the other.
+pub fn Monomial.without(self, other: Monomial) -> Monomial {
+  var factors = List<Size>(), at = 0
+  for factor in @factors {
+    while at < other.degree and other.factors[at] < factor { at += 1 }
+    if at < other.degree and other.factors[at] == factor { at += 1 } else { factors.push(factor) }
+  }
+
+  Monomial { degree: factors.size, factors }
+}
+
 // Returns whether this is a multiple of one of the others, and of a higher degree than that one.
 pub fn Monomial.is_above_any(self, others: [Monomial]) -> Bool {
   others.any(other => other.degree < @degree and other.divides(self))

@@ -22,6 +22,9 @@ test "division compares exponents" (a: List<Factor>, b: List<Factor>) {
   (x, y) = (monomial_of(a), monomial_of(b))
   expect x.divides(y) == [0, 1, 2].all(factor => exponent(x, factor) <= exponent(y, factor))
   expect y.is_above_any([x]) == (x.divides(y) and x != y)
+  for factor in 0..3 {
+    expect exponent(x.without(y), factor) == max(exponent(x, factor) - exponent(y, factor), 0)
+  }
 }
 
 expect Monomial([1, 0, 0]).show(["E4", "E6"]) == "E4^2*E6"

@@ -2,6 +2,7 @@
 import fnv
 import scan
 import ./budget
+import ./consequences
 import ./definitions { Definition }
 import ./equations { Checked }
 import ./expansion { DivisionByZero, Known }
@@ -24,7 +25,7 @@ pub fn run(text: Str, asked: Request) -> Text {
 
   // A run can be repeated exactly, but no prime is special to every input.
   var primes = Primes(fnv.hash_64(text))
-  checked = search.find(found, request, edit primes) catch e {
+  checked = find_new(found, request, edit primes) catch e {
     fail match e {
       Refusal(refusal) => Failure.refused(explain(refusal, request, known, names))
       DivisionByZero(zero) => {
@@ -34,6 +35,18 @@ pub fn run(text: Str, asked: Request) -> Text {
   }
 
   show(checked, names, request.degree)
+}
+
+fn find_new(found: [Definition], request: Request, edit primes: Primes) -> Checked {
+  var checked = search.find(found, request, edit primes)
+
+  // An equation is left out only if it follows modulo each of two primes, since one may be unlucky.
+  first = consequences.follows(equations.draw_image(found, checked.equations, edit primes))
+  if not first.has(true) { return checked }
+
+  second = consequences.follows(equations.draw_image(found, checked.equations, edit primes))
+  checked.omit(index => first[index] and second[index])
+  checked
 }
 
 fn terms_to_use(asked: Size?, known: Known?) -> Size? {
