@@ -30,6 +30,10 @@ pub fn multiply(field: Field, a: [Residue], b: [Residue]) -> Series {
   size = min(a.size, b.size)
   padded = size.round_up(block)
 
+  // The kernel can stop at the end of its second operand, which makes a polynomial factor cheap.
+  reach = size_without_zeros(b[..size])
+  if size_without_zeros(a[..size]) < reach { return multiply(field, b, a) }
+
   // With one operand reversed, the kernel reads both forward. The zeros cover the tiles' overhang.
   var backward = List.filled(padded + block, 0.0), forward = List.filled(padded + block, 0.0)
   for n in 0..size {
@@ -40,11 +44,17 @@ pub fn multiply(field: Field, a: [Residue], b: [Residue]) -> Series {
   var product = List.filled(padded, u32(0))
   for start in 0..padded by block {
     end = start + block
-    convolve_block(field, end, backward[padded - end..], forward, edit product[start..end])
+    steps = min(end, tile_rows - 1 + reach)
+    convolve_block(field, steps, backward[padded - end..], forward, edit product[start..end])
   }
 
   product.truncate(size)
   product
+}
+
+fn size_without_zeros(a: [Residue]) -> Size {
+  last = a.find_last_where(value => value != 0) else return 0
+  last + 1
 }
 
 simd fn convolve_block(

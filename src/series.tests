@@ -26,6 +26,15 @@ test "they're equal at the edges of blocks" {
   expect multiply(Field(prime), a, b) == plain_multiply(a, b)
 }
 
+test "they're equal when an operand is a polynomial" {
+  var polynomial = random_series(each(0, 1, 2, 97, 98, 161, 162, 300), 1)
+  polynomial.grow_to(400, 0)
+  other = random_series(400, 2)
+  expected = plain_multiply(polynomial, other)
+  expect multiply(Field(prime), polynomial, other) == expected
+  expect multiply(Field(prime), other, polynomial) == expected
+}
+
 test "a series times its inverse is 1" (extra: u8, seed: u64) {
   a = random_series(1 + Int(extra), seed)
   match inverse(Field(prime), a) {
