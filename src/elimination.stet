@@ -132,6 +132,13 @@ simd fn update_tiles(
     strip = strips[top * steps..(top + tile_rows) * steps]
     for left in 0..band.size by tile_columns {
       tile_factors = factors[left * steps..(left + tile_columns) * steps]
+
+      // A band has too many columns for the processor to see that each is read in order.
+      for column in band[left..].first_items(tile_columns) {
+        column.prefetch(top + tile_rows / 2)
+        column.prefetch(top + tile_rows)
+      }
+
       tiles.multiply(
         steps,
         strip,
