@@ -60,6 +60,9 @@ fn Search.survey(edit self, field: Field) -> Survey {
   loop {
     degree = level[0].degree
     products.append(level)
+
+    // A refusal has to come before the next degree is listed, since that may not fit in memory.
+    split = @split(products.size, degree)
     level = if degree < @request.degree { monomials.next_degree(level, series_count) } else { [] }
     level.retain(product => not product.is_above_any(leads))
 
@@ -68,7 +71,7 @@ fn Search.survey(edit self, field: Field) -> Survey {
     has_room = budget.split(total, 0, @request.terms) is not none
     if not level.is_empty() and total <= 2 * solved and has_room { continue }
 
-    survey = @solve(field, products, degree)
+    survey = @solve(field, products, split)
     found = survey.relations.map(relation => relation.lead)
 
     // With more coefficients a relation may be gone, and then its multiples have been missed.
@@ -85,11 +88,14 @@ fn Search.survey(edit self, field: Field) -> Survey {
 // The rank often stops growing a little after the number of products, so we search a few more.
 fn with_margin(terms: Size) -> Size { terms + terms / 16 + 16 }
 
-fn Search.solve(edit self, field: Field, products: [Monomial], degree: Size) -> Survey {
-  split = budget.split(products.size, max(@wanted, with_margin(products.size)), @request.terms)
-    else fail Refusal.too_few(degree, products.size)
+fn Search.split(edit self, products: Size, degree: Size) -> Split {
+  split = budget.split(products, max(@wanted, with_margin(products)), @request.terms)
+    else fail Refusal.too_few(degree, products)
   @wanted = split.searched
+  split
+}
 
+fn Search.solve(edit self, field: Field, products: [Monomial], split: Split) -> Survey {
   // Relations that only come from searching too little have huge coefficients, so they're caught
   // here, before any primes are spent on them.
   screened = 2 * split.searched

@@ -78,3 +78,8 @@ test "a coefficient may have as many digits as were asked for, and no more" {
   expect found("f = sigma(1)\ng = (10^30 - 1)*f", 1, digits: 30) == ["g = {"9".repeat(30)}*f"]
   expect run("f = sigma(1)\ng = f/10^30", 1, digits: 30) fails Refusal.too_many_digits
 }
+
+test "a refusal doesn't wait for the products of the next degree" {
+  many = List.filled_by(20_000, i => "f{i} = q\n").join("")
+  expect run(many, 2, terms: 100) fails Refusal.too_few(1, 20_001)
+}
