@@ -2,6 +2,7 @@
 import cli
 import io
 import system
+import ./equations
 import ./report
 import ./search { Request }
 
@@ -35,6 +36,9 @@ fn complain(exit_code: u8, message: Str) -> u8 {
 fn read_input(file: cli.FileOrDash?) -> List<u8> { io.reader_or_stdin(file?.path()).read_all() }
 
 fn main() -> u8 {
+  // No result is printed until a check modulo a fresh prime has passed.
+  claim before io.with_stdout(_) { equations.check returned _ }
+
   options = cli.read<Options>("identities") catch e { return cli.report(e) }
   input = read_input(options.file) catch e { return complain(bad_input, "{e}") }
   text = input.utf8() else return complain(bad_input, "the input isn't UTF-8 text")
