@@ -1,8 +1,15 @@
 #!/usr/bin/env python3
-"""Runs the built program, $PROGRAM, on searches that fill many panels, tiles and cores."""
+"""Runs the built program, $PROGRAM, on searches that fill many panels, tiles and cores.
+
+The arguments are a degree and a number of terms. The defaults suit an unoptimized build, and
+slow/full-size.sh passes larger ones.
+"""
 import os
 import subprocess
+import sys
 from math import comb
+
+DEGREE, TERMS = map(int, sys.argv[1:] or [14, 5000])
 
 
 def run(text, *options):
@@ -21,24 +28,24 @@ def term(coefficient, **exponents):
     return "*".join(factors if coefficient == 1 and factors else [str(coefficient)] + factors)
 
 
-# These three are algebraically independent, so all 4,060 products have pivots.
+# These three are algebraically independent, so every product has a pivot.
 P, Q, R = "1 - 24*sigma(1)", "1 + 240*sigma(3)", "1 - 504*sigma(5)"
-assert identities(f"P = {P}\nQ = {Q}\nR = {R}", "--degree", "27") == []
+assert identities(f"P = {P}\nQ = {Q}\nR = {R}", "--degree", str(DEGREE)) == []
 
-# One identity among 2,300 products, whose coefficients are multinomials.
-[found] = identities(f"P = {P}\nQ = {Q}\nz = (1 + P + Q)^22", "--degree", "22")
+# Here there's one identity, whose coefficients are multinomials.
+[found] = identities(f"P = {P}\nQ = {Q}\nz = (1 + P + Q)^{DEGREE}", "--degree", str(DEGREE))
 left, right = found.split(" = ")
 expected = [
-    term(comb(22, a) * comb(22 - a, b), P=a, Q=b)
-    for a in range(23)
-    for b in range(23 - a)
-    if b != 22
+    term(comb(DEGREE, a) * comb(DEGREE - a, b), P=a, Q=b)
+    for a in range(DEGREE + 1)
+    for b in range(DEGREE + 1 - a)
+    if b != DEGREE
 ]
-assert left == "Q^22"
-assert sorted(right.replace(" + z", "")[1:].split(" - ")) == sorted(expected) and " + z" in right
+assert left == f"Q^{DEGREE}" and right.startswith("-") and " + z" in right
+assert sorted(right[1:].replace(" + z", "").split(" - ")) == sorted(expected)
 
 # A long check sees its very last coefficient.
-long = f"E4 = {Q}\nE8 = 1 + 480*sigma(7) + q^49999"
-assert identities(long, "--terms", "49999") == ["E4^2 = E8"]
-refusal = run(long, "--degree", "2", "--terms", "50000")
-assert refusal.returncode == 1 and "q^49999" in refusal.stderr and refusal.stdout == ""
+long = f"E4 = {Q}\nE8 = 1 + 480*sigma(7) + q^{TERMS}"
+assert identities(long, "--terms", str(TERMS)) == ["E4^2 = E8"]
+refusal = run(long, "--degree", "2", "--terms", str(TERMS + 1))
+assert refusal.returncode == 1 and f"q^{TERMS} " in refusal.stderr and refusal.stdout == ""

@@ -1,0 +1,4 @@
+#!/bin/sh
+# Runs test/large.py with 4,060 products and 100,000 terms. $PROGRAM has to be an optimized build.
+set -e
+python3 "$(dirname "$0")/../test/large.py" 27 100000
