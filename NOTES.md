@@ -17,3 +17,21 @@
 5. I'm not shown multiples of identities that I've already been shown.
 6. Nothing is missed: unless the command refuses, every relation up to my degree follows from
    those that it prints.
+
+## Other rules that a user would notice
+- Each identity has its highest product on the left. Products are ordered by degree, and then by
+  the order of the definitions, so `f^2 < f*g < g^2`. The constant 1 is always among them.
+- An identity is left out if it follows from earlier ones. That's always noticed when the multiples
+  that it takes are at most one degree above it. It's decided modulo two primes.
+- The products that need coefficients don't include multiples of a left side that's been found.
+- A refusal prints no identities, even those of lower degree. It names the degree that it reached.
+- If a relation fails on later coefficients, the search takes more. Once it has taken half of those
+  available it refuses, and says where the relation failed. A typo in a list looks like this.
+- Series that agree on every checked term are reported as equal to that order, so `f = q^2000` gives
+  `f = 0` with 1000 terms checked.
+- A series that's made from lists has as many coefficients as the shortest, and `f(q^k)` has k times
+  as many as `f`. Multiplying by q doesn't add one. A helper that isn't used limits nothing.
+- The primes are chosen by a hash of the input, so a run repeats exactly, and editing a comment can
+  change the fresh prime.
+- A divisor's constant term is taken to be zero if eight primes in a row divide it.
+- `q`, `n`, `D`, `let`, `prod` and `sigma` can't be names. Brackets nest up to 200 deep.

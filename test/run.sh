@@ -31,3 +31,20 @@ expect_text err 'no such file or folder'
 
 expect_exit 0 "$PROGRAM" --help
 expect_text out usage
+
+examples=$(dirname "$0")/../examples
+expect_exit 0 "$PROGRAM" "$examples/level-one.txt"
+expect_text out 'E6^2 = E12 - 762048/691*Delta'
+expect_text out '# 4 identities'
+
+expect_exit 0 "$PROGRAM" "$examples/ramanujan.txt"
+expect_text out 'P^2 = 12*dP + Q'
+expect_text out 'P*Q = 3*dQ + R'
+expect_text out 'Q^2 = P*R - 2*dR'
+
+expect_exit 0 "$PROGRAM" "$examples/theta.txt"
+expect_text out 'two_squares = 1/4*t3 - 1/4'
+expect_text out 't3^2 = 8*four_squares + 1'
+
+expect_exit 0 "$PROGRAM" "$examples/level-eleven.txt"
+expect_text out 'eta = curve  # 25 terms checked'
