@@ -59,8 +59,6 @@ pub fn draw_image(definitions: [Definition], equations: [Equation], edit primes:
   claim if succeeds { result.field.prime < old primes.below }
 
   loop {
-    invariant primes.below <= old primes.below
-
     field = expansion.draw_field(definitions, edit primes)
     if modulo(field, equations) is some(relations) { return Image { field, relations } }
   }

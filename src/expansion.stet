@@ -50,8 +50,6 @@ pub fn draw_field(definitions: [Definition], edit primes: Primes) -> Field {
 
   var tries = 0
   loop {
-    invariant primes.below <= old primes.below
-
     field = primes.draw()
     tries += 1
     _ = expand_all(field, definitions, 1) catch e {

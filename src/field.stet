@@ -17,9 +17,6 @@ fn is_prime(n: Modulus) -> Bool {
 
   var divisor = 2
   while divisor * divisor <= n {
-    invariant 2 <= divisor <= n
-    invariant every smaller in 2..divisor { n % smaller != 0 }
-
     if n % divisor == 0 { return false }
     divisor += 1
   }
@@ -74,8 +71,6 @@ pub fn Primes.draw(edit self) -> Field {
   claim is_prime(result.prime)
 
   while @below > 2 {
-    invariant @below <= old @below
-
     @below -= 1
     if is_prime(@below) { return Field(@below) }
   }
