@@ -68,7 +68,7 @@ pub fn draw_image(definitions: [Definition], equations: [Equation], edit primes:
 pub type Checked {
   pub readonly equations: List<Equation>,
   pub readonly split: Split,
-  pub readonly prime: Int,
+  pub readonly field: Field,
 }
 
 pub fn Checked.omit(edit self, is_omitted: fn(Size) -> Bool) {
@@ -88,12 +88,14 @@ pub fn check(
   edit primes: Primes,
 ) -> Checked {
   claim if succeeds { result.equations == equations and result.split == split }
-  claim if succeeds { result.prime < old primes.below }
-  claim if succeeds { relations.first_mismatch(size: split.checked) returned none }
+  claim if succeeds { result.field.prime < old primes.below }
+  claim if succeeds {
+    relations.first_mismatch(field: result.field, size: split.checked) returned none
+  }
 
   image = draw_image(definitions, equations, edit primes)
   searched = expansion.expand(image.field, definitions, split.checked)
   mismatch = relations.first_mismatch(image.field, searched, image.relations, split.checked)
   if mismatch is some(found) { fail found }
-  Checked { equations, split, prime: image.field.prime }
+  Checked { equations, split, field: image.field }
 }

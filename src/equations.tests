@@ -31,12 +31,12 @@ fn check_multiple(text: Str, numerator: Int, denominator: u64) -> Checked {
 }
 
 test "the check reaches the last coefficient, and no further" {
-  expect check_multiple("f = sigma(1)\ng = f/2 + q^40", 1, 2).prime == largest_prime
+  expect check_multiple("f = sigma(1)\ng = f/2 + q^40", 1, 2).field.prime == largest_prime
   expect check_multiple("f = sigma(1)\ng = f/2 + q^39", 1, 2) fails Mismatch { exponent: 39, .. }
   expect check_multiple("f = sigma(1)\ng = f/2", 1, 3) fails Mismatch { exponent: 1, .. }
 }
 
 test "the check passes over a prime that divides a denominator" {
   text = "f = {largest_prime}*g0\ng = g0"
-  expect check_multiple("let g0 = sigma(1)\n{text}", 1, largest_prime).prime == 8_388_587
+  expect check_multiple("let g0 = sigma(1)\n{text}", 1, largest_prime).field.prime == 8_388_587
 }

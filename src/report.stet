@@ -105,6 +105,6 @@ fn show(checked: Checked, names: [Text], degree: Size) -> Text {
   count = checked.equations.size.with_noun("identity", "identities")
   output.add("# {count} up to degree {degree}, checked to O(q^{split.checked}) but not proved.\n")
   output.add("# The search used {split.searched} terms. The check used those and ")
-  output.add("{split.unused()} more, modulo the fresh prime {checked.prime}.\n")
+  output.add("{split.unused()} more, modulo the fresh prime {checked.field.prime}.\n")
   output
 }
