@@ -36,7 +36,8 @@ test "they're equal when an operand is a polynomial" {
 }
 
 test "a series times its inverse is 1" (extra: u8, seed: u64) {
-  a = random_series(1 + Int(extra), seed)
+  var a = random_series(1 + Int(extra), seed)
+  if each(false, true) { a[0] = 0 }
   match inverse(Field(prime), a) {
     some(b) => expect plain_multiply(a, b) == constant(1, a.size)
     none => expect a[0] == 0
