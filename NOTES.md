@@ -35,3 +35,4 @@
   change the fresh prime.
 - A divisor's constant term is taken to be zero if eight primes in a row divide it.
 - `q`, `n`, `D`, `let`, `prod` and `sigma` can't be names. Brackets nest up to 200 deep.
+- Nothing caps the size of a search, so one that needs more memory than there is ends with 102.
