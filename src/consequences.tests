@@ -1,3 +1,7 @@
+import random
+import ./field { Field, Residue }
+import ./relations { Term }
+
 // Reads a product of the series a, b, c and so on, such as "aab".
 fn product(letters: Str) -> Monomial { Monomial(letters.bytes.map(letter => Size(letter - 'a'))) }
 
@@ -21,4 +25,93 @@ test "a relation that needs a chain of cancellations follows" {
   // With b = a^2, c = a^3 and d = a^4, the last is a^6 in two ways.
   earlier = [rule("aa", 1, "b"), rule("ab", 1, "c"), rule("ac", 1, "d")]
   expect verdicts(earlier + [rule("cc", 1, "bd")]) == [false, false, false, true]
+}
+
+// Buchberger's algorithm with no shortcuts: it tries every overlap before it looks at a relation.
+type PlainIdeal {
+  field: Field,
+  rules: List<Relation> = [],
+  overlaps: List<(Monomial, Size, Size)> = [],
+  sum: Map<Monomial, Residue> = Map(),
+}
+
+fn plain_follows(image: Image) -> List<Bool> {
+  var ideal = PlainIdeal { field: image.field }
+  image.relations.map(relation => {
+    ideal.close_up_to(relation.lead.degree + 1)
+    ideal.add([Term { monomial: relation.lead, coefficient: 1 }], Monomial([]), -1)
+    ideal.add(relation.terms, Monomial([]), 1)
+    not ideal.make_rule()
+  })
+}
+
+fn PlainIdeal.add(edit self, terms: [Term], by: Monomial, factor: Int) {
+  for term in terms {
+    edit sum = @sum.get_or_insert(term.monomial.times(by), 0)
+    sum = @field.of(Int(sum) + factor * Int(term.coefficient))
+  }
+}
+
+fn PlainIdeal.close_up_to(edit self, degree: Int) {
+  while @overlaps.find_min_by(each => each.0.degree) is some(at) {
+    if @overlaps[at].0.degree > degree { return }
+
+    (multiple, first, second) = @overlaps.remove(at)
+    for (index, sign) in [(first, 1), (second, -1)] {
+      used = copy @rules[index]
+      @add(used.terms, multiple.without(used.lead), sign)
+    }
+
+    _ = @make_rule()
+  }
+}
+
+// Rewrites the sum, and makes a rule that it's zero. Returns false if nothing is left of it.
+fn PlainIdeal.make_rule(edit self) -> Bool {
+  var left = List<Term>()
+  while @sum.keys().max() is some(monomial) {
+    coefficient = @sum.swap_remove(monomial) else panic("it's a key")
+    if coefficient == 0 { continue }
+
+    match copy @rules.last_where(each => each.lead.divides(monomial)) {
+      some(used) => @add(used.terms, monomial.without(used.lead), coefficient)
+      none => left.insert(0, Term { monomial, coefficient })
+    }
+  }
+
+  top = left.pop() else return false
+  scale = @field.negate(@field.inverse(top.coefficient) else panic("a term isn't zero"))
+  for edit term in left { term.coefficient = @field.multiply(term.coefficient, scale) }
+  for index, earlier in @rules {
+    @overlaps.push((top.monomial.times(earlier.lead.without(top.monomial)), index, @rules.size))
+  }
+
+  @rules.push(Relation { lead: top.monomial, terms: left })
+  true
+}
+
+// Some of these share a bit of a mask, and some don't fit in a key.
+const positions: List<Size> = [0, 1, 64, 300, 301]
+
+fn any_relations(prime: Int, count: Size, seed: u64) -> List<Relation> {
+  var rng = random.new(seed), all = List<Relation>()
+  for _ in 0..count {
+    var used = Set<Monomial>()
+    for _ in 0..2 + rng.below(2) {
+      used.add(Monomial(List.filled_by(1 + rng.below(3), _ => positions[rng.below(5)])))
+    }
+
+    var lower = used.keys().sorted()
+    lead = lower.pop() else panic("some were added")
+    terms = lower.map(monomial => Term { monomial, coefficient: u32(1 + rng.below(prime - 1)) })
+    all.push(Relation { lead, terms })
+  }
+
+  all.sorted_by(relation => relation.lead.degree)
+}
+
+test "the shortcuts change no verdict" (is_small: Bool, count: u8, seed: u64) {
+  prime = if is_small { 2 } else { 8_388_593 }
+  image = Image { field: Field(prime), relations: any_relations(prime, count % 10, seed) }
+  expect follows(image) == plain_follows(image)
 }

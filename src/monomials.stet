@@ -39,6 +39,39 @@ pub fn Monomial.without(self, other: Monomial) -> Monomial {
   Monomial { degree: factors.size, factors }
 }
 
+// The lowest monomial that both divide.
+pub fn Monomial.lcm(self, other: Monomial) -> Monomial { @times(other.without(self)) }
+
+pub fn Monomial.lcm_degree(self, other: Monomial) -> Int {
+  var common = 0, at = 0
+  for factor in @factors {
+    while at < other.degree and other.factors[at] < factor { at += 1 }
+    if at < other.degree and other.factors[at] == factor { (common, at) = (common + 1, at + 1) }
+  }
+
+  @degree + other.degree - common
+}
+
+// Has a bit for each factor, so a divisor's bits are among its multiple's.
+pub fn Monomial.mask(self) -> u64 {
+  var mask: u64 = 0
+  for factor in @factors { mask |= u64(1) << (factor % 64) }
+  mask
+}
+
+// Packs as much of the degree and the factors as fits, a byte to each. If two monomials' keys
+// differ, they're in the monomials' order.
+pub fn Monomial.order_key(self) -> u64 {
+  var key: u64 = 0
+  for place in 0..min(8, @degree + 1) {
+    digit = min(if place == 0 { @degree } else { @factors[place - 1] }, 255)
+    key |= u64(digit) << (56 - 8 * place)
+    if digit == 255 { break }
+  }
+
+  key
+}
+
 // Returns whether this is a multiple of one of the others, and of a higher degree than that one.
 pub fn Monomial.is_above_any(self, others: [Monomial]) -> Bool {
   others.any(other => other.degree < @degree and other.divides(self))

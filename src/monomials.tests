@@ -24,7 +24,17 @@ test "division compares exponents" (a: List<Factor>, b: List<Factor>) {
   expect y.is_above_any([x]) == (x.divides(y) and x != y)
   for factor in 0..3 {
     expect exponent(x.without(y), factor) == max(exponent(x, factor) - exponent(y, factor), 0)
+    expect exponent(x.lcm(y), factor) == max(exponent(x, factor), exponent(y, factor))
   }
+
+  expect x.lcm_degree(y) == x.lcm(y).degree
+}
+
+test "keys never contradict the order" (a: List<Factor>, b: List<Factor>) {
+  (shift, padding) = each((0, 0), (254, 0), (0, 253))
+  x = Monomial(a.map(factor => factor + shift) + List.filled(padding, 9))
+  y = Monomial(b.map(factor => factor + shift) + List.filled(padding, 9))
+  if x.order_key() != y.order_key() { expect (x < y) == (x.order_key() < y.order_key()) }
 }
 
 expect Monomial([1, 0, 0]).show(["E4", "E6"]) == "E4^2*E6"

@@ -1,5 +1,6 @@
 // Runs a search on the text of a file, and words what comes of it.
 import fnv
+import parallel
 import scan
 import ./budget
 import ./consequences
@@ -39,13 +40,16 @@ pub fn run(text: Str, asked: Request) -> Text {
 
 fn find_new(found: [Definition], request: Request, edit primes: Primes) -> Checked {
   var checked = search.find(found, request, edit primes)
+  if checked.equations.size < 2 { return checked }
 
   // An equation is left out only if it follows modulo each of two primes, since one may be unlucky.
-  first = consequences.follows(equations.draw_image(found, checked.equations, edit primes))
-  if not first.has(true) { return checked }
+  var images = List<equations.Image>()
+  for _ in 0..2 {
+    images.push(equations.draw_image(found, checked.equations, edit primes))
+  }
 
-  second = consequences.follows(equations.draw_image(found, checked.equations, edit primes))
-  checked.omit(index => first[index] and second[index])
+  verdicts = parallel.map(images, image => consequences.follows(image))
+  checked.omit(index => verdicts.all(follows => follows[index]))
   checked
 }
 

@@ -1,0 +1,265 @@
+// Rewrites polynomials modulo a prime, by rules that each replace a monomial with lower terms.
+//
+// Monomials are numbered as they're met, so that adding to a coefficient needs no hashing.
+import random
+import ./field { Field, Residue }
+import ./monomials { Monomial }
+import ./relations { Relation }
+
+// A term whose monomial is known by its number.
+pub data Entry { number: u32, coefficient: Residue }
+
+pub type Polynomial = List<Entry>
+
+// The rule that's used on a monomial, and what that makes of it.
+data Step { rule: Size, terms: Polynomial }
+
+type Known {
+  monomial: Monomial,
+  key: u64,
+  step: Step? = none,
+  rules_tried: Size = 0,  // how many rules the step was chosen from
+}
+
+data Queued { key: u64, number: u32 }
+
+pub type Rules {
+  field: Field,
+
+  // These are by rule.
+  pub readonly leads: List<Monomial> = [],
+  lead_masks: List<u64> = [],
+  right_sides: List<Polynomial> = [],
+
+  // These are by number.
+  known: List<Known> = [],
+  masks: List<u64> = [],
+
+  numbers: Map<Monomial, u32> = Map(),
+  products: Map<(u32, u32), u32> = Map(),
+
+  // The polynomial that's being rewritten. A sum is only zero if nothing has been added to it.
+  sums: List<u64> = [],
+  arrived: List<u32> = [],
+}
+
+pub fn Rules.new(field: Field) -> Rules { Rules { field } }
+
+// Returns the relation's right side less its left.
+pub fn Rules.polynomial(edit self, relation: Relation) -> Polynomial {
+  var terms = relation.terms.map(term => {
+    Entry { number: @number(term.monomial), coefficient: term.coefficient }
+  })
+
+  terms.push(Entry { number: @number(relation.lead), coefficient: @field.of(-1) })
+  terms
+}
+
+fn Rules.number(edit self, monomial: Monomial) -> u32 {
+  if @numbers.get(monomial) is some(number) { return number }
+
+  number = u32(@known.size)
+  @numbers[monomial] = number
+  @known.push(Known { monomial, key: monomial.order_key() })
+  @masks.push(monomial.mask())
+  @sums.push(0)
+  number
+}
+
+fn Rules.product(edit self, a: u32, b: u32) -> u32 {
+  if @products.get((a, b)) is some(number) { return number }
+
+  number = @number(@known[a].monomial.times(@known[b].monomial))
+  @products[(a, b)] = number
+  number
+}
+
+// Adds the rule that a rewritten polynomial is zero.
+pub fn Rules.add(edit self, take zero: Polynomial) {
+  require zero.size > 0
+
+  top = zero.remove(0)
+  scale = @field.negate(@field.inverse(top.coefficient) else panic("a term isn't zero"))
+  for edit entry in zero {
+    entry.coefficient = @field.multiply(entry.coefficient, scale)
+  }
+
+  @leads.push(@known[top.number].monomial)
+  @lead_masks.push(@masks[top.number])
+  @right_sides.push(zero)
+}
+
+// Returns whether two rules' leads share a factor, and their lowest multiple has this degree.
+pub inline fn Rules.overlap_at(self, first: Size, second: Size, degree: Size) -> Bool {
+  (a, b) = (@lead_masks[first], @lead_masks[second])
+  ((a & b) != 0) & ((a | b).count_ones() <= degree)
+    and degree < @leads[first].degree + @leads[second].degree
+    and degree == @leads[first].lcm_degree(@leads[second])
+}
+
+// Returns the rules, from the first on, whose leads divide the monomial.
+pub simd fn Rules.fitting(self, monomial: Monomial, first: Size = 0) -> List<Size> {
+  absent = ~monomial.mask()
+  var found = List<Size>(), from = first
+  while @lead_masks[from..].find_where(mask => (mask & absent) == 0) is some(offset) {
+    rule = from + offset
+    if @leads[rule].divides(monomial) { found.push(rule) }
+    from = rule + 1
+  }
+
+  found
+}
+
+fn Rules.apply(edit self, rule: Size, monomial: Monomial) -> Polynomial {
+  var terms = copy @right_sides[rule]
+  if monomial.degree == @leads[rule].degree { return terms }
+
+  cofactor = @number(monomial.without(@leads[rule]))
+  for edit entry in terms { entry.number = @product(entry.number, cofactor) }
+  terms
+}
+
+// Applies the rules until none fits, and returns the terms that are left, from the highest down.
+pub fn Rules.rewrite(edit self, terms: [Entry]) -> Polynomial {
+  @add_terms(terms, 1)
+  @finish()
+}
+
+// Rewrites the monomial beginning with each of two rules that fit it, and returns the difference.
+pub fn Rules.difference(edit self, monomial: Monomial, first: Size, second: Size) -> Polynomial {
+  for (rule, sign) in [(first, 1), (second, -1)] {
+    terms = @apply(rule, monomial)
+    @add_terms(terms, @field.of(sign))
+  }
+
+  @finish()
+}
+
+// A monomial, and one way to begin rewriting it.
+data Source { rule: Size, multiple: Monomial }
+
+// A rule for the wanted monomial usually comes from an overlap that one step rewrites into terms
+// which include it. This tries those up to a degree, cheapest first, and returns any difference.
+pub fn Rules.search_near(edit self, wanted: Monomial, degree: Int) -> Polynomial? {
+  var sources = @sources(wanted, degree)
+  sources.sort_by(source => (source.multiple.degree, @right_sides[source.rule].size))
+
+  // Weights keep the differences in a batch from canceling.
+  var weights = random.new(u64(@leads.size)), done = 0
+  while done < sources.size {
+    batch = sources[done..].first_items(2 * done + 2)
+    for source in batch { @add_source(source, @field.of(weights.below(@field.prime))) }
+    difference = @finish()
+    if not difference.is_empty() { return difference }
+    done += batch.size
+  }
+
+  none
+}
+
+fn Rules.sources(self, wanted: Monomial, degree: Int) -> List<Source> {
+  absent = ~wanted.mask()
+  var sources = List<Source>()
+  for rule, lead in @leads {
+    if lead.degree >= degree { continue }
+
+    for entry in @right_sides[rule] {
+      if (@masks[entry.number] & absent) != 0 { continue }
+
+      term = @known[entry.number].monomial
+      if 0 < wanted.degree - term.degree <= degree - lead.degree and term.divides(wanted) {
+        sources.push(Source { rule, multiple: wanted.without(term).times(lead) })
+      }
+    }
+  }
+
+  sources
+}
+
+// Adds a multiple of the difference between the source's step and its monomial.
+fn Rules.add_source(edit self, source: Source, weight: Residue) {
+  number = @number(source.multiple)
+  @find_step(number)
+  if @known[number].step?.rule == source.rule { return }
+
+  var terms = @apply(source.rule, source.multiple)
+  terms.push(Entry { number, coefficient: @field.of(-1) })
+  @add_terms(terms, weight)
+}
+
+fn Rules.add_terms(edit self, terms: [Entry], factor: Residue) {
+  accumulate(@field, terms, factor, edit @sums, edit @arrived)
+}
+
+// Adds a multiple of the terms to the sums, and lists each sum that's no longer zero.
+fn accumulate(
+  field: Field,
+  terms: [Entry],
+  factor: Residue,
+  edit sums: [u64],
+  edit arrived: List<u32>,
+) {
+  prime = u64(field.prime)
+  var count = arrived.size
+  arrived.grow_by(terms.size, 0)
+  for term in terms {
+    // Whether a term is new can't be predicted, so this doesn't branch on it.
+    edit sum = sums[term.number]
+    arrived[count] = term.number
+    count += Int(sum == 0)
+    if sum >= 1 << 63 { sum %= prime }
+    sum += u64(term.coefficient) * u64(factor) + prime
+  }
+
+  arrived.truncate(count)
+}
+
+inline fn is_higher(known: [Known], a: Queued, b: Queued) -> Bool {
+  if a.key == b.key { known[a.number].monomial > known[b.number].monomial } else { a.key > b.key }
+}
+
+fn Rules.take_sum(edit self, number: u32) -> Residue {
+  u32(replace(edit @sums[number], 0) % u64(@field.prime))
+}
+
+// Rewrites the sums, and clears them. Going from the highest down, each monomial takes one step.
+fn Rules.finish(edit self) -> Polynomial {
+  var queue = Heap<Queued>(), settled = List<u32>()
+  loop {
+    while @arrived.pop() is some(number) {
+      @find_step(number)
+      if @known[number].step is none {
+        settled.push(number)
+      } else {
+        queue.push(Queued { key: @known[number].key, number }, (a, b) => is_higher(@known, a, b))
+      }
+    }
+
+    top = queue.pop((a, b) => is_higher(@known, a, b)) else break
+    coefficient = @take_sum(top.number)
+    step = @known[top.number].step else panic("only a monomial with a step is queued")
+    if coefficient != 0 {
+      accumulate(@field, step.terms, coefficient, edit @sums, edit @arrived)
+    }
+  }
+
+  var remainder = settled.map(number => Entry { number, coefficient: @take_sum(number) })
+  remainder.retain(entry => entry.coefficient != 0)
+  remainder.sort_with((a, b) => @known[a.number].monomial > @known[b.number].monomial)
+  remainder
+}
+
+// Gives the monomial a step if any rule fits, by the rule that has the fewest terms.
+inline fn Rules.find_step(edit self, number: u32) {
+  if @known[number].rules_tried < @leads.size { @try_new_rules(number) }
+}
+
+fn Rules.try_new_rules(edit self, number: u32) {
+  first = replace(edit @known[number].rules_tried, @leads.size)
+  fitting = @fitting(@known[number].monomial, first)
+  rule = fitting.min_by(each => @right_sides[each].size) else return
+  if @known[number].step is some(step) and step.terms.size <= @right_sides[rule].size { return }
+
+  terms = @apply(rule, @known[number].monomial)
+  @known[number].step = Step { rule, terms }
+}
