@@ -1,6 +1,7 @@
 // Truncated power series modulo a prime.
 import ./field { Field, Residue }
-import ./tiles { lanes, max_steps, tile_columns, tile_rows }
+import ./spectra { Plan }
+import ./tiles { run }
 
 // The coefficients that are known, from q^0 up. Those past the end are unknown, and not zero, so an
 // operation returns no more of them than its operands determine.
@@ -23,64 +24,91 @@ pub fn add(field: Field, a: [Residue], b: [Residue]) -> Series {
 
 pub fn negate(field: Field, a: [Residue]) -> Series { a.map(value => field.negate(value)) }
 
-// One tile gives this many coefficients of a product: `tile_rows` in each of its columns.
-const block = tile_rows * tile_columns
+// Returns the exponent of the first term that isn't zero, or the size if there's none.
+pub simd fn start_of(a: [Residue]) -> Size { a.find_where(value => value != 0) else a.size }
+
+// Returns the coefficients from `start` that can reach a product of this size, less any zeros at
+// their end.
+simd fn trimmed(a: [Residue], start: Size, size: Size) -> [Residue] {
+  var rest = a[start..].first_items(size)
+  while rest.size >= run and count_terms(rest[rest.size - run..]) == 0 {
+    rest = rest[..rest.size - run]
+  }
+
+  rest
+}
+
+inline fn count_terms(a: [Residue]) -> Size { a.count(value => value != 0) }
+
+pub data Term { exponent: Size, coefficient: F64 }
+
+// Transforms cost about as much as multiplying by this many terms.
+const most_sparse_terms = 128
+
+// Returns the terms that aren't zero, or none if there are too many for `multiply_sparse` to pay.
+pub simd fn sparse_terms(a: [Residue]) -> List<Term>? {
+  var terms = List<Term>(), from = 0
+  while a[from..].find_where(value => value != 0) is some(gap) {
+    if terms.size == most_sparse_terms { return none }
+    terms.push(Term { exponent: from + gap, coefficient: tiles.to_double(a[from + gap]) })
+    from += gap + 1
+  }
+
+  terms
+}
 
 pub fn multiply(field: Field, a: [Residue], b: [Residue]) -> Series {
   size = min(a.size, b.size)
-  padded = size.round_up(block)
-
-  // The kernel can stop at the end of its second operand, which makes a polynomial factor cheap.
-  reach = size_without_zeros(b[..size])
-  if size_without_zeros(a[..size]) < reach { return multiply(field, b, a) }
-
-  // With one operand reversed, the kernel reads both forward. The zeros cover the tiles' overhang.
-  var backward = List.filled(padded + block, 0.0), forward = List.filled(padded + block, 0.0)
-  for n in 0..size {
-    backward[padded - 1 - n] = tiles.to_double(a[n])
-    forward[tile_rows - 1 + n] = tiles.to_double(b[n])
+  (a_start, b_start) = (start_of(a), start_of(b))
+  rest = max(size - a_start - b_start, 0)
+  (left, right) = (trimmed(a, a_start, rest), trimmed(b, b_start, rest))
+  product = match (sparse_terms(left), sparse_terms(right)) {
+    (some(few), some(more)) if few.size < more.size => multiply_sparse(field, few, right, rest)
+    (_, some(terms)) => multiply_sparse(field, terms, left, rest)
+    (some(terms), none) => multiply_sparse(field, terms, right, rest)
+    (none, none) => {
+      plan = Plan(field, rest)
+      spectrum = plan.transform(left)
+      if left == right {
+        plan.multiply(spectrum, spectrum, rest)
+      } else {
+        plan.multiply(spectrum, plan.transform(right), rest)
+      }
+    }
   }
 
-  var product = List.filled(padded, u32(0))
-  for start in 0..padded by block {
-    end = start + block
-    steps = min(end, tile_rows - 1 + reach)
-    convolve_block(field, steps, backward[padded - end..], forward, edit product[start..end])
+  with_zeros_before(product, size)
+}
+
+// Puts zeros before the coefficients, until there are `size` of them.
+pub fn with_zeros_before(take last: Series, size: Size) -> Series {
+  if last.size == size { return last }
+
+  var all = List.filled(size, u32(0))
+  all[size - last.size..].copy_from(last)
+  all
+}
+
+// Returns `size` coefficients of the product. Those past the end of `a` count as zero.
+pub simd fn multiply_sparse(field: Field, terms: [Term], a: [Residue], size: Size) -> Series {
+  // With zeros at both ends, every term can read a whole run.
+  var padded = List.filled(run + size.round_up(run), u32(0))
+  padded[run..][..min(a.size, size)].copy_from(a.first_items(size))
+
+  var product = List.filled(size.round_up(run), u32(0)), begun = 0
+  for at in 0..size by run {
+    while begun < terms.size and terms[begun].exponent < at + run { begun += 1 }
+    tiles.add_multiples(
+      field,
+      edit product[at..at + run],
+      begun,
+      i => terms[i].coefficient,
+      i => padded[run + at - terms[i].exponent..],
+    )
   }
 
   product.truncate(size)
   product
-}
-
-fn size_without_zeros(a: [Residue]) -> Size {
-  last = a.find_last_where(value => value != 0) else return 0
-  last + 1
-}
-
-simd fn convolve_block(
-  field: Field,
-  all_steps: Size,
-  backward: [F64],
-  forward: [F64],
-  edit out: [Residue],
-) {
-  require out.size == block
-
-  for done in 0..all_steps by max_steps {
-    steps = min(max_steps, all_steps - done)
-    tiles.multiply(
-      steps,
-      forward[done..],
-      1,
-      backward[done..],
-      1,
-      tile_rows,
-      (column, row, sums) => {
-        at = (tile_columns - 1 - column) * tile_rows + row
-        tiles.add_sums(field, edit out[at..at + lanes], sums)
-      },
-    )
-  }
 }
 
 pub fn power(field: Field, base: [Residue], exponent: Size) -> Series {

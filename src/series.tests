@@ -15,13 +15,13 @@ fn plain_multiply(a: [Residue], b: [Residue]) -> Series {
   })
 }
 
-test "multiplication in tiles equals plain multiplication" (size: u8, other: u8, seed: u64) {
+test "fast multiplication equals plain multiplication" (size: u8, other: u8, seed: u64) {
   (a, b) = (random_series(size, seed), random_series(other, seed ^ 1))
   expect multiply(Field(prime), a, b) == plain_multiply(a, b)
 }
 
 test "they're equal at the edges of blocks" {
-  size = each(1, 191, 192, 193, 384, 385, 800)
+  size = each(1, 64, 65, 128, 129, 191, 192, 193, 256, 257, 384, 385, 800, 1025)
   (a, b) = (random_series(size, 1), random_series(size, 2))
   expect multiply(Field(prime), a, b) == plain_multiply(a, b)
 }
@@ -33,6 +33,18 @@ test "they're equal when an operand is a polynomial" {
   expected = plain_multiply(polynomial, other)
   expect multiply(Field(prime), polynomial, other) == expected
   expect multiply(Field(prime), other, polynomial) == expected
+}
+
+test "they're equal for squares, and for series that begin late or skip terms" (seed: u64) {
+  var rng = random.new(seed)
+  var operands = List<Series>()
+  for _ in 0..2 {
+    spread = substitute(Field(prime), random_series(500, seed), :plus, 1 + rng.below(5), 500)
+    operands.push(with_zeros_before(spread[..500 - rng.below(2) * rng.below(400)], 500))
+  }
+
+  expect multiply(Field(prime), operands[0], operands[1])
+    == plain_multiply(operands[0], operands[1])
 }
 
 test "a series times its inverse is 1" (extra: u8, seed: u64) {

@@ -1,4 +1,4 @@
-// The vector kernel that elimination and series multiplication share: a tile of sums of products.
+// The vector kernels for elimination and for series, which add up products of residues.
 //
 // The sums are kept in doubles, for their fused multiply-add. Residues are below 2^23, so a residue
 // plus `max_steps` products is a whole number below 2^53, and nothing is ever rounded.
@@ -16,7 +16,7 @@ pub type Steps = Int where 0 <= it <= max_steps
 
 type Stride = Int where 1 <= it <= tile_rows
 
-pub type Sums = [F64; lanes]
+pub type Row = [F64; lanes]
 
 // For each row and column of a tile, adds up these products for every step:
 //
@@ -31,7 +31,7 @@ pub inline fn multiply(
   factors: [F64],
   factor_stride: Stride,
   column_stride: Stride,
-  finish: fn(Int, Int, Sums),
+  finish: fn(Int, Int, Row),
 ) {
   require strip.size >= (steps - 1) * strip_stride + tile_rows
   require factors.size > (steps - 1) * factor_stride + (tile_columns - 1) * column_stride
@@ -59,24 +59,77 @@ pub inline fn multiply(
   )
 }
 
-// Adding 2^52 to a small whole number leaves that number in the double's low bits.
-const two_to_the_52 = 4_503_599_627_370_496.0
+// Adding this to a number of up to 2^51, of either sign, rounds it into the double's low bits.
+const rounder = F64(3 << 51)
+
+// Returns the whole number that's nearest to a * b.
+pub inline fn nearest(a: F64, b: F64) -> F64 { a.mul_add(b, rounder) - rounder }
+
+// Takes remainders of whole numbers that are held in doubles.
+pub type Reducer { prime: F64, reciprocal: F64 }
+
+pub inline fn Reducer.new(field: Field) -> Reducer {
+  Reducer { prime: F64(field.prime), reciprocal: 1.0 / F64(field.prime) }
+}
+
+// Returns a remainder of either sign, which is at most a hair over half the prime.
+pub inline fn Reducer.centered(self, n: F64) -> F64 { nearest(n, @reciprocal).mul_add(-@prime, n) }
+
+pub inline fn Reducer.residue(self, n: F64) -> Residue {
+  rest = @centered(n)
+  u32.wrap((rest + (if rest < 0.0 { rounder + @prime } else { rounder })).bits())
+}
 
 // Adds the sums to the residues, modulo the prime.
-pub inline fn add_sums(field: Field, edit residues: [Residue], sums: Sums) {
+pub inline fn add_sums(field: Field, edit residues: [Residue], sums: Row) {
   require residues.size == lanes
 
-  prime = F64(field.prime)
-  reciprocal = 1.0 / prime
+  reducer = Reducer(field)
   for k in 0..lanes {
-    total = sums[k] + to_double(residues[k])
-
-    // The quotient may be one off in either direction, but the remainder that it leaves is exact.
-    rest = (total * reciprocal).floor().mul_add(-prime, total)
-    reduced = if rest < 0.0 { rest + prime } else if rest >= prime { rest - prime } else { rest }
-    residues[k] = u32.wrap((reduced + two_to_the_52).bits())
+    residues[k] = reducer.residue(sums[k] + to_double(residues[k]))
   }
 }
 
 // A residue fits an i32, which AVX2 can convert in one instruction.
 pub inline fn to_double(residue: Residue) -> F64 { F64(i32.wrap(residue)) }
+
+// Adds two residues. If the sum is below the prime, taking that away wraps to a larger number.
+pub inline fn add_residues(field: Field, a: Residue, b: Residue) -> Residue {
+  min(a +% b, a +% b -% u32(field.prime))
+}
+
+pub simd fn add_into(field: Field, edit sums: [Residue], more: [Residue]) {
+  require sums.size == more.size
+
+  simd512.enable()
+  for n in 0..sums.size { sums[n] = add_residues(field, sums[n], more[n]) }
+}
+
+// How many residues `add_multiples` works on.
+pub const run = 8 * lanes
+
+// Adds `factor(i)` times `source(i)` to the sums, for each i below the count.
+pub inline fn add_multiples(
+  field: Field,
+  edit sums: [Residue],
+  count: Size,
+  factor: fn(Size) -> F64,
+  source: fn(Size) -> [Residue],
+) {
+  require sums.size == run
+
+  simd512.enable()
+  for first in 0..count by max_steps {
+    var rows = [[0.0; lanes]; run / lanes]
+    for i in first..min(first + max_steps, count) {
+      (times, values) = (factor(i), source(i)[..run])
+      for row in 0..run / lanes {
+        for k in 0..lanes {
+          rows[row][k] = to_double(values[row * lanes + k]).mul_add(times, rows[row][k])
+        }
+      }
+    }
+
+    for row in 0..run / lanes { add_sums(field, edit sums.chunk(row, lanes), rows[row]) }
+  }
+}

@@ -1,0 +1,40 @@
+import random
+import ./field { Primes }
+
+// Of the primes in the top quarter, this needs the largest d, which makes its numbers large.
+const worst_prime = 6_429_671
+
+fn plain_coefficient(field: Field, a: [Residue], b: [Residue], n: Size) -> Residue {
+  var total: Residue = 0
+  for k in max(n + 1 - b.size, 0)..min(n + 1, a.size) {
+    total = field.add(total, field.multiply(a[k], b[n - k]))
+  }
+
+  total
+}
+
+test "products of blocks add up to the plain product" (sizes: [u8; 3], pairs: u8, seed: u64) {
+  var primes = Primes(seed), rng = random.new(seed)
+  field = each(Field(2), Field(3), Field(5), Field(worst_prime), primes.draw())
+  plan = Plan { ..Plan(field, 1), most_pairs: 1 + pairs % 4 }
+  a = List.filled_by(sizes[0], _ => u32(rng.below(field.prime)))
+  b = List.filled_by(sizes[1], _ => u32(rng.below(field.prime)))
+  expect plan.multiply(plan.transform(a), plan.transform(b), sizes[2])
+    == List.filled_by(sizes[2], n => plain_coefficient(field, a, b, n))
+}
+
+test "a long product is exact even if every number is as large as can be found" {
+  field = Field(each(worst_prime, 8_388_593))
+  size = 70_000
+  plan = Plan(field, size)
+  largest = List.filled_by(5000, n => field.of(n * 1663)).max_by(residue => {
+    (re, im) = plan.lattice.number(residue)
+    expect re * re + im * im <= plan.lattice.largest_norm
+    re * re + im * im
+  }) else panic("some were tried")
+
+  spectrum = plan.transform(List.filled(size, largest))
+  square = field.multiply(largest, largest)
+  expect plan.multiply(spectrum, spectrum, size)
+    == List.filled_by(size, n => field.multiply(square, field.of(n + 1)))
+}
