@@ -3,19 +3,28 @@ const prime = 8_388_593
 type Small = Int where 1 <= it <= 6
 type Weights = List<u8> where it.size > 0
 
+fn by_trial_division(power: Size, a: [Residue], b: [Residue], n: Size) -> Residue {
+  var total = 0
+  for d in 1..=n {
+    if n % d != 0 { continue }
+    total += d.pow(power) * a[(d - 1) % a.size] * b[(n / d - 1) % b.size]
+  }
+
+  u32(total % prime)
+}
+
 test "a divisor sum equals one by trial division" (power: Small, a: Weights, b: Weights, size: u8) {
-  expected = List.filled_by(size, n => {
-    var total = 0
-    for d in 1..=n {
-      if n % d != 0 { continue }
-      total += d.pow(power - 1) * a[(d - 1) % a.size] * b[(n / d - 1) % b.size]
-    }
+  (left, right) = (a.map(w => u32(w)), b.map(w => u32(w)))
+  expect divisor_sum(Field(prime), power - 1, left, right, size)
+    == List.filled_by(size, n => by_trial_division(power - 1, left, right, n))
+}
 
-    u32(total % prime)
-  })
-
-  expect divisor_sum(Field(prime), power - 1, a.map(w => u32(w)), b.map(w => u32(w)), size)
-    == expected
+test "they're equal on both sides of a segment's end" {
+  (a, b) = ([u32(2), 0, 7], [u32(1), 5, 3, 0, 4])
+  sums = divisor_sum(Field(prime), 2, a, b, 2 * segment + 20)
+  for end in [segment, 2 * segment] {
+    for n in end - 20..end + 20 { expect sums[n] == by_trial_division(2, a, b, n) }
+  }
 }
 
 test "an infinite product equals its factors multiplied out" (

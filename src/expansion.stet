@@ -92,7 +92,7 @@ fn expand_all(field: Field, definitions: [Definition], size: Size) -> List<Serie
 fn evaluate(field: Field, expression: Expression, earlier: [Series], size: Size) -> Series? {
   match expression {
     :number(n) => series.constant(try Fraction.whole(n).residue(field), size)
-    :q => List.filled_by(size, n => if n == 1 { 1 } else { 0 })
+    :q => series.with_zeros_before(series.constant(1, size - 1), size)
     :earlier(index, sign, step) => series.substitute(field, earlier[index], sign, step, size)
     :list(entries) => copy (try residues(field, entries)).first_items(size)
     :divisor_sum(power, a, b) => {
@@ -100,26 +100,44 @@ fn evaluate(field: Field, expression: Expression, earlier: [Series], size: Size)
     }
     :infinite_product(factors) => classical.infinite_product(field, factors, size)
     :sum(terms) => {
-      var total = series.constant(0, size)
-      for term in terms {
+      var total = try evaluate(field, terms[0], earlier, size)
+      for term in terms[1..] {
         total = series.add(field, total, try evaluate(field, term, earlier, size))
       }
 
       total
     }
-    :product(factors) => {
-      var total = series.constant(1, size)
-      for factor in factors {
-        total = series.multiply(field, total, try evaluate(field, factor, earlier, size))
-      }
-
-      total
-    }
+    :product(factors) => evaluate_product(field, factors, earlier, size)
     :negated(inner) => series.negate(field, try evaluate(field, inner, earlier, size))
     :inverse(inner) => series.inverse(field, try evaluate(field, inner, earlier, size))
     :power(base, exponent) =>
       series.power(field, try evaluate(field, base, earlier, size), exponent)
     :derivative(inner) => series.derivative(field, try evaluate(field, inner, earlier, size))
+  }
+}
+
+fn evaluate_product(field: Field, factors: [Expression], earlier: [Series], size: Size) -> Series? {
+  var number: Residue = 1, total: Series? = none
+  for factor in factors {
+    if is_number(factor) {
+      number = field.multiply(number, (try evaluate(field, factor, earlier, 1))[0])
+      continue
+    }
+
+    value = try evaluate(field, factor, earlier, size)
+    total = if total is some(so_far) { series.multiply(field, so_far, value) } else { value }
+  }
+
+  series.scale(field, total else series.constant(1, size), number)
+}
+
+// Returns whether the expression is made of numbers alone.
+fn is_number(expression: Expression) -> Bool {
+  match expression {
+    :number(_) => true
+    :q | :earlier(_, _, _) | :list(_) | :divisor_sum(_, _, _) | :infinite_product(_) => false
+    :sum(parts) | :product(parts) => parts.all(is_number)
+    :negated(inner) | :inverse(inner) | :power(inner, _) | :derivative(inner) => is_number(inner)
   }
 }
 

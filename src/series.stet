@@ -1,7 +1,8 @@
 // Truncated power series modulo a prime.
+import cpu/simd512
 import ./field { Field, Residue }
 import ./spectra { Plan }
-import ./tiles { run }
+import ./tiles { Reducer, run }
 
 // The coefficients that are known, from q^0 up. Those past the end are unknown, and not zero, so an
 // operation returns no more of them than its operands determine.
@@ -13,16 +14,27 @@ pub table Sign | value: Int {
 }
 
 pub fn constant(value: Residue, size: Size) -> Series {
-  List.filled_by(size, n => if n == 0 { value } else { 0 })
+  var all = List.filled(size, u32(0))
+  if size > 0 { all[0] = value }
+  all
 }
 
-pub fn add(field: Field, a: [Residue], b: [Residue]) -> Series {
-  claim result.size == min(a.size, b.size)
+pub fn add(field: Field, take a: Series, b: [Residue]) -> Series {
+  claim result.size == min(old a.size, b.size)
 
-  List.filled_by(min(a.size, b.size), n => field.add(a[n], b[n]))
+  a.truncate(b.size)
+  tiles.add_into(field, edit a, b[..a.size])
+  a
 }
 
-pub fn negate(field: Field, a: [Residue]) -> Series { a.map(value => field.negate(value)) }
+pub simd fn scale(field: Field, take a: Series, factor: Residue) -> Series {
+  simd512.enable()
+  (reducer, times) = (Reducer(field), tiles.to_double(factor))
+  for edit value in a { value = reducer.residue(tiles.to_double(value) * times) }
+  a
+}
+
+pub fn negate(field: Field, take a: Series) -> Series { scale(field, a, field.of(-1)) }
 
 // Returns the exponent of the first term that isn't zero, or the size if there's none.
 pub simd fn start_of(a: [Residue]) -> Size { a.find_where(value => value != 0) else a.size }
@@ -66,18 +78,42 @@ pub fn multiply(field: Field, a: [Residue], b: [Residue]) -> Series {
     (some(few), some(more)) if few.size < more.size => multiply_sparse(field, few, right, rest)
     (_, some(terms)) => multiply_sparse(field, terms, left, rest)
     (some(terms), none) => multiply_sparse(field, terms, right, rest)
-    (none, none) => {
-      plan = Plan(field, rest)
-      spectrum = plan.transform(left)
-      if left == right {
-        plan.multiply(spectrum, spectrum, rest)
-      } else {
-        plan.multiply(spectrum, plan.transform(right), rest)
-      }
-    }
+    (none, none) => multiply_dense(field, left, right, rest)
   }
 
   with_zeros_before(product, size)
+}
+
+fn multiply_dense(field: Field, a: [Residue], b: [Residue], size: Size) -> Series {
+  // Two series in q^step are multiplied without the zeros between their terms.
+  step = likely_step(a).gcd(likely_step(b))
+  if step > 1 and thinned(a, step) is some(left) and thinned(b, step) is some(right) {
+    product = multiply_dense(field, left, right, size.ceil_div(step))
+    return substitute(field, product, :plus, step, size)
+  }
+
+  plan = Plan(field, size)
+  spectrum = plan.transform(a)
+  if a == b { return plan.multiply(spectrum, spectrum, size) }
+  plan.multiply(spectrum, plan.transform(b), size)
+}
+
+// Returns the greatest common divisor of the first few terms' exponents.
+fn likely_step(a: [Residue]) -> Size {
+  var step: Size = 0, seen = 0
+  for exponent, value in a {
+    if value == 0 { continue }
+    (step, seen) = (step.gcd(exponent), seen + 1)
+    if step == 1 or seen == most_sparse_terms { break }
+  }
+
+  step
+}
+
+// Replaces q^step with q, or returns none if that would lose a term.
+simd fn thinned(a: [Residue], step: Size) -> Series? {
+  kept = List.filled_by(a.size.ceil_div(step), n => a[n * step])
+  if count_terms(kept) == count_terms(a) { kept } else { none }
 }
 
 // Puts zeros before the coefficients, until there are `size` of them.
@@ -115,24 +151,24 @@ pub fn power(field: Field, base: [Residue], exponent: Size) -> Series {
   if exponent == 0 { return constant(1, base.size) }
   if exponent == 1 { return copy base }
 
-  root = power(field, base, exponent / 2)
-  square = multiply(field, root, root)
-  if exponent % 2 == 0 { square } else { multiply(field, square, base) }
+  var answer = power(field, base, exponent / 2)
+  answer = multiply(field, answer, answer)
+  if exponent % 2 == 0 { answer } else { multiply(field, answer, base) }
 }
 
 // Returns none if the constant term is zero.
 pub fn inverse(field: Field, a: [Residue]) -> Series? {
   require a.size > 0
 
-  // Each round of Newton's method, x(2 - ax), doubles the coefficients that are right.
-  var answer: Series = [try field.inverse(a[0])]
-  while answer.size < a.size {
-    answer.grow_to(min(2 * answer.size, a.size), 0)
-    var correction = negate(field, multiply(field, a, answer))
-    correction[0] = field.add(correction[0], 2)
-    answer = multiply(field, answer, correction)
-  }
+  if a.size == 1 { return [try field.inverse(a[0])] }
 
+  // A round of Newton's method, x - x(ax - 1), doubles the coefficients that are right.
+  half = a.size.ceil_div(2)
+  var answer = try inverse(field, a[..half])
+  answer.grow_to(a.size, 0)
+  excess = multiply(field, a, answer)
+  correction = negate(field, multiply(field, answer, excess[half..]))
+  answer[half..].copy_from(correction)
   answer
 }
 
@@ -146,8 +182,12 @@ pub fn substitute(field: Field, a: [Residue], sign: Sign, step: Size, size: Size
   require step > 0
 
   known = if a.size >= size.ceil_div(step) { size } else { a.size * step }
-  List.filled_by(known, n => {
-    if n % step != 0 { return 0 }
-    if sign is :minus and n / step % 2 == 1 { field.negate(a[n / step]) } else { a[n / step] }
-  })
+  if step == 1 and sign is :plus { return copy a[..known] }
+
+  var spread = List.filled(known, u32(0))
+  for n in 0..known.ceil_div(step) {
+    spread[n * step] = if sign is :minus and n % 2 == 1 { field.negate(a[n]) } else { a[n] }
+  }
+
+  spread
 }

@@ -47,6 +47,13 @@ test "they're equal for squares, and for series that begin late or skip terms" (
     == plain_multiply(operands[0], operands[1])
 }
 
+test "a late term that's out of step isn't lost" {
+  even = substitute(Field(prime), random_series(300, 1), :plus, 2, 600)
+  var almost = copy even
+  almost[501] = 1
+  expect multiply(Field(prime), even, almost) == plain_multiply(even, almost)
+}
+
 test "a series times its inverse is 1" (extra: u8, seed: u64) {
   var a = random_series(1 + Int(extra), seed)
   if each(false, true) { a[0] = 0 }
