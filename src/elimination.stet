@@ -1,174 +1,109 @@
-// Blocked Gauss-Jordan elimination modulo a prime.
+// Blocked elimination modulo a prime.
 //
-// The matrix is held by columns, and no rows are swapped. Clearing a pivot's column adds a multiple
-// of the pivot's row to every row, and those multiples are saved in place of that column. A panel
-// of such columns is then applied to all later ones at once, as a matrix product in tiles.
+// It goes down the rows a panel at a time. A panel's pivots are the earliest columns that are
+// independent in its rows, so a column only ever loses multiples of earlier ones, and those that
+// end as zero are the ones that plain elimination finds dependent.
+//
+// A column takes no part until the panel where it begins, or after its pivot's. Products of series
+// that begin at different powers of q form such a staircase, and then few are held at once.
 import ./field { Field, Residue }
-import ./tiles { lanes, max_steps, tile_columns, tile_rows }
+import ./panels { Column, Panel, panel_rows }
 
-pub type Column = List<Residue>
+// A column without a pivot, as a sum of multiples of those that have one.
+pub data Dependent { index: Size, multiples: List<Residue> }
 
-// A reduced row echelon form, without its rows of zeros.
+// A reduced row echelon form, without its rows of zeros or its pivots' own columns.
 pub data Reduced {
   pivots: List<Size>,  // the column of each row's leading 1
-  columns: List<Column>,
+  dependents: List<Dependent>,
+  rows_needed: Size,  // the fewest rows, from the top, that have the same rank
 }
 
 pub fn Reduced.rank(self) -> Size { @pivots.size }
 
-type PanelWidth = Int where 1 <= it <= max_steps
-
-// One core updates this many columns at a time, whose factors then stay in its cache.
-const band_columns = 8 * tile_columns
-
+// Column i is zero above row `starts[i]`. `build` returns the rest of each column that it's asked
+// for, and is asked for a few at a time, in order.
 pub fn reduce(
   field: Field,
   rows: Size,
-  take columns: List<Column>,
-  panel_width: PanelWidth = max_steps,
+  starts: [Size],
+  build: fn([Size]) -> List<Column>,
 ) -> Reduced {
-  require columns.all(column => column.size == rows and column.all(entry => entry < field.prime))
-
-  height = rows.round_up(tile_rows)
-  for edit column in columns { column.grow_to(height, 0) }
-
-  var has_pivot = List.filled(height, false), pivot_rows = List<Size?>()
-  for start in 0..columns.size by panel_width {
-    end = min(start + panel_width, columns.size)
-    found = eliminate_panel(field, edit columns[start..end], edit has_pivot)
-    apply_panel(field, columns[start..end], found, edit columns[end..])
-    pivot_rows.append(found)
+  var arrivals = List.filled(rows.ceil_div(panel_rows), List<Size>()), zeros = List<Size>()
+  for index, start in starts {
+    if start < rows { arrivals[start / panel_rows].push(index) } else { zeros.push(index) }
   }
 
-  in_echelon_order(columns, pivot_rows)
-}
-
-// Returns the row of each column's pivot, or none for a column that depends on earlier ones. Each
-// pivot's column is left holding the multiples of its row that the whole panel adds to the rows.
-fn eliminate_panel(field: Field, edit panel: [Column], edit has_pivot: [Bool]) -> List<Size?> {
-  if panel.size == 1 {
-    return [eliminate_column(field, edit panel[0], edit has_pivot)]
-  }
-
-  half = panel.size / 2
-  left = eliminate_panel(field, edit panel[..half], edit has_pivot)
-  apply_panel(field, panel[..half], left, edit panel[half..])
-  right = eliminate_panel(field, edit panel[half..], edit has_pivot)
-
-  // This joins the two halves' row operations into one. It doesn't change a dependent column, which
-  // is zero in the rows of all later pivots.
-  apply_panel(field, panel[half..], right, edit panel[..half])
-  left + right
-}
-
-fn eliminate_column(field: Field, edit column: [Residue], edit has_pivot: [Bool]) -> Size? {
-  for row in 0..column.size {
-    if has_pivot[row] or column[row] == 0 { continue }
-
-    inverse = field.inverse(column[row]) else panic("a pivot isn't zero")
-    factor = field.negate(inverse)
-    for edit entry in column { entry = field.multiply(entry, factor) }
-    column[row] = field.of(Int(inverse) - 1)
-    has_pivot[row] = true
-    return row
-  }
-
-  none
-}
-
-// Does an eliminated panel's row operations on other columns.
-fn apply_panel(field: Field, panel: [Column], pivot_rows: [Size?], edit targets: [Column]) {
-  rows = pivot_rows.filter_map(row => row)
-  if rows.is_empty() or targets.is_empty() { return }
-
-  strips = pack_strips(panel, pivot_rows, rows.size)
-  targets.parallel_chunks(band_columns, (_, edit band) => {
-    update_tiles(field, rows.size, strips, pack_factors(band, rows), edit band)
-  })
-}
-
-// Lays out the pivots' columns as the kernel reads them: by strip of rows, then by pivot.
-simd fn pack_strips(panel: [Column], pivot_rows: [Size?], steps: Size) -> List<F64> {
-  height = panel[0].size
-  var strips = List.filled(height * steps, 0.0), step = 0
-  for index, column in panel {
-    if pivot_rows[index] is none { continue }
-
-    for top in 0..height by tile_rows {
-      at = top * steps + step * tile_rows
-      source = column[top..top + tile_rows]
-      edit target = strips[at..at + tile_rows]
-      for k in 0..tile_rows { target[k] = tiles.to_double(source[k]) }
+  var waiting = List<Column>(), finished = List<List<Column>>(), rows_needed: Size = 0
+  for number, indexes in arrivals {
+    if not indexes.is_empty() {
+      waiting.append(build(indexes))
+      waiting.sort_by_int(column => column.index)
     }
 
-    step += 1
-  }
-
-  strips
-}
-
-// Lays out the band's entries in the pivots' rows: by tile, then by pivot, then by column.
-fn pack_factors(band: [Column], rows: [Size]) -> List<F64> {
-  var factors = List.filled(band.size.round_up(tile_columns) * rows.size, 0.0)
-  for index, column in band {
-    within = index % tile_columns
-    first = (index - within) * rows.size + within
-    for step, row in rows {
-      factors[first + step * tile_columns] = tiles.to_double(column[row])
-    }
-  }
-
-  factors
-}
-
-simd fn update_tiles(
-  field: Field,
-  steps: tiles.Steps,
-  strips: [F64],
-  factors: [F64],
-  edit band: [Column],
-) {
-  for top in 0..band[0].size by tile_rows {
-    strip = strips[top * steps..(top + tile_rows) * steps]
-    for left in 0..band.size by tile_columns {
-      tile_factors = factors[left * steps..(left + tile_columns) * steps]
-
-      // A band has too many columns for the processor to see that each is read in order.
-      for column in band[left..].first_items(tile_columns) {
-        column.prefetch(top + tile_rows / 2)
-        column.prefetch(top + tile_rows)
+    top = number * panel_rows
+    var panel = Panel(field), pivots = List<Column>(), others = List<Column>()
+    others.reserve(waiting.size)
+    for column in take waiting {
+      if not panel.is_full() and panel.offer(column.panel(top)) is some(row) {
+        rows_needed = max(rows_needed, top + row + 1)
+        pivots.push(column)
+      } else {
+        others.push(column)
       }
-
-      tiles.multiply(
-        steps,
-        strip,
-        tile_rows,
-        tile_factors,
-        tile_columns,
-        1,
-        (column, row, sums) => {
-          if left + column < band.size {
-            tiles.add_sums(field, edit band[left + column][top + row..top + row + lanes], sums)
-          }
-        },
-      )
     }
+
+    waiting = others
+    panel.clear(top, pivots, edit waiting)
+
+    // All that's needed of a pivot now is the multiples that earlier panels took from it.
+    for edit pivot in pivots { pivot.values = copy pivot.values[..top - pivot.top] }
+    finished.push(pivots)
+  }
+
+  solve(field, finished, edit waiting)
+  in_echelon_order(finished, waiting, zeros, rows_needed)
+}
+
+// The dependent columns hold multiples of the pivots as those were in their panels. This makes them
+// multiples of the pivots' original columns.
+fn solve(field: Field, finished: [List<Column>], edit dependents: [Column]) {
+  for edit column in dependents {
+    if column.top > 0 {
+      column.values = List.filled(column.top, u32(0)) + column.values
+    }
+
+    column.top = 0
+  }
+
+  for number, pivots in reverse finished {
+    panels.substitute_back(field, number * panel_rows, pivots, edit dependents)
   }
 }
 
-// Puts the rows in the order of their pivots, and restores the pivots' own columns.
-fn in_echelon_order(take columns: List<Column>, pivot_rows: [Size?]) -> Reduced {
-  rows = pivot_rows.filter_map(row => row)
-  var pivots = List<Size>()
-  for index, edit column in columns {
-    if pivot_rows[index] is none {
-      column = rows.map(row => column[row])
-    } else {
-      column = List.filled(rows.size, 0)
-      column[pivots.size] = 1
-      pivots.push(index)
+// A pivot's column, and the row where a dependent column holds its multiple.
+data Place { index: Size, row: Size }
+
+fn in_echelon_order(
+  finished: [List<Column>],
+  take solved: List<Column>,
+  zeros: [Size],
+  rows_needed: Size,
+) -> Reduced {
+  var places = List<Place>()
+  for number, pivots in finished {
+    for rank, pivot in pivots {
+      places.push(Place { index: pivot.index, row: number * panel_rows + rank })
     }
   }
 
-  Reduced { pivots, columns }
+  places.sort_by_int(place => place.index)
+  var dependents = zeros.map(index => Dependent { index, multiples: List.filled(places.size, 0) })
+  for column in take solved {
+    multiples = places.map(place => column.values[place.row])
+    dependents.push(Dependent { index: column.index, multiples })
+  }
+
+  dependents.sort_by_int(dependent => dependent.index)
+  Reduced { pivots: places.map(place => place.index), dependents, rows_needed }
 }

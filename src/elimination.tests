@@ -1,7 +1,30 @@
 import random
+import ./series
+
+type Entries = List<Residue>
+
+// A whole reduced row echelon form, without its rows of zeros.
+data Matrix { pivots: List<Size>, columns: List<Entries> }
+
+fn reduce_columns(prime: Int, height: Size, columns: [Entries]) -> Reduced {
+  starts = columns.map(column => series.start_of(column))
+  reduce(Field(prime), height, starts, indexes => {
+    indexes.map(index => Column.ending_with(index, columns[index][starts[index]..], height))
+  })
+}
+
+fn blocked_reduce(prime: Int, height: Size, columns: [Entries]) -> Matrix {
+  reduced = reduce_columns(prime, height, columns)
+  expect reduced.rank() + reduced.dependents.size == columns.size
+
+  var all = List.filled(columns.size, List.filled(reduced.rank(), u32(0)))
+  for row, index in reduced.pivots { all[index][row] = 1 }
+  for dependent in reduced.dependents { all[dependent.index] = dependent.multiples }
+  Matrix { pivots: reduced.pivots, columns: all }
+}
 
 // Gauss-Jordan elimination as a textbook gives it, by rows. It shares no arithmetic with `reduce`.
-fn plain_reduce(prime: Int, height: Size, columns: [Column]) -> Reduced {
+fn plain_reduce(prime: Int, height: Size, columns: [Entries]) -> Matrix {
   var rows = List.filled_by(height, row => columns.map(column => Int(column[row])))
   var pivots = List<Size>()
   for column in 0..columns.size {
@@ -21,7 +44,7 @@ fn plain_reduce(prime: Int, height: Size, columns: [Column]) -> Reduced {
 
   expect rows[pivots.size..].all(row => row.all(entry => entry == 0))
   reduced = List.filled_by(columns.size, column => rows[..pivots.size].map(row => u32(row[column])))
-  Reduced { pivots, columns: reduced }
+  Matrix { pivots, columns: reduced }
 }
 
 fn plain_inverse(a: Int, prime: Int) -> Int {
@@ -41,8 +64,8 @@ table TestPrime | value: Int {
 }
 
 // Mixes dense, sparse, extreme and zero columns with combinations of earlier ones.
-fn mixed_columns(prime: Int, height: Size, width: Size, seed: u64) -> List<Column> {
-  var rng = random.new(seed), columns = List<Column>()
+fn mixed_columns(prime: Int, height: Size, width: Size, seed: u64) -> List<Entries> {
+  var rng = random.new(seed), columns = List<Entries>()
   for _ in 0..width {
     kind = rng.below(if columns.is_empty() { 7 } else { 9 })
     (a, b, factor) = (rng.below(max(columns.size, 1)), columns.size - 1, rng.below(prime))
@@ -66,31 +89,52 @@ test "blocked elimination equals plain elimination" (
   prime: TestPrime,
   height: Side,
   width: Side,
-  panel_width: PanelWidth,
   seed: u64,
 ) {
   columns = mixed_columns(prime.value, height, width, seed)
-  expect reduce(Field(prime.value), height, columns, panel_width)
-    == plain_reduce(prime.value, height, columns)
+  expect blocked_reduce(prime.value, height, columns) == plain_reduce(prime.value, height, columns)
+}
+
+test "they're equal when the columns begin at different rows" (
+  prime: TestPrime,
+  width: Side,
+  seed: u64,
+) {
+  var rng = random.new(seed), columns = mixed_columns(prime.value, 110, width, seed)
+  for edit column in columns { column[..60 + rng.below(51)].fill(0) }
+  expect blocked_reduce(prime.value, 110, columns) == plain_reduce(prime.value, 110, columns)
+}
+
+test "the rows that are needed have the whole rank, and fewer don't" (
+  prime: TestPrime,
+  width: Side,
+  seed: u64,
+) {
+  columns = mixed_columns(prime.value, 50, width, seed)
+  reduced = reduce_columns(prime.value, 50, columns)
+  for fewer in 0..=min(1, reduced.rank()) {
+    expect plain_reduce(prime.value, reduced.rows_needed - fewer, columns).pivots.size
+      == reduced.rank() - fewer
+  }
 }
 
 test "they're equal across full panels and several bands" {
   prime = each(TestPrime.all).value
   (height, width) = each((161, 270), (230, 135))
   columns = mixed_columns(prime, height, width, 1)
-  expect reduce(Field(prime), height, columns) == plain_reduce(prime, height, columns)
+  expect blocked_reduce(prime, height, columns) == plain_reduce(prime, height, columns)
 }
 
 test "they're equal when a whole panel has pivots" {
   var rng = random.new(2)
   prime = TestPrime.largest.value
   columns = List.filled_by(140, _ => List.filled_by(130, _ => u32(rng.below(prime))))
-  reduced = reduce(Field(prime), 130, columns)
-  expect reduced.rank() == 130
+  reduced = blocked_reduce(prime, 130, columns)
+  expect reduced.pivots.size == 130
   expect reduced == plain_reduce(prime, 130, columns)
 }
 
 test "a dependent column holds its coefficients" {
-  reduced = reduce(Field(101), 3, [[0, 1, 1], [0, 2, 2], [1, 0, 1], [5, 3, 8]])
-  expect reduced == Reduced { pivots: [0, 2], columns: [[1, 0], [2, 0], [0, 1], [3, 5]] }
+  reduced = blocked_reduce(101, 3, [[0, 1, 1], [0, 2, 2], [1, 0, 1], [5, 3, 8]])
+  expect reduced == Matrix { pivots: [0, 2], columns: [[1, 0], [2, 0], [0, 1], [3, 5]] }
 }

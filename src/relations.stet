@@ -2,6 +2,7 @@
 import ./elimination
 import ./field { Field, Residue }
 import ./monomials { Monomial }
+import ./panels { Column }
 import ./series { Series }
 
 pub data Term { monomial: Monomial, coefficient: Residue }
@@ -15,14 +16,19 @@ pub data Mismatch { lead: Monomial, exponent: Size }
 // Returns a relation for each product that depends on earlier ones in its first `size`
 // coefficients, unless it's a multiple of another such product.
 pub fn find(field: Field, searched: [Series], products: [Monomial], size: Size) -> List<Relation> {
-  reduced = elimination.reduce(field, size, monomials.multiply_out(field, searched, products, size))
-  pivots = Set.of(reduced.pivots)
+  columns = monomials.multiply_out(field, searched, products, size)
+  starts = columns.map(column => series.start_of(column))
+  reduced = elimination.reduce(field, size, starts, indexes => {
+    indexes.map(index => Column.ending_with(index, columns[index][starts[index]..], size))
+  })
+
   var relations = List<Relation>(), leads = List<Monomial>()
-  for index, product in products {
-    if pivots.has(index) or product.is_above_any(leads) { continue }
+  for dependent in reduced.dependents {
+    product = products[dependent.index]
+    if product.is_above_any(leads) { continue }
 
     var terms = List<Term>()
-    for row, coefficient in reduced.columns[index] {
+    for row, coefficient in dependent.multiples {
       if coefficient == 0 { continue }
       terms.push(Term { monomial: products[reduced.pivots[row]], coefficient })
     }

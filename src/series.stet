@@ -131,11 +131,12 @@ pub simd fn multiply_sparse(field: Field, terms: [Term], a: [Residue], size: Siz
   var padded = List.filled(run + size.round_up(run), u32(0))
   padded[run..][..min(a.size, size)].copy_from(a.first_items(size))
 
+  reducer = Reducer(field)
   var product = List.filled(size.round_up(run), u32(0)), begun = 0
   for at in 0..size by run {
     while begun < terms.size and terms[begun].exponent < at + run { begun += 1 }
     tiles.add_multiples(
-      field,
+      reducer,
       edit product[at..at + run],
       begun,
       i => terms[i].coefficient,

@@ -11,30 +11,21 @@ pub const tile_rows = 4 * lanes
 pub const tile_columns = 6
 pub const max_steps = 128
 
-// A count of the products in each sum.
-pub type Steps = Int where 0 <= it <= max_steps
-
-type Stride = Int where 1 <= it <= tile_rows
-
 pub type Row = [F64; lanes]
 
-// For each row and column of a tile, adds up these products for every step:
-//
-//     strip[step * strip_stride + row] * factors[step * factor_stride + column * column_stride]
-//
-// `finish` gets a column, a first row, and the sums of `lanes` rows from there. A quarter of the
-// tile fills AVX2's registers, and with AVX-512 the four quarters run side by side.
+// The same `tile_rows` rows of some columns.
+pub type Strip = [[F64; tile_rows]; tile_rows]
+
+// For each row and column of a tile, adds up `strip[step][row] * factors[column][step]` for every
+// step. A quarter of the tile fills AVX2's registers, and with AVX-512 the four run side by side.
+// `finish` gets a column, a first row, and the sums of `lanes` rows from there.
 pub inline fn multiply(
-  steps: Steps,
-  strip: [F64],
-  strip_stride: Stride,
-  factors: [F64],
-  factor_stride: Stride,
-  column_stride: Stride,
+  steps: Size,
+  strip: [[F64; tile_rows]],
+  factors: [[F64; tile_rows]],
   finish: fn(Int, Int, Row),
 ) {
-  require strip.size >= (steps - 1) * strip_stride + tile_rows
-  require factors.size > (steps - 1) * factor_stride + (tile_columns - 1) * column_stride
+  require steps <= strip.size <= tile_rows, factors.size == tile_columns
 
   simd512.enable()
   parallel.interleave_folds(
@@ -44,10 +35,9 @@ pub inline fn multiply(
     _ => (0, steps),
     (row, step, before) => {
       var sums = before
-      at = step * strip_stride + row
-      values = strip[at..at + lanes]
+      values = strip[step][row..row + lanes]
       for column in 0..tile_columns {
-        factor = factors[step * factor_stride + column * column_stride]
+        factor = factors[column][step]
         for k in 0..lanes { sums[column][k] = values[k].mul_add(factor, sums[column][k]) }
       }
 
@@ -81,10 +71,9 @@ pub inline fn Reducer.residue(self, n: F64) -> Residue {
 }
 
 // Adds the sums to the residues, modulo the prime.
-pub inline fn add_sums(field: Field, edit residues: [Residue], sums: Row) {
+pub inline fn add_sums(reducer: Reducer, edit residues: [Residue], sums: Row) {
   require residues.size == lanes
 
-  reducer = Reducer(field)
   for k in 0..lanes {
     residues[k] = reducer.residue(sums[k] + to_double(residues[k]))
   }
@@ -110,7 +99,7 @@ pub const run = 8 * lanes
 
 // Adds `factor(i)` times `source(i)` to the sums, for each i below the count.
 pub inline fn add_multiples(
-  field: Field,
+  reducer: Reducer,
   edit sums: [Residue],
   count: Size,
   factor: fn(Size) -> F64,
@@ -130,6 +119,6 @@ pub inline fn add_multiples(
       }
     }
 
-    for row in 0..run / lanes { add_sums(field, edit sums.chunk(row, lanes), rows[row]) }
+    for row in 0..run / lanes { add_sums(reducer, edit sums.chunk(row, lanes), rows[row]) }
   }
 }

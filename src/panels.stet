@@ -1,0 +1,204 @@
+// One step of blocked elimination: choosing the pivots of a panel of rows, and taking multiples of
+// their columns away from the others, as a matrix product in tiles.
+import cpu/simd512
+import ./field { Field, Residue }
+import ./tiles { Reducer, Strip, lanes, tile_columns, tile_rows }
+
+pub const panel_rows = tile_rows
+
+// Some whole panels of a column, from row `top` down. It's zero above them.
+pub data Column { index: Size, top: Size, values: List<Residue> }
+
+// Makes a column whose last entries, above row `rows`, are these.
+pub fn Column.ending_with(index: Size, last: [Residue], rows: Size) -> Column {
+  start = rows - last.size
+  top = start - start % panel_rows
+  var values = List<Residue>()
+  values.reserve(rows.round_up(panel_rows) - top)
+  values.grow_to(start - top, 0)
+  values.extend(last)
+  values.grow_to(rows.round_up(panel_rows) - top, 0)
+  Column { index, top, values }
+}
+
+// Returns the entries of the panel that begins at this row.
+pub inline fn Column.panel(self, top: Size) -> [Residue] { @values[top - @top..][..panel_rows] }
+
+type Line = [F64; panel_rows]
+
+// Gauss-Jordan elimination on the rows of one panel, a column at a time.
+pub type Panel {
+  field: Field,
+
+  // The row operations so far, as a matrix by columns. It takes pivot i's column to unit vector i.
+  operations: Strip,
+  free_rows: List<Size>,  // those with no pivot, in order, which the operations put last
+}
+
+pub fn Panel.new(field: Field) -> Panel {
+  var operations: Strip = [[0.0; panel_rows]; panel_rows]
+  for row in 0..panel_rows { operations[row][row] = 1.0 }
+  Panel { field, operations, free_rows: List.filled_by(panel_rows, row => row) }
+}
+
+pub fn Panel.is_full(self) -> Bool { @free_rows.is_empty() }
+
+// Makes a pivot of a column's entries and returns its row, unless they depend on earlier pivots'.
+pub simd fn Panel.offer(edit self, entries: [Residue]) -> Size? {
+  require entries.size == panel_rows
+
+  simd512.enable()
+  if is_zero(entries) { return none }
+
+  reducer = Reducer(@field)
+  var line: Line = [0.0; panel_rows]
+  for step, entry in entries {
+    factor = tiles.to_double(entry)
+    for k in 0..panel_rows { line[k] = @operations[step][k].mul_add(factor, line[k]) }
+  }
+
+  var nonzero: u32 = 0
+  for k in 0..panel_rows { line[k] = reducer.centered(line[k]) }
+  var reduced = [u32(0); panel_rows]
+  for k in 0..panel_rows { reduced[k] = reducer.residue(line[k]) }
+  for k in 0..panel_rows {
+    nonzero |= if reduced[k] != 0 { u32(1) << k } else { 0 }
+  }
+
+  rank = panel_rows - @free_rows.size
+  if u64(nonzero) >> rank == 0 { return none }
+
+  place = rank + (u64(nonzero) >> rank).trailing_zeros()
+  inverse = tiles.to_double(@field.inverse(reduced[place]) else panic("a pivot isn't zero"))
+
+  // Adding these multiples of the pivot's row clears the other rows, and scales its own.
+  for k in 0..panel_rows {
+    line[k] = reducer.centered(((if k == place { 1.0 } else { 0.0 }) - line[k]) * inverse)
+  }
+
+  for edit column in @operations {
+    factor = column[place]
+    if factor == 0.0 { continue }
+    for k in 0..panel_rows {
+      column[k] = reducer.centered(line[k].mul_add(factor, column[k]))
+    }
+  }
+
+  for row in reverse rank..place {
+    for edit column in @operations { column.swap(row, row + 1) }
+  }
+
+  @free_rows.remove(place - rank)
+}
+
+inline fn is_zero(entries: [Residue]) -> Bool {
+  require entries.size == panel_rows
+
+  var bits: u32 = 0
+  for k in 0..panel_rows { bits |= entries[k] }
+  bits == 0
+}
+
+// In the panel at `top`, each target is a sum of multiples of the pivots. This takes that sum away
+// from the rows below, and puts the multiples in place of the target's entries in the panel.
+pub fn Panel.clear(self, top: Size, pivots: [Column], edit targets: [Column]) {
+  first = pivots.first() else return
+  below = Rows { from: top + panel_rows, to: first.top + first.values.size }
+  targets.parallel_chunks(band_columns(targets.size), (_, edit band) => {
+    @find_multiples(top, edit band)
+    subtract_in_band(@field, top, pivots, below, edit band)
+  })
+}
+
+// Takes multiples of the pivots away from the targets' rows above the panel, which holds them.
+pub fn substitute_back(field: Field, top: Size, pivots: [Column], edit targets: [Column]) {
+  above = Rows { from: pivots.map(pivot => pivot.top).min() else return, to: top }
+  targets.parallel_chunks(band_columns(targets.size), (_, edit band) => {
+    subtract_in_band(field, top, pivots, above, edit band)
+  })
+}
+
+data Rows { from: Size, to: Size }
+
+// One core updates a band of columns. Each band reads all of the pivots, so it mustn't be narrow.
+fn band_columns(columns: Size) -> Size {
+  if columns <= 64 { return 64 }
+  columns.ceil_div(columns.ceil_div(96).round_up(4)).round_up(tile_columns)
+}
+
+simd fn Panel.find_multiples(self, top: Size, edit band: [Column]) {
+  simd512.enable()
+  reducer = Reducer(@field)
+  for edit column in band {
+    edit entries = column.values[top - column.top..][..panel_rows]
+    if is_zero(entries) { continue }
+
+    var line: Line = [0.0; panel_rows]
+    for step, entry in entries {
+      factor = tiles.to_double(entry)
+      for k in 0..panel_rows { line[k] = @operations[step][k].mul_add(factor, line[k]) }
+    }
+
+    for k in 0..panel_rows { entries[k] = reducer.residue(line[k]) }
+  }
+}
+
+// A band has too many columns for the processor to see that each is read in order.
+inline fn Column.prefetch_below(self, row: Size) {
+  @values.prefetch(row - @top + 2 * tile_rows)
+  @values.prefetch(row - @top + 2 * tile_rows + tile_rows / 2)
+}
+
+simd fn subtract_in_band(
+  field: Field,
+  top: Size,
+  pivots: [Column],
+  rows: Rows,
+  edit band: [Column],
+) {
+  require pivots.size <= panel_rows
+
+  simd512.enable()
+  var changing = List<Size>()
+  for index, column in band {
+    if not is_zero(column.panel(top)) { changing.push(index) }
+  }
+
+  if changing.is_empty() { return }
+
+  var factors = List.filled(changing.size.round_up(tile_columns), [0.0; panel_rows])
+  for place, index in changing {
+    multiples = band[index].panel(top)
+    for k in 0..panel_rows { factors[place][k] = -tiles.to_double(multiples[k]) }
+  }
+
+  reducer = Reducer(field)
+  var strip = List.filled(pivots.size, [0.0; tile_rows])
+  var sums = List.filled(tile_columns, [0.0; tile_rows])
+  for row in rows.from..rows.to by tile_rows {
+    for step, pivot in pivots {
+      if row < pivot.top { continue }
+
+      entries = pivot.panel(row)
+      pivot.prefetch_below(row)
+      for k in 0..tile_rows { strip[step][k] = tiles.to_double(entries[k]) }
+    }
+
+    for left in 0..changing.size by tile_columns {
+      tile = changing[left..].first_items(tile_columns)
+      tiles.multiply(pivots.size, strip, factors[left..left + tile_columns], (place, at, part) => {
+        for k in 0..lanes { sums[place][at + k] = part[k] }
+      })
+
+      for place, index in tile {
+        edit column = band[index]
+        column.prefetch_below(row)
+        edit entries = column.values[row - column.top..][..tile_rows]
+        line = sums[place]
+        for k in 0..tile_rows {
+          entries[k] = reducer.residue(line[k] + tiles.to_double(entries[k]))
+        }
+      }
+    }
+  }
+}
