@@ -21,6 +21,19 @@ pub data Reduced {
 
 pub fn Reduced.rank(self) -> Size { @pivots.size }
 
+// Returns the reduced form at once if no two columns begin in the same row. Column i's first entry
+// that isn't zero has to be in row `starts[i]`, if it has one.
+pub fn of_staircase(rows: Size, starts: [Size]) -> Reduced? {
+  var is_taken = List.filled(rows, false), pivots = List<Size>(), zeros = List<Size>()
+  for index, start in starts {
+    if start < rows and replace(edit is_taken[start], true) { return none }
+    if start < rows { pivots.push(index) } else { zeros.push(index) }
+  }
+
+  dependents = zeros.map(index => Dependent { index, multiples: List.filled(pivots.size, 0) })
+  Reduced { pivots, dependents, rows_needed: pivots.map(index => starts[index] + 1).max() else 0 }
+}
+
 // Column i is zero above row `starts[i]`. `build` returns the rest of each column that it's asked
 // for, and is asked for a few at a time, in order.
 pub fn reduce(

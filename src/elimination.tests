@@ -8,9 +8,12 @@ data Matrix { pivots: List<Size>, columns: List<Entries> }
 
 fn reduce_columns(prime: Int, height: Size, columns: [Entries]) -> Reduced {
   starts = columns.map(column => series.start_of(column))
-  reduce(Field(prime), height, starts, indexes => {
+  reduced = reduce(Field(prime), height, starts, indexes => {
     indexes.map(index => Column.ending_with(index, columns[index][starts[index]..], height))
   })
+
+  if of_staircase(height, starts) is some(at_once) { expect at_once == reduced }
+  reduced
 }
 
 fn blocked_reduce(prime: Int, height: Size, columns: [Entries]) -> Matrix {

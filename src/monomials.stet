@@ -1,7 +1,4 @@
 // Products of the searched series, and the order in which they're tried.
-import parallel
-import ./field { Field }
-import ./series { Series }
 
 // A product, as the sorted positions of its factors among the searched series.
 pub type Monomial { pub readonly degree: Size, pub readonly factors: List<Size> }
@@ -96,36 +93,4 @@ pub fn next_degree(level: [Monomial], series_count: Size) -> List<Monomial> {
   }
 
   next
-}
-
-// Returns the first `size` coefficients of each of the monomials, which have to be in order.
-pub fn multiply_out(
-  field: Field,
-  searched: [Series],
-  monomials: [Monomial],
-  size: Size,
-) -> List<Series> {
-  require monomials.is_sorted(), searched.all(each => each.size >= size)
-
-  // Each product is one multiplication away from its prefix, so a degree needs only the one below.
-  var products = List<Series>(), below = Map<List<Size>, Series>()
-  top = monomials.last()?.degree else 0
-  for degree in 0..=top {
-    rest = monomials[products.size..]
-    prefixes = Set.of(rest.map(monomial => copy monomial.factors[..degree])).keys()
-    built = parallel.map(prefixes, prefix => {
-      last = prefix.last() else return series.constant(1, size)
-      shorter = below.get(prefix[..degree - 1]) else panic("a prefix's prefix has been built")
-      series.multiply(field, shorter, searched[last])
-    })
-
-    below.clear()
-    for index, product in take built { below[prefixes[index]] = product }
-    for monomial in rest {
-      if monomial.degree > degree { break }
-      products.push(below.get(monomial.factors) else panic("a monomial is its own prefix"))
-    }
-  }
-
-  products
 }

@@ -39,10 +39,3 @@ test "keys never contradict the order" (a: List<Factor>, b: List<Factor>) {
 
 expect Monomial([1, 0, 0]).show(["E4", "E6"]) == "E4^2*E6"
 expect Monomial([]).show(["E4"]) == "1"
-
-test "a product is built even if its prefixes weren't asked for" {
-  searched: List<Series> = [[1, 1, 0, 0, 0], [0, 2, 0, 0, 0]]
-  monomials = [Monomial([]), Monomial([1]), Monomial([0, 0, 0]), Monomial([0, 1, 1])]
-  expect multiply_out(Field(101), searched, monomials, 4)
-    == [[1, 0, 0, 0], [0, 2, 0, 0], [1, 3, 3, 1], [0, 0, 4, 4]]
-}

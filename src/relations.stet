@@ -1,9 +1,12 @@
 // Finds and tests relations among products of series, modulo one prime.
-import ./elimination
+import parallel
+import ./elimination { Reduced }
 import ./field { Field, Residue }
 import ./monomials { Monomial }
 import ./panels { Column }
+import ./products { Products, Recipes }
 import ./series { Series }
+import ./tiles { Reducer, run }
 
 pub data Term { monomial: Monomial, coefficient: Residue }
 
@@ -16,11 +19,9 @@ pub data Mismatch { lead: Monomial, exponent: Size }
 // Returns a relation for each product that depends on earlier ones in its first `size`
 // coefficients, unless it's a multiple of another such product.
 pub fn find(field: Field, searched: [Series], products: [Monomial], size: Size) -> List<Relation> {
-  columns = monomials.multiply_out(field, searched, products, size)
-  starts = columns.map(column => series.start_of(column))
-  reduced = elimination.reduce(field, size, starts, indexes => {
-    indexes.map(index => Column.ending_with(index, columns[index][starts[index]..], size))
-  })
+  var recipes = Recipes()
+  numbers = products.map(product => recipes.add(product))
+  reduced = reduce_products(field, searched, recipes, numbers, size)
 
   var relations = List<Relation>(), leads = List<Monomial>()
   for dependent in reduced.dependents {
@@ -40,15 +41,46 @@ pub fn find(field: Field, searched: [Series], products: [Monomial], size: Size) 
   relations
 }
 
-// Returns every monomial that appears in the relations, in order.
-pub fn support(relations: [Relation]) -> List<Monomial> {
-  var all = Set<Monomial>()
-  for relation in relations {
-    all.add(relation.lead)
-    for term in relation.terms { all.add(term.monomial) }
+// Reduces the matrix whose columns are the first `size` coefficients of these steps.
+pub fn reduce_products(
+  field: Field,
+  searched: [Series],
+  recipes: Recipes,
+  numbers: [Size],
+  size: Size,
+) -> Reduced {
+  all_starts = recipes.starts(searched, size)
+  starts = numbers.map(number => all_starts[number])
+  if elimination.of_staircase(size, starts) is some(reduced) { return reduced }
+
+  source = Products(field, recipes, searched, size)
+  elimination.reduce(field, size, starts, indexes => {
+    var columns = List<Column>()
+    for batch in indexes.chunks(128) {
+      for at, body in source.build(searched, batch.map(index => numbers[index])) {
+        columns.push(Column.ending_with(batch[at], body, size))
+      }
+    }
+
+    columns
+  })
+}
+
+// Sorts the relations' positions into groups that share no monomial, such as those of each weight.
+pub fn groups(relations: [Relation]) -> List<List<Size>> {
+  var parents = List.filled_by(relations.size, index => index), users = Map<Monomial, Size>()
+  for index, relation in relations {
+    for term in relation.terms {
+      var other = copy users.get_or_insert(term.monomial, index)
+      while other != index { other = replace(edit parents[other], index) }
+    }
   }
 
-  all.keys().sorted()
+  for index in reverse 0..parents.size { parents[index] = parents[parents[index]] }
+
+  var members = Map<Size, List<Size>>()
+  for index, root in parents { members.get_or_insert(root, []).push(index) }
+  members.values()
 }
 
 // Tests the relations on their first `size` coefficients, and returns the earliest mismatch.
@@ -58,20 +90,94 @@ pub fn first_mismatch(
   relations: [Relation],
   size: Size,
 ) -> Mismatch? {
-  products = support(relations)
-  columns = monomials.multiply_out(field, searched, products, size)
-  column_of = Map.of_pairs(List.filled_by(products.size, index => (products[index], index)))
-  mismatches = relations.filter_map(relation => {
-    lead = columns[column_of.get(relation.lead) else panic("a lead is in the support")]
-    parts = relation.terms.map(term => Part {
-      coefficient: term.coefficient,
-      values: columns[column_of.get(term.monomial) else panic("a term is in the support")],
+  var failures = List<(Size, Size)>()
+  for group in groups(relations) {
+    for at, difference in first_differences(field, searched, relations, group, size) {
+      if difference is some(exponent) { failures.push((exponent, group[at])) }
+    }
+  }
+
+  (exponent, index) = try failures.min()
+  Mismatch { lead: relations[index].lead, exponent }
+}
+
+// A multiple of the product that a step builds.
+data Scaled { coefficient: Residue, number: Size }
+
+// A relation's right side is its terms, and then each tail times a sum of heads.
+data Sides { lead: Size, terms: List<Scaled>, factored: List<(Size, List<Scaled>)> }
+
+// Relations in a group share products. One by itself does better to take out common factors.
+fn sides_of(relation: Relation, is_alone: Bool, edit recipes: Recipes) -> Sides {
+  var by_tail = Map<Size, List<Scaled>>()
+  for term in relation.terms {
+    (head, tail) = recipes.split(term.monomial)
+    by_tail.get_or_insert(tail, []).push(Scaled { coefficient: term.coefficient, number: head })
+  }
+
+  var sides = Sides { lead: recipes.add(relation.lead), terms: [], factored: [] }
+  for tail, heads in by_tail {
+    if is_alone and heads.size > 1 {
+      sides.factored.push((tail, heads))
+    } else {
+      for head in heads {
+        sides.terms.push(Scaled { ..head, number: recipes.join(head.number, tail) })
+      }
+    }
+  }
+
+  sides
+}
+
+fn first_differences(
+  field: Field,
+  searched: [Series],
+  relations: [Relation],
+  group: [Size],
+  size: Size,
+) -> List<Size?> {
+  var recipes = Recipes(), wanted = Set<Size>()
+  all_sides = group.map(index => sides_of(relations[index], group.size == 1, edit recipes))
+  for sides in all_sides {
+    wanted.add(sides.lead)
+    for term in sides.terms { wanted.add(term.number) }
+    for (tail, heads) in sides.factored {
+      wanted.add(tail)
+      for head in heads { wanted.add(head.number) }
+    }
+  }
+
+  columns = whole_columns(field, searched, recipes, wanted.keys().sorted(), size)
+  parallel.map(all_sides, sides => {
+    factored = parallel.map(sides.factored, ((tail, heads)) => {
+      series.multiply(field, add_up(field, parts_of(heads, columns), size), columns[tail])
     })
 
-    Mismatch { lead: relation.lead, exponent: try first_difference(field, lead, parts) }
+    var right = parts_of(sides.terms, columns)
+    for values in factored { right.push(Part { coefficient: 1, values }) }
+    first_difference(field, columns[sides.lead], right)
   })
+}
 
-  mismatches.min_by(mismatch => mismatch.exponent)
+// Returns the coefficients of the wanted steps, each at its step's number.
+fn whole_columns(
+  field: Field,
+  searched: [Series],
+  recipes: Recipes,
+  wanted: [Size],
+  size: Size,
+) -> List<Series> {
+  source = Products(field, recipes, searched, size)
+  var columns = List.filled(source.starts.size, Series())
+  for at, body in take source.build(searched, wanted) {
+    columns[wanted[at]] = series.with_zeros_before(body, size)
+  }
+
+  columns
+}
+
+fn parts_of(terms: [Scaled], columns: [Series]) -> List<Part> {
+  terms.map(term => Part { coefficient: term.coefficient, values: columns[term.number] })
 }
 
 data Part { coefficient: Residue, values: [Residue] }
@@ -80,20 +186,58 @@ spec fn agrees_at(prime: Int, left: [Residue], right: [Part], n: Int) -> Bool {
   right.sum(part => Int(part.coefficient) * (part.values.get(n) else 0)) % prime == left[n]
 }
 
-// Adds up the right side in whole numbers, apart from the elimination whose answer it's checking.
+fn is_reduced(field: Field, values: [Residue]) -> Bool { values.all(value => value < field.prime) }
+
+// Adds up the right side afresh, apart from the elimination whose answer it's checking.
 fn first_difference(field: Field, left: [Residue], right: [Part]) -> Size? {
   require right.all(part => part.values.size == left.size)
-  claim if result is none {
-    every n in 0..left.size { agrees_at(field.prime, left, right, n) }
+  tested claim if right.all(
+    part => part.coefficient < field.prime and is_reduced(field, part.values)
+  ) {
+    match result {
+      none => every n in 0..left.size { agrees_at(field.prime, left, right, n) }
+      some(n) => n < left.size and not agrees_at(field.prime, left, right, n)
+    }
   }
 
-  claim if result is some(n) { n < left.size and not agrees_at(field.prime, left, right, n) }
+  total = add_up(field, right, left.size)
+  if total == left { return none }
 
-  for n in 0..left.size {
-    var total = i128(0)
-    for part in right { total += i128(Int(part.coefficient) * Int(part.values[n])) }
-    if total % i128(field.prime) != i128(left[n]) { return n }
+  var n: Size = 0
+  while total[n] == left[n] { n += 1 }
+  n
+}
+
+simd fn add_up(field: Field, parts: [Part], size: Size) -> Series {
+  reducer = Reducer(field)
+  whole = size - size % run
+  var total = series.constant(0, size)
+  for at in 0..whole by run {
+    tiles.add_multiples(
+      reducer,
+      edit total[at..at + run],
+      parts.size,
+      i => tiles.to_double(parts[i].coefficient),
+      i => parts[i].values[at..],
+    )
   }
 
-  none
+  for part in parts {
+    for n in whole..size {
+      total[n] = field.of(Int(part.coefficient) * part.values[n] + total[n])
+    }
+  }
+
+  total
+}
+
+// Returns every monomial that appears in the relations, in order.
+pub fn support(relations: [Relation]) -> List<Monomial> {
+  var all = Set<Monomial>()
+  for relation in relations {
+    all.add(relation.lead)
+    for term in relation.terms { all.add(term.monomial) }
+  }
+
+  all.keys().sorted()
 }

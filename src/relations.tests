@@ -27,3 +27,18 @@ test "the earliest mismatch is reported, whichever relation has it" {
   relations = [equality([2], [1]), equality([0, 0], [0])]
   expect first_mismatch(Field(101), searched, relations, 8)?.exponent == 1
 }
+
+test "relations are grouped if a chain of shared terms links them" {
+  both = Relation { lead: Monomial([7]), terms: equality([], [0]).terms + equality([], [1]).terms }
+  expect groups([equality([4], [0]), equality([5], [2]), equality([6], [1]), both])
+    == [[0, 2, 3], [1]]
+}
+
+test "a sum of many parts is compared at every place" (size: u8, count: u8, changed: u8) {
+  field = Field(8_388_593)
+  values = List.filled_by(size, n => field.of(-1 - n))
+  right = List.filled(count, Part { coefficient: field.of(-1), values })
+  left = List.filled_by(size, n => field.of(Int(count) * (n + 1) + Int(n == changed)))
+  expect first_difference(field, left, right)
+    == if changed < size { some(Size(changed)) } else { none }
+}

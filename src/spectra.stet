@@ -22,7 +22,8 @@ type Block = [List<Cell>; 2]
 // A series that's ready to be multiplied.
 pub type Spectrum { blocks: List<Block> }
 
-const longest_whole = 16_384
+// A series is only cut into blocks if it's longer than this.
+pub const longest_whole = 16_384
 const most_blocks = 8
 
 // Percival's bound on the error in a coefficient is the product of the operands' Euclidean norms,
