@@ -1,12 +1,12 @@
 // Finds and tests relations among products of series, modulo one prime.
 import parallel
+import cpu/simd512
 import ./elimination { Reduced }
 import ./field { Field, Residue }
 import ./monomials { Monomial }
 import ./panels { Column }
 import ./products { Products, Recipes }
 import ./series { Series }
-import ./tiles { Reducer, run }
 
 pub data Term { monomial: Monomial, coefficient: Residue }
 
@@ -182,23 +182,19 @@ fn parts_of(terms: [Scaled], columns: [Series]) -> List<Part> {
 
 data Part { coefficient: Residue, values: [Residue] }
 
-spec fn agrees_at(prime: Int, left: [Residue], right: [Part], n: Int) -> Bool {
-  right.sum(part => Int(part.coefficient) * (part.values.get(n) else 0)) % prime == left[n]
+spec fn sum_at(parts: [Part], n: Int) -> Int {
+  parts.sum(part => Int(part.coefficient) * (part.values.get(n) else 0))
 }
 
-fn is_reduced(field: Field, values: [Residue]) -> Bool { values.all(value => value < field.prime) }
+spec fn agrees_at(prime: Int, left: [Residue], right: [Part], n: Int) -> Bool {
+  sum_at(right, n) % prime == left[n]
+}
 
 // Adds up the right side afresh, apart from the elimination whose answer it's checking.
 fn first_difference(field: Field, left: [Residue], right: [Part]) -> Size? {
   require right.all(part => part.values.size == left.size)
-  tested claim if right.all(
-    part => part.coefficient < field.prime and is_reduced(field, part.values)
-  ) {
-    match result {
-      none => every n in 0..left.size { agrees_at(field.prime, left, right, n) }
-      some(n) => n < left.size and not agrees_at(field.prime, left, right, n)
-    }
-  }
+  claim every n in 0..(result else left.size) { agrees_at(field.prime, left, right, n) }
+  claim if result is some(n) { n < left.size and not agrees_at(field.prime, left, right, n) }
 
   total = add_up(field, right, left.size)
   if total == left { return none }
@@ -208,27 +204,83 @@ fn first_difference(field: Field, left: [Residue], right: [Part]) -> Size? {
   n
 }
 
-simd fn add_up(field: Field, parts: [Part], size: Size) -> Series {
-  reducer = Reducer(field)
-  whole = size - size % run
-  var total = series.constant(0, size)
-  for at in 0..whole by run {
-    tiles.add_multiples(
-      reducer,
-      edit total[at..at + run],
-      parts.size,
-      i => tiles.to_double(parts[i].coefficient),
-      i => parts[i].values[at..],
-    )
-  }
+// This many sums are added up together, so that they stay in the cache.
+const stretch = 1024
 
-  for part in parts {
-    for n in whole..size {
-      total[n] = field.of(Int(part.coefficient) * part.values[n] + total[n])
-    }
+// A u64 has room for a remainder and this many products of a remainder and a u32.
+const most_products = 256
+
+// Works in whole numbers, where the search works in doubles, so that it's proved for any values.
+fn add_up(field: Field, parts: [Part], size: Size) -> Series {
+  require parts.all(part => part.values.size == size)
+  claim result.size == size
+  claim every n in 0..size { result[n] == sum_at(parts, n) % field.prime }
+
+  var total = Series()
+  total.reserve(size)
+  while total.size < size {
+    invariant total.size <= size
+    invariant every n in 0..total.size { total[n] == sum_at(parts, n) % field.prime }
+
+    total.append(add_up_stretch(field, parts, total.size, min(stretch, size - total.size)))
   }
 
   total
+}
+
+fn add_up_stretch(field: Field, parts: [Part], from: Size, size: Size) -> Series {
+  claim result.size == size
+  claim every k in 0..size { result[k] == sum_at(parts, from + k) % field.prime }
+
+  prime = u64(field.prime)
+  var sums = List.filled(size, u64(0)), products = 0
+  for done, part in parts {
+    invariant sums.size == size and 0 <= products <= most_products
+    invariant every k in 0..size { sums[k] <= (products + 1) << 55 }
+    invariant every k in 0..size { sums[k] % prime == sum_at(parts[..done], from + k) % prime }
+
+    if products == most_products {
+      for edit sum in sums { sum %= prime }
+      products = 0
+    }
+
+    spec before = sums
+    add_multiple(edit sums, field.of(part.coefficient), part.values[from..from + size])
+    products += 1
+    prove every k in 0..size {
+      sums[k] % prime == sum_at(parts[..done + 1], from + k) % prime
+    } by {
+      prove sum_at(parts[..done + 1], from + k)
+        == sum_at(parts[..done], from + k) + Int(part.coefficient) * part.values[from + k]
+      same_remainders(
+        before[k],
+        sum_at(parts[..done], from + k),
+        part.coefficient % prime,
+        part.coefficient,
+        part.values[from + k],
+        part.values[from + k],
+        prime,
+      )
+    }
+  }
+
+  sums.map(sum => u32(sum % prime))
+}
+
+proof fn same_remainders(a: Int, x: Int, b: Int, y: Int, c: Int, z: Int, prime: Int) {
+  require prime > 0, a >= 0, b >= 0, c >= 0, x >= 0, y >= 0, z >= 0
+  require a % prime == x % prime, b % prime == y % prime, c % prime == z % prime
+  claim (a + b * c) % prime == (x + y * z) % prime
+}
+
+simd fn add_multiple(edit sums: [u64], factor: u32, values: [u32]) {
+  require values.size == sums.size
+  proved require factor < field.prime_limit and every sum in sums { sum <= most_products << 55 }
+  claim every k in 0..sums.size { sums[k] == (old sums)[k] + Int(factor) * values[k] }
+  claim every k in 0..sums.size { sums[k] <= (old sums)[k] + (1 << 55) }
+
+  simd512.enable()
+  for k in 0..sums.size { sums[k] = sums[k] +% u64(factor) *% u64(values[k]) }
 }
 
 // Returns every monomial that appears in the relations, in order.

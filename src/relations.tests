@@ -42,3 +42,12 @@ test "a sum of many parts is compared at every place" (size: u8, count: u8, chan
   expect first_difference(field, left, right)
     == if changed < size { some(Size(changed)) } else { none }
 }
+
+test "a sum of the largest values doesn't wrap, however many parts and places it has" {
+  (field, largest) = (Field(8_388_593), u32.max_value())
+  (count, size) = each((3 * most_products + 1, 9), (3, 2 * stretch + 1))
+  coefficient = each(field.of(-1), largest)
+  values = List.filled_by(size, n => largest - u32(n))
+  expect add_up(field, List.filled(count, Part { coefficient, values }), size)
+    == values.map(value => field.multiply(field.of(count * Int(coefficient)), field.of(value)))
+}
