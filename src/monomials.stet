@@ -15,6 +15,21 @@ pub fn Monomial.new(take factors: List<Size>) -> Monomial {
 
 pub fn Monomial.times(self, other: Monomial) -> Monomial { Monomial(@factors + other.factors) }
 
+// The tail is the power of the last series, and the head is the rest.
+pub fn Monomial.head(self) -> Monomial {
+  Monomial { degree: @tail_start(), factors: @factors[..@tail_start()] }
+}
+
+pub fn Monomial.tail(self) -> Monomial {
+  factors = @factors[@tail_start()..]
+  Monomial { degree: factors.size, factors }
+}
+
+fn Monomial.tail_start(self) -> Size {
+  last = @factors.last() else return 0
+  @factors.partition_point(factor => factor < last)
+}
+
 pub fn Monomial.divides(self, other: Monomial) -> Bool {
   var matched = 0
   for factor in other.factors {

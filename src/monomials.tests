@@ -39,3 +39,8 @@ test "keys never contradict the order" (a: List<Factor>, b: List<Factor>) {
 
 expect Monomial([1, 0, 0]).show(["E4", "E6"]) == "E4^2*E6"
 expect Monomial([]).show(["E4"]) == "1"
+
+test "a tail is the power of the last series" {
+  (head, tail) = (Monomial(each([], [0], [0, 0, 1])), Monomial(each([2], [2, 2, 2])))
+  expect head.times(tail).head() == head and head.times(tail).tail() == tail
+}

@@ -22,24 +22,18 @@ pub type Recipes {
 pub fn Recipes.new() -> Recipes { Recipes {} }
 
 pub fn Recipes.add(edit self, monomial: Monomial) -> Size {
-  (head, tail) = @split(monomial)
-  @join(head, tail)
-}
-
-// Adds a monomial's head and tail, without their product.
-pub fn Recipes.split(edit self, monomial: Monomial) -> (Size, Size) {
-  var head: Size = 0, tail: Size = 0, rest = monomial.factors[..]
+  var number: Size = 0, rest = monomial.factors[..]
   while not rest.is_empty() {
     exponent = rest.find_where(factor => factor != rest[0]) else rest.size
-    head = @join(head, tail)
     tail = @power(rest[0], exponent)
+    number = @join(number, tail)
     rest = rest[exponent..]
   }
 
-  (head, tail)
+  number
 }
 
-pub fn Recipes.join(edit self, head: Size, tail: Size) -> Size {
+fn Recipes.join(edit self, head: Size, tail: Size) -> Size {
   if head == 0 { return tail }
   if @pairs.get((head, tail)) is some(number) { return number }
 
@@ -172,4 +166,19 @@ fn Products.build_alike(self, searched: [Series], numbers: [Size]) -> List<Serie
     if latest?.0 != head { latest = (head, @plan.transform(a.body)) }
     @plan.multiply((latest else panic("it was just set")).1, spectrum, rest)
   })
+}
+
+// The coefficients of some monomials.
+pub type Columns = Map<Monomial, Series>
+
+// Returns the first `size` coefficients of each. It's quickest if they're in order.
+pub fn multiply_out(field: Field, searched: [Series], wanted: [Monomial], size: Size) -> Columns {
+  var recipes = Recipes(), columns = Columns()
+  numbers = wanted.map(monomial => recipes.add(monomial))
+  source = Products(field, recipes, searched, size)
+  for at, body in take source.build(searched, numbers) {
+    columns[wanted[at]] = series.with_zeros_before(body, size)
+  }
+
+  columns
 }

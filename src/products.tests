@@ -1,16 +1,9 @@
 import random
 
-fn multiply_out(field: Field, searched: [Series], all: [Monomial], size: Size) -> List<Series> {
-  var recipes = Recipes()
-  numbers = all.map(monomial => recipes.add(monomial))
-  built = Products(field, recipes, searched, size).build(searched, numbers)
-  built.map(body => series.with_zeros_before(body, size))
-}
-
 test "a product is built even if its prefixes weren't asked for" {
   searched: List<Series> = [[1, 1, 0, 0, 0], [0, 2, 0, 0, 0]]
   all = [Monomial([]), Monomial([1]), Monomial([0, 0, 0]), Monomial([0, 1, 1])]
-  expect multiply_out(Field(101), searched, all, 4)
+  expect multiply_out(Field(101), searched, all, 4).values()
     == [[1, 0, 0, 0], [0, 2, 0, 0], [1, 3, 3, 1], [0, 0, 4, 4]]
 }
 
@@ -27,9 +20,10 @@ test "products equal their factors multiplied one by one" (seed: u64) {
   })
 
   all = List.filled_by(14, _ => Monomial(List.filled_by(rng.below(6), _ => rng.below(3))))
-  for index, built in multiply_out(field, searched, all, size) {
+  columns = multiply_out(field, searched, all, size)
+  for monomial in all {
     var plain = series.constant(1, size)
-    for factor in all[index].factors { plain = series.multiply(field, plain, searched[factor]) }
-    expect built == plain
+    for factor in monomial.factors { plain = series.multiply(field, plain, searched[factor]) }
+    expect columns[monomial] == plain
   }
 }

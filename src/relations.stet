@@ -5,7 +5,7 @@ import ./elimination { Reduced }
 import ./field { Field, Residue }
 import ./monomials { Monomial }
 import ./panels { Column }
-import ./products { Products, Recipes }
+import ./products { Columns, Products, Recipes }
 import ./series { Series }
 
 pub data Term { monomial: Monomial, coefficient: Residue }
@@ -101,34 +101,7 @@ pub fn first_mismatch(
   Mismatch { lead: relations[index].lead, exponent }
 }
 
-// A multiple of the product that a step builds.
-data Scaled { coefficient: Residue, number: Size }
-
-// A relation's right side is its terms, and then each tail times a sum of heads.
-data Sides { lead: Size, terms: List<Scaled>, factored: List<(Size, List<Scaled>)> }
-
 // Relations in a group share products. One by itself does better to take out common factors.
-fn sides_of(relation: Relation, is_alone: Bool, edit recipes: Recipes) -> Sides {
-  var by_tail = Map<Size, List<Scaled>>()
-  for term in relation.terms {
-    (head, tail) = recipes.split(term.monomial)
-    by_tail.get_or_insert(tail, []).push(Scaled { coefficient: term.coefficient, number: head })
-  }
-
-  var sides = Sides { lead: recipes.add(relation.lead), terms: [], factored: [] }
-  for tail, heads in by_tail {
-    if is_alone and heads.size > 1 {
-      sides.factored.push((tail, heads))
-    } else {
-      for head in heads {
-        sides.terms.push(Scaled { ..head, number: recipes.join(head.number, tail) })
-      }
-    }
-  }
-
-  sides
-}
-
 fn first_differences(
   field: Field,
   searched: [Series],
@@ -136,48 +109,66 @@ fn first_differences(
   group: [Size],
   size: Size,
 ) -> List<Size?> {
-  var recipes = Recipes(), wanted = Set<Size>()
-  all_sides = group.map(index => sides_of(relations[index], group.size == 1, edit recipes))
-  for sides in all_sides {
-    wanted.add(sides.lead)
-    for term in sides.terms { wanted.add(term.number) }
-    for (tail, heads) in sides.factored {
-      wanted.add(tail)
-      for head in heads { wanted.add(head.number) }
-    }
+  if group.size == 1 {
+    return [factored_difference(field, searched, relations[group[0]], size)]
   }
 
-  columns = whole_columns(field, searched, recipes, wanted.keys().sorted(), size)
-  parallel.map(all_sides, sides => {
-    factored = parallel.map(sides.factored, ((tail, heads)) => {
-      series.multiply(field, add_up(field, parts_of(heads, columns), size), columns[tail])
-    })
-
-    var right = parts_of(sides.terms, columns)
-    for values in factored { right.push(Part { coefficient: 1, values }) }
-    first_difference(field, columns[sides.lead], right)
+  var wanted = Set<Monomial>()
+  for index in group { relations[index].list_monomials(edit wanted) }
+  columns = products.multiply_out(field, searched, wanted.keys().sorted(), size)
+  parallel.map(group, index => {
+    relation = relations[index]
+    first_difference(field, columns[relation.lead], parts_of(relation.terms, columns))
   })
 }
 
-// Returns the coefficients of the wanted steps, each at its step's number.
-fn whole_columns(
-  field: Field,
-  searched: [Series],
-  recipes: Recipes,
-  wanted: [Size],
-  size: Size,
-) -> List<Series> {
-  source = Products(field, recipes, searched, size)
-  var columns = List.filled(source.starts.size, Series())
-  for at, body in take source.build(searched, wanted) {
-    columns[wanted[at]] = series.with_zeros_before(body, size)
+// The tail times the sum of the heads.
+data Bracket { tail: Monomial, heads: List<Term> }
+
+// The sum of the terms and the brackets.
+data Factored { terms: List<Term> = [], brackets: List<Bracket> = [] }
+
+fn factor(terms: [Term]) -> Factored {
+  var factored = Factored {}
+  for tail, alike in terms.group_by(term => term.monomial.tail()) {
+    if alike.size == 1 {
+      factored.terms.push(alike[0])
+    } else {
+      heads = alike.map(term => Term { ..term, monomial: term.monomial.head() })
+      factored.brackets.push(Bracket { tail, heads })
+    }
   }
 
-  columns
+  factored
 }
 
-fn parts_of(terms: [Scaled], columns: [Series]) -> List<Part> {
-  terms.map(term => Part { coefficient: term.coefficient, values: columns[term.number] })
+fn Factored.monomials(self, lead: Monomial) -> List<Monomial> {
+  var all = Set.of([lead])
+  for term in @terms { all.add(term.monomial) }
+  for bracket in @brackets {
+    all.add(bracket.tail)
+    for head in bracket.heads { all.add(head.monomial) }
+  }
+
+  all.keys().sorted()
+}
+
+fn factored_difference(field: Field, searched: [Series], relation: Relation, size: Size) -> Size? {
+  factored = factor(relation.terms)
+  columns = products.multiply_out(field, searched, factored.monomials(relation.lead), size)
+  brackets = parallel.map(factored.brackets, bracket => expand(field, bracket, columns, size))
+  right =
+    parts_of(factored.terms, columns) + brackets.map(values => Part { coefficient: 1, values })
+  first_difference(field, columns[relation.lead], right)
+}
+
+fn expand(field: Field, bracket: Bracket, columns: Columns, size: Size) -> Series {
+  sum = add_up(field, parts_of(bracket.heads, columns), size)
+  series.multiply(field, sum, columns[bracket.tail])
+}
+
+fn parts_of(terms: [Term], columns: Columns) -> List<Part> {
+  terms.map(term => Part { coefficient: term.coefficient, values: columns[term.monomial] })
 }
 
 data Part { coefficient: Residue, values: [Residue] }
@@ -286,10 +277,11 @@ simd fn add_multiple(edit sums: [u64], factor: u32, values: [u32]) {
 // Returns every monomial that appears in the relations, in order.
 pub fn support(relations: [Relation]) -> List<Monomial> {
   var all = Set<Monomial>()
-  for relation in relations {
-    all.add(relation.lead)
-    for term in relation.terms { all.add(term.monomial) }
-  }
-
+  for relation in relations { relation.list_monomials(edit all) }
   all.keys().sorted()
+}
+
+fn Relation.list_monomials(self, edit all: Set<Monomial>) {
+  all.add(@lead)
+  for term in @terms { all.add(term.monomial) }
 }

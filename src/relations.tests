@@ -5,8 +5,12 @@ const searched: List<Series> = [
   [1, 2, 1, 0, 0, 0, 0, 5],
 ]
 
+fn term(coefficient: Residue, factors: [Size]) -> Term {
+  Term { monomial: Monomial(factors), coefficient }
+}
+
 fn equality(lead: [Size], other: [Size]) -> Relation {
-  Relation { lead: Monomial(lead), terms: [Term { monomial: Monomial(other), coefficient: 1 }] }
+  Relation { lead: Monomial(lead), terms: [term(1, other)] }
 }
 
 test "multiples of a dependent product get no relation of their own" {
@@ -50,4 +54,17 @@ test "a sum of the largest values doesn't wrap, however many parts and places it
   values = List.filled_by(size, n => largest - u32(n))
   expect add_up(field, List.filled(count, Part { coefficient, values }), size)
     == values.map(value => field.multiply(field.of(count * Int(coefficient)), field.of(value)))
+}
+
+test "a relation whose terms share a tail is compared at every place" {
+  // With f = 1 + q and g = f^2, this is h = 5*f + (2 + 3*f)*g.
+  terms = [term(5, [0]), term(2, [1]), term(3, [0, 1])]
+  expect factor(terms).brackets.size == 1
+
+  var h: Series = [10, 18, 11, 3, 0, 0, 0, 0]
+  changed = each(0..=8)
+  if changed < 8 { h[changed] += 1 }
+  found =
+    first_mismatch(Field(101), searched[..2] + [h], [Relation { lead: Monomial([2]), terms }], 8)
+  expect (found?.exponent else 8) == changed
 }
