@@ -1,0 +1,149 @@
+// Checks one relation with few multiplications, by taking out the tails that its terms share.
+part of relations
+
+// The tail times the sum of the heads.
+data Bracket { tail: Monomial, heads: List<Term> }
+
+// The sum of the terms and the brackets.
+data Factored { terms: List<Term> = [], brackets: List<Bracket> = [] }
+
+spec fn Bracket.value_at(self, searched: [Series], n: Int) -> Int {
+  with_tail(searched, @heads, @tail.factors, n)
+}
+
+spec fn Bracket.is_expanded(
+  self,
+  field: Field,
+  searched: [Series],
+  size: Int,
+  values: [Residue],
+) -> Bool {
+  values.size == size and every n in 0..size { values[n] == @value_at(searched, n) % field.prime }
+}
+
+spec fn with_tail(searched: [Series], heads: [Term], tail: [Size], n: Int) -> Int {
+  heads.sum(
+    head => Int(head.coefficient) * exact.coefficient(searched, head.monomial.factors + tail, n)
+  )
+}
+
+spec fn Factored.value_at(self, searched: [Series], n: Int) -> Int {
+  value_at(searched, @terms, n) + @brackets.sum(bracket => bracket.value_at(searched, n))
+}
+
+fn factor(terms: [Term]) -> Factored {
+  claim every searched: List<Series> {
+    every n: Int { result.value_at(searched, n) == value_at(searched, terms, n) }
+  }
+
+  var factored = Factored {}
+  by_tail = terms.group_by(term => term.monomial.tail())
+  for done, entry in by_tail.entry_list() {
+    invariant every searched: List<Series> {
+      every n: Int {
+        factored.value_at(searched, n)
+          == by_tail.entry_list()[..done].sum(each => value_at(searched, each.value, n))
+      }
+    }
+
+    spec before = factored
+    (tail, alike) = (entry.key, entry.value)
+    if alike.size == 1 {
+      factored.terms.push(alike[0])
+    } else {
+      factored.brackets.push(Bracket(tail, alike))
+    }
+
+    prove every searched: List<Series> {
+      every n: Int {
+        factored.value_at(searched, n)
+          == before.value_at(searched, n) + value_at(searched, alike, n)
+      }
+    }
+  }
+
+  prove every searched: List<Series> {
+    every n: Int {
+      by_tail.entry_list().sum(each => value_at(searched, each.value, n))
+        == value_at(searched, terms, n)
+    }
+  } by {
+    sum_by_groups(
+      terms,
+      term => term.monomial.tail(),
+      by_tail,
+      term => Int(term.coefficient) * exact.coefficient(searched, term.monomial.factors, n),
+    )
+  }
+
+  factored
+}
+
+fn Bracket.new(tail: Monomial, terms: [Term]) -> Bracket {
+  proved require every term in terms { term.monomial.tail() == tail }
+  claim every searched: List<Series> {
+    every n: Int { result.value_at(searched, n) == value_at(searched, terms, n) }
+  }
+
+  heads = terms.map(term => Term { ..term, monomial: term.monomial.head() })
+  Bracket { tail, heads }
+}
+
+fn Factored.monomials(self, lead: Monomial) -> List<Monomial> {
+  var all = Set.of([lead])
+  for term in @terms { all.add(term.monomial) }
+  for bracket in @brackets {
+    all.add(bracket.tail)
+    for head in bracket.heads { all.add(head.monomial) }
+  }
+
+  all.keys().sorted()
+}
+
+fn factored_difference(field: Field, searched: [Series], relation: Relation, size: Size) -> Size? {
+  claim if exact.multiplies(field, searched, size) {
+    is_verdict(field, searched, relation, size, result)
+  }
+
+  factored = factor(relation.terms)
+  columns = products.multiply_out(field, searched, factored.monomials(relation.lead), size)
+  prove if exact.multiplies(field, searched, size) {
+    exact.are_products(field, searched, size, columns)
+  }
+
+  brackets = parallel.map(factored.brackets, bracket => expand(field, bracket, columns, size))
+  terms = parts_of(factored.terms, columns)
+  sums = brackets.map(values => Part { coefficient: 1, values })
+  proof if exact.multiplies(field, searched, size) {
+    parts_add_up(field, searched, size, columns, factored.terms, terms)
+    factored_adds_up(field, searched, size, factored, terms, sums, relation.terms)
+  }
+
+  first_difference(field, columns[relation.lead], terms + sums)
+}
+
+fn expand(field: Field, bracket: Bracket, columns: Columns, size: Size) -> Series {
+  claim every searched: List<Series> {
+    if exact.multiplies_pairs(field, size) and exact.are_products(field, searched, size, columns) {
+      bracket.is_expanded(field, searched, size, result)
+    }
+  }
+
+  heads = parts_of(bracket.heads, columns)
+  sum = add_up(field, heads, size)
+  tail = columns[bracket.tail]
+  product = series.multiply(field, sum, tail)
+  prove every searched: List<Series> {
+    if exact.multiplies_pairs(field, size) and exact.are_products(field, searched, size, columns) {
+      bracket.is_expanded(field, searched, size, product)
+    }
+  } by {
+    parts_add_up(field, searched, size, columns, bracket.heads, heads)
+    prove exact.is_reduced(field, size, sum) and exact.is_reduced(field, size, tail)
+    prove every n in 0..size { product[n] == bracket.value_at(searched, n) % field.prime } by {
+      bracket_multiplies_out(field, searched, bracket, sum, tail, n)
+    }
+  }
+
+  product
+}

@@ -1,0 +1,202 @@
+// Why the check, with its brackets and remainders, adds up to what the relation says.
+part of relations
+
+// The parts have the remainders of the terms' sum.
+spec fn add_up_to(
+  field: Field,
+  searched: [Series],
+  size: Int,
+  parts: [Part],
+  terms: [Term],
+) -> Bool {
+  every n in 0..size {
+    sum_at(parts, n) % field.prime == value_at(searched, terms, n) % field.prime
+  }
+}
+
+// Each part is its term's coefficient and column.
+spec fn are_parts(terms: [Term], columns: Columns, parts: [Part]) -> Bool {
+  parts.size == terms.size and every i, term in terms {
+    parts[i].coefficient == term.coefficient
+      and columns.get(term.monomial) is some(column)
+      and parts[i].values == column
+  }
+}
+
+proof fn parts_add_up(
+  field: Field,
+  searched: [Series],
+  size: Int,
+  columns: Columns,
+  terms: [Term],
+  parts: [Part],
+) {
+  require exact.are_products(field, searched, size, columns), are_parts(terms, columns, parts)
+  claim add_up_to(field, searched, size, parts, terms)
+
+  prove every n in 0..size {
+    sum_at(parts, n) % field.prime == value_at(searched, terms, n) % field.prime
+  } by {
+    parts_add_up_at(field, searched, size, columns, terms, parts, n)
+  }
+}
+
+proof fn parts_add_up_at(
+  field: Field,
+  searched: [Series],
+  size: Int,
+  columns: Columns,
+  terms: [Term],
+  parts: [Part],
+  n: Int,
+) {
+  require exact.are_products(field, searched, size, columns),
+    are_parts(terms, columns, parts),
+    0 <= n < size
+  decreases terms.size
+  claim sum_at(parts, n) >= 0 and value_at(searched, terms, n) >= 0
+  claim sum_at(parts, n) % field.prime == value_at(searched, terms, n) % field.prime
+
+  if not terms.is_empty() {
+    parts_add_up_at(field, searched, size, columns, terms[1..], parts[1..], n)
+    (term, part) = (terms[0], parts[0])
+    exact.same_remainders(
+      sum_at(parts[1..], n),
+      value_at(searched, terms[1..], n),
+      part.coefficient,
+      term.coefficient,
+      part.values[n],
+      exact.coefficient(searched, term.monomial.factors, n),
+      field.prime,
+    )
+  }
+}
+
+proof fn factored_adds_up(
+  field: Field,
+  searched: [Series],
+  size: Size,
+  factored: Factored,
+  terms: [Part],
+  sums: [Part],
+  whole: [Term],
+) {
+  require add_up_to(field, searched, size, terms, factored.terms),
+    sums.size == factored.brackets.size
+  require every i, sum in sums {
+    sum.coefficient == 1 and factored.brackets[i].is_expanded(field, searched, size, sum.values)
+  }
+
+  require every n in 0..size {
+    factored.value_at(searched, n) == value_at(searched, whole, n)
+  }
+
+  claim add_up_to(field, searched, size, terms + sums, whole)
+
+  prove every n in 0..size {
+    sum_at(terms + sums, n) % field.prime == value_at(searched, whole, n) % field.prime
+  } by {
+    brackets_add_up_at(field, searched, factored.brackets, sums, n)
+  }
+}
+
+proof fn brackets_add_up_at(
+  field: Field,
+  searched: [Series],
+  brackets: [Bracket],
+  parts: [Part],
+  n: Int,
+) {
+  require parts.size == brackets.size
+  require every i, part in parts {
+    part.coefficient == 1
+      and exact.entry(part.values, n) == brackets[i].value_at(searched, n) % field.prime
+  }
+
+  decreases parts.size
+
+  spec total = brackets.sum(bracket => bracket.value_at(searched, n))
+  claim sum_at(parts, n) >= 0
+    and total >= 0
+    and sum_at(parts, n) % field.prime == total % field.prime
+
+  if not parts.is_empty() {
+    brackets_add_up_at(field, searched, brackets[1..], parts[1..], n)
+  }
+}
+
+// A sum times a tail is the sum of each head times that tail.
+proof fn distributes(searched: [Series], heads: [Term], tail: [Size], n: Int) {
+  require n >= 0
+  claim range_list(0, n + 1)
+      .sum(j => value_at(searched, heads, j) * exact.coefficient(searched, tail, n - j))
+    == with_tail(searched, heads, tail, n)
+
+  places = range_list(0, n + 1)
+  prove every head in heads {
+    Int(head.coefficient) * exact.coefficient(searched, head.monomial.factors + tail, n)
+      == places.sum(j => cell(searched, head, tail, j, n))
+  } by {
+    exact.associates(searched, head.monomial.factors, tail, 0, n)
+    sum_scaled(
+      places,
+      head.coefficient,
+      j => exact.coefficient(searched, head.monomial.factors, j - 0)
+        * exact.coefficient(searched, tail, n - j),
+      j => cell(searched, head, tail, j, n),
+    )
+  }
+
+  prove every j in places {
+    value_at(searched, heads, j) * exact.coefficient(searched, tail, n - j)
+      == heads.sum(head => cell(searched, head, tail, j, n))
+  } by {
+    sum_scaled(
+      heads,
+      exact.coefficient(searched, tail, n - j),
+      head => Int(head.coefficient) * exact.coefficient(searched, head.monomial.factors, j),
+      head => cell(searched, head, tail, j, n),
+    )
+  }
+
+  sum_by_rows_or_columns(
+    heads,
+    places,
+    (head, j) => cell(searched, head, tail, j, n),
+    head => Int(head.coefficient) * exact.coefficient(searched, head.monomial.factors + tail, n),
+    j => value_at(searched, heads, j) * exact.coefficient(searched, tail, n - j),
+  )
+}
+
+spec fn cell(searched: [Series], head: Term, tail: [Size], j: Int, n: Int) -> Int {
+  Int(head.coefficient) * exact.coefficient(searched, head.monomial.factors, j)
+    * exact.coefficient(searched, tail, n - j)
+}
+
+proof fn bracket_multiplies_out(
+  field: Field,
+  searched: [Series],
+  bracket: Bracket,
+  sum: [Residue],
+  tail: [Residue],
+  n: Int,
+) {
+  require 0 <= n < sum.size, n < tail.size
+  require every j in 0..sum.size { sum[j] == value_at(searched, bracket.heads, j) % field.prime }
+  require every j in 0..tail.size {
+    tail[j] == exact.coefficient(searched, bracket.tail.factors, j) % field.prime
+  }
+
+  claim exact.convolution(sum, tail, n) % field.prime == bracket.value_at(searched, n) % field.prime
+
+  places = range_list(0, n + 1)
+  factors = bracket.tail.factors
+
+  exact.same_sums(
+    places,
+    j => exact.entry(sum, j) * exact.entry(tail, n - j),
+    j => value_at(searched, bracket.heads, j) * exact.coefficient(searched, factors, n - j),
+    field.prime,
+  )
+  distributes(searched, bracket.heads, factors, n)
+}
