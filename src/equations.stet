@@ -56,7 +56,10 @@ pub data Image { field: Field, relations: List<Relation> }
 
 // Draws a new prime modulo which the definitions and the equations make sense.
 pub fn draw_image(definitions: [Definition], equations: [Equation], edit primes: Primes) -> Image {
-  claim if succeeds { result.field.prime < old primes.below }
+  claim primes.below <= old primes.below
+  claim if succeeds {
+    result.field.prime < old primes.below and primes.below == result.field.prime
+  }
 
   loop {
     field = expansion.draw_field(definitions, edit primes)
@@ -88,7 +91,11 @@ pub fn check(
   edit primes: Primes,
 ) -> Checked {
   claim if succeeds { result.equations == equations and result.split == split }
-  claim if succeeds { result.field.prime < old primes.below }
+  claim primes.below <= old primes.below
+  claim if succeeds {
+    result.field.prime < old primes.below and primes.below == result.field.prime
+  }
+
   claim if succeeds {
     relations.first_mismatch(field: result.field, size: split.checked) returned none
   }

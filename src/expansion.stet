@@ -44,6 +44,7 @@ const primes_to_try = 8
 
 // Draws a new prime modulo which every definition makes sense.
 pub fn draw_field(definitions: [Definition], edit primes: Primes) -> Field {
+  claim primes.below <= old primes.below
   claim if succeeds {
     result.prime < old primes.below and primes.below == result.prime
   }

@@ -44,9 +44,14 @@ spec fn is_verdict(
 // Returns a relation for each product that depends on earlier ones in its first `size`
 // coefficients, unless it's a multiple of another such product.
 pub fn find(field: Field, searched: [Series], products: [Monomial], size: Size) -> List<Relation> {
+  // The later coefficients can't be used, since they aren't passed on.
+  claim before reduce_products(_, known, _, _, _) {
+    every each in known { each.size == size }
+  }
+
   var recipes = Recipes()
   numbers = products.map(product => recipes.add(product))
-  reduced = reduce_products(field, searched, recipes, numbers, size)
+  reduced = reduce_products(field, searched.map(each => copy each[..size]), recipes, numbers, size)
 
   var relations = List<Relation>(), leads = List<Monomial>()
   for dependent in reduced.dependents {

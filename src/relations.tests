@@ -68,3 +68,8 @@ test "a relation whose terms share a tail is compared at every place" {
     first_mismatch(Field(101), searched[..2] + [h], [Relation { lead: Monomial([2]), terms }], 8)
   expect (found?.exponent else 8) == changed
 }
+
+test "what's found depends on the last of `size` coefficients, and on none after it" {
+  expect find(Field(101), searched, [Monomial([1]), Monomial([2])], 7) == [equality([2], [1])]
+  expect find(Field(101), searched, [Monomial([1]), Monomial([2])], 8) == []
+}

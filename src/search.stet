@@ -6,6 +6,7 @@
 import big { Nat }
 import ./budget { Split }
 import ./definitions { Definition }
+import ./elimination
 import ./equations { Checked, Equation, Term }
 import ./expansion
 import ./field { Field, Primes, Residue }
@@ -26,19 +27,35 @@ pub type Refusal =
 
 type StartAgain {}
 
-type Search {
-  definitions: [Definition],
-  request: Request,
+type Search { definitions: [Definition], request: Request, wanted: Size = 0 }
+  // A coefficient that's unused in the end was never used.
+  claim every method { @request == old @request and @spent() >= (old self).spent() }
 
-  // This never falls, so a coefficient that's unused in the end was never used.
-  wanted: Size = 0,
+// No elimination so far has used more than this many coefficients, or a prime below this one.
+spec fn kept_to(terms: Int, least_prime: Int) -> Bool {
+  every relations.find(field, _, _, size) returned _ {
+    size <= terms and field.prime >= least_prime
+  }
+}
+
+// The coefficients that may have been searched, which every later split searches too.
+spec fn Search.spent(self) -> Int {
+  if @request.terms is some(terms) { min(@wanted, terms / 2) } else { @wanted }
 }
 
 // Returns an equation for each product that depends on earlier ones, unless it's a multiple of
 // another such product. Every relation up to the degree follows from these.
 pub fn find(definitions: [Definition], request: Request, edit primes: Primes) -> Checked {
+  // What's reported as unused, and the check's prime, had no part in finding anything, even in an
+  // attempt that was given up.
+  claim if succeeds { kept_to(result.split.searched, result.field.prime + 1) }
+  claim never uses elimination.reduce except [relations.find]
+  claim if succeeds and request.terms is some(terms) { result.split.checked == terms }
+
   var search = Search { definitions, request }
   loop {
+    invariant search.request == request and kept_to(search.spent(), primes.below)
+
     return search.attempt(edit primes) catch StartAgain(_) { continue }
   }
 }
@@ -54,10 +71,17 @@ data Survey { relations: List<Relation>, split: Split }
 // Goes up through the degrees. Multiples of a dependent product are never built, so where there are
 // many relations, the products are far fewer than the degree suggests.
 fn Search.survey(edit self, field: Field) -> Survey {
+  claim kept_to(@spent(), field.prime)
+  claim if succeeds { result.split.searched == @spent() }
+  claim if succeeds and @request.terms is some(terms) { result.split.checked == terms }
+
   series_count = @definitions.count(definition => definition.is_searched)
   var products: List<Monomial> = [Monomial([])], leads = List<Monomial>(), solved = 0
   var level = monomials.next_degree(products, series_count)
   loop {
+    invariant @request == old @request and @spent() >= (old self).spent()
+    invariant kept_to(@spent(), field.prime)
+
     degree = level[0].degree
     products.append(level)
 
@@ -96,6 +120,8 @@ fn Search.split(edit self, products: Size, degree: Size) -> Split {
 }
 
 fn Search.solve(edit self, field: Field, products: [Monomial], split: Split) -> Survey {
+  proved require split.searched == @spent()
+
   // Relations that only come from searching too little have huge coefficients, so they're caught
   // here, before any primes are spent on them.
   screened = 2 * split.searched
@@ -110,6 +136,8 @@ fn Search.solve(edit self, field: Field, products: [Monomial], split: Split) -> 
 
 // Plans to search past a mismatch, or refuses if there's no more to search.
 fn Search.widen(edit self, mismatch: Mismatch, split: Split) -> StartAgain {
+  proved require split.searched == @spent()
+
   if @request.terms is some(terms) and split.searched == terms / 2 {
     fail Refusal.unsettled(mismatch)
   }
@@ -119,6 +147,15 @@ fn Search.widen(edit self, mismatch: Mismatch, split: Split) -> StartAgain {
 }
 
 fn Search.reconstruct(edit self, first: Field, survey: Survey, edit primes: Primes) -> Checked {
+  proved require survey.split.searched == @spent()
+  claim primes.below <= old primes.below
+  claim kept_to(survey.split.searched, primes.below)
+  claim if succeeds {
+    result.split == survey.split
+      and result.field.prime < old primes.below
+      and kept_to(survey.split.searched, result.field.prime + 1)
+  }
+
   split = survey.split
   products = relations.support(survey.relations)
   too_large = Nat.from_u64(10).pow(@request.digits)
@@ -127,6 +164,9 @@ fn Search.reconstruct(edit self, first: Field, survey: Survey, edit primes: Prim
   var field = first, found = survey.relations, lifting = Lifting()
   var values = List.filled(found.sum(relation => relation.terms.size), Nat.zero())
   loop {
+    invariant @request == old @request and @wanted == old @wanted
+    invariant primes.below <= old primes.below and kept_to(split.searched, primes.below)
+
     lifting.add(field, edit values, coefficients(survey.relations, found) else fail StartAgain {})
     is_last = lifting.reach().compare(largest) >= 0
     bound = if is_last { copy largest } else { lifting.reach() }
@@ -145,6 +185,8 @@ fn Search.reconstruct(edit self, first: Field, survey: Survey, edit primes: Prim
 // Returns none for a mismatch among the searched coefficients, which only means that the fractions
 // were misread.
 fn Search.check(edit self, candidates: [Equation], split: Split, edit primes: Primes) -> Checked? {
+  proved require split.searched == @spent()
+
   equations.check(@definitions, candidates, split, edit primes) catch Mismatch(mismatch) {
     if mismatch.exponent < split.searched { return none }
     fail @widen(mismatch, split)

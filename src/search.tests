@@ -83,3 +83,12 @@ test "a refusal doesn't wait for the products of the next degree" {
   many = List.filled_by(20_000, i => "f{i} = q\n").join("")
   expect run(many, 2, terms: 100) fails Refusal.too_few(1, 20_001)
 }
+
+test "the search sees the last coefficient that it reports as used, and not the next" {
+  seen = run("f = sigma(1)\ng = f + q^19", 1, terms: 40)
+  expect seen.split.searched == 20 and seen.equations.is_empty()
+  expect run("f = sigma(1)\ng = f + q^20", 1, terms: 40) fails Refusal.unsettled(Mismatch {
+    exponent: 20,
+    ..,
+  })
+}
