@@ -10,6 +10,8 @@ import ./rewriting { Polynomial, Rules }
 // Returns, for each relation, whether it follows from those before it. That's always noticed if
 // it's a sum of their multiples whose degrees are at most one above its own.
 pub fn follows(image: Image) -> List<Bool> {
+  claim result.size == image.relations.size
+
   var ideal = Ideal { rules: Rules(image.field) }
   image.relations.map(relation => ideal.add(relation))
 }

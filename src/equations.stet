@@ -54,8 +54,13 @@ fn modulo(field: Field, equations: [Equation]) -> List<Relation>? {
 // Equations as they are modulo one prime.
 pub data Image { field: Field, relations: List<Relation> }
 
+pub spec fn Image.is_of(self, equations: [Equation]) -> Bool {
+  modulo(@field, equations) == @relations
+}
+
 // Draws a new prime modulo which the definitions and the equations make sense.
 pub fn draw_image(definitions: [Definition], equations: [Equation], edit primes: Primes) -> Image {
+  claim if succeeds { result.is_of(equations) }
   claim primes.below <= old primes.below
   claim if succeeds {
     result.field.prime < old primes.below and primes.below == result.field.prime
@@ -74,10 +79,20 @@ pub type Checked {
   pub readonly field: Field,
 }
 
-pub fn Checked.omit(edit self, is_omitted: fn(Size) -> Bool) {
+pub spec fn without(equations: [Equation], is_omitted: [Bool]) -> [Equation] {
+  range_list(0, equations.size)
+    .filter(index => is_omitted.get(index) != true)
+    .map(index => equations[index])
+}
+
+pub fn Checked.omit(edit self, is_omitted: [Bool]) {
+  require is_omitted.size == @equations.size
+  claim @equations == without(old @equations, is_omitted)
+  claim @split == old @split and @field == old @field
+
   var kept = List<Equation>()
   for index, equation in @equations {
-    if not is_omitted(index) { kept.push(equation) }
+    if not is_omitted[index] { kept.push(equation) }
   }
 
   @equations = kept

@@ -5,7 +5,7 @@ import scan
 import ./budget
 import ./consequences
 import ./definitions { Definition }
-import ./equations { Checked }
+import ./equations { Checked, Image }
 import ./expansion { DivisionByZero, Known }
 import ./field { Primes }
 import ./search { Refusal, Request }
@@ -40,17 +40,38 @@ pub fn run(text: Str, asked: Request) -> Text {
 
 fn find_new(found: [Definition], request: Request, edit primes: Primes) -> Checked {
   var checked = search.find(found, request, edit primes)
-  if checked.equations.size < 2 { return checked }
+  if checked.equations.size > 1 { omit_consequences(found, edit checked, edit primes) }
+  checked
+}
 
-  // An equation is left out only if it follows modulo each of two primes, since one may be unlucky.
-  var images = List<equations.Image>()
-  for _ in 0..2 {
-    images.push(equations.draw_image(found, checked.equations, edit primes))
+fn omit_consequences(found: [Definition], edit checked: Checked, edit primes: Primes) {
+  // An equation is left out just if it follows modulo each of two primes, since one may be unlucky.
+  spec all = old checked.equations
+  claim if succeeds {
+    any equations.draw_image returned first {
+      any equations.draw_image returned second {
+        first.field != second.field
+          and first.is_of(all)
+          and second.is_of(all)
+          and checked.equations == equations.without(all, follow_in_both(first, second))
+      }
+    }
   }
 
+  images = [
+    equations.draw_image(found, checked.equations, edit primes),
+    equations.draw_image(found, checked.equations, edit primes),
+  ]
+
   verdicts = parallel.map(images, image => consequences.follows(image))
-  checked.omit(index => verdicts.all(follows => follows[index]))
-  checked
+  omitted = List.filled_by(checked.equations.size, index => verdicts.all(follows => follows[index]))
+  prove omitted == follow_in_both(images[0], images[1])
+  checked.omit(omitted)
+}
+
+spec fn follow_in_both(first: Image, second: Image) -> [Bool] {
+  (a, b) = (consequences.follows(first), consequences.follows(second))
+  range_list(0, min(a.size, b.size)).map(index => a[index] and b[index])
 }
 
 fn terms_to_use(asked: Size?, known: Known?) -> Size? {
