@@ -1,11 +1,13 @@
 // Relations with exact coefficients, and the check that they have to pass before they're printed.
 import ./budget { Split }
 import ./definitions { Definition }
+import ./exact
 import ./expansion
 import ./field { Field, Primes }
 import ./fractions { Fraction }
 import ./monomials { Monomial }
 import ./relations { Relation }
+import ./series { Series }
 
 pub data Term { monomial: Monomial, coefficient: Fraction }
 
@@ -35,27 +37,50 @@ fn show_product(coefficient: Fraction, monomial: Monomial, names: [Text]) -> Tex
   if number == "1" { monomial.show(names) } else { "{number}*{monomial.show(names)}" }
 }
 
-// Returns none if the prime divides a denominator.
-fn modulo(field: Field, equations: [Equation]) -> List<Relation>? {
-  var all = List<Relation>()
-  for equation in equations {
-    var terms = List<relations.Term>()
-    for term in equation.terms {
-      coefficient = try term.coefficient.residue(field)
-      terms.push(relations.Term { monomial: term.monomial, coefficient })
-    }
+// The two sides have the same coefficient of q^n, modulo the prime.
+spec fn Equation.holds_at(self, field: Field, searched: [Series], n: Int) -> Bool {
+  right = @terms.sum(
+    term => Int(term.coefficient.residue(field) else 0)
+      * exact.coefficient(searched, term.monomial.factors, n)
+  )
+  (every term in @terms { term.coefficient.residue(field) is not none })
+    and right % field.prime == exact.coefficient(searched, @lead.factors, n) % field.prime
+}
 
-    all.push(Relation { lead: equation.lead, terms })
+spec fn Equation.has_image(self, field: Field, relation: Relation) -> Bool {
+  relation.lead == @lead and relation.terms.size == @terms.size and every i, term in @terms {
+    relation.terms[i].monomial == term.monomial
+      and term.coefficient.residue(field) == relation.terms[i].coefficient
+  }
+}
+
+// Returns none if the prime divides a denominator.
+fn Equation.modulo(self, field: Field) -> Relation? {
+  claim if result is some(relation) { @has_image(field, relation) }
+
+  var terms = List<relations.Term>()
+  for term in @terms {
+    coefficient = try term.coefficient.residue(field)
+    terms.push(relations.Term { monomial: term.monomial, coefficient })
   }
 
-  all
+  Relation { lead: @lead, terms }
+}
+
+fn modulo(field: Field, equations: [Equation]) -> Image? {
+  claim if result is some(image) { image.field == field and image.is_of(equations) }
+
+  var all = List<Relation>()
+  for equation in equations { all.push(try equation.modulo(field)) }
+  Image { field, relations: all }
 }
 
 // Equations as they are modulo one prime.
 pub data Image { field: Field, relations: List<Relation> }
 
 pub spec fn Image.is_of(self, equations: [Equation]) -> Bool {
-  modulo(@field, equations) == @relations
+  @relations.size == equations.size
+    and every i, equation in equations { equation.has_image(@field, @relations[i]) }
 }
 
 // Draws a new prime modulo which the definitions and the equations make sense.
@@ -68,7 +93,7 @@ pub fn draw_image(definitions: [Definition], equations: [Equation], edit primes:
 
   loop {
     field = expansion.draw_field(definitions, edit primes)
-    if modulo(field, equations) is some(relations) { return Image { field, relations } }
+    if modulo(field, equations) is some(image) { return image }
   }
 }
 
@@ -77,6 +102,16 @@ pub type Checked {
   pub readonly equations: List<Equation>,
   pub readonly split: Split,
   pub readonly field: Field,
+}
+
+// If series are multiplied correctly, each equation holds modulo the prime on every coefficient
+// that the split checks, of the series that the definitions expand to.
+pub spec fn Checked.holds_for(self, definitions: [Definition]) -> Bool {
+  opaque
+  searched = expansion.expand(@field, definitions, @split.checked)
+  not exact.multiplies(@field, searched, @split.checked) or every equation in @equations {
+    every n in 0..@split.checked { equation.holds_at(@field, searched, n) }
+  }
 }
 
 pub spec fn without(equations: [Equation], is_omitted: [Bool]) -> [Equation] {
@@ -89,6 +124,7 @@ pub fn Checked.omit(edit self, is_omitted: [Bool]) {
   require is_omitted.size == @equations.size
   claim @equations == without(old @equations, is_omitted)
   claim @split == old @split and @field == old @field
+  claim every equation in @equations { (old @equations).has(equation) }
 
   var kept = List<Equation>()
   for index, equation in @equations {
@@ -106,6 +142,7 @@ pub fn check(
   edit primes: Primes,
 ) -> Checked {
   claim if succeeds { result.equations == equations and result.split == split }
+  claim if succeeds { result.holds_for(definitions) }
   claim primes.below <= old primes.below
   claim if succeeds {
     result.field.prime < old primes.below and primes.below == result.field.prime
@@ -119,5 +156,25 @@ pub fn check(
   searched = expansion.expand(image.field, definitions, split.checked)
   mismatch = relations.first_mismatch(image.field, searched, image.relations, split.checked)
   if mismatch is some(found) { fail found }
+
+  proof if exact.multiplies(image.field, searched, split.checked) {
+    prove every i in 0..equations.size {
+      every n in 0..split.checked { equations[i].holds_at(image.field, searched, n) }
+    } by {
+      holds_as_its_image(image.field, searched, equations[i], image.relations[i], n)
+    }
+  }
+
   Checked { equations, split, field: image.field }
+}
+
+proof fn holds_as_its_image(
+  field: Field,
+  searched: [Series],
+  equation: Equation,
+  relation: Relation,
+  n: Int,
+) {
+  require equation.has_image(field, relation), relation.holds_at(field, searched, n)
+  claim equation.holds_at(field, searched, n)
 }

@@ -39,6 +39,25 @@ fn main() -> u8 {
   // No result is printed until a check modulo a fresh prime has passed.
   claim before io.with_stdout(_) { equations.check returned _ }
 
+  // It prints just what `run` returned for this input and these options, and nothing if that fails.
+  claim every report.run(_, _) returned output {
+    if result == 0 { io.printed() == output } else { result == lost_output }
+  }
+
+  claim if result == 0 { report.run returned _ or cli.read<Options> failed _ }  // as --help does
+  claim report.run never failed or (result != 0 and io.printed() == "")
+  claim before report.run(text, request) {
+    any cli.read<Options>(_, _, _, _, _) returned options {
+      any read_input(file) returned input {
+        file == options.file
+          and text.bytes == input
+          and request.degree == options.degree
+          and request.terms == options.terms
+          and request.digits == options.digits
+      }
+    }
+  }
+
   options = cli.read<Options>("identities") catch e { return cli.report(e) }
   input = read_input(options.file) catch e { return complain(bad_input, "{e}") }
   text = input.utf8() else return complain(bad_input, "the input isn't UTF-8 text")

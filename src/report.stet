@@ -16,13 +16,28 @@ pub type Failure = invalid(Text) | refused(Text)
 // Returns all that the command prints. If the request has no number of terms, the search uses all
 // that the lists determine.
 pub fn run(text: Str, asked: Request) -> Text {
+  // What's shown was checked, on the series that the text defines, to the order that was asked for.
+  claim if succeeds {
+    any definitions.parse(source) returned found {
+      any show(checked, names, degree) returned shown {
+        source == text
+          and result == shown
+          and names == names_of(found)
+          and degree == asked.degree
+          and checked.holds_for(found)
+          and search.kept_to(checked.split.searched, checked.field.prime + 1)
+          and (asked.terms is none or asked.terms == checked.split.checked)
+      }
+    }
+  }
+
   found = definitions.parse(text) catch scan.ParseError(e) {
     fail Failure.invalid("line {e.line}, column {e.column}: {e.message}")
   }
 
   known = expansion.least_known(found)
   request = Request { ..asked, terms: terms_to_use(asked.terms, known) }
-  names = found.filter_map(each => if each.is_searched { copy each.name } else { none })
+  names = names_of(found)
 
   // A run can be repeated exactly, but no prime is special to every input.
   var primes = Primes(fnv.hash_64(text))
@@ -38,7 +53,17 @@ pub fn run(text: Str, asked: Request) -> Text {
   show(checked, names, request.degree)
 }
 
+fn names_of(found: [Definition]) -> List<Text> {
+  found.filter_map(each => if each.is_searched { copy each.name } else { none })
+}
+
 fn find_new(found: [Definition], request: Request, edit primes: Primes) -> Checked {
+  claim if succeeds { result.holds_for(found) }
+  claim if succeeds and request.terms is some(terms) { result.split.checked == terms }
+  claim if succeeds {
+    search.kept_to(result.split.searched, result.field.prime + 1)
+  }
+
   var checked = search.find(found, request, edit primes)
   if checked.equations.size > 1 { omit_consequences(found, edit checked, edit primes) }
   checked
@@ -57,6 +82,9 @@ fn omit_consequences(found: [Definition], edit checked: Checked, edit primes: Pr
       }
     }
   }
+
+  claim checked.split == old checked.split and checked.field == old checked.field
+  claim if (old checked).holds_for(found) { checked.holds_for(found) }
 
   images = [
     equations.draw_image(found, checked.equations, edit primes),
@@ -116,19 +144,29 @@ fn shortage(request: Request, known: Known?) -> Text {
 }
 
 fn show(checked: Checked, names: [Text], degree: Size) -> Text {
+  // There's a line for each equation, with the number of terms that it was checked on.
+  claim result.bytes
+    == checked.equations.flat_map(
+      equation => "{equation.show(names)}  # {checked.split.checked} terms checked\n".bytes
+    ) + summary(checked, degree).bytes
+
+  var output = ""
+  for equation in checked.equations {
+    output.add("{equation.show(names)}  # {checked.split.checked} terms checked\n")
+  }
+
+  output + summary(checked, degree)
+}
+
+fn summary(checked: Checked, degree: Size) -> Text {
   split = checked.split
   if checked.equations.is_empty() {
     reason = "the products are independent to O(q^{split.searched})"
     return "# No identities up to degree {degree}: {reason}.\n"
   }
 
-  var output = ""
-  for equation in checked.equations {
-    output.add("{equation.show(names)}  # {split.checked} terms checked\n")
-  }
-
   count = checked.equations.size.with_noun("identity", "identities")
-  output.add("# {count} up to degree {degree}, checked to O(q^{split.checked}) but not proved.\n")
+  var output = "# {count} up to degree {degree}, checked to O(q^{split.checked}) but not proved.\n"
   output.add("# The search used {split.searched} terms. The check used those and ")
   output.add("{split.unused()} more, modulo the fresh prime {checked.field.prime}.\n")
   output

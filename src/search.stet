@@ -29,10 +29,13 @@ type StartAgain {}
 
 type Search { definitions: [Definition], request: Request, wanted: Size = 0 }
   // A coefficient that's unused in the end was never used.
-  claim every method { @request == old @request and @spent() >= (old self).spent() }
+  claim every method { @spent() >= (old self).spent() }
+  claim every method {
+    @request == old @request and identical(@definitions, old @definitions)
+  }
 
 // No elimination so far has used more than this many coefficients, or a prime below this one.
-spec fn kept_to(terms: Int, least_prime: Int) -> Bool {
+pub spec fn kept_to(terms: Int, least_prime: Int) -> Bool {
   every relations.find(field, _, _, size) returned _ {
     size <= terms and field.prime >= least_prime
   }
@@ -50,6 +53,8 @@ pub fn find(definitions: [Definition], request: Request, edit primes: Primes) ->
   // attempt that was given up.
   claim if succeeds { kept_to(result.split.searched, result.field.prime + 1) }
   claim never uses elimination.reduce except [relations.find]
+
+  claim if succeeds { result.holds_for(definitions) }
   claim if succeeds and request.terms is some(terms) { result.split.checked == terms }
 
   var search = Search { definitions, request }
@@ -152,6 +157,7 @@ fn Search.reconstruct(edit self, first: Field, survey: Survey, edit primes: Prim
   claim kept_to(survey.split.searched, primes.below)
   claim if succeeds {
     result.split == survey.split
+      and result.holds_for(@definitions)
       and result.field.prime < old primes.below
       and kept_to(survey.split.searched, result.field.prime + 1)
   }
