@@ -14,6 +14,9 @@ pub data Cell { re: Row = [0.0; lanes], im: Row = [0.0; lanes] }
 pub const shortest = lanes * lanes
 pub const longest = table_size * table_size
 
+// No root is further than this, times 2^-53, from its true value. The tests try them all.
+pub const root_error = 5.0
+
 data Complex { re: F64, im: F64 }
 
 const table_size = 1024

@@ -17,7 +17,8 @@ pub type Lattice {
   s: F64,
   sqrt_d: F64,
   axes: [Axis; 2],
-  pub readonly largest_norm: F64,  // no residue's number has a squared size above this
+  // no residue's number has a squared size above this
+  pub readonly largest_norm: Size where it > 0,
 }
 
 pub fn Lattice.new(field: Field) -> Lattice {
@@ -32,7 +33,7 @@ pub fn Lattice.new(field: Field) -> Lattice {
       Axis { x: F64(a.x), y: F64(a.y), share: F64(b.y) / area },
       Axis { x: F64(b.x), y: F64(b.y), share: F64(-a.y) / area },
     ],
-    largest_norm: F64(dot(d, a, a) + dot(d, b, b) + 2 * dot(d, a, b).abs()) / 4.0,
+    largest_norm: (dot(d, a, a) + dot(d, b, b) + 2 * dot(d, a, b).abs()).ceil_div(4),
   }
 }
 

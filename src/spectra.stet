@@ -12,9 +12,14 @@ import ./tiles { lanes }
 pub type Plan {
   field: Field,
   lattice: Lattice,
-  block: Size where it > 0,       // the coefficients in a block
-  most_pairs: Size where it > 0,  // how many products of blocks can be added up before rounding
+  block: Size where it > 0,  // the coefficients in a block
+
+  // How many products of blocks can be added up before rounding.
+  most_pairs: Size where 0 < it <= most_blocks,
 }
+  // The bound on a coefficient's error is at most 1/2, so rounding removes the error.
+  claim @most_pairs * @block * @lattice.largest_norm * error_factor <= 1 << 52
+  claim @block <= fourier.longest
 
 // A block's transforms modulo z^block - 1 and z^block + 1, which determine a product of two blocks.
 type Block = [List<Cell>; 2]
@@ -26,18 +31,20 @@ pub type Spectrum { blocks: List<Block> }
 pub const longest_whole = 16_384
 const most_blocks = 8
 
-// Percival's bound on the error in a coefficient is the product of the operands' Euclidean norms,
-// times 2^-53 for each rounding on the way. With our roots, 21 levels come to fewer than 2^10
-// roundings. So if that product is below this, the error is below 1/2 and rounding removes it.
-const exact_norms = F64(1 << 42)
+// The error in a coefficient is less than this, times 2^-53, times the product of the operands'
+// Euclidean norms. That's Percival's bound, which spectra.tests works out from our roots' errors.
+const error_factor = 1 << 10
+
+// The most that the norms' products may add up to.
+const exact_norms = 1 << 42
 
 pub fn Plan.new(field: Field, size: Size) -> Plan {
   lattice = Lattice(field)
-  most_terms = (exact_norms / lattice.largest_norm).floor().to_int() else panic("a norm isn't zero")
+  most_terms = exact_norms / lattice.largest_norm
   wanted = if size <= longest_whole { size } else { size.ceil_div(most_blocks) }
   var block = fourier.shortest
   while block < wanted and 2 * block <= min(most_terms, fourier.longest) { block *= 2 }
-  Plan { field, lattice, block, most_pairs: most_terms / block }
+  Plan { field, lattice, block, most_pairs: min(most_terms / block, most_blocks) }
 }
 
 // Coefficients past the end count as zero.

@@ -29,7 +29,7 @@ test "a long product is exact even if every number is as large as can be found" 
   plan = Plan(field, size)
   largest = List.filled_by(5000, n => field.of(n * 1663)).max_by(residue => {
     (re, im) = plan.lattice.number(residue)
-    expect re * re + im * im <= plan.lattice.largest_norm
+    expect re * re + im * im <= F64(plan.lattice.largest_norm)
     re * re + im * im
   }) else panic("some were tried")
 
@@ -37,4 +37,18 @@ test "a long product is exact even if every number is as large as can be found" 
   square = field.multiply(largest, largest)
   expect plan.multiply(spectrum, spectrum, size)
     == List.filled_by(size, n => field.multiply(square, field.of(n + 1)))
+}
+
+// This is theorem 5.1 of Percival's "Rapid multiplication modulo the sum and difference of highly
+// composite numbers" (2003), in units of 2^-53.
+test "Percival's bound is below 1/2 for the longest transform" {
+  levels = F64((2 * fourier.longest).trailing_zeros())
+  transforms = 3.0 * levels * (1.0 + fourier.root_error) + (3.0 * levels + 1.0) * 5.0.sqrt()
+
+  // Each operand's square root and its product, the sum of the pairs, and dividing by the scale.
+  ours = F64(2 * 2 + most_blocks + 2)
+
+  // The 1 is far more than the terms of higher order.
+  expect transforms + ours + 1.0 < F64(error_factor)
+  expect F64(exact_norms) * F64(error_factor) <= 0.5 * F64(1 << 53)
 }
