@@ -82,3 +82,10 @@ pub inline fn Lattice.residue(self, re: F64, im: F64, units: (F64, F64)) -> Resi
   y = @reducer.centered(nearest(im, units.1))
   @reducer.residue(y.mul_add(@s, nearest(re, units.0)))
 }
+
+// Returns whether the number is within 1/4 of the point that `residue` rounds it to.
+pub inline fn is_near_point(re: F64, im: F64, units: (F64, F64)) -> Bool {
+  x = re.mul_add(units.0, -nearest(re, units.0))
+  y = im.mul_add(units.1, -nearest(im, units.1))
+  x.mul_add(x, y * y) < 1.0 / 16.0
+}

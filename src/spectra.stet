@@ -5,7 +5,7 @@ import parallel
 import cpu/simd512
 import ./field { Field, Residue }
 import ./fourier { Cell }
-import ./lattice { Lattice }
+import ./lattice { Lattice, is_near_point }
 import ./tiles { lanes }
 
 // How to multiply series of up to some size.
@@ -114,6 +114,7 @@ pub fn Plan.multiply(self, a: Spectrum, b: Spectrum, size: Size) -> List<Residue
 fn Plan.multiply_pairs(self, a: Spectrum, b: Spectrum, pairs: Pairs, size: Size) -> List<Residue> {
   halves = [sum_of_products(a, b, pairs, 0), sum_of_products(a, b, pairs, 1)]
   read_back(@lattice, halves[0], halves[1], size)
+    else panic("a transform's error is far below its bound")
 }
 
 // Returns the sum of the pairs' products modulo one of the two nodes.
@@ -131,20 +132,25 @@ simd fn sum_of_products(a: Spectrum, b: Spectrum, pairs: Pairs, node: Size) -> L
 }
 
 // A product's low block is half the sum of its two remainders, and its high one half the
-// difference.
-simd fn read_back(lattice: Lattice, first: [Cell], second: [Cell], size: Size) -> List<Residue> {
+// difference. Returns none if a coefficient isn't near a whole number. Errors are spread over all
+// the coefficients, so that would almost surely show if the bound were wrong.
+simd fn read_back(lattice: Lattice, first: [Cell], second: [Cell], size: Size) -> List<Residue>? {
   require first.size == second.size
 
   simd512.enable()
   units = lattice.units(F64(2 * lanes * first.size))
-  var residues = List.filled(size.round_up(lanes), u32(0))
+  var residues = List.filled(size.round_up(lanes), u32(0)), strays = [u64(0); lanes]
   for at in 0..residues.size / lanes {
     high = at - first.size
     cell = if high < 0 { first[at].plus(second[at]) } else { first[high].minus(second[high]) }
     edit out = residues.chunk(at, lanes)
     for k in 0..lanes { out[k] = lattice.residue(cell.re[k], cell.im[k], units) }
+    for k in 0..lanes {
+      strays[k] |= u64(not is_near_point(cell.re[k], cell.im[k], units))
+    }
   }
 
+  if strays != [0; lanes] { return none }
   residues.truncate(size)
   residues
 }

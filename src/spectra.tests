@@ -52,3 +52,41 @@ test "Percival's bound is below 1/2 for the longest transform" {
   expect transforms + ours + 1.0 < F64(error_factor)
   expect F64(exact_norms) * F64(error_factor) <= 0.5 * F64(1 << 53)
 }
+
+test "a coefficient that's far from a whole number isn't rounded" {
+  lattice = Lattice(Field(101))
+  (zeros, scale) = (List.filled(8, Cell {}), 128.0)
+  (place, is_real) = (each(0, 29, 63), each(false, true))
+  for error in [0.2, -0.2, 0.3, -0.3, F64.infinity()] {
+    var cells = copy zeros
+    edit cell = cells[place / lanes]
+    if is_real {
+      cell.re[place % lanes] = error * scale
+    } else {
+      cell.im[place % lanes] = error * scale
+    }
+
+    expect read_back(lattice, cells, zeros, 128)
+      == if error.abs() < 0.25 { some(List.filled(128, u32(0))) } else { none }
+  }
+}
+
+test "a product is exact when the plan is at its limit" {
+  field = Field(worst_prime)
+  plan = Plan(field, 1 << 30)
+  expect 2 * plan.most_pairs * plan.block * plan.lattice.largest_norm > exact_norms
+
+  var rng = random.new(1)
+  large = List.filled_by(100_000, _ => u32(rng.below(field.prime))).filter(residue => {
+    (re, im) = plan.lattice.number(residue)
+    re * re + im * im > 0.9 * F64(plan.lattice.largest_norm)
+  })
+
+  size = plan.most_pairs * plan.block + 1
+  a = List.filled_by(size, _ => large[rng.below(large.size)])
+  b = a.reversed()
+  product = plan.multiply(plan.transform(a), plan.transform(b), 2 * size)
+  for n in [0, size / 2, size - 2, size - 1, size, 2 * size - 2] {
+    expect product[n] == plain_coefficient(field, a, b, n)
+  }
+}
