@@ -67,7 +67,7 @@ simd fn multiply_by_powers(field: Field, edit values: [Residue], power: Size) {
   for first in 0..values.size by run {
     var bases = [0.0; run], powers = [1.0; run]
     offset = field.of(first)
-    for k in 0..run { bases[k] = tiles.to_double(offset +% u32(k)) }
+    for k in 0..run { bases[k] = F64(i32.wrap(offset +% u32(k))) }
     for bit in reverse 0..u64(power).bit_width() {
       for k in 0..run { powers[k] = reducer.centered(powers[k] * powers[k]) }
       if (power >> bit) % 2 == 0 { continue }

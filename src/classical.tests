@@ -10,17 +10,17 @@ fn by_trial_division(power: Size, a: [Residue], b: [Residue], n: Size) -> Residu
     total += d.pow(power) * a[(d - 1) % a.size] * b[(n / d - 1) % b.size]
   }
 
-  u32(total % prime)
+  Residue(total % prime)
 }
 
 test "a divisor sum equals one by trial division" (power: Small, a: Weights, b: Weights, size: u8) {
-  (left, right) = (a.map(w => u32(w)), b.map(w => u32(w)))
+  (left, right) = (a.map(w => Residue(w)), b.map(w => Residue(w)))
   expect divisor_sum(Field(prime), power - 1, left, right, size)
     == List.filled_by(size, n => by_trial_division(power - 1, left, right, n))
 }
 
 test "they're equal on both sides of a segment's end" {
-  (a, b) = ([u32(2), 0, 7], [u32(1), 5, 3, 0, 4])
+  (a, b) = ([Residue(2), 0, 7], [Residue(1), 5, 3, 0, 4])
   sums = divisor_sum(Field(prime), 2, a, b, 2 * segment + 20)
   for end in [segment, 2 * segment] {
     for n in end - 20..end + 20 { expect sums[n] == by_trial_division(2, a, b, n) }
@@ -41,7 +41,7 @@ test "an infinite product equals its factors multiplied out" (
   }
 
   expect infinite_product(Field(prime), Progression { sign, first, step }, size)
-    == expected.map(value => u32(value))
+    == expected.map(value => Residue(value))
 }
 
 expect divisor_sum(Field(prime), 3, [1], [1], 5) == [0, 1, 9, 28, 73]

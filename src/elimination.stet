@@ -83,7 +83,7 @@ pub fn reduce(
 fn solve(field: Field, finished: [List<Column>], edit dependents: [Column]) {
   for edit column in dependents {
     if column.top > 0 {
-      column.values = List.filled(column.top, u32(0)) + column.values
+      column.values = List.filled(column.top, Residue(0)) + column.values
     }
 
     column.top = 0

@@ -20,7 +20,7 @@ fn blocked_reduce(prime: Int, height: Size, columns: [Entries]) -> Matrix {
   reduced = reduce_columns(prime, height, columns)
   expect reduced.rank() + reduced.dependents.size == columns.size
 
-  var all = List.filled(columns.size, List.filled(reduced.rank(), u32(0)))
+  var all = List.filled(columns.size, List.filled(reduced.rank(), Residue(0)))
   for row, index in reduced.pivots { all[index][row] = 1 }
   for dependent in reduced.dependents { all[dependent.index] = dependent.multiples }
   Matrix { pivots: reduced.pivots, columns: all }
@@ -46,7 +46,8 @@ fn plain_reduce(prime: Int, height: Size, columns: [Entries]) -> Matrix {
   }
 
   expect rows[pivots.size..].all(row => row.all(entry => entry == 0))
-  reduced = List.filled_by(columns.size, column => rows[..pivots.size].map(row => u32(row[column])))
+  reduced =
+    List.filled_by(columns.size, column => rows[..pivots.size].map(row => Residue(row[column])))
   Matrix { pivots, columns: reduced }
 }
 
@@ -72,7 +73,7 @@ fn mixed_columns(prime: Int, height: Size, width: Size, seed: u64) -> List<Entri
   for _ in 0..width {
     kind = rng.below(if columns.is_empty() { 7 } else { 9 })
     (a, b, factor) = (rng.below(max(columns.size, 1)), columns.size - 1, rng.below(prime))
-    column = List.filled_by(height, row => u32(match kind {
+    column = List.filled_by(height, row => Residue(match kind {
       0 => 0
       1 => if rng.below(8) == 0 { rng.below(prime) } else { 0 }
       2 => prime - 1 - rng.below(2)
@@ -131,7 +132,7 @@ test "they're equal across full panels and several bands" {
 test "they're equal when a whole panel has pivots" {
   var rng = random.new(2)
   prime = TestPrime.largest.value
-  columns = List.filled_by(140, _ => List.filled_by(130, _ => u32(rng.below(prime))))
+  columns = List.filled_by(140, _ => List.filled_by(130, _ => Residue(rng.below(prime))))
   reduced = blocked_reduce(prime, 130, columns)
   expect reduced.pivots.size == 130
   expect reduced == plain_reduce(prime, 130, columns)

@@ -19,7 +19,7 @@ pub spec fn coefficient(searched: [Series], factors: [Size], n: Int) -> Int {
 
 spec fn series_at(searched: [Series], position: Int) -> [Residue] { searched.get(position) else [] }
 
-pub spec fn entry(values: [Residue], n: Int) -> Int { values.get(n) else 0 }
+pub spec fn entry(values: [u32], n: Int) -> Int { values.get(n) else 0 }
 
 // The coefficient of q^n in a times b.
 pub spec fn convolution(a: [Residue], b: [Residue], n: Int) -> Int {

@@ -5,8 +5,9 @@ pub const prime_limit = 1 << 23
 
 pub type Modulus = Int where 2 <= it < prime_limit
 
-// A number modulo a Field's prime. The Field's methods return one that's below the prime.
-pub type Residue = u32
+// A number modulo a Field's prime, which tiles.stet relies on to be small.
+// The Field's methods return one that's below the prime.
+pub type Residue = u32 where it < prime_limit
 
 pub type Field { pub readonly prime: Modulus }
 

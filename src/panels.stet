@@ -2,7 +2,9 @@
 // their columns away from the others, as a matrix product in tiles.
 import cpu/simd512
 import ./field { Field, Residue }
-import ./tiles { Reducer, Strip, lanes, tile_columns, tile_rows }
+import ./tiles {
+  Reducer, Strip, Sums, are_factors, hold_factors, is_factor, lanes, tile_columns, tile_rows,
+}
 
 pub const panel_rows = tile_rows
 
@@ -34,6 +36,7 @@ pub type Panel {
   operations: Strip,
   free_rows: List<Size>,  // those with no pivot, in order, which the operations put last
 }
+  claim hold_factors(@operations)
 
 pub fn Panel.new(field: Field) -> Panel {
   var operations: Strip = [[0.0; panel_rows]; panel_rows]
@@ -51,15 +54,15 @@ pub simd fn Panel.offer(edit self, entries: [Residue]) -> Size? {
   if is_zero(entries) { return none }
 
   reducer = Reducer(@field)
-  var line: Line = [0.0; panel_rows]
-  for step, entry in entries {
-    factor = tiles.to_double(entry)
-    for k in 0..panel_rows { line[k] = @operations[step][k].mul_add(factor, line[k]) }
+  sums = @apply(entries)
+  var line: Line = [0.0; panel_rows], nonzero: u32 = 0
+  for k in 0..panel_rows {
+    invariant are_factors(line)
+
+    line[k] = reducer.centered(sums.values[k])
   }
 
-  var nonzero: u32 = 0
-  for k in 0..panel_rows { line[k] = reducer.centered(line[k]) }
-  var reduced = [u32(0); panel_rows]
+  var reduced = [Residue(0); panel_rows]
   for k in 0..panel_rows { reduced[k] = reducer.residue(line[k]) }
   for k in 0..panel_rows {
     nonzero |= if reduced[k] != 0 { u32(1) << k } else { 0 }
@@ -73,22 +76,56 @@ pub simd fn Panel.offer(edit self, entries: [Residue]) -> Size? {
 
   // Adding these multiples of the pivot's row clears the other rows, and scales its own.
   for k in 0..panel_rows {
+    invariant are_factors(line)
+
     line[k] = reducer.centered(((if k == place { 1.0 } else { 0.0 }) - line[k]) * inverse)
   }
 
   for edit column in @operations {
-    factor = column[place]
-    if factor == 0.0 { continue }
-    for k in 0..panel_rows {
-      column[k] = reducer.centered(line[k].mul_add(factor, column[k]))
-    }
+    invariant hold_factors(@operations)
+
+    add_multiple(reducer, edit column, column[place], line)
   }
 
   for row in reverse rank..place {
-    for edit column in @operations { column.swap(row, row + 1) }
+    invariant hold_factors(@operations)
+
+    for edit column in @operations {
+      invariant hold_factors(@operations)
+
+      column.swap(row, row + 1)
+    }
   }
 
   @free_rows.remove(place - rank)
+}
+
+inline fn add_multiple(reducer: Reducer, edit column: Line, factor: F64, line: Line) {
+  proved require are_factors(column) and is_factor(factor) and are_factors(line)
+  claim are_factors(column)
+
+  if factor == 0.0 { return }
+  for k in 0..panel_rows {
+    column[k] = reducer.centered(line[k].mul_add(factor, column[k]))
+  }
+}
+
+// Makes factors of a panel's entries, with this sign.
+inline fn load(edit line: Line, entries: [Residue], is_negated: Bool) {
+  require entries.size == panel_rows
+  claim are_factors(line)
+
+  for k in 0..panel_rows {
+    value = tiles.to_double(entries[k])
+    line[k] = if is_negated { -value } else { value }
+  }
+}
+
+// Applies the row operations to a column's entries.
+inline fn Panel.apply(self, entries: [Residue]) -> Sums<panel_rows> {
+  var sums = Sums<panel_rows>()
+  for step, entry in entries { sums.add(@operations[step], tiles.to_double(entry)) }
+  sums
 }
 
 inline fn is_zero(entries: [Residue]) -> Bool {
@@ -133,13 +170,8 @@ simd fn Panel.find_multiples(self, top: Size, edit band: [Column]) {
     edit entries = column.values[top - column.top..][..panel_rows]
     if is_zero(entries) { continue }
 
-    var line: Line = [0.0; panel_rows]
-    for step, entry in entries {
-      factor = tiles.to_double(entry)
-      for k in 0..panel_rows { line[k] = @operations[step][k].mul_add(factor, line[k]) }
-    }
-
-    for k in 0..panel_rows { entries[k] = reducer.residue(line[k]) }
+    sums = @apply(entries)
+    for k in 0..panel_rows { entries[k] = reducer.residue(sums.values[k]) }
   }
 }
 
@@ -168,8 +200,9 @@ simd fn subtract_in_band(
 
   var factors = List.filled(changing.size.round_up(tile_columns), [0.0; panel_rows])
   for place, index in changing {
-    multiples = band[index].panel(top)
-    for k in 0..panel_rows { factors[place][k] = -tiles.to_double(multiples[k]) }
+    invariant hold_factors(factors)
+
+    load(edit factors[place], band[index].panel(top), is_negated: true)
   }
 
   reducer = Reducer(field)
@@ -178,10 +211,8 @@ simd fn subtract_in_band(
   for row in rows.from..rows.to by tile_rows {
     for step, pivot in pivots {
       if row < pivot.top { continue }
-
-      entries = pivot.panel(row)
       pivot.prefetch_below(row)
-      for k in 0..tile_rows { strip[step][k] = tiles.to_double(entries[k]) }
+      load(edit strip[step], pivot.panel(row), is_negated: false)
     }
 
     for left in 0..changing.size by tile_columns {

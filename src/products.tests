@@ -1,4 +1,5 @@
 import random
+import ./field { Residue }
 
 test "a product is built even if its prefixes weren't asked for" {
   searched: List<Series> = [[1, 1, 0, 0, 0], [0, 2, 0, 0, 0]]
@@ -10,12 +11,12 @@ test "a product is built even if its prefixes weren't asked for" {
 test "products equal their factors multiplied one by one" (seed: u64) {
   (field, size) = (Field(8_388_593), 170)
   var rng = random.new(seed)
-  searched = List.filled_by(3, _ => {
+  searched: List<Series> = List.filled_by(3, _ => {
     (start, step) = (rng.below(2) * rng.below(40), 1 + rng.below(3) / 2)
     List.filled_by(size, n => if n < start or n % step > 0 {
       0
     } else {
-      u32(rng.below(field.prime))
+      Residue(rng.below(field.prime))
     })
   })
 

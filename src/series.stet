@@ -14,7 +14,7 @@ pub table Sign | value: Int {
 }
 
 pub fn constant(value: Residue, size: Size) -> Series {
-  var all = List.filled(size, u32(0))
+  var all = List.filled(size, Residue(0))
   if size > 0 { all[0] = value }
   all
 }
@@ -52,7 +52,7 @@ simd fn trimmed(a: [Residue], start: Size, size: Size) -> [Residue] {
 
 inline fn count_terms(a: [Residue]) -> Size { a.count(value => value != 0) }
 
-pub data Term { exponent: Size, coefficient: F64 }
+pub data Term { exponent: Size, coefficient: Residue }
 
 // Transforms cost about as much as multiplying by this many terms.
 const most_sparse_terms = 128
@@ -62,7 +62,7 @@ pub simd fn sparse_terms(a: [Residue]) -> List<Term>? {
   var terms = List<Term>(), from = 0
   while a[from..].find_where(value => value != 0) is some(gap) {
     if terms.size == most_sparse_terms { return none }
-    terms.push(Term { exponent: from + gap, coefficient: tiles.to_double(a[from + gap]) })
+    terms.push(Term { exponent: from + gap, coefficient: a[from + gap] })
     from += gap + 1
   }
 
@@ -120,7 +120,7 @@ simd fn thinned(a: [Residue], step: Size) -> Series? {
 pub fn with_zeros_before(take last: Series, size: Size) -> Series {
   if last.size == size { return last }
 
-  var all = List.filled(size, u32(0))
+  var all = List.filled(size, Residue(0))
   all[size - last.size..].copy_from(last)
   all
 }
@@ -128,11 +128,11 @@ pub fn with_zeros_before(take last: Series, size: Size) -> Series {
 // Returns `size` coefficients of the product. Those past the end of `a` count as zero.
 pub simd fn multiply_sparse(field: Field, terms: [Term], a: [Residue], size: Size) -> Series {
   // With zeros at both ends, every term can read a whole run.
-  var padded = List.filled(run + size.round_up(run), u32(0))
+  var padded = List.filled(run + size.round_up(run), Residue(0))
   padded[run..][..min(a.size, size)].copy_from(a.first_items(size))
 
   reducer = Reducer(field)
-  var product = List.filled(size.round_up(run), u32(0)), begun = 0
+  var product = List.filled(size.round_up(run), Residue(0)), begun = 0
   for at in 0..size by run {
     while begun < terms.size and terms[begun].exponent < at + run { begun += 1 }
     tiles.add_multiples(
@@ -185,7 +185,7 @@ pub fn substitute(field: Field, a: [Residue], sign: Sign, step: Size, size: Size
   known = if a.size >= size.ceil_div(step) { size } else { a.size * step }
   if step == 1 and sign is :plus { return copy a[..known] }
 
-  var spread = List.filled(known, u32(0))
+  var spread = List.filled(known, Residue(0))
   for n in 0..known.ceil_div(step) {
     spread[n * step] = if sign is :minus and n % 2 == 1 { field.negate(a[n]) } else { a[n] }
   }

@@ -4,14 +4,14 @@ const prime = 8_388_593
 
 fn random_series(size: Size, seed: u64) -> Series {
   var rng = random.new(seed)
-  List.filled_by(size, _ => u32(if rng.below(2) == 0 { prime - 1 } else { rng.below(prime) }))
+  List.filled_by(size, _ => Residue(if rng.below(2) == 0 { prime - 1 } else { rng.below(prime) }))
 }
 
 fn plain_multiply(a: [Residue], b: [Residue]) -> Series {
   List.filled_by(min(a.size, b.size), n => {
     var total = 0
     for k in 0..=n { total = (total + Int(a[k]) * Int(b[n - k])) % prime }
-    u32(total)
+    Residue(total)
   })
 }
 

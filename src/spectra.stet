@@ -67,7 +67,7 @@ simd fn embed(lattice: Lattice, residues: [Residue], size: Size) -> List<Cell> {
 
   rest = residues[whole * lanes..]
   if not rest.is_empty() {
-    var padded = [u32(0); lanes]
+    var padded = [Residue(0); lanes]
     padded[..rest.size].copy_from(rest)
     cells[whole] = cell_of(lattice, padded)
   }
@@ -103,7 +103,7 @@ pub fn Plan.multiply(self, a: Spectrum, b: Spectrum, size: Size) -> List<Residue
 
   if parts.size == 1 and parts[0].size == size { return parts.remove(0) }
 
-  var product = List.filled(size, u32(0))
+  var product = List.filled(size, Residue(0))
   for index, part in parts {
     tiles.add_into(@field, edit product[all_pairs[index].place * @block..][..part.size], part)
   }
@@ -139,7 +139,7 @@ simd fn read_back(lattice: Lattice, first: [Cell], second: [Cell], size: Size) -
 
   simd512.enable()
   units = lattice.units(F64(2 * lanes * first.size))
-  var residues = List.filled(size.round_up(lanes), u32(0)), strays = [u64(0); lanes]
+  var residues = List.filled(size.round_up(lanes), Residue(0)), strays = [u64(0); lanes]
   for at in 0..residues.size / lanes {
     high = at - first.size
     cell = if high < 0 { first[at].plus(second[at]) } else { first[high].minus(second[high]) }

@@ -17,8 +17,8 @@ test "products of blocks add up to the plain product" (sizes: [u8; 3], pairs: u8
   var primes = Primes(seed), rng = random.new(seed)
   field = each(Field(2), Field(3), Field(5), Field(worst_prime), primes.draw())
   plan = Plan { ..Plan(field, 1), most_pairs: 1 + pairs % 4 }
-  a = List.filled_by(sizes[0], _ => u32(rng.below(field.prime)))
-  b = List.filled_by(sizes[1], _ => u32(rng.below(field.prime)))
+  a = List.filled_by(sizes[0], _ => Residue(rng.below(field.prime)))
+  b = List.filled_by(sizes[1], _ => Residue(rng.below(field.prime)))
   expect plan.multiply(plan.transform(a), plan.transform(b), sizes[2])
     == List.filled_by(sizes[2], n => plain_coefficient(field, a, b, n))
 }
@@ -67,7 +67,7 @@ test "a coefficient that's far from a whole number isn't rounded" {
     }
 
     expect read_back(lattice, cells, zeros, 128)
-      == if error.abs() < 0.25 { some(List.filled(128, u32(0))) } else { none }
+      == if error.abs() < 0.25 { some(List.filled(128, Residue(0))) } else { none }
   }
 }
 
@@ -77,7 +77,7 @@ test "a product is exact when the plan is at its limit" {
   expect 2 * plan.most_pairs * plan.block * plan.lattice.largest_norm > exact_norms
 
   var rng = random.new(1)
-  large = List.filled_by(100_000, _ => u32(rng.below(field.prime))).filter(residue => {
+  large = List.filled_by(100_000, _ => Residue(rng.below(field.prime))).filter(residue => {
     (re, im) = plan.lattice.number(residue)
     re * re + im * im > 0.9 * F64(plan.lattice.largest_norm)
   })

@@ -1,18 +1,18 @@
 // The check's last step: adding up a right side, and comparing it with the left.
 part of relations
 
-data Part { coefficient: Residue, values: [Residue] }
+data Part { coefficient: u32, values: [u32] }
 
 spec fn sum_at(parts: [Part], n: Int) -> Int {
   parts.sum(part => Int(part.coefficient) * (part.values.get(n) else 0))
 }
 
-spec fn agrees_at(prime: Int, left: [Residue], right: [Part], n: Int) -> Bool {
+spec fn agrees_at(prime: Int, left: [u32], right: [Part], n: Int) -> Bool {
   sum_at(right, n) % prime == left[n]
 }
 
 // Adds up the right side afresh, apart from the elimination whose answer it's checking.
-fn first_difference(field: Field, left: [Residue], right: [Part]) -> Size? {
+fn first_difference(field: Field, left: [u32], right: [Part]) -> Size? {
   require right.all(part => part.values.size == left.size)
   claim every n in 0..(result else left.size) { agrees_at(field.prime, left, right, n) }
   claim if result is some(n) { n < left.size and not agrees_at(field.prime, left, right, n) }
