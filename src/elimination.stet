@@ -6,7 +6,9 @@
 //
 // A column takes no part until the panel where it begins, or after its pivot's. Products of series
 // that begin at different powers of q form such a staircase, and then few are held at once.
-import ./field { Field, Residue }
+part staircase, proofs/elimination
+
+import ./field { Field, Residue, product_is_not_zero }
 import ./panels { Column, Panel, panel_rows }
 
 // A column without a pivot, as a sum of multiples of those that have one.
@@ -20,19 +22,6 @@ pub data Reduced {
 }
 
 pub fn Reduced.rank(self) -> Size { @pivots.size }
-
-// Returns the reduced form at once if no two columns begin in the same row. Column i's first entry
-// that isn't zero has to be in row `starts[i]`, if it has one.
-pub fn of_staircase(rows: Size, starts: [Size]) -> Reduced? {
-  var is_taken = List.filled(rows, false), pivots = List<Size>(), zeros = List<Size>()
-  for index, start in starts {
-    if start < rows and replace(edit is_taken[start], true) { return none }
-    if start < rows { pivots.push(index) } else { zeros.push(index) }
-  }
-
-  dependents = zeros.map(index => Dependent { index, multiples: List.filled(pivots.size, 0) })
-  Reduced { pivots, dependents, rows_needed: pivots.map(index => starts[index] + 1).max() else 0 }
-}
 
 // Column i is zero above row `starts[i]`. `build` returns the rest of each column that it's asked
 // for, and is asked for a few at a time, in order.

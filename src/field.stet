@@ -10,11 +10,16 @@ pub type Modulus = Int where 2 <= it < prime_limit
 pub type Residue = u32 where it < prime_limit
 
 pub type Field { pub readonly prime: Modulus }
+  claim has_no_divisor(@prime)
 
-fn is_prime(n: Modulus) -> Bool {
-  claim result == every divisor in 2..n {
+spec fn has_no_divisor(n: Int) -> Bool {
+  every divisor in 2..n {
     if divisor * divisor <= n { n % divisor != 0 }
   }
+}
+
+fn is_prime(n: Modulus) -> Bool {
+  claim result == has_no_divisor(n)
 
   var divisor = 2
   while divisor * divisor <= n {
@@ -57,6 +62,22 @@ pub fn Field.power(self, base: Residue, exponent: Size) -> Residue {
 // Returns none for zero.
 pub fn Field.inverse(self, a: Residue) -> Residue? {
   if @of(a) == 0 { none } else { @power(a, @prime - 2) }
+}
+
+// This is Euclid's lemma.
+pub proof fn product_is_not_zero(field: Field, a: Int, b: Int) {
+  require 0 < a < field.prime, 0 < b < field.prime
+  decreases a
+  claim a * b % field.prime != 0
+
+  p = field.prime
+  if a > 1 {
+    (times, rest) = (p / a, p % a)
+    if rest == 0 and a * a > p { division_is_unique(p, times, a, 0) }
+
+    product_is_not_zero(field, rest, b)
+    if a * b % p == 0 { prove rest * b == (b - times * (a * b / p)) * p }
+  }
 }
 
 // Hands out primes in falling order, so that each is new.

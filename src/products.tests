@@ -26,5 +26,10 @@ test "products equal their factors multiplied one by one" (seed: u64) {
     var plain = series.constant(1, size)
     for factor in monomial.factors { plain = series.multiply(field, plain, searched[factor]) }
     expect columns[monomial] == plain
+
+    // The shortcut `of_staircase` relies on knowing exactly where each product begins.
+    var recipes = Recipes()
+    number = recipes.add(monomial)
+    expect recipes.starts(searched, size)[number] == series.start_of(plain)
   }
 }

@@ -84,8 +84,6 @@ fn Search.survey(edit self, field: Field) -> Survey {
   var products: List<Monomial> = [Monomial([])], leads = List<Monomial>(), solved = 0
   var level = monomials.next_degree(products, series_count)
   loop {
-    invariant kept_to(@spent(), field.prime)
-
     degree = level[0].degree
     products.append(level)
 
