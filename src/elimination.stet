@@ -6,10 +6,15 @@
 //
 // A column takes no part until the panel where it begins, or after its pivot's. Products of series
 // that begin at different powers of q form such a staircase, and then few are held at once.
+//
+// A random sum of all the columns is eliminated along with them, as a checksum. If the pivots
+// weren't independent, other weights would give the same sum, and only a guess could recover ours.
 part staircase, proofs/elimination
 
+import random
 import ./field { Field, Residue, product_is_not_zero }
 import ./panels { Column, Panel, panel_rows }
+import ./tiles
 
 // A column without a pivot, as a sum of multiples of those that have one.
 pub data Dependent { index: Size, multiples: List<Residue> }
@@ -29,6 +34,7 @@ pub fn reduce(
   field: Field,
   rows: Size,
   starts: [Size],
+  has_checksum: Bool,
   build: fn([Size]) -> List<Column>,
 ) -> Reduced {
   var arrivals = List.filled(rows.ceil_div(panel_rows), List<Size>()), zeros = List<Size>()
@@ -36,10 +42,27 @@ pub fn reduce(
     if start < rows { arrivals[start / panel_rows].push(index) } else { zeros.push(index) }
   }
 
-  var waiting = List<Column>(), finished = List<List<Column>>(), rows_needed: Size = 0
+  // A checksum of zeros is passed over, and so costs nothing.
+  var rng = random.new(u64(field.prime))
+  weights = starts.map(_ => field.of(if has_checksum { rng.below(field.prime) } else { 0 }))
+
+  // The checksum has the highest index, so it's always the last of these.
+  var waiting: List<Column> = [Column.ending_with(starts.size, List.filled(rows, 0), rows)]
+  var finished = List<List<Column>>(), rows_needed: Size = 0
   for number, indexes in arrivals {
     if not indexes.is_empty() {
-      waiting.append(build(indexes))
+      arrived = build(indexes)
+      edit checksum = waiting[waiting.size - 1]
+      for column in arrived {
+        tiles.add_multiple(
+          field,
+          edit checksum.values[column.top..],
+          weights[column.index],
+          column.values,
+        )
+      }
+
+      waiting.append(arrived)
       waiting.sort_by_int(column => column.index)
     }
 
@@ -55,6 +78,7 @@ pub fn reduce(
       }
     }
 
+    if others.last()?.index != starts.size { panic("the checksum depends on the other columns") }
     waiting = others
     panel.clear(top, pivots, edit waiting)
 
@@ -64,7 +88,23 @@ pub fn reduce(
   }
 
   solve(field, finished, edit waiting)
-  in_echelon_order(finished, waiting, zeros, rows_needed)
+  var reduced = in_echelon_order(finished, waiting, zeros, rows_needed)
+  checksum = reduced.dependents.pop() else panic("the checksum is the last dependent column")
+  if checksum.multiples != reduced.weigh(field, weights) {
+    panic("elimination recovers the checksum's weights")
+  }
+
+  reduced
+}
+
+// Returns the multiples of the pivots that come to the sum of all the columns with these weights.
+fn Reduced.weigh(self, field: Field, weights: [Residue]) -> List<Residue> {
+  var multiples = @pivots.map(index => weights[index])
+  for dependent in @dependents {
+    tiles.add_multiple(field, edit multiples, weights[dependent.index], dependent.multiples)
+  }
+
+  multiples
 }
 
 // The dependent columns hold multiples of the pivots as those were in their panels. This makes them

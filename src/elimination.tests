@@ -8,10 +8,13 @@ data Matrix { pivots: List<Size>, columns: List<Entries> }
 
 fn reduce_columns(prime: Int, height: Size, columns: [Entries]) -> Reduced {
   starts = columns.map(column => series.start_of(column))
-  reduced = reduce(Field(prime), height, starts, indexes => {
-    indexes.map(index => Column.ending_with(index, columns[index][starts[index]..], height))
-  })
+  [reduced, unchecked] = [true, false].map(has_checksum => {
+    reduce(Field(prime), height, starts, has_checksum, indexes => {
+      indexes.map(index => Column.ending_with(index, columns[index][starts[index]..], height))
+    })
+  }) else panic("there are two")
 
+  expect unchecked == reduced
   if of_staircase(height, starts) is some(at_once) { expect at_once == reduced }
   reduced
 }
@@ -141,4 +144,9 @@ test "they're equal when a whole panel has pivots" {
 test "a dependent column holds its coefficients" {
   reduced = blocked_reduce(101, 3, [[0, 1, 1], [0, 2, 2], [1, 0, 1], [5, 3, 8]])
   expect reduced == Matrix { pivots: [0, 2], columns: [[1, 0], [2, 0], [0, 1], [3, 5]] }
+}
+
+test "a checksum's weights are carried from the dependent columns to the pivots" {
+  reduced = reduce_columns(101, 3, [[0, 1, 1], [0, 2, 2], [1, 0, 1], [5, 3, 8]])
+  expect reduced.weigh(Field(101), [1, 10, 2, 20]) == [1 + 2 * 10 + 3 * 20, (2 + 5 * 20) % 101]
 }

@@ -42,16 +42,30 @@ spec fn is_verdict(
 }
 
 // Returns a relation for each product that depends on earlier ones in its first `size`
-// coefficients, unless it's a multiple of another such product.
-pub fn find(field: Field, searched: [Series], products: [Monomial], size: Size) -> List<Relation> {
+// coefficients, unless it's a multiple of another such product. The checksum shows if one is
+// missed.
+pub fn find(
+  field: Field,
+  searched: [Series],
+  products: [Monomial],
+  size: Size,
+  has_checksum: Bool = true,
+) -> List<Relation> {
   // The later coefficients can't be used, since they aren't passed on.
-  claim before reduce_products(_, known, _, _, _) {
+  claim before reduce_products(_, known, _, _, _, _) {
     every each in known { each.size == size }
   }
 
   var recipes = Recipes()
   numbers = products.map(product => recipes.add(product))
-  reduced = reduce_products(field, searched.map(each => copy each[..size]), recipes, numbers, size)
+  reduced = reduce_products(
+    field,
+    searched.map(each => copy each[..size]),
+    recipes,
+    numbers,
+    size,
+    has_checksum,
+  )
 
   var relations = List<Relation>(), leads = List<Monomial>()
   for dependent in reduced.dependents {
@@ -78,13 +92,14 @@ pub fn reduce_products(
   recipes: Recipes,
   numbers: [Size],
   size: Size,
+  has_checksum: Bool,
 ) -> Reduced {
   all_starts = recipes.starts(searched, size)
   starts = numbers.map(number => all_starts[number])
   if elimination.of_staircase(size, starts) is some(reduced) { return reduced }
 
   source = Products(field, recipes, searched, size)
-  elimination.reduce(field, size, starts, indexes => {
+  elimination.reduce(field, size, starts, has_checksum, indexes => {
     var columns = List<Column>()
     for batch in indexes.chunks(128) {
       for at, body in source.build(searched, batch.map(index => numbers[index])) {

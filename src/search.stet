@@ -36,7 +36,7 @@ type Search { definitions: [Definition], request: Request, wanted: Size = 0 }
 
 // No elimination so far has used more than this many coefficients, or a prime below this one.
 pub spec fn kept_to(terms: Int, least_prime: Int) -> Bool {
-  every relations.find(field, _, _, size) returned _ {
+  every relations.find(field, _, _, size, _) returned _ {
     size <= terms and field.prime >= least_prime
   }
 }
@@ -76,6 +76,7 @@ data Survey { relations: List<Relation>, split: Split }
 // Goes up through the degrees. Multiples of a dependent product are never built, so where there are
 // many relations, the products are far fewer than the degree suggests.
 fn Search.survey(edit self, field: Field) -> Survey {
+  claim before relations.find(_, _, _, _, has_checksum) { has_checksum }
   claim kept_to(@spent(), field.prime)
   claim if succeeds { result.split.searched == @spent() }
   claim if succeeds and @request.terms is some(terms) { result.split.checked == terms }
@@ -181,7 +182,9 @@ fn Search.reconstruct(edit self, first: Field, survey: Survey, edit primes: Prim
 
     field = expansion.draw_field(@definitions, edit primes)
     searched = expansion.expand(field, @definitions, split.searched)
-    found = relations.find(field, searched, products, split.searched)
+
+    // The survey has settled which relations there are, and the check will try their coefficients.
+    found = relations.find(field, searched, products, split.searched, has_checksum: false)
   }
 }
 

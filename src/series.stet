@@ -52,7 +52,8 @@ simd fn trimmed(a: [Residue], start: Size, size: Size) -> [Residue] {
 
 inline fn count_terms(a: [Residue]) -> Size { a.count(value => value != 0) }
 
-pub data Term { exponent: Size, coefficient: Residue }
+pub type Term { exponent: Size, coefficient: F64 }
+  claim tiles.is_factor(@coefficient)
 
 // Transforms cost about as much as multiplying by this many terms.
 const most_sparse_terms = 128
@@ -62,7 +63,7 @@ pub simd fn sparse_terms(a: [Residue]) -> List<Term>? {
   var terms = List<Term>(), from = 0
   while a[from..].find_where(value => value != 0) is some(gap) {
     if terms.size == most_sparse_terms { return none }
-    terms.push(Term { exponent: from + gap, coefficient: a[from + gap] })
+    terms.push(Term { exponent: from + gap, coefficient: tiles.to_double(a[from + gap]) })
     from += gap + 1
   }
 

@@ -156,6 +156,17 @@ pub simd fn add_into(field: Field, edit sums: [Residue], more: [Residue]) {
   for n in 0..sums.size { sums[n] = add_residues(field, sums[n], more[n]) }
 }
 
+pub simd fn add_multiple(field: Field, edit sums: [Residue], factor: Residue, more: [Residue]) {
+  require sums.size == more.size
+
+  simd512.enable()
+  if factor == 0 { return }
+  (reducer, times) = (Reducer(field), to_double(factor))
+  for n in 0..sums.size {
+    sums[n] = reducer.residue(to_double(more[n]).mul_add(times, to_double(sums[n])))
+  }
+}
+
 // How many residues `add_multiples` works on.
 pub const run = 8 * lanes
 
@@ -164,7 +175,7 @@ pub inline fn add_multiples(
   reducer: Reducer,
   edit sums: [Residue],
   count: Size,
-  factor: fn(Size) -> Residue,
+  factor: fn(Size) -> F64,
   source: fn(Size) -> [Residue],
 ) {
   require sums.size == run
@@ -173,7 +184,7 @@ pub inline fn add_multiples(
   for first in 0..count by max_steps {
     var rows = [Sums<lanes>(); run / lanes]
     for i in first..min(first + max_steps, count) {
-      (times, values) = (to_double(factor(i)), source(i)[..run])
+      (times, values) = (factor(i), source(i)[..run])
       for row in 0..run / lanes {
         var doubles = [0.0; lanes]
         for k in 0..lanes { doubles[k] = to_double(values[row * lanes + k]) }

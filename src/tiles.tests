@@ -38,6 +38,6 @@ test "any number of multiples of the largest residues add up exactly" {
   (field, count) = (Field(8_388_593), each(0, 1, max_steps, max_steps + 1, 3 * max_steps))
   values = List.filled_by(run, k => field.of(-1 - k))
   var sums = List.filled(run, field.of(-1))
-  add_multiples(Reducer(field), edit sums, count, _ => field.of(-2), _ => values[..])
+  add_multiples(Reducer(field), edit sums, count, _ => F64(field.prime - 2), _ => values[..])
   expect sums == List.filled_by(run, k => field.of(2 * count * (k + 1) - 1))
 }
