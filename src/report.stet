@@ -27,6 +27,7 @@ pub fn run(text: Str, asked: Request) -> Text {
           and checked.holds_for(found)
           and search.kept_to(checked.split.searched, checked.field.prime + 1)
           and (asked.terms is none or asked.terms == checked.split.checked)
+          and is_within(checked.split.checked, expansion.least_known(found))
       }
     }
   }
@@ -52,6 +53,8 @@ pub fn run(text: Str, asked: Request) -> Text {
 
   show(checked, names, request.degree)
 }
+
+spec fn is_within(terms: Int, known: Known?) -> Bool { terms <= (known?.terms else terms) }
 
 fn names_of(found: [Definition]) -> List<Text> {
   found.filter_map(each => if each.is_searched { copy each.name } else { none })

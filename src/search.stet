@@ -76,6 +76,8 @@ data Survey { relations: List<Relation>, split: Split }
 // Goes up through the degrees. Multiples of a dependent product are never built, so where there are
 // many relations, the products are far fewer than the degree suggests.
 fn Search.survey(edit self, field: Field) -> Survey {
+  // With fewer coefficients than products, there would be relations among any series at all.
+  claim before relations.find(_, _, products, size, _) { products.size <= size }
   claim before relations.find(_, _, _, _, has_checksum) { has_checksum }
   claim kept_to(@spent(), field.prime)
   claim if succeeds { result.split.searched == @spent() }

@@ -71,6 +71,8 @@ pub simd fn sparse_terms(a: [Residue]) -> List<Term>? {
 }
 
 pub fn multiply(field: Field, a: [Residue], b: [Residue]) -> Series {
+  claim result.size == min(a.size, b.size)
+
   size = min(a.size, b.size)
   (a_start, b_start) = (start_of(a), start_of(b))
   rest = max(size - a_start - b_start, 0)
@@ -182,6 +184,7 @@ pub fn derivative(field: Field, a: [Residue]) -> Series {
 // Replaces q by q^step or -q^step, and returns at most `size` coefficients.
 pub fn substitute(field: Field, a: [Residue], sign: Sign, step: Size, size: Size) -> Series {
   require step > 0
+  claim result.size == min(size, a.size * step)
 
   known = if a.size >= size.ceil_div(step) { size } else { a.size * step }
   if step == 1 and sign is :plus { return copy a[..known] }
