@@ -22,7 +22,8 @@
 - Each identity has its highest product on the left. Products are ordered by degree, and then by
   the order of the definitions, so `f^2 < f*g < g^2`. The constant 1 is always among them.
 - An identity is left out if it follows from earlier ones. That's always noticed when the multiples
-  that it takes are at most one degree above it. It's decided modulo two primes.
+  that it takes are at most one degree above it. It's decided modulo two primes, and both have to
+  agree, so an unlucky prime can show an identity that follows, but can't hide one by itself.
 - The products that need coefficients don't include multiples of a left side that's been found.
 - A refusal prints no identities, even those of lower degree. It names the degree that it reached.
 - If a relation fails on later coefficients, the search takes more. Once it has taken half of those
