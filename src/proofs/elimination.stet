@@ -22,11 +22,7 @@ proof fn staircase_is_reduced(
   pivots = reduced.pivots
   prove every index in 0..starts.size { pivots.has(index) == (starts[index] < rows) }
   prove reduced.lists_columns(columns.size)
-  prove every dependent in reduced.dependents {
-    reduced.explains(field, rows, columns, dependent)
-  } by {
-    prove dependent.index < starts.size and starts[dependent.index] >= rows
-  }
+  prove every dependent in reduced.dependents { reduced.explains(field, rows, columns, dependent) }
 
   prove are_steps(rows, starts, pivots)
   prove every multiples: List<Residue> {
