@@ -104,3 +104,22 @@ test "a reader that goes away ends the tool with 141" with scenarios {
     expect process.wait_for_exit(1m) == 141
   })
 }
+
+test "an identity that's left out may need more digits than were asked for" with scenarios {
+  eisenstein = forms + """
+    E6 = 1 - 504*sigma(5)
+    E10 = 1 - 264*sigma(9)
+    E12 = 1 + 65520/691*sigma(11)
+    E14 = 1 - 24*sigma(13)
+    E16 = 1 + 16320/3617*sigma(15)
+    """
+
+  with_tool(() => {
+    result = run_command("--digits 5", input: eisenstein)
+    expect result.stderr == ""
+    expect result.stdout.lines()[4..6] == [
+      "E6*E10 = -7601/3250*E4*E12 + 10851/3250*E16  # 1000 terms checked",
+      "# 5 identities up to degree 3, checked to O(q^1000) but not proved.",
+    ]
+  })
+}
