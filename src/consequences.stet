@@ -2,9 +2,8 @@
 //
 // The search already leaves out a product that's a multiple of an earlier lead. But multiples of
 // two relations can also cancel each other's leads, and leave a relation that only looks new.
-import ./equations { Image }
 import ./monomials { Monomial }
-import ./relations { Relation }
+import ./relations { Image, Relation }
 import ./rewriting { Polynomial, Rules }
 
 // Returns, for each relation, whether it follows from those before it. That's always noticed if

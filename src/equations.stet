@@ -6,7 +6,7 @@ import ./expansion
 import ./field { Field, Primes }
 import ./fractions { Fraction }
 import ./monomials { Monomial }
-import ./relations { Relation }
+import ./relations { Image, Relation }
 import ./series { Series }
 
 pub data Term { monomial: Monomial, coefficient: Fraction }
@@ -68,24 +68,21 @@ fn Equation.modulo(self, field: Field) -> Relation? {
 }
 
 fn modulo(field: Field, equations: [Equation]) -> Image? {
-  claim if result is some(image) { image.field == field and image.is_of(equations) }
+  claim if result is some(image) { image.field == field and is_image_of(image, equations) }
 
   var all = List<Relation>()
   for equation in equations { all.push(try equation.modulo(field)) }
   Image { field, relations: all }
 }
 
-// Equations as they are modulo one prime.
-pub data Image { field: Field, relations: List<Relation> }
-
-pub spec fn Image.is_of(self, equations: [Equation]) -> Bool {
-  @relations.size == equations.size
-    and every i, equation in equations { equation.has_image(@field, @relations[i]) }
+spec fn is_image_of(image: Image, equations: [Equation]) -> Bool {
+  image.relations.size == equations.size
+    and every i, equation in equations { equation.has_image(image.field, image.relations[i]) }
 }
 
 // Draws a new prime modulo which the definitions and the equations make sense.
-pub fn draw_image(definitions: [Definition], equations: [Equation], edit primes: Primes) -> Image {
-  claim if succeeds { result.is_of(equations) }
+fn draw_image(definitions: [Definition], equations: [Equation], edit primes: Primes) -> Image {
+  claim if succeeds { is_image_of(result, equations) }
   claim primes.below <= old primes.below
   claim if succeeds {
     result.field.prime < old primes.below and primes.below == result.field.prime
@@ -112,26 +109,6 @@ pub spec fn Checked.holds_for(self, definitions: [Definition]) -> Bool {
   not exact.multiplies(@field, searched, @split.checked) or every equation in @equations {
     every n in 0..@split.checked { equation.holds_at(@field, searched, n) }
   }
-}
-
-pub spec fn without(equations: [Equation], is_omitted: [Bool]) -> [Equation] {
-  range_list(0, equations.size)
-    .filter(index => is_omitted.get(index) != true)
-    .map(index => equations[index])
-}
-
-pub fn Checked.omit(edit self, is_omitted: [Bool]) {
-  require is_omitted.size == @equations.size
-  claim @equations == without(old @equations, is_omitted)
-  claim @split == old @split and @field == old @field
-  claim every equation in @equations { (old @equations).has(equation) }
-
-  var kept = List<Equation>()
-  for index, equation in @equations {
-    if not is_omitted[index] { kept.push(equation) }
-  }
-
-  @equations = kept
 }
 
 // Expands the series afresh modulo a new prime, and fails with the first Mismatch if there is one.

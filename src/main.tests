@@ -106,8 +106,10 @@ test "a reader that goes away ends the tool with 141" with scenarios {
 }
 
 test "an identity that's left out may need more digits than were asked for" with scenarios {
-  eisenstein = forms + """
+  eisenstein = """
+    E4 = 1 + 240*sigma(3)
     E6 = 1 - 504*sigma(5)
+    E8 = 1 + 480*sigma(7)
     E10 = 1 - 264*sigma(9)
     E12 = 1 + 65520/691*sigma(11)
     E14 = 1 - 24*sigma(13)

@@ -16,6 +16,9 @@ pub data Term { monomial: Monomial, coefficient: Residue }
 // The lead equals the sum of the terms, whose monomials come before it and are in order.
 pub data Relation { lead: Monomial, terms: List<Term> }
 
+// Relations as they are modulo one prime.
+pub data Image { field: Field, relations: List<Relation> }
+
 // The two sides of the relation for this lead first differ at this power of q.
 pub data Mismatch { lead: Monomial, exponent: Size }
 

@@ -1,11 +1,9 @@
 // Runs a search on the text of a file, and words what comes of it.
 import fnv
-import parallel
 import scan
 import ./budget
-import ./consequences
 import ./definitions { Definition }
-import ./equations { Checked, Image }
+import ./equations { Checked }
 import ./expansion { DivisionByZero, Known }
 import ./field { Primes }
 import ./search { Refusal, Request }
@@ -42,7 +40,7 @@ pub fn run(text: Str, asked: Request) -> Text {
 
   // A run can be repeated exactly, but no prime is special to every input.
   var primes = Primes(fnv.hash_64(text))
-  checked = find_new(found, request, edit primes) catch e {
+  checked = search.find(found, request, edit primes) catch e {
     fail match e {
       Refusal(refusal) => Failure.refused(explain(refusal, request, known, names))
       DivisionByZero(zero) => {
@@ -58,51 +56,6 @@ spec fn is_within(terms: Int, known: Known?) -> Bool { terms <= (known?.terms el
 
 fn names_of(found: [Definition]) -> List<Text> {
   found.filter_map(each => if each.is_searched { copy each.name } else { none })
-}
-
-fn find_new(found: [Definition], request: Request, edit primes: Primes) -> Checked {
-  claim if succeeds { result.holds_for(found) }
-  claim if succeeds and request.terms is some(terms) { result.split.checked == terms }
-  claim if succeeds {
-    search.kept_to(result.split.searched, result.field.prime + 1)
-  }
-
-  var checked = search.find(found, request, edit primes)
-  if checked.equations.size > 1 { omit_consequences(found, edit checked, edit primes) }
-  checked
-}
-
-fn omit_consequences(found: [Definition], edit checked: Checked, edit primes: Primes) {
-  // An equation is left out just if it follows modulo each of two primes, since one may be unlucky.
-  spec all = old checked.equations
-  claim if succeeds {
-    any equations.draw_image returned first {
-      any equations.draw_image returned second {
-        first.field != second.field
-          and first.is_of(all)
-          and second.is_of(all)
-          and checked.equations == equations.without(all, follow_in_both(first, second))
-      }
-    }
-  }
-
-  claim checked.split == old checked.split and checked.field == old checked.field
-  claim if (old checked).holds_for(found) { checked.holds_for(found) }
-
-  images = [
-    equations.draw_image(found, checked.equations, edit primes),
-    equations.draw_image(found, checked.equations, edit primes),
-  ]
-
-  verdicts = parallel.map(images, image => consequences.follows(image))
-  omitted = List.filled_by(checked.equations.size, index => verdicts.all(follows => follows[index]))
-  prove omitted == follow_in_both(images[0], images[1])
-  checked.omit(omitted)
-}
-
-spec fn follow_in_both(first: Image, second: Image) -> [Bool] {
-  (a, b) = (consequences.follows(first), consequences.follows(second))
-  range_list(0, min(a.size, b.size)).map(index => a[index] and b[index])
 }
 
 fn terms_to_use(asked: Size?, known: Known?) -> Size? {

@@ -1,10 +1,13 @@
 // Finds the equations among the products of the searched series.
 //
-// An attempt surveys the products modulo one prime, solves again modulo more until the coefficients
-// can be read as fractions, and has those checked. If a prime turns out to be unlucky, or a
-// relation fails on later coefficients, the search starts again with new primes.
+// An attempt surveys the products modulo one prime, and leaves out the relations that follow from
+// earlier ones. It solves for the rest modulo more primes until their coefficients can be read as
+// fractions, and has those checked. If a prime turns out to be unlucky, or a relation fails on
+// later coefficients, the search starts again with new primes.
 import big { Nat }
+import parallel
 import ./budget { Split }
+import ./consequences
 import ./definitions { Definition }
 import ./elimination
 import ./equations { Checked, Equation, Term }
@@ -12,7 +15,7 @@ import ./expansion
 import ./field { Field, Primes, Residue }
 import ./fractions { Lifting }
 import ./monomials { Monomial }
-import ./relations { Mismatch, Relation }
+import ./relations { Image, Mismatch, Relation }
 
 pub data Request {
   degree: Size where it > 0,
@@ -46,8 +49,8 @@ spec fn Search.spent(self) -> Int {
   if @request.terms is some(terms) { min(@wanted, terms / 2) } else { @wanted }
 }
 
-// Returns an equation for each product that depends on earlier ones, unless it's a multiple of
-// another such product. Every relation up to the degree follows from these.
+// Returns an equation for each product that depends on earlier ones, unless it follows from the
+// equations before it. Every relation up to the degree follows from these.
 pub fn find(definitions: [Definition], request: Request, edit primes: Primes) -> Checked {
   // What's reported as unused, and the check's prime, had no part in finding anything, even in an
   // attempt that was given up.
@@ -67,7 +70,13 @@ pub fn find(definitions: [Definition], request: Request, edit primes: Primes) ->
 
 fn Search.attempt(edit self, edit primes: Primes) -> Checked {
   field = expansion.draw_field(@definitions, edit primes)
-  survey = @survey(field)
+  var survey = @survey(field)
+
+  // A relation that follows can have far longer coefficients than the rest, so it's dropped first.
+  if survey.relations.size > 1 {
+    survey.relations = @without_consequences(field, survey, edit primes)
+  }
+
   @reconstruct(field, survey, edit primes)
 }
 
@@ -101,7 +110,7 @@ fn Search.survey(edit self, field: Field) -> Survey {
     if not level.is_empty() and total <= 2 * solved and has_room { continue }
 
     survey = @solve(field, products, split)
-    found = survey.relations.map(relation => relation.lead)
+    found = leads_of(survey.relations)
 
     // With more coefficients a relation may be gone, and then its multiples have been missed.
     if not Set.of(found).has_all(Set.of(leads)) { fail StartAgain {} }
@@ -151,6 +160,68 @@ fn Search.widen(edit self, mismatch: Mismatch, split: Split) -> StartAgain {
   StartAgain {}
 }
 
+fn Search.without_consequences(
+  self,
+  field: Field,
+  survey: Survey,
+  edit primes: Primes,
+) -> List<Relation> {
+  proved require primes.below <= field.prime
+  claim primes.below <= old primes.below
+  claim kept_to(survey.split.searched, primes.below)
+
+  // A relation is left out just if it follows modulo each of two primes, since one may be unlucky.
+  claim if succeeds {
+    any relations.find(other, _, _, _, _) returned again {
+      other != field
+        and leads_of(again) == leads_of(survey.relations)
+        and result == new_in_either(
+          Image { field, relations: survey.relations },
+          Image { field: other, relations: again },
+        )
+    }
+  }
+
+  other = expansion.draw_field(@definitions, edit primes)
+  again = @solve_again(other, relations.support(survey.relations), survey.split)
+  if leads_of(again) != leads_of(survey.relations) { fail StartAgain {} }
+
+  new_in_either(
+    Image { field, relations: survey.relations },
+    Image { field: other, relations: again },
+  )
+}
+
+// Returns the first image's relations, less those that follow in both images.
+fn new_in_either(first: Image, second: Image) -> List<Relation> {
+  require first.relations.size == second.relations.size
+  claim result
+    == range_list(0, first.relations.size)
+      .filter(
+        index => not (consequences.follows(first)[index] and consequences.follows(second)[index])
+      )
+      .map(index => first.relations[index])
+
+  verdicts = parallel.map([first, second], image => consequences.follows(image))
+  (a, b) = (verdicts[0], verdicts[1])
+  prove a == consequences.follows(first) and b == consequences.follows(second)
+
+  var kept = List<Relation>()
+  for index, relation in first.relations {
+    if not (a[index] and b[index]) { kept.push(relation) }
+  }
+
+  kept
+}
+
+fn leads_of(all: [Relation]) -> List<Monomial> { all.map(relation => relation.lead) }
+
+// The survey has settled which relations there are, so this needs no checksum.
+fn Search.solve_again(self, field: Field, products: [Monomial], split: Split) -> List<Relation> {
+  searched = expansion.expand(field, @definitions, split.searched)
+  relations.find(field, searched, products, split.searched, has_checksum: false)
+}
+
 fn Search.reconstruct(edit self, first: Field, survey: Survey, edit primes: Primes) -> Checked {
   proved require survey.split.searched == @spent()
   claim primes.below <= old primes.below
@@ -183,10 +254,7 @@ fn Search.reconstruct(edit self, first: Field, survey: Survey, edit primes: Prim
     if is_last { fail Refusal.too_many_digits }
 
     field = expansion.draw_field(@definitions, edit primes)
-    searched = expansion.expand(field, @definitions, split.searched)
-
-    // The survey has settled which relations there are, and the check will try their coefficients.
-    found = relations.find(field, searched, products, split.searched, has_checksum: false)
+    found = @solve_again(field, products, split)
   }
 }
 

@@ -92,3 +92,33 @@ test "the search sees the last coefficient that it reports as used, and not the 
     ..,
   })
 }
+
+test "an identity that follows modulo only one prime isn't left out" {
+  var primes = Primes(0), unlucky = 0
+  for _ in 0..12 {
+    // The first two identities give b*c + p*b*e = a*d, which is the third only modulo p.
+    p = primes.draw().prime
+    shown = found(
+      """
+        a = sigma(1)
+        b = sigma(3)
+        c = a^2 - {p}*sigma(5)
+        d = a*b
+        e = sigma(5)
+        g = b*e
+        """,
+      2,
+    )
+
+    expect shown[..3] == ["a^2 = {p}*e + c", "a*b = d", "b*c = a*d - {p}*g"]
+
+    // The last follows from those three, except modulo p.
+    if shown.size > 3 {
+      expect shown[3..] == ["b*e = g"]
+      unlucky += 1
+    }
+  }
+
+  // That shows if p is the second prime. If it's the first, a term is missing, and we start again.
+  expect unlucky == 1
+}
