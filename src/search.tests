@@ -122,3 +122,8 @@ test "an identity that follows modulo only one prime isn't left out" {
   // That shows if p is the second prime. If it's the first, a term is missing, and we start again.
   expect unlucky == 1
 }
+
+test "a relation that fails on later coefficients doesn't need any digits" {
+  // Until q^101, g is 101^59 times f, and that number has 119 digits.
+  expect found("f = sigma(59)\ng = 101^59*f - f(q^101)", 1) == []
+}
