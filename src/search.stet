@@ -233,6 +233,11 @@ fn Search.reconstruct(edit self, first: Field, survey: Survey, edit primes: Prim
       and kept_to(survey.split.searched, result.field.prime + 1)
   }
 
+  // More digits are only asked for if the relations hold as far as a printed one would have to.
+  claim if fails Refusal.too_many_digits {
+    relations.first_mismatch(relations: survey.relations, size: survey.split.checked) returned none
+  }
+
   split = survey.split
   products = relations.support(survey.relations)
   too_large = Nat.from_u64(10).pow(@request.digits)
