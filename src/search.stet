@@ -256,10 +256,23 @@ fn Search.reconstruct(edit self, first: Field, survey: Survey, edit primes: Prim
       if @check(candidates, split, edit primes) is some(checked) { return checked }
     }
 
-    if is_last { fail Refusal.too_many_digits }
+    if is_last {
+      @screen(first, survey.relations, split)
+      fail Refusal.too_many_digits
+    }
 
     field = expansion.draw_field(@definitions, edit primes)
     found = @solve_again(field, products, split)
+  }
+}
+
+// Tries relations that can't be checked, for want of fractions, on all that the check would use.
+fn Search.screen(edit self, field: Field, found: [Relation], split: Split) {
+  proved require split.searched == @spent()
+
+  searched = expansion.expand(field, @definitions, split.checked)
+  if relations.first_mismatch(field, searched, found, split.checked) is some(mismatch) {
+    fail @widen(mismatch, split)
   }
 }
 
