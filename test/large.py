@@ -14,7 +14,7 @@ DEGREE, TERMS = map(int, sys.argv[1:] or [14, 5000])
 
 def run(text, *options):
     command = [os.environ["PROGRAM"], *options]
-    return subprocess.run(command, input=text, capture_output=True, text=True)
+    return subprocess.run(command, input=text, capture_output=True, text=True, timeout=60)
 
 
 def identities(text, *options):
@@ -49,3 +49,7 @@ long = f"E4 = {Q}\nE8 = 1 + 480*sigma(7) + q^{TERMS}"
 assert identities(long, "--terms", str(TERMS)) == ["E4^2 = E8"]
 refusal = run(long, "--degree", "2", "--terms", str(TERMS + 1))
 assert refusal.returncode == 1 and f"q^{TERMS} " in refusal.stderr and refusal.stdout == ""
+
+# A long coefficient takes seconds, and not minutes.
+sys.set_int_max_str_digits(0)
+assert identities("f = q\ng = 7^36000*f", "--digits", "40000") == [f"g = {7**36000}*f"]
