@@ -7,6 +7,7 @@ slow/full-size.sh passes larger ones.
 import os
 import subprocess
 import sys
+from fractions import Fraction
 from math import comb
 
 DEGREE, TERMS = map(int, sys.argv[1:] or [14, 5000])
@@ -50,6 +51,9 @@ assert identities(long, "--terms", str(TERMS)) == ["E4^2 = E8"]
 refusal = run(long, "--degree", "2", "--terms", str(TERMS + 1))
 assert refusal.returncode == 1 and f"q^{TERMS} " in refusal.stderr and refusal.stdout == ""
 
-# A long coefficient takes seconds, and not minutes.
+# Long coefficients take seconds, and not minutes, wherever they are and however many.
 sys.set_int_max_str_digits(0)
-assert identities("f = q\ng = 7^36000*f", "--digits", "40000") == [f"g = {7**36000}*f"]
+for fractions in [[(36000, 0)], [(0, 60000)], [(1500, 2500)] * 150 + [(6000, 10000)]]:
+    numbers = [Fraction(7**a, 3**b) for a, b in fractions]
+    text = "f = q\n" + "".join(f"g{i} = {c}*f\n" for i, c in enumerate(numbers))
+    assert identities(text, "--digits", "40000") == text.splitlines()[1:]
