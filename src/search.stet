@@ -243,13 +243,13 @@ fn Search.reconstruct(edit self, first: Field, survey: Survey, edit primes: Prim
   too_large = Nat.from_u64(10).pow(@request.digits)
   largest = too_large.checked_sub(Nat.from_u64(1)) else panic("a power of 10 is at least 1")
 
-  var field = first, found = survey.relations, lifting = Lifting()
-  var values = List.filled(found.sum(relation => relation.terms.size), Nat.zero())
+  var lifting = Lifting(), prime_count = 1
+  var values = List.filled(survey.relations.sum(relation => relation.terms.size), Nat.zero())
+  lifting.add(first, edit values, coefficients(survey.relations, survey.relations))
   loop {
     invariant @request == old @request and @wanted == old @wanted
     invariant primes.below <= old primes.below and kept_to(split.searched, primes.below)
 
-    lifting.add(field, edit values, coefficients(survey.relations, found) else fail StartAgain {})
     is_last = lifting.reach().compare(largest) >= 0
     bound = if is_last { copy largest } else { lifting.reach() }
     if as_equations(survey.relations, lifting, values, bound) is some(candidates) {
@@ -261,8 +261,15 @@ fn Search.reconstruct(edit self, first: Field, survey: Survey, edit primes: Prim
       fail Refusal.too_many_digits
     }
 
-    field = expansion.draw_field(@definitions, edit primes)
-    found = @solve_again(field, products, split)
+    // Reading long fractions takes far longer than adding a prime, so the tries get further apart.
+    for _ in 0..=prime_count / 16 {
+      invariant primes.below <= old primes.below and kept_to(split.searched, primes.below)
+
+      field = expansion.draw_field(@definitions, edit primes)
+      found = @solve_again(field, products, split)
+      lifting.add(field, edit values, coefficients(survey.relations, found))
+      prime_count += 1
+    }
   }
 }
 
@@ -287,20 +294,20 @@ fn Search.check(edit self, candidates: [Equation], split: Split, edit primes: Pr
   }
 }
 
-// Lists one prime's coefficients in the places of the first prime's terms. Returns none if they
-// don't fit there, which means that one of the two primes is unlucky.
-fn coefficients(first: [Relation], found: [Relation]) -> List<Residue>? {
-  if found.size != first.size { return none }
+// Lists one prime's coefficients in the places of the first prime's terms. If they don't fit
+// there, one of the two primes is unlucky, and the search has to start again.
+fn coefficients(first: [Relation], found: [Relation]) -> List<Residue> {
+  if found.size != first.size { fail StartAgain {} }
 
   var all = List<Residue>()
   for index, relation in first {
-    if found[index].lead != relation.lead { return none }
+    if found[index].lead != relation.lead { fail StartAgain {} }
 
     var left = Map.of(found[index].terms, term => (term.monomial, term.coefficient))
 
     // A term is missing if this prime divides its numerator.
     for term in relation.terms { all.push(left.swap_remove(term.monomial) else 0) }
-    if not left.is_empty() { return none }
+    if not left.is_empty() { fail StartAgain {} }
   }
 
   all
