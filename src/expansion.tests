@@ -42,3 +42,7 @@ test "a series with no constant term can't be divided by" {
   found = definitions.parse(each("f = 1/q", "f = 1/0", "f = (1 - 3/3 + q)^-1"))
   expect draw_field(found, edit primes) fails DivisionByZero { name: "f" }
 }
+
+test "a product's second factor may be as late as the notation allows" {
+  expect coefficients("f = prod(1 - q^(72057594037927936n - 72057594037927935))", 3) == [1, -1, 0]
+}
