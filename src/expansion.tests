@@ -46,3 +46,20 @@ test "a series with no constant term can't be divided by" {
 test "a product's second factor may be as late as the notation allows" {
   expect coefficients("f = prod(1 - q^(72057594037927936n - 72057594037927935))", 3) == [1, -1, 0]
 }
+
+test "no number that's accepted is too large to expand" (offsets: [u8; 2], size: u8) {
+  a = each(1, (1 << 55) - 128, (1 << 56) - 255) + Int(offsets[0])
+  b = each(0, (1 << 56) - 255) + Int(offsets[1])
+  formula = each(
+    "prod(1 - q^({a}n))",
+    "prod(1 + q^({a}n - {b}))",
+    "prod(1 - q^({a}n + {b}))",
+    "sigma({a})^{b}",
+    "f(-q^{a})^-{b}",
+    "(q^{a})^{b}",
+  )
+
+  found = definitions.parse("let f = [2, 3]\ng = {formula}") catch _ { return }
+  terms = min(1 + Int(size), least_known(found)?.terms else 256)
+  expect expand(Field(prime), found, terms)[0].size == terms
+}
