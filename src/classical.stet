@@ -117,7 +117,7 @@ pub fn infinite_product(field: Field, factors: Progression, size: Size) -> Serie
   Progression { sign, first, step } = factors
   if sign is :minus and first == step { return pentagonal(field, step, size) }
 
-  var starts: List<Int> = [0], next = first
+  var starts: List<Int> = [0], next: Int = first
   while next < size {
     starts.push(next)
     next += first + (starts.size - 1) * step
