@@ -61,3 +61,7 @@ test "damaged text is read or refused, without a panic" (position: u16, new_byte
   if new_byte is some(byte) { text[index] = byte } else { text.truncate(index) }
   expect not complaint(text.utf8_lossy()).is_empty()
 }
+
+test "brackets nest 200 deep" {
+  expect complaint("a = " + "(".repeat(200) + "q" + ")".repeat(200)) == "accepted"
+}
