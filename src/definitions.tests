@@ -62,6 +62,8 @@ test "damaged text is read or refused, without a panic" (position: u16, new_byte
   expect not complaint(text.utf8_lossy()).is_empty()
 }
 
-test "brackets nest 200 deep" {
-  expect complaint("a = " + "(".repeat(200) + "q" + ")".repeat(200)) == "accepted"
+test "brackets nest 200 deep, and no deeper" {
+  (opening, depth) = (each("(", "D(", "1 + q*(", "-("), each(199..=201))
+  answer = complaint("a = " + opening.repeat(depth) + "q" + ")".repeat(depth))
+  expect answer.ends_with(if depth <= 200 { "accepted" } else { "this is nested too deeply" })
 }
