@@ -76,7 +76,8 @@ fn Parser.definition(edit self) -> Definition {
 }
 
 fn Parser.sum(edit self) -> Expression {
-  max_depth 200  // This keeps a damaged file from overflowing the stack.
+  // This keeps a damaged file from overflowing the stack. The outermost sum has no brackets.
+  max_depth 201
 
   var terms: List<Expression> = [@term()]
   while @sign() is some(sign) { terms.push(signed(sign, @term())) }

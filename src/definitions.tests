@@ -53,7 +53,7 @@ test "a mistake is reported where it is" {
   expect complaint(mistake.text) == mistake.complaint
 }
 
-expect complaint("a = " + "(".repeat(1000)) == "1:205 this is nested too deeply"
+expect complaint("a = " + "(".repeat(1000)) == "1:206 this is nested too deeply"
 
 test "damaged text is read or refused, without a panic" (position: u16, new_byte: u8?) {
   var text = copy "let f = [1, -2/3]\ng = -D(f(-q^2))^-2/prod(1+q^(2*n-1)) + sigma(1, [1])".bytes
