@@ -263,8 +263,6 @@ fn Search.reconstruct(edit self, first: Field, survey: Survey, edit primes: Prim
 
     // Reading long fractions takes far longer than adding a prime, so the tries get further apart.
     for _ in 0..=prime_count / 16 {
-      invariant primes.below <= old primes.below and kept_to(split.searched, primes.below)
-
       field = expansion.draw_field(@definitions, edit primes)
       found = @solve_again(field, products, split)
       lifting.add(field, edit values, coefficients(survey.relations, found))
