@@ -1,4 +1,4 @@
-// identities [FILE] [--degree N] [--terms N] [--digits N]
+// identities [FILE] [--degree N] [--terms N] [--digits N] [--brief]
 import cli
 import io
 import system
@@ -18,6 +18,7 @@ data Options {
   degree: Positive = 3,  // try products of up to N series
   terms: Positive?,      // use exactly N coefficients, instead of choosing
   digits: Digits = 100,  // allow numerators and denominators of up to N digits
+  brief: Bool,           // leave out the closing comments
 }
 
 Options is cli.Cli {
@@ -40,13 +41,13 @@ fn main() -> u8 {
   claim before io.with_stdout(_) { equations.check returned _ }
 
   // It prints just what `run` returned for this input and these options, and nothing if that fails.
-  claim every report.run(_, _) returned output {
+  claim every report.run(_, _, _) returned output {
     if result == 0 { io.printed() == output } else { result == lost_output }
   }
 
   claim if result == 0 { report.run returned _ or cli.read<Options> failed _ }  // as --help does
   claim report.run never failed or (result != 0 and io.printed() == "")
-  claim before report.run(text, request) {
+  claim before report.run(text, request, is_brief) {
     any cli.read<Options>(_, _, _, _, _) returned options {
       any read_input(file) returned input {
         file == options.file
@@ -54,6 +55,7 @@ fn main() -> u8 {
           and request.degree == options.degree
           and request.terms == options.terms
           and request.digits == options.digits
+          and is_brief == options.brief
       }
     }
   }
@@ -62,7 +64,7 @@ fn main() -> u8 {
   input = read_input(options.file) catch e { return complain(bad_input, "{e}") }
   text = input.utf8() else return complain(bad_input, "the input isn't UTF-8 text")
   request = Request { degree: options.degree, terms: options.terms, digits: options.digits }
-  output = report.run(text, request) catch failure {
+  output = report.run(text, request, options.brief) catch failure {
     return match failure {
       :invalid(message) => complain(bad_input, message)
       :refused(message) => complain(refused, message)

@@ -38,6 +38,15 @@ test "an identity is labeled with how far it was checked" with scenarios {
   })
 }
 
+test "--brief leaves out the closing comments, and nothing else" with scenarios {
+  with_tool(() => {
+    expect run_command("forms --brief")
+      == CommandResult { stdout: "E4^2 = E8  # 1000 terms checked\n" }
+    expect run_command("forms --brief -d 1") == CommandResult {}
+    expect run_command("tau --brief -d 11") == run_command("tau -d 11")
+  })
+}
+
 test "a sum of multiples of earlier identities is left out" with scenarios {
   with_tool(() => {
     // E6*E8 = E4*E10 is E4 times the second of these, less E6 times the first.

@@ -13,15 +13,16 @@ pub type Failure = invalid(Text) | refused(Text)
 
 // Returns all that the command prints. If the request has no number of terms, the search uses all
 // that the lists determine.
-pub fn run(text: Str, asked: Request) -> Text {
+pub fn run(text: Str, asked: Request, is_brief: Bool = false) -> Text {
   // What's shown was checked, on the series that the text defines, to the order that was asked for.
   claim if succeeds {
     any definitions.parse(source) returned found {
-      any show(checked, names, degree) returned shown {
+      any show(checked, names, degree, brief) returned shown {
         source == text
           and result == shown
           and names == names_of(found)
           and degree == asked.degree
+          and brief == is_brief
           and checked.holds_for(found)
           and search.kept_to(checked.split.searched, checked.field.prime + 1)
           and (asked.terms is none or asked.terms == checked.split.checked)
@@ -49,7 +50,7 @@ pub fn run(text: Str, asked: Request) -> Text {
     }
   }
 
-  show(checked, names, request.degree)
+  show(checked, names, request.degree, is_brief)
 }
 
 spec fn is_within(terms: Int, known: Known?) -> Bool { terms <= (known?.terms else terms) }
@@ -99,19 +100,19 @@ fn shortage(request: Request, known: Known?) -> Text {
   "--terms allows only {terms}"
 }
 
-fn show(checked: Checked, names: [Text], degree: Size) -> Text {
+fn show(checked: Checked, names: [Text], degree: Size, is_brief: Bool) -> Text {
   // There's a line for each equation, with the number of terms that it was checked on.
   claim result.bytes
     == checked.equations.flat_map(
       equation => "{equation.show(names)}  # {checked.split.checked} terms checked\n".bytes
-    ) + summary(checked, degree).bytes
+    ) + if is_brief { [] } else { summary(checked, degree).bytes }
 
   var output = ""
   for equation in checked.equations {
     output.add("{equation.show(names)}  # {checked.split.checked} terms checked\n")
   }
 
-  output + summary(checked, degree)
+  if is_brief { output } else { output + summary(checked, degree) }
 }
 
 fn summary(checked: Checked, degree: Size) -> Text {
