@@ -14,6 +14,37 @@ pub fn Fraction.whole(n: Integer) -> Fraction {
   Fraction { numerator: n, denominator: Nat.from_u64(1) }
 }
 
+pub fn Fraction.of(n: Int) -> Fraction { Fraction.whole(Integer.from_int(n)) }
+
+// Cancels what the two have in common.
+pub fn Fraction.reduced(numerator: Integer, denominator: Nat) -> Fraction {
+  common = numerator.magnitude.gcd(denominator)
+  Fraction {
+    numerator: exact_quotient(numerator, common),
+    denominator: exact_quotient(denominator.to_integer(), common).magnitude,
+  }
+}
+
+pub fn exact_quotient(n: Integer, divisor: Nat) -> Integer {
+  division = n.magnitude.div_rem(divisor) else panic("a common divisor isn't zero")
+  Integer.from_sign_and_magnitude(n.negative, division.quotient)
+}
+
+pub fn common_denominator(all: [Fraction]) -> Nat {
+  var common = Nat.from_u64(1)
+  for each in all {
+    missing = exact_quotient(each.denominator.to_integer(), common.gcd(each.denominator))
+    common = missing.magnitude.mul(common)
+  }
+
+  common
+}
+
+// Takes a multiple of the denominator.
+pub fn Fraction.numerator_over(self, denominator: Nat) -> Integer {
+  @numerator.mul(exact_quotient(denominator.to_integer(), @denominator))
+}
+
 pub fn Fraction.abs(self) -> Fraction { Fraction { ..self, numerator: @numerator.abs() } }
 
 // Returns none if the prime divides the denominator.
