@@ -2,10 +2,10 @@
 part of relations
 
 // The tail times the sum of the heads.
-data Bracket { tail: Monomial, heads: List<Term> }
+data Bracket { tail: Monomial, heads: List<Placed> }
 
 // The sum of the terms and the brackets.
-data Factored { terms: List<Term> = [], brackets: List<Bracket> = [] }
+data Factored { terms: List<Placed> = [], brackets: List<Bracket> = [] }
 
 spec fn Bracket.value_at(self, searched: [Series], n: Int) -> Int {
   with_tail(searched, @heads, @tail.factors, n)
@@ -21,9 +21,10 @@ spec fn Bracket.is_expanded(
   values.size == size and every n in 0..size { values[n] == @value_at(searched, n) % field.prime }
 }
 
-spec fn with_tail(searched: [Series], heads: [Term], tail: [Size], n: Int) -> Int {
+spec fn with_tail(searched: [Series], heads: [Placed], tail: [Size], n: Int) -> Int {
   heads.sum(
-    head => Int(head.coefficient) * exact.coefficient(searched, head.monomial.factors + tail, n)
+    head => Int(head.coefficient)
+      * exact.coefficient(searched, head.monomial.factors + tail, n - head.shift)
   )
 }
 
@@ -31,7 +32,7 @@ spec fn Factored.value_at(self, searched: [Series], n: Int) -> Int {
   value_at(searched, @terms, n) + @brackets.sum(bracket => bracket.value_at(searched, n))
 }
 
-fn factor(terms: [Term]) -> Factored {
+fn factor(terms: [Placed]) -> Factored {
   claim every searched: List<Series> {
     every n: Int { result.value_at(searched, n) == value_at(searched, terms, n) }
   }
@@ -72,20 +73,21 @@ fn factor(terms: [Term]) -> Factored {
       terms,
       term => term.monomial.tail(),
       by_tail,
-      term => Int(term.coefficient) * exact.coefficient(searched, term.monomial.factors, n),
+      term => Int(term.coefficient)
+        * exact.coefficient(searched, term.monomial.factors, n - term.shift),
     )
   }
 
   factored
 }
 
-fn Bracket.new(tail: Monomial, terms: [Term]) -> Bracket {
+fn Bracket.new(tail: Monomial, terms: [Placed]) -> Bracket {
   proved require every term in terms { term.monomial.tail() == tail }
   claim every searched: List<Series> {
     every n: Int { result.value_at(searched, n) == value_at(searched, terms, n) }
   }
 
-  heads = terms.map(term => Term { ..term, monomial: term.monomial.head() })
+  heads = terms.map(term => Placed { ..term, monomial: term.monomial.head() })
   Bracket { tail, heads }
 }
 
@@ -100,7 +102,7 @@ fn Factored.monomials(self, lead: Monomial) -> List<Monomial> {
   all.keys().sorted()
 }
 
-fn factored_difference(field: Field, searched: [Series], relation: Relation, size: Size) -> Size? {
+fn factored_difference(field: Field, searched: [Series], relation: Aligned, size: Size) -> Size? {
   claim if exact.multiplies(field, searched, size) {
     is_verdict(field, searched, relation, size, result)
   }
@@ -119,7 +121,7 @@ fn factored_difference(field: Field, searched: [Series], relation: Relation, siz
     factored_adds_up(field, searched, size, factored, terms, sums, relation.terms)
   }
 
-  first_difference(field, columns[relation.lead], terms + sums)
+  first_difference(field, relation.left(columns), terms + sums)
 }
 
 fn expand(field: Field, bracket: Bracket, columns: Columns, size: Size) -> Series {

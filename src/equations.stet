@@ -5,6 +5,7 @@ import ./exact
 import ./expansion
 import ./field { Field, Primes }
 import ./fractions { Fraction }
+import ./frames { Frame }
 import ./monomials { Monomial }
 import ./relations { Image, Relation }
 import ./series { Series }
@@ -37,14 +38,14 @@ fn show_product(coefficient: Fraction, monomial: Monomial, names: [Text]) -> Tex
   if number == "1" { monomial.show(names) } else { "{number}*{monomial.show(names)}" }
 }
 
-// The two sides have the same coefficient of q^n, modulo the prime.
-spec fn Equation.holds_at(self, field: Field, searched: [Series], n: Int) -> Bool {
+// The two sides have the same coefficient from q^n up to q^(n + 1), modulo the prime.
+spec fn Equation.holds_at(self, field: Field, frame: Frame, searched: [Series], n: Int) -> Bool {
   right = @terms.sum(
     term => Int(term.coefficient.residue(field) else 0)
-      * exact.coefficient(searched, term.monomial.factors, n)
+      * exact.in_term(frame, searched, term.monomial, n)
   )
   (every term in @terms { term.coefficient.residue(field) is not none })
-    and right % field.prime == exact.coefficient(searched, @lead.factors, n) % field.prime
+    and right % field.prime == exact.in_term(frame, searched, @lead, n) % field.prime
 }
 
 spec fn Equation.has_image(self, field: Field, relation: Relation) -> Bool {
@@ -98,6 +99,7 @@ fn draw_image(definitions: [Definition], equations: [Equation], edit primes: Pri
 pub type Checked {
   pub readonly equations: List<Equation>,
   pub readonly split: Split,
+  pub readonly degree: Size,  // how high their multiples hold too
   pub readonly field: Field,
 }
 
@@ -105,10 +107,16 @@ pub type Checked {
 // that the split checks, of the series that the definitions expand to.
 pub spec fn Checked.holds_for(self, definitions: [Definition]) -> Bool {
   opaque
+  frame = expansion.frame_of(definitions)
   searched = expansion.expand(@field, definitions, @split.checked)
-  not exact.multiplies(@field, searched, @split.checked) or every equation in @equations {
-    every n in 0..@split.checked { equation.holds_at(@field, searched, n) }
-  }
+  not exact.multiplies(@field, searched, frame.size(@split.checked, @degree))
+    or every equation in @equations {
+      every n: Int {
+        if n < frame.end(equation.lead, @split.checked, @degree) {
+          equation.holds_at(@field, frame, searched, n)
+        }
+      }
+    }
 }
 
 // Expands the series afresh modulo a new prime, and fails with the first Mismatch if there is one.
@@ -116,9 +124,13 @@ pub fn check(
   definitions: [Definition],
   equations: [Equation],
   split: Split,
+  degree: Size,
   edit primes: Primes,
 ) -> Checked {
-  claim if succeeds { result.equations == equations and result.split == split }
+  claim if succeeds {
+    result.equations == equations and result.split == split and result.degree == degree
+  }
+
   claim if succeeds { result.holds_for(definitions) }
   claim primes.below <= old primes.below
   claim if succeeds {
@@ -126,32 +138,39 @@ pub fn check(
   }
 
   claim if succeeds {
-    relations.first_mismatch(field: result.field, size: split.checked) returned none
+    relations.first_mismatch(field: result.field, terms: split.checked) returned none
   }
 
   image = draw_image(definitions, equations, edit primes)
   searched = expansion.expand(image.field, definitions, split.checked)
-  mismatch = relations.first_mismatch(image.field, searched, image.relations, split.checked)
+  frame = expansion.frame_of(definitions)
+  mismatch =
+    relations.first_mismatch(image.field, frame, searched, image.relations, split.checked, degree)
   if mismatch is some(found) { fail found }
 
-  proof if exact.multiplies(image.field, searched, split.checked) {
+  proof if exact.multiplies(image.field, searched, frame.size(split.checked, degree)) {
     prove every i in 0..equations.size {
-      every n in 0..split.checked { equations[i].holds_at(image.field, searched, n) }
+      every n: Int {
+        if n < frame.end(equations[i].lead, split.checked, degree) {
+          equations[i].holds_at(image.field, frame, searched, n)
+        }
+      }
     } by {
-      holds_as_its_image(image.field, searched, equations[i], image.relations[i], n)
+      holds_as_its_image(image.field, frame, searched, equations[i], image.relations[i], n)
     }
   }
 
-  Checked { equations, split, field: image.field }
+  Checked { equations, split, degree, field: image.field }
 }
 
 proof fn holds_as_its_image(
   field: Field,
+  frame: Frame,
   searched: [Series],
   equation: Equation,
   relation: Relation,
   n: Int,
 ) {
-  require equation.has_image(field, relation), relation.holds_at(field, searched, n)
-  claim equation.holds_at(field, searched, n)
+  require equation.has_image(field, relation), relation.holds_at(field, frame, searched, n)
+  claim equation.holds_at(field, frame, searched, n)
 }

@@ -26,14 +26,15 @@ fn check_multiple(text: Str, numerator: Int, denominator: u64) -> Checked {
     definitions.parse(text),
     [equation],
     budget.split(3, 0, 40) else panic("40 is enough"),
+    1,
     edit primes,
   )
 }
 
 test "the check reaches the last coefficient, and no further" {
   expect check_multiple("f = sigma(1)\ng = f/2 + q^40", 1, 2).field.prime == largest_prime
-  expect check_multiple("f = sigma(1)\ng = f/2 + q^39", 1, 2) fails Mismatch { exponent: 39, .. }
-  expect check_multiple("f = sigma(1)\ng = f/2", 1, 3) fails Mismatch { exponent: 1, .. }
+  expect check_multiple("f = sigma(1)\ng = f/2 + q^39", 1, 2) fails Mismatch { term: 39, .. }
+  expect check_multiple("f = sigma(1)\ng = f/2", 1, 3) fails Mismatch { term: 1, .. }
 }
 
 test "the check passes over a prime that divides a denominator" {

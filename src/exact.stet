@@ -1,5 +1,6 @@
 // What it means to multiply series, in whole numbers. This is only for claims, and never runs.
 import ./field { Field, Residue }
+import ./frames { Frame }
 import ./monomials { Monomial }
 import ./products { Columns }
 import ./series { Series }
@@ -15,6 +16,11 @@ pub spec fn coefficient(searched: [Series], factors: [Size], n: Int) -> Int {
 
   first = series_at(searched, factors[0])
   range_list(0, first.size).sum(k => entry(first, k) * coefficient(searched, factors[1..], n - k))
+}
+
+// The product's one coefficient from q^n up to q^(n + 1), where n may be negative.
+pub spec fn in_term(frame: Frame, searched: [Series], product: Monomial, n: Int) -> Int {
+  coefficient(searched, product.factors, n - frame.place(product).term)
 }
 
 spec fn series_at(searched: [Series], position: Int) -> [Residue] { searched.get(position) else [] }

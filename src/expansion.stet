@@ -3,6 +3,7 @@ import ./classical
 import ./definitions { Definition, Expression }
 import ./field { Field, Primes, Residue }
 import ./fractions { Fraction }
+import ./frames { Frame }
 import ./series { Series }
 
 // The named definition divides by a series whose constant term is zero modulo the prime.
@@ -37,6 +38,10 @@ fn known_terms(expression: Expression, earlier: [Size?]) -> Size? {
       known_terms(inner, earlier)
     }
   }
+}
+
+pub fn frame_of(definitions: [Definition]) -> Frame {
+  frames.plain(definitions.count(definition => definition.is_searched))
 }
 
 // One prime may divide a constant term by chance. If this many in a row do, it's taken to be zero.

@@ -1,11 +1,12 @@
 // Finds and tests relations among products of series, modulo one prime.
-part brackets, sums, proofs/relations
+part alignment, brackets, sums, proofs/relations
 
 import parallel
 import cpu/simd512
 import ./elimination { Reduced }
 import ./exact
 import ./field { Field, Residue }
+import ./frames { Frame }
 import ./monomials { Monomial }
 import ./panels { Column }
 import ./products { Columns, Products, Recipes }
@@ -19,29 +20,19 @@ pub data Relation { lead: Monomial, terms: List<Term> }
 // Relations as they are modulo one prime.
 pub data Image { field: Field, relations: List<Relation> }
 
-// The two sides of the relation for this lead first differ at this power of q.
-pub data Mismatch { lead: Monomial, exponent: Size }
+// The two sides of the relation for this lead first differ from q^term up to q^(term + 1).
+pub data Mismatch { lead: Monomial, term: Int }
 
-// The coefficient of q^n in the sum of the terms.
-spec fn value_at(searched: [Series], terms: [Term], n: Int) -> Int {
-  terms.sum(term => Int(term.coefficient) * exact.coefficient(searched, term.monomial.factors, n))
-}
-
-pub spec fn Relation.holds_at(self, field: Field, searched: [Series], n: Int) -> Bool {
-  value_at(searched, @terms, n) % field.prime
-    == exact.coefficient(searched, @lead.factors, n) % field.prime
-}
-
-// The relation holds below q^size, or else it first fails at the difference.
-spec fn is_verdict(
+pub spec fn Relation.holds_at(
+  self,
   field: Field,
+  frame: Frame,
   searched: [Series],
-  relation: Relation,
-  size: Int,
-  difference: Size?,
+  n: Int,
 ) -> Bool {
-  if difference is some(n) and (n >= size or relation.holds_at(field, searched, n)) { return false }
-  every n in 0..(difference else size) { relation.holds_at(field, searched, n) }
+  right =
+    @terms.sum(term => Int(term.coefficient) * exact.in_term(frame, searched, term.monomial, n))
+  right % field.prime == exact.in_term(frame, searched, @lead, n) % field.prime
 }
 
 // Returns a relation for each product that depends on earlier ones in its first `size`
@@ -114,15 +105,19 @@ pub fn reduce_products(
   })
 }
 
+// Each position below the count is in a group, and no other is.
+spec fn are_groups(all: [List<Size>], count: Int) -> Bool {
+  (every index in 0..count {
+    any group in all { group.has(index) }
+  })
+    and every group in all {
+      every index in group { index < count }
+    }
+}
+
 // Sorts the relations' positions into groups that share no monomial, such as those of each weight.
 pub fn groups(relations: [Relation]) -> List<List<Size>> {
-  claim every index in 0..relations.size {
-    any group in result { group.has(index) }
-  }
-
-  claim every group in result {
-    every index in group { index < relations.size }
-  }
+  claim are_groups(result, relations.size)
 
   var parents = List.filled_by(relations.size, index => index), users = Map<Monomial, Size>()
   for index, relation in relations {
@@ -150,29 +145,65 @@ pub fn groups(relations: [Relation]) -> List<List<Size>> {
   members.values()
 }
 
-// Tests the relations on their first `size` coefficients, and returns the earliest mismatch.
+// Tests the relations far enough that their multiples up to the degree hold to O(q^terms), and
+// returns the earliest mismatch.
 pub fn first_mismatch(
   field: Field,
+  frame: Frame,
   searched: [Series],
   relations: [Relation],
-  size: Size,
+  terms: Size,
+  degree: Size,
 ) -> Mismatch? {
-  // No relation, term or coefficient escapes, and no mismatch is made up.
-  claim if exact.multiplies(field, searched, size) {
+  spec is_exact = exact.multiplies(field, searched, frame.size(terms, degree))
+
+  // No relation, term or coefficient escapes, however deep a pole is, and no mismatch is made up.
+  claim if is_exact {
     every relation in relations {
-      every n in 0..(result?.exponent else size) { relation.holds_at(field, searched, n) }
+      every n: Int {
+        if n < frame.end(relation.lead, terms, degree)
+            and (result is none or n < (result?.term else n)) {
+          relation.holds_at(field, frame, searched, n)
+        }
+      }
     }
   }
 
-  claim if exact.multiplies(field, searched, size) and result is some(Mismatch { lead, exponent }) {
-    exponent < size and any relation in relations {
-      relation.lead == lead and not relation.holds_at(field, searched, exponent)
+  claim if is_exact and result is some(Mismatch { lead, term }) {
+    term < frame.end(lead, terms, degree) and any relation in relations {
+      relation.lead == lead and not relation.holds_at(field, frame, searched, term)
     }
   }
+
+  size = frame.size(terms, degree)
+  aligned = relations.map(relation => Aligned(frame, relation))
+  differences = all_differences(field, searched, aligned, groups(relations), size)
+  failures = List.filled_by(aligned.size, index => {
+    aligned[index].failure(differences[index], size, frame.end(aligned[index].lead, terms, degree))
+  })
+
+  index = try failures.find_min_by(failure => failure else Int.max_value())
+  Mismatch { lead: relations[index].lead, term: try failures[index] }
+}
+
+fn all_differences(
+  field: Field,
+  searched: [Series],
+  relations: [Aligned],
+  all_groups: [List<Size>],
+  size: Size,
+) -> List<Size?> {
+  proved require are_groups(all_groups, relations.size)
 
   spec is_exact = exact.multiplies(field, searched, size)
+  claim result.size == relations.size
+  claim if is_exact {
+    every index in 0..relations.size {
+      is_verdict(field, searched, relations[index], size, result[index])
+    }
+  }
+
   var differences: List<Size?> = List.filled(relations.size, none)
-  all_groups = groups(relations)
   for done, group in all_groups {
     invariant if is_exact {
       every g in 0..done {
@@ -201,21 +232,14 @@ pub fn first_mismatch(
     }
   }
 
-  prove if is_exact {
-    every index in 0..relations.size {
-      is_verdict(field, searched, relations[index], size, differences[index])
-    }
-  }
-
-  index = try differences.find_min_by(difference => difference else size)
-  Mismatch { lead: relations[index].lead, exponent: try differences[index] }
+  differences
 }
 
 // Relations in a group share products. One by itself does better to take out common factors.
 fn first_differences(
   field: Field,
   searched: [Series],
-  relations: [Relation],
+  relations: [Aligned],
   group: [Size],
   size: Size,
 ) -> List<Size?> {
@@ -232,12 +256,16 @@ fn first_differences(
   }
 
   var wanted = Set<Monomial>()
-  for index in group { relations[index].list_monomials(edit wanted) }
+  for index in group {
+    wanted.add(relations[index].lead)
+    for term in relations[index].terms { wanted.add(term.monomial) }
+  }
+
   columns = products.multiply_out(field, searched, wanted.keys().sorted(), size)
   parallel.map(group, index => whole_difference(field, relations[index], columns, size))
 }
 
-fn whole_difference(field: Field, relation: Relation, columns: Columns, size: Size) -> Size? {
+fn whole_difference(field: Field, relation: Aligned, columns: Columns, size: Size) -> Size? {
   claim every searched: List<Series> {
     if exact.are_products(field, searched, size, columns) {
       is_verdict(field, searched, relation, size, result)
@@ -253,23 +281,26 @@ fn whole_difference(field: Field, relation: Relation, columns: Columns, size: Si
     parts_add_up(field, searched, size, columns, relation.terms, right)
   }
 
-  first_difference(field, columns[relation.lead], right)
+  first_difference(field, relation.left(columns), right)
 }
 
-fn parts_of(terms: [Term], columns: Columns) -> List<Part> {
+fn parts_of(terms: [Placed], columns: Columns) -> List<Part> {
   claim are_parts(terms, columns, result)
 
-  terms.map(term => Part { coefficient: term.coefficient, values: columns[term.monomial] })
+  terms.map(term => Part {
+    coefficient: term.coefficient,
+    values: columns[term.monomial],
+    shift: term.shift,
+  })
 }
 
 // Returns every monomial that appears in the relations, in order.
 pub fn support(relations: [Relation]) -> List<Monomial> {
   var all = Set<Monomial>()
-  for relation in relations { relation.list_monomials(edit all) }
-  all.keys().sorted()
-}
+  for relation in relations {
+    all.add(relation.lead)
+    for term in relation.terms { all.add(term.monomial) }
+  }
 
-fn Relation.list_monomials(self, edit all: Set<Monomial>) {
-  all.add(@lead)
-  for term in @terms { all.add(term.monomial) }
+  all.keys().sorted()
 }

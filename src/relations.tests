@@ -1,3 +1,5 @@
+import ./fractions { Fraction }
+
 // These are 1 + q, its square, and its square with a change at q^7.
 const searched: List<Series> = [
   [1, 1, 0, 0, 0, 0, 0, 0],
@@ -13,6 +15,10 @@ fn equality(lead: [Size], other: [Size]) -> Relation {
   Relation { lead: Monomial(lead), terms: [term(1, other)] }
 }
 
+fn plain_mismatch(all: [Series], relations: [Relation], terms: Size) -> Mismatch? {
+  first_mismatch(Field(101), frames.plain(all.size), all, relations, terms, 3)
+}
+
 test "multiples of a dependent product get no relation of their own" {
   all: List<List<Size>> = [[], [0], [1], [0, 0], [0, 1], [0, 0, 0]]
   expect find(Field(101), searched, all.map(factors => Monomial(factors)), 8)
@@ -22,14 +28,13 @@ test "multiples of a dependent product get no relation of their own" {
 test "a relation that fits the first coefficients is caught by the last one" {
   relations = find(Field(101), searched, [Monomial([1]), Monomial([2]), Monomial([0, 0])], 4)
   expect relations == [equality([2], [1]), equality([0, 0], [1])]
-  expect first_mismatch(Field(101), searched, relations, 7) is none
-  expect first_mismatch(Field(101), searched, relations, 8)
-    == Mismatch { lead: Monomial([2]), exponent: 7 }
+  expect plain_mismatch(searched, relations, 7) is none
+  expect plain_mismatch(searched, relations, 8) == Mismatch { lead: Monomial([2]), term: 7 }
 }
 
 test "the earliest mismatch is reported, whichever relation has it" {
   relations = [equality([2], [1]), equality([0, 0], [0])]
-  expect first_mismatch(Field(101), searched, relations, 8)?.exponent == 1
+  expect plain_mismatch(searched, relations, 8)?.term == 1
 }
 
 test "relations are grouped if a chain of shared terms links them" {
@@ -59,17 +64,52 @@ test "a sum of the largest values doesn't wrap, however many parts and places it
 test "a relation whose terms share a tail is compared at every place" {
   // With f = 1 + q and g = f^2, this is h = 5*f + (2 + 3*f)*g.
   terms = [term(5, [0]), term(2, [1]), term(3, [0, 1])]
-  expect factor(terms).brackets.size == 1
+  relation = Relation { lead: Monomial([2]), terms }
+  expect factor(Aligned(frames.plain(3), relation).terms).brackets.size == 1
 
   var h: Series = [10, 18, 11, 3, 0, 0, 0, 0]
   changed = each(0..=8)
   if changed < 8 { h[changed] += 1 }
-  found =
-    first_mismatch(Field(101), searched[..2] + [h], [Relation { lead: Monomial([2]), terms }], 8)
-  expect (found?.exponent else 8) == changed
+  found = plain_mismatch(searched[..2] + [h], [relation], 8)
+  expect (found?.term else 8) == changed
 }
 
 test "what's found depends on the last of `size` coefficients, and on none after it" {
   expect find(Field(101), searched, [Monomial([1]), Monomial([2])], 7) == [equality([2], [1])]
   expect find(Field(101), searched, [Monomial([1]), Monomial([2])], 8) == []
+}
+
+test "a part that's moved is added from its place on" {
+  (field, size, shift) =
+    (Field(101), 2 * stretch + 9, each(0, 1, stretch - 1, stretch, 3 * stretch))
+  values = List.filled_by(size, n => field.of(n + 1))
+  expect add_up(field, [Part { coefficient: 1, values, shift }], size)
+    == List.filled_by(size, n => field.of(max(n + 1 - shift, 0)))
+}
+
+test "a relation is compared from its deepest pole up, whether alone or in a group" {
+  // With f = 1/q + 1 and g = 1/q^2 + 3/q + 7, held from q^-2, this is f^2 = g - f - 5.
+  frame = Frame([Fraction.of(-1), Fraction.of(-2)])
+  relation = Relation {
+    lead: Monomial([0, 0]),
+    terms: [term(96, []), term(100, [0]), term(1, [1])],
+  }
+
+  var g: Series = [1, 3, 7, 0, 0, 0, 0, 0, 0]
+  changed = each(0..9)
+  g[changed] += 1
+  all = [[0, 1, 1, 0, 0, 0, 0, 0, 0], g]
+  found = first_mismatch(Field(101), frame, all, List.filled(each(1, 2), relation), 5, 2)
+  expect (found?.term else 5) == min(changed - 2, 5)
+}
+
+test "a relation is compared as much further as a pole can cost its multiples" {
+  // These are 1/q^2, and the same with a change at q^9.
+  frame = Frame([Fraction.of(-2), Fraction.of(-2)])
+  var g = series.constant(1, 20)
+  g[11] = 1
+  (terms, degree) = (each(5, 6, 7, 8, 9, 10), each(1, 2, 3))
+  all = [series.constant(1, 20), g]
+  found = first_mismatch(Field(101), frame, all, [equality([1], [0])], terms, degree)
+  expect found?.term == if 9 - 2 * (degree - 1) < terms { some(9) } else { none }
 }

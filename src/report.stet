@@ -83,7 +83,7 @@ fn explain(refusal: Refusal, request: Request, known: Known?, names: [Text]) -> 
       "too few coefficients: {need}, but {shortage(request, known)}"
     }
     :unsettled(mismatch) => {
-      miss = "a relation for {mismatch.lead.show(names)} holds until q^{mismatch.exponent}"
+      miss = "a relation for {mismatch.lead.show(names)} holds until q^{mismatch.term}"
       "too few coefficients: {miss} and fails there, and {shortage(request, known)}"
     }
     :too_many_digits => {

@@ -109,7 +109,7 @@ fn Search.survey(edit self, field: Field) -> Survey {
     has_room = budget.split(total, 0, @request.terms) is not none
     if not level.is_empty() and total <= 2 * solved and has_room { continue }
 
-    survey = @solve(field, products, split)
+    survey = @solve(field, products, split, degree)
     found = leads_of(survey.relations)
 
     // With more coefficients a relation may be gone, and then its multiples have been missed.
@@ -133,7 +133,13 @@ fn Search.split(edit self, products: Size, degree: Size) -> Split {
   split
 }
 
-fn Search.solve(edit self, field: Field, products: [Monomial], split: Split) -> Survey {
+fn Search.solve(
+  edit self,
+  field: Field,
+  products: [Monomial],
+  split: Split,
+  degree: Size,
+) -> Survey {
   proved require split.searched == @spent()
 
   // Relations that only come from searching too little have huge coefficients, so they're caught
@@ -141,7 +147,8 @@ fn Search.solve(edit self, field: Field, products: [Monomial], split: Split) -> 
   screened = 2 * split.searched
   searched = expansion.expand(field, @definitions, screened)
   found = relations.find(field, searched, products, split.searched)
-  if relations.first_mismatch(field, searched, found, screened) is some(mismatch) {
+  frame = expansion.frame_of(@definitions)
+  if relations.first_mismatch(field, frame, searched, found, screened, degree) is some(mismatch) {
     fail @widen(mismatch, split)
   }
 
@@ -156,7 +163,7 @@ fn Search.widen(edit self, mismatch: Mismatch, split: Split) -> StartAgain {
     fail Refusal.unsettled(mismatch)
   }
 
-  @wanted = max(2 * split.searched, with_margin(mismatch.exponent))
+  @wanted = max(2 * split.searched, with_margin(mismatch.term))
   StartAgain {}
 }
 
@@ -235,7 +242,7 @@ fn Search.reconstruct(edit self, first: Field, survey: Survey, edit primes: Prim
 
   // More digits are only asked for if the relations hold as far as a printed one would have to.
   claim if fails Refusal.too_many_digits {
-    relations.first_mismatch(relations: survey.relations, size: survey.split.checked) returned none
+    relations.first_mismatch(relations: survey.relations, terms: survey.split.checked) returned none
   }
 
   split = survey.split
@@ -276,7 +283,9 @@ fn Search.screen(edit self, field: Field, found: [Relation], split: Split) {
   proved require split.searched == @spent()
 
   searched = expansion.expand(field, @definitions, split.checked)
-  if relations.first_mismatch(field, searched, found, split.checked) is some(mismatch) {
+  frame = expansion.frame_of(@definitions)
+  if relations.first_mismatch(field, frame, searched, found, split.checked, @request.degree)
+      is some(mismatch) {
     fail @widen(mismatch, split)
   }
 }
@@ -286,8 +295,14 @@ fn Search.screen(edit self, field: Field, found: [Relation], split: Split) {
 fn Search.check(edit self, candidates: [Equation], split: Split, edit primes: Primes) -> Checked? {
   proved require split.searched == @spent()
 
-  equations.check(@definitions, candidates, split, edit primes) catch Mismatch(mismatch) {
-    if mismatch.exponent < split.searched { return none }
+  equations.check(
+    @definitions,
+    candidates,
+    split,
+    @request.degree,
+    edit primes,
+  ) catch Mismatch(mismatch) {
+    if mismatch.term < split.searched { return none }
     fail @widen(mismatch, split)
   }
 }

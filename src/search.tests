@@ -63,9 +63,9 @@ test "too few coefficients are refused" {
   expect run(eisenstein, 5, terms: 42).split.unused() == 21
   expect run(eisenstein, 5, terms: 41) fails Refusal.too_few(5, 21)
   expect run("f = q", 1, terms: 19) fails Refusal.too_few(1, 2)
-  expect run("f = q^30", 2, terms: 100) fails Refusal.unsettled(Mismatch { exponent: 30 | 60, .. })
+  expect run("f = q^30", 2, terms: 100) fails Refusal.unsettled(Mismatch { term: 30 | 60, .. })
   expect run("f = sigma(1)\ng = f + q^99", 1, terms: 100) fails Refusal.unsettled(Mismatch {
-    exponent: 99,
+    term: 99,
     ..,
   })
 }
@@ -88,7 +88,7 @@ test "the search sees the last coefficient that it reports as used, and not the 
   seen = run("f = sigma(1)\ng = f + q^19", 1, terms: 40)
   expect seen.split.searched == 20 and seen.equations.is_empty()
   expect run("f = sigma(1)\ng = f + q^20", 1, terms: 40) fails Refusal.unsettled(Mismatch {
-    exponent: 20,
+    term: 20,
     ..,
   })
 }

@@ -1,10 +1,11 @@
 // The check's last step: adding up a right side, and comparing it with the left.
 part of relations
 
-data Part { coefficient: u32, values: [u32] }
+// The values count from place `shift` on.
+data Part { coefficient: u32, values: [u32], shift: Size = 0 }
 
 spec fn sum_at(parts: [Part], n: Int) -> Int {
-  parts.sum(part => Int(part.coefficient) * (part.values.get(n) else 0))
+  parts.sum(part => Int(part.coefficient) * (part.values.get(n - part.shift) else 0))
 }
 
 spec fn agrees_at(prime: Int, left: [u32], right: [Part], n: Int) -> Bool {
@@ -62,7 +63,12 @@ fn add_up_stretch(field: Field, parts: [Part], from: Size, size: Size) -> Series
       products = 0
     }
 
-    add_multiple(edit sums, field.of(part.coefficient), part.values[from..from + size])
+    if part.shift < from + size {
+      begin = max(part.shift, from)
+      values = part.values[begin - part.shift..from + size - part.shift]
+      add_multiple(edit sums[begin - from..], field.of(part.coefficient), values)
+    }
+
     products += 1
   }
 

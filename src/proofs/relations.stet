@@ -7,7 +7,7 @@ spec fn add_up_to(
   searched: [Series],
   size: Int,
   parts: [Part],
-  terms: [Term],
+  terms: [Placed],
 ) -> Bool {
   every n in 0..size {
     sum_at(parts, n) % field.prime == value_at(searched, terms, n) % field.prime
@@ -15,9 +15,10 @@ spec fn add_up_to(
 }
 
 // Each part is its term's coefficient and column.
-spec fn are_parts(terms: [Term], columns: Columns, parts: [Part]) -> Bool {
+spec fn are_parts(terms: [Placed], columns: Columns, parts: [Part]) -> Bool {
   parts.size == terms.size and every i, term in terms {
     parts[i].coefficient == term.coefficient
+      and parts[i].shift == term.shift
       and columns.get(term.monomial) is some(column)
       and parts[i].values == column
   }
@@ -28,7 +29,7 @@ proof fn parts_add_up(
   searched: [Series],
   size: Int,
   columns: Columns,
-  terms: [Term],
+  terms: [Placed],
   parts: [Part],
 ) {
   require exact.are_products(field, searched, size, columns), are_parts(terms, columns, parts)
@@ -46,7 +47,7 @@ proof fn parts_add_up_at(
   searched: [Series],
   size: Int,
   columns: Columns,
-  terms: [Term],
+  terms: [Placed],
   parts: [Part],
   n: Int,
 ) {
@@ -65,8 +66,8 @@ proof fn parts_add_up_at(
       value_at(searched, terms[1..], n),
       part.coefficient,
       term.coefficient,
-      part.values[n],
-      exact.coefficient(searched, term.monomial.factors, n),
+      exact.entry(part.values, n - part.shift),
+      exact.coefficient(searched, term.monomial.factors, n - term.shift),
       field.prime,
     )
   }
@@ -79,12 +80,14 @@ proof fn factored_adds_up(
   factored: Factored,
   terms: [Part],
   sums: [Part],
-  whole: [Term],
+  whole: [Placed],
 ) {
   require add_up_to(field, searched, size, terms, factored.terms),
     sums.size == factored.brackets.size
   require every i, sum in sums {
-    sum.coefficient == 1 and factored.brackets[i].is_expanded(field, searched, size, sum.values)
+    sum.coefficient == 1
+      and sum.shift == 0
+      and factored.brackets[i].is_expanded(field, searched, size, sum.values)
   }
 
   require every n in 0..size {
@@ -110,6 +113,7 @@ proof fn brackets_add_up_at(
   require parts.size == brackets.size
   require every i, part in parts {
     part.coefficient == 1
+      and part.shift == 0
       and exact.entry(part.values, n) == brackets[i].value_at(searched, n) % field.prime
   }
 
@@ -126,7 +130,7 @@ proof fn brackets_add_up_at(
 }
 
 // A sum times a tail is the sum of each head times that tail.
-proof fn distributes(searched: [Series], heads: [Term], tail: [Size], n: Int) {
+proof fn distributes(searched: [Series], heads: [Placed], tail: [Size], n: Int) {
   require n >= 0
   claim range_list(0, n + 1)
       .sum(j => value_at(searched, heads, j) * exact.coefficient(searched, tail, n - j))
@@ -134,14 +138,15 @@ proof fn distributes(searched: [Series], heads: [Term], tail: [Size], n: Int) {
 
   places = range_list(0, n + 1)
   prove every head in heads {
-    Int(head.coefficient) * exact.coefficient(searched, head.monomial.factors + tail, n)
+    Int(head.coefficient)
+        * exact.coefficient(searched, head.monomial.factors + tail, n - head.shift)
       == places.sum(j => cell(searched, head, tail, j, n))
   } by {
-    exact.associates(searched, head.monomial.factors, tail, 0, n)
+    exact.associates(searched, head.monomial.factors, tail, head.shift, n)
     sum_scaled(
       places,
       head.coefficient,
-      j => exact.coefficient(searched, head.monomial.factors, j - 0)
+      j => exact.coefficient(searched, head.monomial.factors, j - head.shift)
         * exact.coefficient(searched, tail, n - j),
       j => cell(searched, head, tail, j, n),
     )
@@ -154,7 +159,8 @@ proof fn distributes(searched: [Series], heads: [Term], tail: [Size], n: Int) {
     sum_scaled(
       heads,
       exact.coefficient(searched, tail, n - j),
-      head => Int(head.coefficient) * exact.coefficient(searched, head.monomial.factors, j),
+      head => Int(head.coefficient)
+        * exact.coefficient(searched, head.monomial.factors, j - head.shift),
       head => cell(searched, head, tail, j, n),
     )
   }
@@ -163,13 +169,14 @@ proof fn distributes(searched: [Series], heads: [Term], tail: [Size], n: Int) {
     heads,
     places,
     (head, j) => cell(searched, head, tail, j, n),
-    head => Int(head.coefficient) * exact.coefficient(searched, head.monomial.factors + tail, n),
+    head => Int(head.coefficient)
+      * exact.coefficient(searched, head.monomial.factors + tail, n - head.shift),
     j => value_at(searched, heads, j) * exact.coefficient(searched, tail, n - j),
   )
 }
 
-spec fn cell(searched: [Series], head: Term, tail: [Size], j: Int, n: Int) -> Int {
-  Int(head.coefficient) * exact.coefficient(searched, head.monomial.factors, j)
+spec fn cell(searched: [Series], head: Placed, tail: [Size], j: Int, n: Int) -> Int {
+  Int(head.coefficient) * exact.coefficient(searched, head.monomial.factors, j - head.shift)
     * exact.coefficient(searched, tail, n - j)
 }
 

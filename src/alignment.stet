@@ -1,0 +1,62 @@
+// Lines up a relation's products, so that it can be checked as one among power series.
+part of relations
+
+// A term whose product is moved this many places later.
+data Placed { monomial: Monomial, coefficient: Residue, shift: Size }
+
+// A relation whose place 0 is the term `first`, where the earliest of its products is held from.
+data Aligned { first: Int, lead: Monomial, lead_shift: Size, terms: List<Placed> }
+
+// The coefficient at place n in the sum of the terms.
+spec fn value_at(searched: [Series], terms: [Placed], n: Int) -> Int {
+  terms.sum(
+    term => Int(term.coefficient)
+      * exact.coefficient(searched, term.monomial.factors, n - term.shift)
+  )
+}
+
+spec fn Aligned.holds_at(self, field: Field, searched: [Series], n: Int) -> Bool {
+  value_at(searched, @terms, n) % field.prime
+    == exact.coefficient(searched, @lead.factors, n - @lead_shift) % field.prime
+}
+
+// The relation holds below place `size`, or else it first fails at the difference.
+spec fn is_verdict(
+  field: Field,
+  searched: [Series],
+  relation: Aligned,
+  size: Int,
+  difference: Size?,
+) -> Bool {
+  if difference is some(n) and (n >= size or relation.holds_at(field, searched, n)) { return false }
+  every n in 0..(difference else size) { relation.holds_at(field, searched, n) }
+}
+
+fn Aligned.new(frame: Frame, relation: Relation) -> Aligned {
+  lead = frame.place(relation.lead)
+  places = relation.terms.map(term => frame.place(term.monomial))
+  if not places.all(place => place.phase == lead.phase) {
+    panic("a relation's exponents differ by whole numbers")
+  }
+
+  first = min(lead.term, places.map(place => place.term).min() else lead.term)
+  terms = List.filled_by(places.size, at => {
+    Term { monomial, coefficient } = relation.terms[at]
+    Placed { monomial, coefficient, shift: places[at].term - first }
+  })
+
+  Aligned { first, lead: relation.lead, lead_shift: lead.term - first, terms }
+}
+
+// Returns the term that a difference among `size` places is in, if that's below the end.
+fn Aligned.failure(self, difference: Size?, size: Size, end: Int) -> Int? {
+  require end <= @first + size
+
+  term = @first + try difference
+  if term < end { term } else { none }
+}
+
+fn Aligned.left(self, columns: Columns) -> Series {
+  column = columns[@lead]
+  series.with_zeros_before(copy column[..max(column.size - @lead_shift, 0)], column.size)
+}
