@@ -99,6 +99,8 @@ pub fn Monomial.show(self, names: [Text]) -> Text {
     .join("*")
 }
 
+pub fn highest_degree(all: [Monomial]) -> Size { all.map(monomial => monomial.degree).max() else 0 }
+
 // Returns, in order, the monomials that add a last factor to one of these, which have one degree.
 pub fn next_degree(level: [Monomial], series_count: Size) -> List<Monomial> {
   var next = List<Monomial>()

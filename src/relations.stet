@@ -1,9 +1,10 @@
 // Finds and tests relations among products of series, modulo one prime.
 part alignment, brackets, sums, proofs/relations
 
+import big { Integer }
 import parallel
 import cpu/simd512
-import ./elimination { Reduced }
+import ./elimination { Dependent, Reduced }
 import ./exact
 import ./field { Field, Residue }
 import ./frames { Frame }
@@ -35,73 +36,96 @@ pub spec fn Relation.holds_at(
   right % field.prime == exact.in_term(frame, searched, @lead, n) % field.prime
 }
 
-// Returns a relation for each product that depends on earlier ones in its first `size`
-// coefficients, unless it's a multiple of another such product. The checksum shows if one is
-// missed.
+// Returns a relation for each product that depends on earlier ones to O(q^terms), unless it's a
+// multiple of another such product. The checksum shows if one is missed.
 pub fn find(
   field: Field,
+  frame: Frame,
   searched: [Series],
   products: [Monomial],
-  size: Size,
+  terms: Size,
   has_checksum: Bool = true,
 ) -> List<Relation> {
   // The later coefficients can't be used, since they aren't passed on.
-  claim before reduce_products(_, known, _, _, _, _) {
-    every each in known { each.size == size }
+  claim before reduce_products(_, known, _, _, rows, _) {
+    rows == frame.size(terms, monomials.highest_degree(products))
+      and every each in known { each.size == rows }
   }
 
-  var recipes = Recipes()
-  numbers = products.map(product => recipes.add(product))
-  reduced = reduce_products(
-    field,
-    searched.map(each => copy each[..size]),
-    recipes,
-    numbers,
-    size,
-    has_checksum,
-  )
+  // Each phase has a matrix of its own, whose last row is the last term.
+  size = frame.size(terms, monomials.highest_degree(products))
+  var recipes = Recipes(), by_phase = Map<Integer, Matrix>()
+  for index, product in products {
+    place = frame.place(product)
+    source = Source { index, number: recipes.add(product), shift: size - (terms - place.term) }
+    by_phase.get_or_insert(place.phase, []).push(source)
+  }
+
+  matrices = by_phase.values()
+  known = searched.map(each => copy each[..size])
+  forms = reduce_products(field, known, recipes, matrices, size, has_checksum)
+
+  // A matrix and one of its dependent columns.
+  var dependents = List<(Size, read Dependent)>()
+  for at, reduced in forms {
+    for dependent in reduced.dependents { dependents.push((at, dependent)) }
+  }
+
+  dependents.sort_by_int(((at, dependent)) => matrices[at][dependent.index].index)
 
   var relations = List<Relation>(), leads = List<Monomial>()
-  for dependent in reduced.dependents {
-    product = products[dependent.index]
+  for (at, dependent) in dependents {
+    (matrix, pivots) = (matrices[at], forms[at].pivots)
+    product = products[matrix[dependent.index].index]
     if product.is_above_any(leads) { continue }
 
-    var terms = List<Term>()
+    var right = List<Term>()
     for row, coefficient in dependent.multiples {
       if coefficient == 0 { continue }
-      terms.push(Term { monomial: products[reduced.pivots[row]], coefficient })
+      right.push(Term { monomial: products[matrix[pivots[row]].index], coefficient })
     }
 
     leads.push(product)
-    relations.push(Relation { lead: product, terms })
+    relations.push(Relation { lead: product, terms: right })
   }
 
   relations
 }
 
-// Reduces the matrix whose columns are the first `size` coefficients of these steps.
-pub fn reduce_products(
+// A column: its product's position, the step that builds that, and the row that it's held from.
+data Source { index: Size, number: Size, shift: Size }
+
+type Matrix = List<Source>
+
+// Reduces each matrix, which has `size` rows.
+fn reduce_products(
   field: Field,
   searched: [Series],
   recipes: Recipes,
-  numbers: [Size],
+  matrices: [Matrix],
   size: Size,
   has_checksum: Bool,
-) -> Reduced {
+) -> List<Reduced> {
   all_starts = recipes.starts(searched, size)
-  starts = numbers.map(number => all_starts[number])
-  if elimination.of_staircase(size, starts) is some(reduced) { return reduced }
 
-  source = Products(field, recipes, searched, size)
-  elimination.reduce(field, size, starts, has_checksum, indexes => {
-    var columns = List<Column>()
-    for batch in indexes.chunks(128) {
-      for at, body in source.build(searched, batch.map(index => numbers[index])) {
-        columns.push(Column.ending_with(batch[at], body, size))
+  // The matrices share their heads and tails, which staircases don't need.
+  var shared: Products? = none
+  matrices.map(matrix => {
+    starts: List<Size> = matrix.map(source => min(source.shift + all_starts[source.number], size))
+    if elimination.of_staircase(size, starts) is some(reduced) { return reduced }
+
+    if shared is none { shared = Products(field, recipes, searched, size) }
+    builder = shared else panic("it was just set")
+    elimination.reduce(field, size, starts, has_checksum, indexes => {
+      var columns = List<Column>()
+      for batch in indexes.chunks(128) {
+        for at, body in builder.build(searched, batch.map(index => matrix[index].number)) {
+          columns.push(Column.ending_with(batch[at], body[..size - starts[batch[at]]], size))
+        }
       }
-    }
 
-    columns
+      columns
+    })
   })
 }
 

@@ -39,7 +39,7 @@ type Search { definitions: [Definition], request: Request, wanted: Size = 0 }
 
 // No elimination so far has used more than this many coefficients, or a prime below this one.
 pub spec fn kept_to(terms: Int, least_prime: Int) -> Bool {
-  every relations.find(field, _, _, size, _) returned _ {
+  every relations.find(field, _, _, _, size, _) returned _ {
     size <= terms and field.prime >= least_prime
   }
 }
@@ -86,8 +86,8 @@ data Survey { relations: List<Relation>, split: Split }
 // many relations, the products are far fewer than the degree suggests.
 fn Search.survey(edit self, field: Field) -> Survey {
   // With fewer coefficients than products, there would be relations among any series at all.
-  claim before relations.find(_, _, products, size, _) { products.size <= size }
-  claim before relations.find(_, _, _, _, has_checksum) { has_checksum }
+  claim before relations.find(_, _, _, products, size, _) { products.size <= size }
+  claim before relations.find(_, _, _, _, _, has_checksum) { has_checksum }
   claim kept_to(@spent(), field.prime)
   claim if succeeds { result.split.searched == @spent() }
   claim if succeeds and @request.terms is some(terms) { result.split.checked == terms }
@@ -146,8 +146,8 @@ fn Search.solve(
   // here, before any primes are spent on them.
   screened = 2 * split.searched
   searched = expansion.expand(field, @definitions, screened)
-  found = relations.find(field, searched, products, split.searched)
   frame = expansion.frame_of(@definitions)
+  found = relations.find(field, frame, searched, products, split.searched)
   if relations.first_mismatch(field, frame, searched, found, screened, degree) is some(mismatch) {
     fail @widen(mismatch, split)
   }
@@ -179,7 +179,7 @@ fn Search.without_consequences(
 
   // A relation is left out just if it follows modulo each of two primes, since one may be unlucky.
   claim if succeeds {
-    any relations.find(other, _, _, _, _) returned again {
+    any relations.find(other, _, _, _, _, _) returned again {
       other != field
         and leads_of(again) == leads_of(survey.relations)
         and result == new_in_either(
@@ -226,7 +226,8 @@ fn leads_of(all: [Relation]) -> List<Monomial> { all.map(relation => relation.le
 // The survey has settled which relations there are, so this needs no checksum.
 fn Search.solve_again(self, field: Field, products: [Monomial], split: Split) -> List<Relation> {
   searched = expansion.expand(field, @definitions, split.searched)
-  relations.find(field, searched, products, split.searched, has_checksum: false)
+  frame = expansion.frame_of(@definitions)
+  relations.find(field, frame, searched, products, split.searched, has_checksum: false)
 }
 
 fn Search.reconstruct(edit self, first: Field, survey: Survey, edit primes: Primes) -> Checked {
