@@ -1,0 +1,53 @@
+// Ordinary power series, with no poles or fractional exponents, written in terms of each other.
+import big { Integer }
+import ./classical { Progression }
+import ./fractions { Fraction }
+import ./series { Sign }
+
+pub type Formula =
+  | number(Integer)
+  | earlier(index: Size, sign: Sign, step: Size)  // a formula before this, at q^step or -q^step
+  | list([Fraction])
+  | divisor_sum(power: Size, a: [Fraction], b: [Fraction])
+  | infinite_product(Progression)
+  | sum(List<Formula>)
+  | product(List<Formula>)
+  | negated(Formula)
+  | inverse(Formula)  // of one whose constant term isn't zero
+  | power(Formula, Size)
+  | derivative(Formula, start: Fraction)  // multiplies the coefficient of q^n by start + n
+  | raised(Formula, steps: Size)          // times q^steps
+  | lowered(Formula, steps: Size)         // divided by q^steps, which has to leave no pole
+
+// Returns how many coefficients `size` of a raised formula's take. Even one that's out of reach
+// gives one, so that a prime which suits a formula at one size suits it at all.
+pub fn before_raising(size: Size, steps: Size) -> Size { max(size - steps, 1) }
+
+// Returns how many coefficients of each earlier formula it takes to work out `size` of this one's.
+pub fn Formula.needs(self, earlier: [Formula], size: Size) -> List<Size> {
+  var sizes = List.filled(earlier.size, Size(0))
+  @note_needs(size, edit sizes)
+  complete_needs(earlier, edit sizes)
+  sizes
+}
+
+// Takes the coefficients that are wanted of each formula, and adds what those take of the others.
+pub fn complete_needs(all: [Formula], edit sizes: [Size]) {
+  for index, formula in reverse all {
+    size = sizes[index]
+    if size > 0 { formula.note_needs(size, edit sizes) }
+  }
+}
+
+fn Formula.note_needs(self, size: Size, edit sizes: [Size]) {
+  match self {
+    :number(_) | :list(_) | :divisor_sum(_, _, _) | :infinite_product(_) => {}
+    :earlier(index, _, step) => sizes[index] = max(sizes[index], size.ceil_div(step))
+    :sum(parts) | :product(parts) => for part in parts { part.note_needs(size, edit sizes) }
+    :negated(inner) | :inverse(inner) | :power(inner, _) | :derivative(inner, _) => {
+      inner.note_needs(size, edit sizes)
+    }
+    :raised(inner, steps) => inner.note_needs(before_raising(size, steps), edit sizes)
+    :lowered(inner, steps) => inner.note_needs(size + steps, edit sizes)
+  }
+}

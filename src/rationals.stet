@@ -1,0 +1,169 @@
+// Works out a formula's first coefficients exactly, since no prime can show that one is zero.
+//
+// It's slow, and is only used where the first terms of a divisor or a pole seem to cancel.
+import big { Integer, Nat }
+import ./classical { Progression }
+import ./formulas { Formula }
+import ./fractions { Fraction, exact_quotient }
+
+// The coefficients that are known, from q^0 up, over a common denominator.
+data Series { numerators: List<Integer>, denominator: Nat }
+
+// Returns whether the formula is known to have no term below q^size.
+pub fn vanishes(formula: Formula, earlier: [Formula], size: Size) -> Bool {
+  found = expand(formula, earlier, size).numerators
+  found.size == size and found.all(numerator => numerator.is_zero())
+}
+
+// Returns at most `size` coefficients.
+fn expand(formula: Formula, earlier: [Formula], size: Size) -> Series {
+  var values = List<Series>()
+  for index, needed in formula.needs(earlier, size) {
+    values.push(if needed == 0 { whole([]) } else { evaluate(earlier[index], values, needed) })
+  }
+
+  evaluate(formula, values, size)
+}
+
+fn evaluate(formula: Formula, earlier: [Series], size: Size) -> Series {
+  match formula {
+    :number(n) => constant(n, size)
+    :earlier(index, sign, step) => earlier[index].substituted(sign.value, step, size)
+    :list(entries) => of_fractions(entries.first_items(size))
+    :divisor_sum(power, a, b) => divisor_sum(power, of_fractions(a), of_fractions(b), size)
+    :infinite_product(factors) => infinite_product(factors, size)
+    :sum(parts) | :product(parts) => {
+      var total = evaluate(parts[0], earlier, size)
+      for part in parts[1..] {
+        value = evaluate(part, earlier, size)
+        total = if formula is :sum(_) { total.plus(value) } else { total.times(value) }
+      }
+
+      total
+    }
+    :negated(inner) => evaluate(inner, earlier, size).negated()
+    :inverse(inner) => evaluate(inner, earlier, size).inverse()
+    :power(base, exponent) => evaluate(base, earlier, size).power(exponent)
+    :derivative(inner, start) => evaluate(inner, earlier, size).derivative(start)
+    :raised(inner, steps) => {
+      if steps >= size { return whole(zeros(size)) }
+      value = evaluate(inner, earlier, size - steps)
+      Series { ..value, numerators: zeros(steps) + value.numerators }
+    }
+    :lowered(inner, steps) => {
+      value = evaluate(inner, earlier, size + steps)
+      reduced(copy value.numerators[steps..], value.denominator)
+    }
+  }
+}
+
+fn zeros(size: Size) -> List<Integer> { List.filled(size, Integer.from_int(0)) }
+
+fn whole(take numerators: List<Integer>) -> Series {
+  Series { numerators, denominator: Nat.from_u64(1) }
+}
+
+fn constant(n: Integer, size: Size) -> Series {
+  whole(List.filled_by(size, at => if at == 0 { copy n } else { Integer.from_int(0) }))
+}
+
+fn of_fractions(all: [Fraction]) -> Series {
+  denominator = fractions.common_denominator(all)
+  Series { numerators: all.map(each => each.numerator_over(denominator)), denominator }
+}
+
+// Without canceling, the numbers in an inverse of an inverse would be far too long.
+fn reduced(take numerators: List<Integer>, denominator: Nat) -> Series {
+  var common = copy denominator
+  for numerator in reverse numerators { common = numerator.magnitude.gcd(common) }
+  for edit numerator in numerators { numerator = exact_quotient(numerator, common) }
+  Series { numerators, denominator: exact_quotient(denominator.to_integer(), common).magnitude }
+}
+
+fn Series.size(self) -> Size { @numerators.size }
+
+fn Series.negated(self) -> Series { Series { ..self, numerators: @numerators.map(n => n.neg()) } }
+
+fn Series.plus(self, other: Series) -> Series {
+  (mine, theirs) = (@denominator.to_integer(), other.denominator.to_integer())
+  sums = List.filled_by(min(@size(), other.size()), n => {
+    @numerators[n].mul(theirs).add(other.numerators[n].mul(mine))
+  })
+
+  reduced(sums, @denominator.mul(other.denominator))
+}
+
+fn Series.times(self, other: Series) -> Series {
+  var sums = zeros(min(@size(), other.size()))
+  exponents = List.filled_by(sums.size, n => n).filter(n => not other.numerators[n].is_zero())
+  for m, a in @numerators[..sums.size] {
+    if a.is_zero() { continue }
+
+    for n in exponents {
+      if m + n >= sums.size { break }
+      sums[m + n] = a.mul(other.numerators[n]).add(sums[m + n])
+    }
+  }
+
+  reduced(sums, @denominator.mul(other.denominator))
+}
+
+fn Series.power(self, exponent: Size) -> Series {
+  if exponent == 0 { return constant(Integer.from_int(1), @size()) }
+
+  root = @power(exponent / 2)
+  if exponent % 2 == 0 { root.times(root) } else { root.times(root).times(self) }
+}
+
+// A round of Newton's method, x(2 - ax), doubles the coefficients that are right.
+fn Series.inverse(self) -> Series {
+  first = @numerators[0]
+  var answer =
+    reduced([Integer.from_sign_and_magnitude(first.negative, @denominator)], first.magnitude)
+  while answer.size() < @size() {
+    size = min(2 * answer.size(), @size())
+    answer.numerators.grow_to(size, Integer.from_int(0))
+    factor = constant(Integer.from_int(2), size).plus(@times(answer).negated())
+    answer = factor.times(answer)
+  }
+
+  answer
+}
+
+fn Series.derivative(self, start: Fraction) -> Series {
+  step = start.denominator.to_integer()
+  scaled = List.filled_by(@size(), n => @numerators[n].mul(step.mul_int(n).add(start.numerator)))
+  reduced(scaled, @denominator.mul(start.denominator))
+}
+
+fn Series.substituted(self, sign: Int, step: Size, size: Size) -> Series {
+  var spread = zeros(if @size() >= size.ceil_div(step) { size } else { @size() * step })
+  for n in 0..spread.size.ceil_div(step) {
+    spread[n * step] = @numerators[n].mul_int(sign.pow(n % 2))
+  }
+
+  reduced(spread, @denominator)
+}
+
+fn divisor_sum(power: Size, a: Series, b: Series, size: Size) -> Series {
+  var sums = zeros(size)
+  for divisor in 1..size {
+    weighted = Integer.from_int(divisor).pow(power).mul(a.numerators[(divisor - 1) % a.size()])
+    for n in divisor..size by divisor {
+      sums[n] = weighted.mul(b.numerators[(n / divisor - 1) % b.size()]).add(sums[n])
+    }
+  }
+
+  reduced(sums, a.denominator.mul(b.denominator))
+}
+
+fn infinite_product(factors: Progression, size: Size) -> Series {
+  var total = constant(Integer.from_int(1), size).numerators
+  for exponent in factors.first..size by factors.step {
+    for n in reverse exponent..size {
+      total[n] = total[n - exponent].mul_int(factors.sign.value).add(total[n])
+    }
+  }
+
+  whole(total)
+}
