@@ -1,9 +1,9 @@
 // Relations with exact coefficients, and the check that they have to pass before they're printed.
 import ./budget { Split }
-import ./definitions { Definition }
 import ./exact
 import ./expansion
 import ./field { Field, Primes }
+import ./formulas { Layout }
 import ./fractions { Fraction }
 import ./frames { Frame }
 import ./monomials { Monomial }
@@ -81,8 +81,8 @@ spec fn is_image_of(image: Image, equations: [Equation]) -> Bool {
     and every i, equation in equations { equation.has_image(image.field, image.relations[i]) }
 }
 
-// Draws a new prime modulo which the definitions and the equations make sense.
-fn draw_image(definitions: [Definition], equations: [Equation], edit primes: Primes) -> Image {
+// Draws a new prime modulo which the series and the equations make sense.
+fn draw_image(layout: Layout, equations: [Equation], edit primes: Primes) -> Image {
   claim if succeeds { is_image_of(result, equations) }
   claim primes.below <= old primes.below
   claim if succeeds {
@@ -90,7 +90,7 @@ fn draw_image(definitions: [Definition], equations: [Equation], edit primes: Pri
   }
 
   loop {
-    field = expansion.draw_field(definitions, edit primes)
+    field = expansion.draw_field(layout, edit primes)
     if modulo(field, equations) is some(image) { return image }
   }
 }
@@ -104,11 +104,11 @@ pub type Checked {
 }
 
 // If series are multiplied correctly, each equation holds modulo the prime on every coefficient
-// that the split checks, of the series that the definitions expand to.
-pub spec fn Checked.holds_for(self, definitions: [Definition]) -> Bool {
+// that the split checks, of the series that the layout expands to.
+pub spec fn Checked.holds_for(self, layout: Layout) -> Bool {
   opaque
-  frame = expansion.frame_of(definitions)
-  searched = expansion.expand(@field, definitions, @split.checked)
+  frame = layout.frame
+  searched = expansion.expand(@field, layout, @split.checked, @degree)
   not exact.multiplies(@field, searched, frame.size(@split.checked, @degree))
     or every equation in @equations {
       every n: Int {
@@ -121,7 +121,7 @@ pub spec fn Checked.holds_for(self, definitions: [Definition]) -> Bool {
 
 // Expands the series afresh modulo a new prime, and fails with the first Mismatch if there is one.
 pub fn check(
-  definitions: [Definition],
+  layout: Layout,
   equations: [Equation],
   split: Split,
   degree: Size,
@@ -131,7 +131,7 @@ pub fn check(
     result.equations == equations and result.split == split and result.degree == degree
   }
 
-  claim if succeeds { result.holds_for(definitions) }
+  claim if succeeds { result.holds_for(layout) }
   claim primes.below <= old primes.below
   claim if succeeds {
     result.field.prime < old primes.below and primes.below == result.field.prime
@@ -141,9 +141,9 @@ pub fn check(
     relations.first_mismatch(field: result.field, terms: split.checked) returned none
   }
 
-  image = draw_image(definitions, equations, edit primes)
-  searched = expansion.expand(image.field, definitions, split.checked)
-  frame = expansion.frame_of(definitions)
+  image = draw_image(layout, equations, edit primes)
+  searched = expansion.expand(image.field, layout, split.checked, degree)
+  frame = layout.frame
   mismatch =
     relations.first_mismatch(image.field, frame, searched, image.relations, split.checked, degree)
   if mismatch is some(found) { fail found }

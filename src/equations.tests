@@ -1,4 +1,6 @@
 import big { Integer, Nat }
+import ./beginnings
+import ./definitions
 import ./relations { Mismatch }
 
 const largest_prime = 8_388_593
@@ -22,8 +24,9 @@ expect shown([term(-1, 1, []), term(-1, 1, [1])]) == "g^2 = -g - 1"
 fn check_multiple(text: Str, numerator: Int, denominator: u64) -> Checked {
   var primes = Primes(0)
   equation = Equation { lead: Monomial([1]), terms: [term(numerator, denominator, [0])] }
+  defined = definitions.parse(text)
   check(
-    definitions.parse(text),
+    beginnings.lay_out(defined, 0),
     [equation],
     budget.split(3, 0, 40) else panic("40 is enough"),
     1,

@@ -1,104 +1,74 @@
-// Turns definitions into coefficients modulo a prime.
+// Turns formulas into coefficients modulo a prime.
 import ./classical
-import ./definitions { Definition, Expression }
 import ./field { Field, Primes, Residue }
+import ./formulas { Formula, Layout, before_raising }
 import ./fractions { Fraction }
-import ./frames { Frame }
 import ./series { Series }
 
-// The named definition divides by a series whose constant term is zero modulo the prime.
-pub data DivisionByZero { name: Text }
+// Draws a new prime modulo which every searched series makes sense.
+pub fn draw_field(layout: Layout, edit primes: Primes) -> Field {
+  claim result.prime < old primes.below and primes.below == result.prime
 
-// A searched series that comes from a list, and how many of its coefficients that determines.
-pub data Known { name: Text, terms: Size }
-
-// Returns the searched series that has the fewest coefficients, or none if none of them ever ends.
-pub fn least_known(definitions: [Definition]) -> Known? {
-  var earlier = List<Size?>(), searched = List<Known>()
-  for definition in definitions {
-    known = known_terms(definition.expression, earlier)
-    earlier.push(known)
-    if definition.is_searched and known is some(terms) {
-      searched.push(Known { name: definition.name, terms })
-    }
-  }
-
-  searched.min_by(known => known.terms)
-}
-
-fn known_terms(expression: Expression, earlier: [Size?]) -> Size? {
-  match expression {
-    :number(_) | :q | :divisor_sum(_, _, _) | :infinite_product(_) => none
-    :list(entries) => entries.size
-
-    // No search can reach the end of a series whose length overflows.
-    :earlier(index, _, step) => Size.of(try (try earlier[index]).checked_mul(step))
-    :sum(parts) | :product(parts) => parts.filter_map(part => known_terms(part, earlier)).min()
-    :negated(inner) | :inverse(inner) | :power(inner, _) | :derivative(inner) => {
-      known_terms(inner, earlier)
-    }
-  }
-}
-
-pub fn frame_of(definitions: [Definition]) -> Frame {
-  frames.plain(definitions.count(definition => definition.is_searched))
-}
-
-// One prime may divide a constant term by chance. If this many in a row do, it's taken to be zero.
-const primes_to_try = 8
-
-// Draws a new prime modulo which every definition makes sense.
-pub fn draw_field(definitions: [Definition], edit primes: Primes) -> Field {
-  claim primes.below <= old primes.below
-  claim if succeeds {
-    result.prime < old primes.below and primes.below == result.prime
-  }
-
-  var tries = 0
+  var sizes = List.filled(layout.formulas.size, Size(0))
+  for searched in layout.searched { sizes[searched.index] = 1 }
+  formulas.complete_needs(layout.formulas, edit sizes)
   loop {
     field = primes.draw()
-    tries += 1
-    _ = expand_all(field, definitions, 1) catch e {
-      if tries == primes_to_try { fail e }
-      continue
-    }
-
-    return field
+    if expand_all(field, layout.formulas, sizes) is not none { return field }
   }
 }
 
-// Returns `size` coefficients of each searched series. The field has to come from `draw_field`, and
-// `size` can't be more than `least_known` allows.
-pub fn expand(field: Field, definitions: [Definition], size: Size) -> List<Series> {
-  require size > 0
+// Returns each searched series as the frame holds it, far enough for products up to the degree to
+// reach O(q^terms). The field has to come from `draw_field`, and the lists have to go that far.
+pub fn expand(field: Field, layout: Layout, terms: Size, degree: Size) -> List<Series> {
+  require terms > 0, degree > 0
 
-  all = expand_all(field, definitions, size) catch _ { panic("the constant terms were tried") }
-  var searched = List<Series>()
-  for index, coefficients in take all {
-    if not definitions[index].is_searched { continue }
-    if coefficients.size != size { panic("a search stays within the known coefficients") }
-    searched.push(coefficients)
+  needed = List.filled_by(layout.searched.size, at => layout.frame.needed(at, terms, degree))
+  var sizes = List.filled(layout.formulas.size, Size(0))
+  for at, searched in layout.searched {
+    sizes[searched.index] = before_raising(needed[at], searched.zeros)
   }
 
-  searched
+  formulas.complete_needs(layout.formulas, edit sizes)
+  var all = expand_all(field, layout.formulas, sizes) else panic("the prime was tried")
+  size = layout.frame.size(terms, degree)
+  List.filled_by(needed.size, at => {
+    searched = layout.searched[at]
+    var held = raise(replace(edit all[searched.index], []), searched.zeros, needed[at])
+    if held.size != needed[at] { panic("a search stays within the known coefficients") }
+
+    // A series with a later phase may have one place left over, which reaches no term that's used.
+    held.grow_to(size, 0)
+    held
+  })
 }
 
-fn expand_all(field: Field, definitions: [Definition], size: Size) -> List<Series> {
-  var all = List<Series>()
-  for definition in definitions {
-    coefficients = evaluate(field, definition.expression, all, size)
-      else fail DivisionByZero { name: definition.name }
-    all.push(coefficients)
+// Returns at most `size` coefficients, or none if the prime doesn't suit the formula.
+pub fn coefficients(field: Field, formula: Formula, earlier: [Formula], size: Size) -> Series? {
+  evaluate(field, formula, try expand_all(field, earlier, formula.needs(earlier, size)), size)
+}
+
+fn expand_all(field: Field, all: [Formula], sizes: [Size]) -> List<Series>? {
+  var values = List<Series>()
+  for index, size in sizes {
+    values.push(if size == 0 { [] } else { try evaluate(field, all[index], values, size) })
   }
 
-  all
+  values
 }
 
-// Returns at most `size` coefficients, or none for a division by zero, whatever the size.
-fn evaluate(field: Field, expression: Expression, earlier: [Series], size: Size) -> Series? {
-  match expression {
+// Multiplies by q^steps, and returns at most `size` coefficients.
+fn raise(take a: Series, steps: Size, size: Size) -> Series {
+  zeros = min(steps, size)
+  a.truncate(size - zeros)
+  series.with_zeros_before(a, zeros + a.size)
+}
+
+// Returns at most `size` coefficients. It's none, whatever the size, if the prime divides a
+// denominator or a divisor's constant term.
+fn evaluate(field: Field, formula: Formula, earlier: [Series], size: Size) -> Series? {
+  match formula {
     :number(n) => series.constant(try Fraction.whole(n).residue(field), size)
-    :q => series.with_zeros_before(series.constant(1, size - 1), size)
     :earlier(index, sign, step) => series.substitute(field, earlier[index], sign, step, size)
     :list(entries) => copy (try residues(field, entries)).first_items(size)
     :divisor_sum(power, a, b) => {
@@ -118,11 +88,21 @@ fn evaluate(field: Field, expression: Expression, earlier: [Series], size: Size)
     :inverse(inner) => series.inverse(field, try evaluate(field, inner, earlier, size))
     :power(base, exponent) =>
       series.power(field, try evaluate(field, base, earlier, size), exponent)
-    :derivative(inner) => series.derivative(field, try evaluate(field, inner, earlier, size))
+    :derivative(inner, start) => {
+      series.derivative(field, try evaluate(field, inner, earlier, size), try start.residue(field))
+    }
+    :raised(inner, steps) => {
+      raise(try evaluate(field, inner, earlier, before_raising(size, steps)), steps, size)
+    }
+    :lowered(inner, steps) => {
+      value = try evaluate(field, inner, earlier, size + steps)
+      if series.start_of(value) < steps { panic("the terms that are dropped were shown to cancel") }
+      copy value[steps..]
+    }
   }
 }
 
-fn evaluate_product(field: Field, factors: [Expression], earlier: [Series], size: Size) -> Series? {
+fn evaluate_product(field: Field, factors: [Formula], earlier: [Series], size: Size) -> Series? {
   var number: Residue = 1, total: Series? = none
   for factor in factors {
     if is_number(factor) {
@@ -137,13 +117,14 @@ fn evaluate_product(field: Field, factors: [Expression], earlier: [Series], size
   series.scale(field, total else series.constant(1, size), number)
 }
 
-// Returns whether the expression is made of numbers alone.
-fn is_number(expression: Expression) -> Bool {
-  match expression {
+// Returns whether the formula is made of numbers alone.
+fn is_number(formula: Formula) -> Bool {
+  match formula {
     :number(_) => true
-    :q | :earlier(_, _, _) | :list(_) | :divisor_sum(_, _, _) | :infinite_product(_) => false
+    :earlier(_, _, _) | :list(_) | :divisor_sum(_, _, _) | :infinite_product(_) => false
+    :raised(_, _) | :lowered(_, _) => false
     :sum(parts) | :product(parts) => parts.all(is_number)
-    :negated(inner) | :inverse(inner) | :power(inner, _) | :derivative(inner) => is_number(inner)
+    :negated(inner) | :inverse(inner) | :power(inner, _) | :derivative(inner, _) => is_number(inner)
   }
 }
 

@@ -1,20 +1,25 @@
+import ./beginnings { Invalid, lay_out }
+import ./definitions
+import ./formulas { Known }
+
 const prime = 8_388_593
 
 // Returns the first series' coefficients, as the small whole numbers that they stand for.
-fn coefficients(text: Str, size: Size) -> List<Int> {
-  expand(Field(prime), definitions.parse(text), size)[0]
+fn whole_numbers(text: Str, size: Size) -> List<Int> {
+  found = definitions.parse(text)
+  expand(Field(prime), lay_out(found, 0), size, 1)[0]
     .map(value => if value > prime / 2 { Int(value) - prime } else { Int(value) })
 }
 
 test "well-known series have their published coefficients" {
-  expect coefficients("E4 = 1 + 240*sigma(3)", 5) == [1, 240, 2160, 6720, 17_520]
-  expect coefficients("Delta = q*prod(1-q^n)^24", 7) == [0, 1, -24, 252, -1472, 4830, -6048]
-  expect coefficients("partitions = 1/prod(1-q^n)", 9) == [1, 1, 2, 3, 5, 7, 11, 15, 22]
-  expect coefficients("two_squares = 1 + 4*sigma(0, [1, 0, -1, 0])", 6) == [1, 4, 4, 0, 4, 8]
-  expect coefficients("G = 1/prod(1-q^(5n-4))/prod(1-q^(5n-1))", 9) == [1, 1, 1, 1, 2, 2, 3, 3, 4]
+  expect whole_numbers("E4 = 1 + 240*sigma(3)", 5) == [1, 240, 2160, 6720, 17_520]
+  expect whole_numbers("Delta = q*prod(1-q^n)^24", 7) == [0, 1, -24, 252, -1472, 4830, -6048]
+  expect whole_numbers("partitions = 1/prod(1-q^n)", 9) == [1, 1, 2, 3, 5, 7, 11, 15, 22]
+  expect whole_numbers("two_squares = 1 + 4*sigma(0, [1, 0, -1, 0])", 6) == [1, 4, 4, 0, 4, 8]
+  expect whole_numbers("G = 1/prod(1-q^(5n-4))/prod(1-q^(5n-1))", 9) == [1, 1, 1, 1, 2, 2, 3, 3, 4]
 }
 
-expect coefficients("let f = [1/2, 3, 5]\ng = 2*f(-q^2) - D(q^3)", 6) == [1, 0, -6, -3, 10, 0]
+expect whole_numbers("let f = [1/2, 3, 5]\ng = 2*f(-q^2) - D(q^3)", 6) == [1, 0, -6, -3, 10, 0]
 
 test "exactly the coefficients that are called known can be worked out" {
   (formula, terms) = each(
@@ -25,26 +30,29 @@ test "exactly the coefficients that are called known can be worked out" {
   )
 
   found = definitions.parse("let unused = [1]\nlet f = [1, 2, 3]\ng = {formula}\nh = f(q^9)")
-  expect least_known(found) == Known { name: "g", terms }
-  expect expand_all(Field(prime), found, 100)[2].size == terms
+  layout = lay_out(found, 0)
+  expect layout.least_known == Known { name: "g", order: Fraction.of(terms) }
+  expect coefficients(Field(prime), layout.formulas[2], layout.formulas, 100)?.size == terms
 }
 
-expect least_known(definitions.parse("let f = [1]\ng = sigma(1)")) is none
+test "a helper that isn't used limits nothing" {
+  found = definitions.parse("let f = [1]\ng = sigma(1)")
+  expect lay_out(found, 0).least_known is none
+}
 
 test "a prime that divides a denominator is passed over" {
   var primes = Primes(0)
   found = definitions.parse(each("f = 1/({prime} + q)", "f = [1, 2, 1/{prime}]"))
-  expect draw_field(found, edit primes).prime == 8_388_587
+  expect draw_field(lay_out(found, 0), edit primes).prime == 8_388_587
 }
 
 test "a series with no constant term can't be divided by" {
-  var primes = Primes(0)
   found = definitions.parse(each("f = 1/q", "f = 1/0", "f = (1 - 3/3 + q)^-1"))
-  expect draw_field(found, edit primes) fails DivisionByZero { name: "f" }
+  expect lay_out(found, 0) fails Invalid { name: "f", problem: :zero_divisor }
 }
 
 test "a product's second factor may be as late as the notation allows" {
-  expect coefficients("f = prod(1 - q^(72057594037927936n - 72057594037927935))", 3) == [1, -1, 0]
+  expect whole_numbers("f = prod(1 - q^(72057594037927936n - 72057594037927935))", 3) == [1, -1, 0]
 }
 
 test "no number that's accepted is too large to expand" (offsets: [u8; 2], size: u8) {
@@ -60,6 +68,7 @@ test "no number that's accepted is too large to expand" (offsets: [u8; 2], size:
   )
 
   found = definitions.parse("let f = [2, 3]\ng = {formula}") catch _ { return }
-  terms = min(1 + Int(size), least_known(found)?.terms else 256)
-  expect expand(Field(prime), found, terms)[0].size == terms
+  layout = lay_out(found, 0)
+  terms = min(1 + Int(size), layout.least_known?.order.floor().to_int() else 256)
+  expect expand(Field(prime), layout, terms, 1)[0].size == terms
 }

@@ -2,13 +2,14 @@
 import big { Integer }
 import ./classical { Progression }
 import ./fractions { Fraction }
+import ./frames { Frame }
 import ./series { Sign }
 
 pub type Formula =
   | number(Integer)
   | earlier(index: Size, sign: Sign, step: Size)  // a formula before this, at q^step or -q^step
-  | list([Fraction])
-  | divisor_sum(power: Size, a: [Fraction], b: [Fraction])
+  | list(List<Fraction>)
+  | divisor_sum(power: Size, a: List<Fraction>, b: List<Fraction>)
   | infinite_product(Progression)
   | sum(List<Formula>)
   | product(List<Formula>)
@@ -18,6 +19,20 @@ pub type Formula =
   | derivative(Formula, start: Fraction)  // multiplies the coefficient of q^n by start + n
   | raised(Formula, steps: Size)          // times q^steps
   | lowered(Formula, steps: Size)         // divided by q^steps, which has to leave no pole
+
+// A file's series, with a formula for each definition.
+pub data Layout {
+  formulas: List<Formula>,
+  searched: List<Searched>,
+  frame: Frame,
+  least_known: Known?,  // none if no searched series ever ends
+}
+
+// The frame holds a searched series as this many zeros, and then its formula's coefficients.
+pub data Searched { index: Size, zeros: Size }
+
+// A searched series that comes from a list, and so is only known to O(q^order).
+pub data Known { name: Text, order: Fraction }
 
 // Returns how many coefficients `size` of a raised formula's take. Even one that's out of reach
 // gives one, so that a prime which suits a formula at one size suits it at all.

@@ -18,6 +18,8 @@ pub fn Fraction.of(n: Int) -> Fraction { Fraction.whole(Integer.from_int(n)) }
 
 // Cancels what the two have in common.
 pub fn Fraction.reduced(numerator: Integer, denominator: Nat) -> Fraction {
+  if denominator.bit_length() == 1 { return Fraction { numerator, denominator } }
+
   common = numerator.magnitude.gcd(denominator)
   Fraction {
     numerator: exact_quotient(numerator, common),
@@ -43,6 +45,26 @@ pub fn common_denominator(all: [Fraction]) -> Nat {
 // Takes a multiple of the denominator.
 pub fn Fraction.numerator_over(self, denominator: Nat) -> Integer {
   @numerator.mul(exact_quotient(denominator.to_integer(), @denominator))
+}
+
+pub fn Fraction.plus(self, other: Fraction) -> Fraction {
+  mine = @numerator.mul(other.denominator.to_integer())
+  theirs = other.numerator.mul(@denominator.to_integer())
+  Fraction.reduced(mine.add(theirs), @denominator.mul(other.denominator))
+}
+
+pub fn Fraction.minus(self, other: Fraction) -> Fraction {
+  @plus(Fraction { ..other, numerator: other.numerator.neg() })
+}
+
+pub fn Fraction.times(self, n: Int) -> Fraction {
+  Fraction.reduced(@numerator.mul_int(n), @denominator)
+}
+
+pub fn Fraction.is_below(self, other: Fraction) -> Bool { @minus(other).numerator.negative }
+
+pub fn Fraction.floor(self) -> Integer {
+  (@numerator.div_rem_floor(@denominator.to_integer()) else panic("it isn't zero")).quotient
 }
 
 pub fn Fraction.abs(self) -> Fraction { Fraction { ..self, numerator: @numerator.abs() } }

@@ -1,11 +1,12 @@
 // Runs a search on the text of a file, and words what comes of it.
 import fnv
 import scan
+import ./beginnings { Invalid }
 import ./budget
 import ./definitions { Definition }
 import ./equations { Checked }
-import ./expansion { DivisionByZero, Known }
 import ./field { Primes }
+import ./formulas { Layout }
 import ./search { Refusal, Request }
 
 // Each holds the message for the user.
@@ -17,16 +18,19 @@ pub fn run(text: Str, asked: Request, is_brief: Bool = false) -> Text {
   // What's shown was checked, on the series that the text defines, to the order that was asked for.
   claim if succeeds {
     any definitions.parse(source) returned found {
-      any show(checked, names, degree, brief) returned shown {
-        source == text
-          and result == shown
-          and names == names_of(found)
-          and degree == asked.degree
-          and brief == is_brief
-          and checked.holds_for(found)
-          and search.kept_to(checked.split.searched, checked.field.prime + 1)
-          and (asked.terms is none or asked.terms == checked.split.checked)
-          and is_within(checked.split.checked, expansion.least_known(found))
+      any beginnings.lay_out(defined, _) returned layout {
+        any show(checked, names, degree, brief) returned shown {
+          source == text
+            and defined == found
+            and result == shown
+            and names == names_of(found)
+            and degree == asked.degree
+            and brief == is_brief
+            and checked.holds_for(layout)
+            and search.kept_to(checked.split.searched, checked.field.prime + 1)
+            and (asked.terms is none or asked.terms == checked.split.checked)
+            and is_within(checked.split.checked, limit_of(layout))
+        }
       }
     }
   }
@@ -35,56 +39,64 @@ pub fn run(text: Str, asked: Request, is_brief: Bool = false) -> Text {
     fail Failure.invalid("line {e.line}, column {e.column}: {e.message}")
   }
 
-  known = expansion.least_known(found)
-  request = Request { ..asked, terms: terms_to_use(asked.terms, known) }
+  // A run can be repeated exactly, but no prime is special to every input.
+  seed = fnv.hash_64(text)
+  layout = beginnings.lay_out(found, seed) catch Invalid(e) {
+    fail Failure.invalid("{e.name} divides by zero, or by a series whose constant term is zero")
+  }
+
+  limit = limit_of(layout)
+  request = Request { ..asked, terms: terms_to_use(asked.terms, limit) }
   names = names_of(found)
 
-  // A run can be repeated exactly, but no prime is special to every input.
-  var primes = Primes(fnv.hash_64(text))
-  checked = search.find(found, request, edit primes) catch e {
-    fail match e {
-      Refusal(refusal) => Failure.refused(explain(refusal, request, known, names))
-      DivisionByZero(zero) => {
-        Failure.invalid("{zero.name} divides by zero, or by a series whose constant term is zero")
-      }
-    }
+  var primes = Primes(seed)
+  checked = search.find(layout, request, edit primes) catch Refusal(refusal) {
+    fail Failure.refused(explain(refusal, request, limit, names))
   }
 
   show(checked, names, request.degree, is_brief)
 }
 
-spec fn is_within(terms: Int, known: Known?) -> Bool { terms <= (known?.terms else terms) }
+// The most terms that the lists allow, and why.
+data Limit { terms: Size, reason: Text }
+
+// Returns none if no search could reach the end of a list.
+fn limit_of(layout: Layout) -> Limit? {
+  known = try layout.least_known
+  terms = try Size.of(try known.order.floor().to_int())
+  Limit { terms, reason: "{known.name} has only {terms}" }
+}
+
+spec fn is_within(terms: Int, limit: Limit?) -> Bool { terms <= (limit?.terms else terms) }
 
 fn names_of(found: [Definition]) -> List<Text> {
   found.filter_map(each => if each.is_searched { copy each.name } else { none })
 }
 
-fn terms_to_use(asked: Size?, known: Known?) -> Size? {
+fn terms_to_use(asked: Size?, limit: Limit?) -> Size? {
   // No coefficient past the end of a list is ever used.
-  claim if succeeds and known is some(least) { result is some(terms) and terms <= least.terms }
+  claim if succeeds and limit is some(least) { result is some(terms) and terms <= least.terms }
   claim if succeeds and asked is not none { result == asked }
-  claim fails == (asked is some(terms) and known is some(least) and terms > least.terms)
+  claim fails == (asked is some(terms) and limit is some(least) and terms > least.terms)
 
-  least = known else return asked
+  least = limit else return asked
   terms = asked else return least.terms
   if terms > least.terms {
-    fail Failure.refused("too few coefficients: --terms asks for {terms}, but {has_only(least)}")
+    fail Failure.refused("too few coefficients: --terms asks for {terms}, but {least.reason}")
   }
 
   terms
 }
 
-fn has_only(known: Known) -> Text { "{known.name} has only {known.terms}" }
-
-fn explain(refusal: Refusal, request: Request, known: Known?, names: [Text]) -> Text {
+fn explain(refusal: Refusal, request: Request, limit: Limit?, names: [Text]) -> Text {
   match refusal {
     :too_few(degree, products) => {
       need = "the {products} products up to degree {degree} need {budget.needed(products)}"
-      "too few coefficients: {need}, but {shortage(request, known)}"
+      "too few coefficients: {need}, but {shortage(request, limit)}"
     }
     :unsettled(mismatch) => {
       miss = "a relation for {mismatch.lead.show(names)} holds until q^{mismatch.term}"
-      "too few coefficients: {miss} and fails there, and {shortage(request, known)}"
+      "too few coefficients: {miss} and fails there, and {shortage(request, limit)}"
     }
     :too_many_digits => {
       digits = request.digits.with_noun("digit", "digits")
@@ -94,9 +106,9 @@ fn explain(refusal: Refusal, request: Request, known: Known?, names: [Text]) -> 
 }
 
 // Says what limits the coefficients.
-fn shortage(request: Request, known: Known?) -> Text {
+fn shortage(request: Request, limit: Limit?) -> Text {
   terms = request.terms else panic("only a limit can leave too few coefficients")
-  if known is some(least) and least.terms == terms { return has_only(least) }
+  if limit is some(least) and least.terms == terms { return least.reason }
   "--terms allows only {terms}"
 }
 

@@ -8,11 +8,11 @@ import big { Nat }
 import parallel
 import ./budget { Split }
 import ./consequences
-import ./definitions { Definition }
 import ./elimination
 import ./equations { Checked, Equation, Term }
 import ./expansion
 import ./field { Field, Primes, Residue }
+import ./formulas { Layout }
 import ./fractions { Lifting }
 import ./monomials { Monomial }
 import ./relations { Image, Mismatch, Relation }
@@ -30,12 +30,10 @@ pub type Refusal =
 
 type StartAgain {}
 
-type Search { definitions: [Definition], request: Request, wanted: Size = 0 }
+type Search { layout: read Layout, request: Request, wanted: Size = 0 }
   // A coefficient that's unused in the end was never used.
   claim every method { @spent() >= (old self).spent() }
-  claim every method {
-    @request == old @request and identical(@definitions, old @definitions)
-  }
+  claim every method { @request == old @request and identical(@layout, old @layout) }
 
 // No elimination so far has used more than this many coefficients, or a prime below this one.
 pub spec fn kept_to(terms: Int, least_prime: Int) -> Bool {
@@ -51,16 +49,16 @@ spec fn Search.spent(self) -> Int {
 
 // Returns an equation for each product that depends on earlier ones, unless it follows from the
 // equations before it. Every relation up to the degree follows from these.
-pub fn find(definitions: [Definition], request: Request, edit primes: Primes) -> Checked {
+pub fn find(layout: Layout, request: Request, edit primes: Primes) -> Checked {
   // What's reported as unused, and the check's prime, had no part in finding anything, even in an
   // attempt that was given up.
   claim if succeeds { kept_to(result.split.searched, result.field.prime + 1) }
   claim never uses elimination.reduce except [relations.find]
 
-  claim if succeeds { result.holds_for(definitions) }
+  claim if succeeds { result.holds_for(layout) }
   claim if succeeds and request.terms is some(terms) { result.split.checked == terms }
 
-  var search = Search { definitions, request }
+  var search = Search { layout, request }
   loop {
     invariant search.request == request and kept_to(search.spent(), primes.below)
 
@@ -69,7 +67,7 @@ pub fn find(definitions: [Definition], request: Request, edit primes: Primes) ->
 }
 
 fn Search.attempt(edit self, edit primes: Primes) -> Checked {
-  field = expansion.draw_field(@definitions, edit primes)
+  field = expansion.draw_field(@layout, edit primes)
   var survey = @survey(field)
 
   // A relation that follows can have far longer coefficients than the rest, so it's dropped first.
@@ -92,7 +90,7 @@ fn Search.survey(edit self, field: Field) -> Survey {
   claim if succeeds { result.split.searched == @spent() }
   claim if succeeds and @request.terms is some(terms) { result.split.checked == terms }
 
-  series_count = @definitions.count(definition => definition.is_searched)
+  series_count = @layout.searched.size
   var products: List<Monomial> = [Monomial([])], leads = List<Monomial>(), solved = 0
   var level = monomials.next_degree(products, series_count)
   loop {
@@ -145,10 +143,10 @@ fn Search.solve(
   // Relations that only come from searching too little have huge coefficients, so they're caught
   // here, before any primes are spent on them.
   screened = 2 * split.searched
-  searched = expansion.expand(field, @definitions, screened)
-  frame = expansion.frame_of(@definitions)
-  found = relations.find(field, frame, searched, products, split.searched)
-  if relations.first_mismatch(field, frame, searched, found, screened, degree) is some(mismatch) {
+  searched = expansion.expand(field, @layout, screened, degree)
+  found = relations.find(field, @layout.frame, searched, products, split.searched)
+  if relations.first_mismatch(field, @layout.frame, searched, found, screened, degree)
+      is some(mismatch) {
     fail @widen(mismatch, split)
   }
 
@@ -189,7 +187,7 @@ fn Search.without_consequences(
     }
   }
 
-  other = expansion.draw_field(@definitions, edit primes)
+  other = expansion.draw_field(@layout, edit primes)
   again = @solve_again(other, relations.support(survey.relations), survey.split)
   if leads_of(again) != leads_of(survey.relations) { fail StartAgain {} }
 
@@ -225,9 +223,8 @@ fn leads_of(all: [Relation]) -> List<Monomial> { all.map(relation => relation.le
 
 // The survey has settled which relations there are, so this needs no checksum.
 fn Search.solve_again(self, field: Field, products: [Monomial], split: Split) -> List<Relation> {
-  searched = expansion.expand(field, @definitions, split.searched)
-  frame = expansion.frame_of(@definitions)
-  relations.find(field, frame, searched, products, split.searched, has_checksum: false)
+  searched = expansion.expand(field, @layout, split.searched, monomials.highest_degree(products))
+  relations.find(field, @layout.frame, searched, products, split.searched, has_checksum: false)
 }
 
 fn Search.reconstruct(edit self, first: Field, survey: Survey, edit primes: Primes) -> Checked {
@@ -236,7 +233,7 @@ fn Search.reconstruct(edit self, first: Field, survey: Survey, edit primes: Prim
   claim kept_to(survey.split.searched, primes.below)
   claim if succeeds {
     result.split == survey.split
-      and result.holds_for(@definitions)
+      and result.holds_for(@layout)
       and result.field.prime < old primes.below
       and kept_to(survey.split.searched, result.field.prime + 1)
   }
@@ -271,7 +268,7 @@ fn Search.reconstruct(edit self, first: Field, survey: Survey, edit primes: Prim
 
     // Reading long fractions takes far longer than adding a prime, so the tries get further apart.
     for _ in 0..=prime_count / 16 {
-      field = expansion.draw_field(@definitions, edit primes)
+      field = expansion.draw_field(@layout, edit primes)
       found = @solve_again(field, products, split)
       lifting.add(field, edit values, coefficients(survey.relations, found))
       prime_count += 1
@@ -283,9 +280,8 @@ fn Search.reconstruct(edit self, first: Field, survey: Survey, edit primes: Prim
 fn Search.screen(edit self, field: Field, found: [Relation], split: Split) {
   proved require split.searched == @spent()
 
-  searched = expansion.expand(field, @definitions, split.checked)
-  frame = expansion.frame_of(@definitions)
-  if relations.first_mismatch(field, frame, searched, found, split.checked, @request.degree)
+  searched = expansion.expand(field, @layout, split.checked, @request.degree)
+  if relations.first_mismatch(field, @layout.frame, searched, found, split.checked, @request.degree)
       is some(mismatch) {
     fail @widen(mismatch, split)
   }
@@ -297,7 +293,7 @@ fn Search.check(edit self, candidates: [Equation], split: Split, edit primes: Pr
   proved require split.searched == @spent()
 
   equations.check(
-    @definitions,
+    @layout,
     candidates,
     split,
     @request.degree,

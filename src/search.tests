@@ -1,3 +1,6 @@
+import ./beginnings
+import ./definitions
+
 // These are the first primes that `Primes(0)` draws.
 const first_primes = [8_388_593, 8_388_587, 8_388_581, 8_388_571, 8_388_547]
 
@@ -5,7 +8,8 @@ const eisenstein = "E4 = 1 + 240*sigma(3)\nE6 = 1 - 504*sigma(5)\n"
 
 fn run(text: Str, degree: Size, terms: Size? = none, digits: Size = 100) -> Checked {
   var primes = Primes(0)
-  find(definitions.parse(text), Request { degree, terms, digits }, edit primes)
+  defined = definitions.parse(text)
+  find(beginnings.lay_out(defined, 0), Request { degree, terms, digits }, edit primes)
 }
 
 fn found(text: Str, degree: Size, terms: Size? = none, digits: Size = 100) -> List<Text> {

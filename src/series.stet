@@ -176,9 +176,9 @@ pub fn inverse(field: Field, a: [Residue]) -> Series? {
   answer
 }
 
-// Applies q d/dq.
-pub fn derivative(field: Field, a: [Residue]) -> Series {
-  List.filled_by(a.size, n => field.multiply(field.of(n), a[n]))
+// Applies q d/dq to q^start times the series, and divides by q^start.
+pub fn derivative(field: Field, a: [Residue], start: Residue) -> Series {
+  List.filled_by(a.size, n => field.multiply(field.of(n + Int(start)), a[n]))
 }
 
 // Replaces q by q^step or -q^step, and returns at most `size` coefficients.

@@ -67,7 +67,8 @@ expect inverse(Field(prime), [0, 1]) is none
 expect power(Field(prime), [1, 1, 0, 0], 5) == [1, 5, 10, 10]
 expect power(Field(prime), [0, 1], 0) == [1, 0]
 expect add(Field(7), [5, 1, 1], [4, 1]) == [2, 2]
-expect derivative(Field(7), [5, 1, 4]) == [0, 1, 1]
+expect derivative(Field(7), [5, 1, 4], 0) == [0, 1, 1]
+expect derivative(Field(7), [5, 1, 4], 6) == [2, 0, 4]
 
 test "a substitution knows as many coefficients as its operand determines" {
   expect substitute(Field(7), [1, 2, 3], :minus, 2, 100) == [1, 0, 5, 0, 3, 0]
