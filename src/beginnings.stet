@@ -10,28 +10,50 @@ import ./formulas { Formula, Known, Layout, Searched }
 import ./fractions { Fraction }
 import ./frames { Frame }
 import ./rationals
-import ./series { Sign }
+import ./series { Series, Sign }
 
-pub type Problem = zero_divisor
+// A divisor may cancel for fewer terms than this.
+const most_canceled = 1000
+
+// No machine could hold the terms of a deeper pole.
+const deepest = 1_000_000_000_000
+
+pub type Problem = zero_divisor | too_deep
 
 // The named definition is bad input.
 pub data Invalid { name: Text, problem: Problem }
 
+pub fn Invalid.message(self) -> Text {
+  what = match @problem {
+    :zero_divisor => {
+      "divides by a series that's zero as far as it's known, or that cancels for {most_canceled} terms"
+    }
+    :too_deep => "has a pole that's too deep"
+  }
+
+  "{@name} {what}"
+}
+
 // The prime divides a denominator, or a coefficient that isn't zero.
 type UnluckyPrime {}
 
-// The series q^start times the formula.
+// The series q^start times the formula. Its start is exact if the lead isn't zero, and otherwise it
+// may begin later. But a negative start is exact, unless the series is zero as far as it's known.
 data Shape {
   formula: Formula,
   start: Fraction,
-  lead: Residue,  // the formula's constant term. If it's zero, the series may begin later.
+  lead: Residue,            // the formula's constant term
   known: Fraction? = none,  // if it's made from lists, it's known to O(q^known)
+
+  // False if a factor's pole canceled for more terms than a divisor may.
+  may_divide: Bool = true,
 }
 
 type Builder {
   field: Field,
   formulas: List<Formula> = [],
   shapes: List<Shape> = [],  // of the definitions so far, each in terms of its formula there
+  zero_counts: Map<Size, Int> = Map(),  // what `leading_zeros` found for those formulas
 }
 
 // The seed chooses the primes, which can only change how long this takes.
@@ -50,6 +72,10 @@ fn lay_out_modulo(field: Field, definitions: [Definition]) -> Layout {
     }
 
     if definition.is_searched {
+      if shape.start.is_below(Fraction.of(-deepest)) {
+        fail Invalid { name: definition.name, problem: :too_deep }
+      }
+
       indexes.push(index)
       if shape.known is some(order)
           and (least_known.map(known => order.is_below(known.order)) else true) {
@@ -62,9 +88,9 @@ fn lay_out_modulo(field: Field, definitions: [Definition]) -> Layout {
   }
 
   frame = Frame(indexes.map(index => builder.shapes[index].start))
-  held_from = frame.deepest_pole().times(-1)
+  pole = frame.deepest_pole()
   searched = indexes.map(index => {
-    Searched { index, zeros: steps_between(held_from, builder.shapes[index].start) }
+    Searched { index, zeros: capped(builder.shapes[index].start.plus(pole).floor()) }
   })
 
   Layout { formulas: builder.formulas, searched, frame, least_known }
@@ -75,10 +101,9 @@ fn least(a: Fraction?, b: Fraction?) -> Fraction? {
   if a is none or (a is some(x) and b is some(y) and y.is_below(x)) { b } else { a }
 }
 
-// Counts the whole steps up to the higher exponent. No search can reach the largest Size, so that
-// stands for any more.
-fn steps_between(low: Fraction, high: Fraction) -> Size {
-  Size.of(high.minus(low).floor().to_int() else Int.max_value()) else Size.largest()
+// No search can reach the largest Size, so that stands for any more steps.
+fn capped(steps: Integer) -> Size {
+  Size.of(steps.to_int() else Int.max_value()) else Size.largest()
 }
 
 fn Builder.residue(self, number: Fraction) -> Residue {
@@ -127,9 +152,10 @@ fn Builder.shape_of(edit self, expression: Expression) -> Shape {
       @power(shape, exponent)
     }
     :derivative(inner) => {
-      Shape { formula, start, lead, known } = take @shape_of(inner)
-      scaled = @field.multiply(lead, @residue(start))
-      Shape { formula: :derivative(formula, start), start, lead: scaled, known }
+      var shape = @shape_of(inner)
+      shape.formula = :derivative(shape.formula, shape.start)
+      shape.lead = @field.multiply(shape.lead, @residue(shape.start))
+      shape
     }
   }
 }
@@ -141,6 +167,7 @@ fn Builder.substituted(self, index: Size, sign: Sign, step: Size) -> Shape {
     start: base.start.times(step),
     lead: base.lead,
     known: base.known.map(order => order.times(step)),
+    may_divide: base.may_divide,
   }
 
   if sign is :minus and base.start.numerator.magnitude.is_odd() { @negated(shape) } else { shape }
@@ -160,57 +187,154 @@ fn Builder.sum(self, take parts: List<Shape>) -> Shape {
 
   var terms = List<Formula>(), lead: Residue = 0, known: Fraction? = none
   for part in take parts {
-    steps = steps_between(start, part.start)
+    steps = capped(part.start.minus(start).floor())
     if steps == 0 { lead = @field.add(lead, part.lead) }
     known = least(known, part.known)
     terms.push(if steps == 0 { part.formula } else { :raised(part.formula, steps) })
   }
 
-  Shape { formula: :sum(terms), start, lead, known }
+  var total = @with_true_pole(Shape { formula: :sum(terms), start, lead, known })
+  total.may_divide = total.start.minus(start).is_below(Fraction.of(most_canceled))
+  total
 }
 
 fn Builder.product(self, take a: Shape, take b: Shape) -> Shape {
-  known = least(a.known, b.known)
+  known = least(a.known_beside(b, 1), b.known_beside(a, 1))
   var factors: List<Formula> = match take a.formula {
     :product(all) => all
     other => [other]
   }
 
   factors.push(b.formula)
-  Shape {
-    formula: :product(factors),
-    start: a.start.plus(b.start),
-    lead: @field.multiply(a.lead, b.lead),
-    known,
-  }
+  (start, lead) = (a.start.plus(b.start), @field.multiply(a.lead, b.lead))
+  may_divide = a.may_divide and b.may_divide
+  @with_true_pole(Shape { formula: :product(factors), start, lead, known, may_divide })
+}
+
+// Multiplying never makes a series known further, and each factor with a pole costs it that order.
+fn Shape.known_beside(self, factor: Shape, count: Int) -> Fraction? {
+  order = try @known
+  if factor.start.numerator.negative { order.plus(factor.start.times(count)) } else { order }
 }
 
 fn Builder.power(self, take base: Shape, exponent: Size) -> Shape {
   if exponent == 0 { return Shape { ..one(), known: base.known } }
 
+  known = base.known_beside(base, exponent - 1)
   Shape {
     formula: :power(base.formula, exponent),
     start: base.start.times(exponent),
     lead: @field.power(base.lead, exponent),
-    known: base.known,
+    known,
+    may_divide: base.may_divide,
   }
 }
 
 fn Builder.inverse(edit self, take divisor: Shape) -> Shape {
-  if not divisor.start.numerator.is_zero() { fail Problem.zero_divisor }
-  if divisor.lead == 0 and @scan(divisor.formula, 1) == 1 { fail Problem.zero_divisor }
+  zeros = if divisor.lead == 0 { @leading_zeros(divisor.formula) } else { 0 }
+  if zeros > Size.largest() or not divisor.may_divide { fail Problem.zero_divisor }
+  if divisor.known is some(order) and not divisor.start.plus(Fraction.of(zeros)).is_below(order) {
+    fail Problem.zero_divisor
+  }
 
-  divisor.lead = @field.inverse(divisor.lead) else fail UnluckyPrime {}
-  divisor.formula = :inverse(divisor.formula)
-  divisor
+  if zeros > deepest { fail Problem.too_deep }
+  Shape { formula, start, lead, known, .. } = take @without_zeros(divisor, zeros)
+  if lead == 0 and @scan(formula, 1) == 1 { fail Problem.zero_divisor }
+
+  Shape {
+    formula: :inverse(formula),
+    start: start.times(-1),
+    lead: @field.inverse(lead) else fail UnluckyPrime {},
+    known: known.map(order => order.minus(start.times(2))),
+  }
+}
+
+// Drops the terms of a pole that cancel, so that they cost nothing.
+fn Builder.with_true_pole(self, take shape: Shape) -> Shape {
+  if shape.lead != 0 { return shape }
+
+  end = least(Fraction.of(0), shape.known) else panic("0 is an order")
+  if not shape.start.is_below(end) { return shape }
+
+  below = capped(shape.start.minus(end).floor().neg())
+  if below > deepest { fail Problem.too_deep }
+  zeros = @scan(shape.formula, below)
+  @without_zeros(shape, zeros)
+}
+
+// Moves the start past coefficients that have been shown to be zero.
+fn Builder.without_zeros(self, take shape: Shape, count: Size) -> Shape {
+  if count == 0 { return shape }
+
+  formula: Formula = :lowered(shape.formula, count)
+
+  // If its lists end here, the lead is beyond what's known, and nothing comes to rest on it.
+  lead = @residues(formula, 1).first() else 0
+  start = shape.start.plus(Fraction.of(count))
+  Shape { formula, start, lead, known: shape.known, may_divide: shape.may_divide }
+}
+
+fn Builder.residues(self, formula: Formula, size: Size) -> Series {
+  expansion.coefficients(@field, formula, @formulas, size) else fail UnluckyPrime {}
+}
+
+// The count of zeros in a formula that has no terms at all.
+const endless = Int.max_value()
+
+// Returns a count of zeros that the formula is sure to begin with. It's all of them, unless a list
+// ends there or something cancels for too long.
+fn Builder.leading_zeros(edit self, formula: Formula) -> Int {
+  match formula {
+    :number(n) => if n.is_zero() { endless } else { 0 }
+    :earlier(index, _, step) => @leading_zeros_of(index).saturating_mul(step)
+    :list(entries) => first_term(entries) else entries.size
+    :divisor_sum(_, a, b) => match (first_term(a), first_term(b)) {
+      (some(divisor), some(cofactor)) => (divisor + 1) * (cofactor + 1)
+      else => endless
+    }
+    :infinite_product(_) | :inverse(_) => 0
+    :sum(parts) => @canceled_zeros(formula, parts)
+    :derivative(inner, _) => @canceled_zeros(formula, [inner])
+    :product(factors) => {
+      var total = 0
+      for factor in factors { total = @leading_zeros(factor).saturating_add(total) }
+      total
+    }
+    :negated(inner) => @leading_zeros(inner)
+    :power(base, exponent) => @leading_zeros(base).saturating_mul(exponent)
+    :raised(inner, steps) => @leading_zeros(inner).saturating_add(steps)
+    :lowered(inner, steps) => max(@leading_zeros(inner) - steps, 0)
+  }
+}
+
+fn first_term(all: [Fraction]) -> Size? { all.find_where(each => not each.numerator.is_zero()) }
+
+fn Builder.leading_zeros_of(edit self, index: Size) -> Int {
+  if @shapes[index].lead != 0 { return 0 }
+  if @zero_counts.get(index) is some(count) { return count }
+
+  count = @leading_zeros(copy @formulas[index])
+  @zero_counts[index] = count
+  count
+}
+
+// The terms that cancel are counted from where the earliest part begins.
+fn Builder.canceled_zeros(edit self, formula: Formula, parts: [Formula]) -> Int {
+  early = @scan(formula, most_canceled)
+  if early < most_canceled { return early }
+
+  earliest = parts.map(part => @leading_zeros(part)).min() else panic("a sum has parts")
+  if earliest == 0 or earliest > deepest { return earliest }
+
+  zeros = @scan(formula, earliest + most_canceled)
+  if zeros < earliest + most_canceled { zeros } else { earliest }
 }
 
 // Counts the zeros that the formula begins with, as far as the limit or the end of its lists.
 fn Builder.scan(self, formula: Formula, limit: Size) -> Size {
   var size: Size = 1
   loop {
-    residues = expansion.coefficients(@field, formula, @formulas, size) else fail UnluckyPrime {}
-    zeros = series.start_of(residues)
+    zeros = series.start_of(@residues(formula, size))
     if zeros > 0 and not rationals.vanishes(formula, @formulas, zeros) { fail UnluckyPrime {} }
     if zeros < size or size == limit { return zeros }
     size = min(2 * size, limit)

@@ -1,4 +1,4 @@
-import ./beginnings { Invalid, lay_out }
+import ./beginnings { lay_out }
 import ./definitions
 import ./formulas { Known }
 
@@ -44,11 +44,6 @@ test "a prime that divides a denominator is passed over" {
   var primes = Primes(0)
   found = definitions.parse(each("f = 1/({prime} + q)", "f = [1, 2, 1/{prime}]"))
   expect draw_field(lay_out(found, 0), edit primes).prime == 8_388_587
-}
-
-test "a series with no constant term can't be divided by" {
-  found = definitions.parse(each("f = 1/q", "f = 1/0", "f = (1 - 3/3 + q)^-1"))
-  expect lay_out(found, 0) fails Invalid { name: "f", problem: :zero_divisor }
 }
 
 test "a product's second factor may be as late as the notation allows" {

@@ -63,6 +63,9 @@ pub fn Fraction.times(self, n: Int) -> Fraction {
 
 pub fn Fraction.is_below(self, other: Fraction) -> Bool { @minus(other).numerator.negative }
 
+// It has to be in lowest terms.
+pub fn Fraction.is_whole(self) -> Bool { @denominator == Nat.from_u64(1) }
+
 pub fn Fraction.floor(self) -> Integer {
   (@numerator.div_rem_floor(@denominator.to_integer()) else panic("it isn't zero")).quotient
 }

@@ -98,8 +98,11 @@ test "bad input ends with 2" with scenarios {
     expect run_command("x") == complaint(2, "\"x\": no such file or folder")
     expect run_command("", input: "f = q\ng = h")
       == complaint(2, "line 2, column 5: h isn't defined above")
-    expect run_command("", input: "f = 1/q")
-      == complaint(2, "f divides by zero, or by a series whose constant term is zero")
+    expect run_command("", input: "f = 1/(q - q)") == complaint(
+      2,
+      "f divides by a series that's zero as far as it's known, or that cancels for 1000 terms",
+    )
+
     scenarios.write_file("bytes", [u8(255)])
     expect run_command("bytes") == complaint(2, "the input isn't UTF-8 text")
     expect run_command(each("forms -d 0", "forms -t 0", "forms --digits 0")).exit_code == 2
@@ -132,5 +135,74 @@ test "an identity that's left out may need more digits than were asked for" with
       "E6*E10 = -7601/3250*E4*E12 + 10851/3250*E16  # 1000 terms checked",
       "# 5 identities up to degree 3, checked to O(q^1000) but not proved.",
     ]
+  })
+}
+
+const j = "let E4 = 1 + 240*sigma(3)\nj = E4^3/(q*prod(1 - q^n)^24)\n"
+
+// The Hauptmodul of level 2, from a table.
+const hauptmodul = """
+  T = q^-1*[1, 0, 276, -2048, 11202, -49152, 184024, -614400, 1881471, -5373952, 14478180, -37122048,
+    91231550, -216072192, 495248952, -1102430208, 2390434947, -5061476352, 10487167336, -21301241856,
+    42481784514, -83300614144, 160791890304, -305854488576, 573872089212, -1063005978624,
+    1945403602764, -3519965179904, 6300794030460, -11164248047616]
+  """
+
+fn printed(terms: Int, identities: [Str]) -> CommandResult {
+  CommandResult { stdout: identities.map(each => "{each}  # {terms} terms checked\n").join("") }
+}
+
+test "the modular equation of level 2 is found" with scenarios {
+  right = "k^3 + 1488*j*k^2 + 1488*j^2*k + j^3 - 162000*k^2 + 40773375*j*k - 162000*j^2"
+  with_tool(() => {
+    expect run_command("--brief -d 4", input: j + "k = j(q^2)")
+      == printed(1000, ["j^2*k^2 = {right} + 8748000000*k + 8748000000*j - 157464000000000"])
+  })
+}
+
+test "poles cost a list some of its terms, and a refusal says how many" with scenarios {
+  with_tool(() => {
+    expect run_command("--brief", input: j + hauptmodul)
+      == printed(27, ["T^3 = j*T^2 - 696*T^2 - 48*j*T - 161472*T + 576*j - 12487168"])
+
+    (short, known) = ("too few coefficients:", "T is known only to O(q^29), and at degree")
+    expect run_command("--brief -t 28", input: j + hauptmodul) == complaint(
+      1,
+      "{short} --terms asks for 28, but {known} 3 the poles cost 2, which leaves 27",
+    )
+
+    need = "the 3 products up to degree 1 need 20"
+    expect run_command("-d 99", input: j + hauptmodul)
+      == complaint(1, "{short} {need}, but {known} 99 the poles cost 98, which leaves 0")
+  })
+}
+
+test "a typo at either end of a table with a pole is noticed" with scenarios {
+  // Only the constant term can change and leave a Hauptmodul.
+  entry = each("[1", " 276", "-11164248047616")
+  with_tool(() => {
+    input = j + hauptmodul.replace(entry, "{entry}7")
+    expect run_command("--brief", input: input).stdout == ""
+  })
+}
+
+test "a multiple that fails sooner than its identity hides no relation" with scenarios {
+  // To O(q^1000), g is f. But h is x*g, and differs from x*f at q^10.
+  input = "f = sigma(1)\ng = f + q^1000\nx = q^-990*prod(1 - q^n)\nh = x*g"
+  with_tool(() => {
+    expect run_command("--brief -d 2", input: input) == printed(4312, ["g*x = h"])
+    expect run_command("--brief -d 1", input: input) == printed(1000, ["g = f"])
+
+    miss = "a relation for g holds until q^1000 and fails there"
+    multiples = "so a pole makes its multiples fail below q^100"
+    expect run_command("-d 2 -t 100", input: input)
+      == complaint(1, "too few coefficients: {miss}, {multiples}, and --terms allows only 100")
+  })
+}
+
+test "a divisor that cancels for ever is named" with scenarios {
+  with_tool(() => {
+    result = run_command("--brief", input: forms + "nothing = 1/(E4^2 - E8)")
+    expect result.exit_code == 2 and result.stderr.starts_with("identities: nothing divides by")
   })
 }

@@ -6,7 +6,9 @@ import ./budget
 import ./definitions { Definition }
 import ./equations { Checked }
 import ./field { Primes }
-import ./formulas { Layout }
+import ./formulas { Known, Layout }
+import ./fractions { Fraction }
+import ./frames { Frame }
 import ./search { Refusal, Request }
 
 // Each holds the message for the user.
@@ -29,7 +31,7 @@ pub fn run(text: Str, asked: Request, is_brief: Bool = false) -> Text {
             and checked.holds_for(layout)
             and search.kept_to(checked.split.searched, checked.field.prime + 1)
             and (asked.terms is none or asked.terms == checked.split.checked)
-            and is_within(checked.split.checked, limit_of(layout))
+            and is_within(checked.split.checked, limit_of(layout, asked.degree))
         }
       }
     }
@@ -41,17 +43,15 @@ pub fn run(text: Str, asked: Request, is_brief: Bool = false) -> Text {
 
   // A run can be repeated exactly, but no prime is special to every input.
   seed = fnv.hash_64(text)
-  layout = beginnings.lay_out(found, seed) catch Invalid(e) {
-    fail Failure.invalid("{e.name} divides by zero, or by a series whose constant term is zero")
-  }
+  layout = beginnings.lay_out(found, seed) catch Invalid(e) { fail Failure.invalid(e.message()) }
 
-  limit = limit_of(layout)
+  limit = limit_of(layout, asked.degree)
   request = Request { ..asked, terms: terms_to_use(asked.terms, limit) }
   names = names_of(found)
 
   var primes = Primes(seed)
   checked = search.find(layout, request, edit primes) catch Refusal(refusal) {
-    fail Failure.refused(explain(refusal, request, limit, names))
+    fail Failure.refused(explain(refusal, request, limit, layout.frame, names))
   }
 
   show(checked, names, request.degree, is_brief)
@@ -61,10 +61,23 @@ pub fn run(text: Str, asked: Request, is_brief: Bool = false) -> Text {
 data Limit { terms: Size, reason: Text }
 
 // Returns none if no search could reach the end of a list.
-fn limit_of(layout: Layout) -> Limit? {
-  known = try layout.least_known
-  terms = try Size.of(try known.order.floor().to_int())
-  Limit { terms, reason: "{known.name} has only {terms}" }
+fn limit_of(layout: Layout, degree: Size) -> Limit? {
+  Known { name, order } = try layout.least_known
+  pole = layout.frame.deepest_pole()
+  cost = pole.times(degree - 1)
+  left = order.minus(cost).floor()
+  terms = if left.negative { 0 } else { try Size.of(try left.to_int()) }
+  if pole.numerator.is_zero() { return Limit { terms, reason: "{name} has only {terms}" } }
+
+  known = "{name} is known only to O({power_of_q(order)})"
+  Limit {
+    terms,
+    reason: "{known}, and at degree {degree} the poles cost {cost}, which leaves {terms}",
+  }
+}
+
+fn power_of_q(exponent: Fraction) -> Text {
+  if exponent.is_whole() { "q^{exponent}" } else { "q^({exponent})" }
 }
 
 spec fn is_within(terms: Int, limit: Limit?) -> Bool { terms <= (limit?.terms else terms) }
@@ -88,15 +101,20 @@ fn terms_to_use(asked: Size?, limit: Limit?) -> Size? {
   terms
 }
 
-fn explain(refusal: Refusal, request: Request, limit: Limit?, names: [Text]) -> Text {
+fn explain(refusal: Refusal, request: Request, limit: Limit?, frame: Frame, names: [Text]) -> Text {
   match refusal {
     :too_few(degree, products) => {
       need = "the {products} products up to degree {degree} need {budget.needed(products)}"
       "too few coefficients: {need}, but {shortage(request, limit)}"
     }
     :unsettled(mismatch) => {
-      miss = "a relation for {mismatch.lead.show(names)} holds until q^{mismatch.term}"
-      "too few coefficients: {miss} and fails there, and {shortage(request, limit)}"
+      until = power_of_q(frame.exponent(mismatch.lead, mismatch.term))
+      var miss = "a relation for {mismatch.lead.show(names)} holds until {until} and fails there"
+      if request.terms is some(terms) and mismatch.term >= terms {
+        miss.add(", so a pole makes its multiples fail below q^{terms}")
+      }
+
+      "too few coefficients: {miss}, and {shortage(request, limit)}"
     }
     :too_many_digits => {
       digits = request.digits.with_noun("digit", "digits")

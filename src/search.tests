@@ -131,3 +131,13 @@ test "a relation that fails on later coefficients doesn't need any digits" {
   // Until q^101, g is 101^59 times f, and that number has 119 digits.
   expect found("f = sigma(59)\ng = 101^59*f - f(q^101)", 1) == []
 }
+
+test "no run of unlucky primes changes an inverse" {
+  p = first_primes[..each(1..=5)].map(prime => "{prime}").join("*")
+  shown = found("let d = {p}*q + q^2\nf = 1/d\ng = (1/q - q*f)/({p})", 1)
+  expect shown == ["g = f"]
+}
+
+test "a pole's terms are searched and checked" {
+  expect found("f = sigma(1)/q^60\ng = f + q^{each(-70, -59, -1)}", 1) == []
+}
