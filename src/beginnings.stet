@@ -2,7 +2,7 @@
 //
 // The work is done modulo a prime, but the answer doesn't depend on it. A residue that isn't zero
 // proves that its coefficient isn't, and one that is zero is only believed after exact arithmetic.
-import big { Integer }
+import big { Integer, Nat }
 import ./definitions { Definition, Expression }
 import ./expansion
 import ./field { Field, Primes, Residue }
@@ -18,7 +18,7 @@ const most_canceled = 1000
 // No machine could hold the terms of a deeper pole.
 const deepest = 1_000_000_000_000
 
-pub type Problem = zero_divisor | too_deep
+pub type Problem = zero_divisor | too_deep | mixed_exponents | fractional_sign
 
 // The named definition is bad input.
 pub data Invalid { name: Text, problem: Problem }
@@ -29,6 +29,8 @@ pub fn Invalid.message(self) -> Text {
       "divides by a series that's zero as far as it's known, or that cancels for {most_canceled} terms"
     }
     :too_deep => "has a pole that's too deep"
+    :mixed_exponents => "adds series whose exponents don't differ by whole numbers"
+    :fractional_sign => "puts -q into a series whose exponents aren't whole numbers"
   }
 
   "{@name} {what}"
@@ -120,6 +122,9 @@ fn Builder.shape_of(edit self, expression: Expression) -> Shape {
   match expression {
     :number(n) => from_zero(:number(n), @residue(Fraction.whole(n)))
     :q => Shape { ..one(), start: Fraction.of(1) }
+    :root_of_q(root) => {
+      Shape { ..one(), start: Fraction.reduced(Integer.from_int(1), Nat.from_u64(u64(root))) }
+    }
     :earlier(index, sign, step) => @substituted(index, sign, step)
     :list(entries) => {
       Shape { ..from_zero(:list(entries), @residue(entries[0])), known: Fraction.of(entries.size) }
@@ -162,6 +167,8 @@ fn Builder.shape_of(edit self, expression: Expression) -> Shape {
 
 fn Builder.substituted(self, index: Size, sign: Sign, step: Size) -> Shape {
   base = @shapes[index]
+  if sign is :minus and not base.start.is_whole() { fail Problem.fractional_sign }
+
   shape = Shape {
     formula: :earlier(index, sign, step),
     start: base.start.times(step),
@@ -187,7 +194,10 @@ fn Builder.sum(self, take parts: List<Shape>) -> Shape {
 
   var terms = List<Formula>(), lead: Residue = 0, known: Fraction? = none
   for part in take parts {
-    steps = capped(part.start.minus(start).floor())
+    gap = part.start.minus(start)
+    if not gap.is_whole() { fail Problem.mixed_exponents }
+
+    steps = capped(gap.numerator)
     if steps == 0 { lead = @field.add(lead, part.lead) }
     known = least(known, part.known)
     terms.push(if steps == 0 { part.formula } else { :raised(part.formula, steps) })

@@ -7,6 +7,7 @@ const forms = """
   let zero = E4^2 - 1 - 480*sigma(7)
   let Delta = (E4^3 - E6^2)/1728
   let j = E4^3/Delta
+  let eta = q^(1/24)*prod(1 - q^n)
   let s = sigma(1)
   let f = [1, 2, 3, 4, 5, 6, 7, 8, 9, 10]
 
@@ -32,6 +33,11 @@ test "a divisor may begin anywhere" {
     ("1/[0, 0, 1]", "2"),
     ("1/(j - 1/q - 744)", "1"),
     ("1/(zero + q^3)", "3"),
+    ("q^(-2/6)", "1/3"),
+    ("1/eta(q^9)", "3/8"),
+    ("1/(eta - q^(1/24))", "25/24"),
+    ("1/D(eta)", "1/24"),
+    ("1/D(q^(1/8388593))", "1/8388593"),
   )
 
   expect pole_of(formula) == pole
@@ -46,6 +52,7 @@ test "a pole that cancels isn't one" {
     ("[0, 0, 1, 0, 0, 0]/q^5", "3"),
     ("j(q^1500) - q^-1500 + 1/q", "1"),
     ("1/j", "0"),
+    ("1/eta - q^(-1/24)", "0"),
   )
 
   expect pole_of(formula) == pole
@@ -120,4 +127,25 @@ test "a pole that no machine could hold is bad input" {
   formula = each("q^-1000000000001", "0/q^72057594037927936", "1/s(q^72057594037927935)")
   expect layout_of(formula) fails Invalid { name: "g", problem: :too_deep }
   expect pole_of("(q^-72057594037927936)^9*(q^72057594037927936)^9/q") == "1"
+}
+
+test "a fractional pole costs just its order" {
+  (formula, order) = each(("eta*f", "10"), ("f/eta", "239/24"), ("1/(q^(1/3)*f)", "28/3"))
+  expect layout_of(formula).least_known.map(known => "{known.order}") == order
+}
+
+test "the parts of a sum have exponents that differ by whole numbers" {
+  expect pole_of("eta(q^25) + eta - q^(-23/24) + D(eta)") == "23/24"
+  expect layout_of(each("eta + eta(q^2)", "1 - eta", "1/(q + q^(1/2))", "f + eta")) fails Invalid {
+    name: "g",
+    problem: :mixed_exponents,
+  }
+}
+
+test "only whole exponents take -q" {
+  expect pole_of("q^(-1/2)\nlet h = g^2\nk = h(-q)") == "1"
+  expect layout_of(each("eta(-q)", "eta(-q^24)")) fails Invalid {
+    name: "g",
+    problem: :fractional_sign,
+  }
 }

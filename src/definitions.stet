@@ -8,6 +8,7 @@ import ./series { Sign }
 pub type Expression =
   | number(Integer)
   | q
+  | root_of_q(Size)
   | earlier(index: Size, sign: Sign, step: Size)  // a definition, at q^step or -q^step
   | list(List<Fraction>)
   | divisor_sum(power: Size, a: List<Fraction>, b: List<Fraction>)
@@ -118,7 +119,19 @@ fn Parser.raised(edit self, take base: Expression) -> Expression {
   has_brackets = @input.eat_token("(")
   is_negative = @sign() is some(:minus)
   exponent = @count()
-  if has_brackets { @input.expect_token(")") }
+  if has_brackets {
+    slash = @token_start()
+    if @input.eat_token("/") {
+      if base is not :q {
+        fail @input.error_at(slash, "only q takes a fractional exponent")
+      }
+
+      base = :root_of_q(@positive_count())
+    }
+
+    @input.expect_token(")")
+  }
+
   :power(if is_negative { :inverse(base) } else { base }, exponent)
 }
 

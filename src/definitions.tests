@@ -13,6 +13,12 @@ test "powers bind tightest, and then signs, products and sums" {
   expect expression_of(each("f^-2", "f^(-2)")) == :power(:inverse(:earlier(0, :plus, 1)), 2)
 }
 
+test "q takes a fractional exponent in brackets" {
+  expect expression_of("q^(1/24)") == :power(:root_of_q(24), 1)
+  expect expression_of("q^( -2 / 6 )") == :power(:inverse(:root_of_q(6)), 2)
+  expect expression_of("q^1/2") == :product([:power(:q, 1), :inverse(number(2))])
+}
+
 test "each kind of series is read" {
   one = Fraction.whole(Integer.from_int(1))
   half = Fraction { numerator: Integer.from_int(-1), denominator: Nat.from_u64(2) }
@@ -45,6 +51,9 @@ table Mistake     | text: Str                 | complaint: Str {
   huge_power      | "a = q^99999999999999999" | "1:7 this number is too large"
   zero_step       | "a = q\nb = a(q^0)"       | "2:9 expected a number above 0"
   constant_factor | "a = prod(1-q^(n-1))"     | "1:14 the exponent must be positive at n = 1"
+  root_of_series  | "a = (1 + q)^(1/2)"       | "1:15 only q takes a fractional exponent"
+  root_of_power   | "a = (q^2)^(1/2)"         | "1:13 only q takes a fractional exponent"
+  zero_root       | "a = q^(1/0)"             | "1:10 expected a number above 0"
   power_inside    | "a = prod((1-q^n)^2)"     | "1:10 expected a factor, as in prod(1 - q^n)^24"
 }
 
@@ -56,7 +65,8 @@ test "a mistake is reported where it is" {
 expect complaint("a = " + "(".repeat(1000)) == "1:206 this is nested too deeply"
 
 test "damaged text is read or refused, without a panic" (position: u16, new_byte: u8?) {
-  var text = copy "let f = [1, -2/3]\ng = -D(f(-q^2))^-2/prod(1+q^(2*n-1)) + sigma(1, [1])".bytes
+  var text =
+    copy "let f = [1, -2/3]\ng = -D(f(-q^2))^-2/prod(1+q^(2*n-1)) + sigma(1, [1])*q^(-1/2)".bytes
   index = Int(position) % text.size
   if new_byte is some(byte) { text[index] = byte } else { text.truncate(index) }
   expect not complaint(text.utf8_lossy()).is_empty()

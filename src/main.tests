@@ -206,3 +206,60 @@ test "a divisor that cancels for ever is named" with scenarios {
     expect result.exit_code == 2 and result.stderr.starts_with("identities: nothing divides by")
   })
 }
+
+const eta = "let eta = q^(1/24)*prod(1 - q^n)\n"
+
+test "j is related to an eta quotient" with scenarios {
+  input = eta + """
+    let E4 = 1 + 240*sigma(3)
+    let E6 = 1 - 504*sigma(5)
+    j = 1728*E4^3/(E4^3 - E6^2)
+    t = (eta/eta(q^2))^24
+    """
+
+  with_tool(() => {
+    expect run_command("--brief", input: input)
+      == printed(1000, ["t^3 = j*t^2 - 768*t^2 - 196608*t - 16777216"])
+  })
+}
+
+test "the series that are searched may have any exponents" with scenarios {
+  input = eta + """
+    a = eta(q^2)^5/(eta^2*eta(q^4)^2)
+    b = a(-q)
+    c = 2*eta(q^4)^2/eta(q^2)
+    h = eta(q^2)^3
+    """
+
+  with_tool(() => {
+    expect run_command("--brief -d 4 -t 200", input: input)
+      == printed(200, ["a*b*c = 2*h", "c^4 = -b^4 + a^4"])
+  })
+}
+
+test "D and -q go by the exponents" with scenarios {
+  input = eta + "P = 1 - 24*sigma(1)\nf = 1/eta\ng = D(f)\nx = 1/q + q\ny = x(-q)"
+  with_tool(() => {
+    expect run_command("--brief -d 2 -t 60", input: input) == printed(60, ["y = -x", "P*f = -24*g"])
+  })
+}
+
+test "a term is a whole step, and the last one is checked whatever its phase" with scenarios {
+  with_tool(() => {
+    input = eta + "f = eta^23\ng = f + q^(959/24)"
+    expect run_command("--brief -d 1 -t 39", input: input) == printed(39, ["g = f"])
+
+    miss = "a relation for g holds until q^(959/24) and fails there"
+    expect run_command("-d 1 -t 40", input: input)
+      == complaint(1, "too few coefficients: {miss}, and --terms allows only 40")
+  })
+}
+
+test "exponents that don't fit are blamed on their definition" with scenarios {
+  with_tool(() => {
+    expect run_command("--brief", input: eta + "mixed = eta + eta(q^2)")
+      == complaint(2, "mixed adds series whose exponents don't differ by whole numbers")
+    expect run_command("", input: eta + "let signed = eta(-q)\nf = q")
+      == complaint(2, "signed puts -q into a series whose exponents aren't whole numbers")
+  })
+}
