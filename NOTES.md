@@ -25,8 +25,8 @@
   x^11, x^2 and x^8, in that order, show one that follows only by way of a higher degree.
 - What follows is decided modulo two primes, and both have to agree, so an unlucky prime can show an
   identity that follows, but can't hide one by itself.
-- An identity that's left out isn't checked itself. It holds as far as the multiples that it
-  follows from.
+- An identity that's left out holds as far as those that it follows from. It's only tried itself if
+  there's a pole, which can make it fail sooner.
 - Series that agree on every checked term are reported as equal to that order.
 - A refusal prints no identities, even those of lower degree. It names the degree that it reached.
 

@@ -43,6 +43,8 @@ fn Frame.round_up(self, exponent: Integer) -> Int {
   -as_int(divide(exponent.neg(), @parts).quotient)
 }
 
+pub fn Frame.has_pole(self) -> Bool { not @pole.is_zero() }
+
 pub fn Frame.deepest_pole(self) -> Fraction { Fraction.reduced(@pole, @parts.magnitude) }
 
 // Returns the exponent that the product is held from.

@@ -63,11 +63,10 @@ data Limit { terms: Size, reason: Text }
 // Returns none if no search could reach the end of a list.
 fn limit_of(layout: Layout, degree: Size) -> Limit? {
   Known { name, order } = try layout.least_known
-  pole = layout.frame.deepest_pole()
-  cost = pole.times(degree - 1)
+  cost = layout.frame.deepest_pole().times(degree - 1)
   left = order.minus(cost).floor()
   terms = if left.negative { 0 } else { try Size.of(try left.to_int()) }
-  if pole.numerator.is_zero() { return Limit { terms, reason: "{name} has only {terms}" } }
+  if not layout.frame.has_pole() { return Limit { terms, reason: "{name} has only {terms}" } }
 
   known = "{name} is known only to O({power_of_q(order)})"
   Limit {

@@ -72,7 +72,14 @@ fn Search.attempt(edit self, edit primes: Primes) -> Checked {
 
   // A relation that follows can have far longer coefficients than the rest, so it's dropped first.
   if survey.relations.size > 1 {
-    survey.relations = @without_consequences(field, survey, edit primes)
+    kept = @without_consequences(field, survey, edit primes)
+
+    // It may follow from multiples above the degree, which a pole can make fail too soon.
+    if kept.size < survey.relations.size and @layout.frame.has_pole() {
+      @screen(field, survey.relations, survey.split)
+    }
+
+    survey.relations = kept
   }
 
   @reconstruct(field, survey, edit primes)
@@ -276,7 +283,7 @@ fn Search.reconstruct(edit self, first: Field, survey: Survey, edit primes: Prim
   }
 }
 
-// Tries relations that can't be checked, for want of fractions, on all that the check would use.
+// Tries relations that have no fractions, and so can't be checked, on all that the check would use.
 fn Search.screen(edit self, field: Field, found: [Relation], split: Split) {
   proved require split.searched == @spent()
 

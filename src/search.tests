@@ -141,3 +141,10 @@ test "no run of unlucky primes changes an inverse" {
 test "a pole's terms are searched and checked" {
   expect found("f = sigma(1)/q^60\ng = f + q^{each(-70, -59, -1)}", 1) == []
 }
+
+test "an identity isn't left out as following if a pole makes it fail" {
+  // The two that hold to O(q^70) give b*c = a^2, which fails a term sooner.
+  text = "let x = q^(-1/2)*prod(1 - q^n)\na = x^2 + q^70\nb = x\nc = a*b"
+  expect found(text, 2, terms: 69) == ["a*b = c", "b^2 = a"]
+  expect run(text, 2, terms: 70) fails Refusal.unsettled(Mismatch { term: 69, .. })
+}
