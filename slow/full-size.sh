@@ -1,4 +1,5 @@
 #!/bin/sh
-# Runs test/large.py with 4,060 products and 100,000 terms. $PROGRAM has to be an optimized build.
+# Runs test/large.py with 4,060 products, 100,000 terms and the modular equation of level 23.
+# $PROGRAM has to be an optimized build.
 set -e
-python3 "$(dirname "$0")/../test/large.py" 27 100000
+python3 "$(dirname "$0")/../test/large.py" 27 100000 23

@@ -26,7 +26,8 @@ pub data Invalid { name: Text, problem: Problem }
 pub fn Invalid.message(self) -> Text {
   what = match @problem {
     :zero_divisor => {
-      "divides by a series that's zero as far as it's known, or that cancels for {most_canceled} terms"
+      "divides by a series that's zero as far as it's known, "
+        + "or that cancels for {most_canceled} terms"
     }
     :too_deep => "has a pole that's too deep"
     :mixed_exponents => "adds series whose exponents don't differ by whole numbers"

@@ -125,5 +125,6 @@ def check(seed):
     return len(identities)
 
 
-total = sum(check(seed) for seed in range(60))
-assert total > 60, f"only {total} identities were tried"
+if __name__ == "__main__":
+    total = sum(check(seed) for seed in range(60))
+    assert total > 60, f"only {total} identities were tried"

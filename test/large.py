@@ -1,8 +1,8 @@
 #!/usr/bin/env python3
 """Runs the built program, $PROGRAM, on searches that fill many panels, tiles and cores.
 
-The arguments are a degree and a number of terms. The defaults suit an unoptimized build, and
-slow/full-size.sh passes larger ones.
+The arguments are a degree, a number of terms and a prime level. The defaults suit an unoptimized
+build, and slow/full-size.sh passes larger ones.
 """
 import os
 import subprocess
@@ -10,7 +10,10 @@ import sys
 from fractions import Fraction
 from math import comb
 
-DEGREE, TERMS = map(int, sys.argv[1:] or [14, 5000])
+sys.dont_write_bytecode = True
+from exact import parse_identity
+
+DEGREE, TERMS, LEVEL = map(int, sys.argv[1:] or [14, 5000, 11])
 
 
 def run(text, *options):
@@ -57,3 +60,18 @@ for fractions in [[(36000, 0)], [(0, 60000)], [(1500, 2500)] * 150 + [(6000, 100
     numbers = [Fraction(7**a, 3**b) for a, b in fractions]
     text = "f = q\n" + "".join(f"g{i} = {c}*f\n" for i, c in enumerate(numbers))
     assert identities(text, "--digits", "40000") == text.splitlines()[1:]
+
+# A modular equation takes seconds. It's symmetric, and modulo its level p it's Kronecker's
+# (j^p - k)(j - k^p).
+J = f"j = ({Q})^3/(q*prod(1 - q^n)^24)\n"
+[found] = identities(J + f"k = j(q^{LEVEL})", "--degree", str(2 * LEVEL), "--digits", "1000")
+modular = parse_identity(found.replace("j", "f0").replace("k", "f1"))
+modular = {(m.count(0), m.count(1)): c for m, c in modular.items()}
+assert all(modular[b, a] == c for (a, b), c in modular.items())
+kronecker = {(LEVEL, LEVEL): 1, (LEVEL + 1, 0): LEVEL - 1, (0, LEVEL + 1): LEVEL - 1, (1, 1): 1}
+assert {m: c % LEVEL for m, c in modular.items() if c % LEVEL} == kronecker
+
+# Fine exponents take no more coefficients, however fine they are.
+eta = "let eta = q^(1/24)*prod(1 - q^n)\nx = q^(1/72057594037927936)*eta\n"
+jacobi = "a = eta(q^2)^5/(eta^2*eta(q^4)^2)\nb = a(-q)\nc = 2*eta(q^4)^2/eta(q^2)"
+assert identities(eta + jacobi, "--degree", "4", "--terms", str(TERMS)) == ["c^4 = -b^4 + a^4"]
