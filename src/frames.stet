@@ -12,6 +12,7 @@ pub type Frame {
   parts: Integer,          // how many make a step
   pole: Integer,           // the order of the deepest pole, or 0 if there's none
   offsets: List<Integer>,  // the exponent that each searched series is held from
+  is_plain: Bool,          // whether those are all 0
 }
 
 // The exponent `term + phase / parts`. Products can only be related if their phases are equal.
@@ -27,11 +28,8 @@ pub fn Frame.new(starts: [Fraction]) -> Frame {
   }
 
   offsets = exponents.map(exponent => divide(exponent.add(pole), parts).remainder.sub(pole))
-  Frame { parts, pole, offsets }
+  Frame { parts, pole, offsets, is_plain: offsets.all(offset => offset.is_zero()) }
 }
-
-// The frame of ordinary power series.
-pub fn plain(count: Size) -> Frame { Frame(List.filled(count, Fraction.of(0))) }
 
 fn divide(n: Integer, parts: Integer) -> big.Division {
   n.div_rem_floor(parts) else panic("a step has at least one part")
@@ -50,11 +48,9 @@ pub fn Frame.deepest_pole(self) -> Fraction { Fraction.reduced(@pole, @parts.mag
 // Returns the exponent that the product is held from.
 pub fn Frame.place(self, product: Monomial) -> Place {
   var exponent = Integer.from_int(0)
-  for factor in product.factors {
-    if not @offsets[factor].is_zero() { exponent = exponent.add(@offsets[factor]) }
-  }
+  if @is_plain { return Place { term: 0, phase: exponent } }
 
-  if exponent.is_zero() { return Place { term: 0, phase: exponent } }
+  for factor in product.factors { exponent = @offsets[factor].add(exponent) }
   steps = divide(exponent, @parts)
   Place { term: as_int(steps.quotient), phase: steps.remainder }
 }

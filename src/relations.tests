@@ -16,19 +16,21 @@ fn equality(lead: [Size], other: [Size]) -> Relation {
   Relation { lead: Monomial(lead), terms: [term(1, other)] }
 }
 
+fn plain_frame(count: Size) -> Frame { Frame(List.filled(count, Fraction.of(0))) }
+
 fn plain_mismatch(all: [Series], relations: [Relation], terms: Size) -> Mismatch? {
-  first_mismatch(Field(101), frames.plain(all.size), all, relations, terms, 3)
+  first_mismatch(Field(101), plain_frame(all.size), all, relations, terms, 3)
 }
 
 test "multiples of a dependent product get no relation of their own" {
   all: List<List<Size>> = [[], [0], [1], [0, 0], [0, 1], [0, 0, 0]]
-  expect find(Field(101), frames.plain(3), searched, all.map(factors => Monomial(factors)), 8)
+  expect find(Field(101), plain_frame(3), searched, all.map(factors => Monomial(factors)), 8)
     == [equality([0, 0], [1])]
 }
 
 test "a relation that fits the first coefficients is caught by the last one" {
   relations =
-    find(Field(101), frames.plain(3), searched, [Monomial([1]), Monomial([2]), Monomial([0, 0])], 4)
+    find(Field(101), plain_frame(3), searched, [Monomial([1]), Monomial([2]), Monomial([0, 0])], 4)
   expect relations == [equality([2], [1]), equality([0, 0], [1])]
   expect plain_mismatch(searched, relations, 7) is none
   expect plain_mismatch(searched, relations, 8) == Mismatch { lead: Monomial([2]), term: 7 }
@@ -67,7 +69,7 @@ test "a relation whose terms share a tail is compared at every place" {
   // With f = 1 + q and g = f^2, this is h = 5*f + (2 + 3*f)*g.
   terms = [term(5, [0]), term(2, [1]), term(3, [0, 1])]
   relation = Relation { lead: Monomial([2]), terms }
-  expect factor(Aligned(frames.plain(3), relation).terms).brackets.size == 1
+  expect factor(Aligned(plain_frame(3), relation).terms).brackets.size == 1
 
   var h: Series = [10, 18, 11, 3, 0, 0, 0, 0]
   changed = each(0..=8)
@@ -77,9 +79,9 @@ test "a relation whose terms share a tail is compared at every place" {
 }
 
 test "what's found depends on the last of `size` coefficients, and on none after it" {
-  expect find(Field(101), frames.plain(3), searched, [Monomial([1]), Monomial([2])], 7)
+  expect find(Field(101), plain_frame(3), searched, [Monomial([1]), Monomial([2])], 7)
     == [equality([2], [1])]
-  expect find(Field(101), frames.plain(3), searched, [Monomial([1]), Monomial([2])], 8) == []
+  expect find(Field(101), plain_frame(3), searched, [Monomial([1]), Monomial([2])], 8) == []
 }
 
 test "a part that's moved is added from its place on" {
