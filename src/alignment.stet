@@ -32,7 +32,20 @@ spec fn is_verdict(
   every n in 0..(difference else size) { relation.holds_at(field, searched, n) }
 }
 
+spec fn Aligned.is_of(self, frame: Frame, relation: Relation) -> Bool {
+  @lead == relation.lead
+    and @first + @lead_shift == frame.first_term(@lead)
+    and @terms.size == relation.terms.size
+    and every i, term in relation.terms {
+      @terms[i].monomial == term.monomial
+        and @terms[i].coefficient == term.coefficient
+        and @first + @terms[i].shift == frame.first_term(term.monomial)
+    }
+}
+
 fn Aligned.new(frame: Frame, relation: Relation) -> Aligned {
+  claim result.is_of(frame, relation)
+
   lead = frame.place(relation.lead)
   places = relation.terms.map(term => frame.place(term.monomial))
   if not places.all(place => place.phase == lead.phase) {

@@ -343,6 +343,9 @@ fn Builder.canceled_zeros(edit self, formula: Formula, parts: [Formula]) -> Int 
 
 // Counts the zeros that the formula begins with, as far as the limit or the end of its lists.
 fn Builder.scan(self, formula: Formula, limit: Size) -> Size {
+  // No prime has the last word on a zero.
+  claim if succeeds and result > 0 { rationals.vanishes(formula, @formulas, result) returned true }
+
   var size: Size = 1
   loop {
     zeros = series.start_of(@residues(formula, size))

@@ -99,7 +99,7 @@ fn draw_image(layout: Layout, equations: [Equation], edit primes: Primes) -> Ima
 pub type Checked {
   pub readonly equations: List<Equation>,
   pub readonly split: Split,
-  pub readonly degree: Size,  // how high their multiples hold too
+  pub readonly degree: Size where it > 0,  // how high their multiples hold too
   pub readonly field: Field,
 }
 
@@ -112,7 +112,7 @@ pub spec fn Checked.holds_for(self, layout: Layout) -> Bool {
   not exact.multiplies(@field, searched, frame.size(@split.checked, @degree))
     or every equation in @equations {
       every n: Int {
-        if n < frame.end(equation.lead, @split.checked, @degree) {
+        if n < @split.checked or frame.matters(equation.lead, n, @split.checked, @degree) {
           equation.holds_at(@field, frame, searched, n)
         }
       }
@@ -151,7 +151,7 @@ pub fn check(
   proof if exact.multiplies(image.field, searched, frame.size(split.checked, degree)) {
     prove every i in 0..equations.size {
       every n: Int {
-        if n < frame.end(equations[i].lead, split.checked, degree) {
+        if n < split.checked or frame.matters(equations[i].lead, n, split.checked, degree) {
           equations[i].holds_at(image.field, frame, searched, n)
         }
       }

@@ -20,7 +20,7 @@ pub spec fn coefficient(searched: [Series], factors: [Size], n: Int) -> Int {
 
 // The product's one coefficient from q^n up to q^(n + 1), where n may be negative.
 pub spec fn in_term(frame: Frame, searched: [Series], product: Monomial, n: Int) -> Int {
-  coefficient(searched, product.factors, n - frame.place(product).term)
+  coefficient(searched, product.factors, n - frame.first_term(product))
 }
 
 spec fn series_at(searched: [Series], position: Int) -> [Residue] { searched.get(position) else [] }

@@ -36,6 +36,28 @@ pub spec fn Relation.holds_at(
   right % field.prime == exact.in_term(frame, searched, @lead, n) % field.prime
 }
 
+// The relation holds on all the terms that matter, or else it first fails in this one.
+spec fn Relation.first_fails_at(
+  self,
+  field: Field,
+  frame: Frame,
+  searched: [Series],
+  terms: Int,
+  degree: Int,
+  failure: Int?,
+) -> Bool {
+  if failure is some(n)
+      and (not frame.matters(@lead, n, terms, degree) or @holds_at(field, frame, searched, n)) {
+    return false
+  }
+
+  every n: Int {
+    if (n < terms or frame.matters(@lead, n, terms, degree)) and n < (failure else n + 1) {
+      @holds_at(field, frame, searched, n)
+    }
+  }
+}
+
 // Returns a relation for each product that depends on earlier ones to O(q^terms), unless it's a
 // multiple of another such product. The checksum shows if one is missed.
 pub fn find(
@@ -185,8 +207,8 @@ pub fn first_mismatch(
   claim if is_exact {
     every relation in relations {
       every n: Int {
-        if n < frame.end(relation.lead, terms, degree)
-            and (result is none or n < (result?.term else n)) {
+        if (n < terms or frame.matters(relation.lead, n, terms, degree))
+            and n < (result?.term else n + 1) {
           relation.holds_at(field, frame, searched, n)
         }
       }
@@ -194,7 +216,7 @@ pub fn first_mismatch(
   }
 
   claim if is_exact and result is some(Mismatch { lead, term }) {
-    term < frame.end(lead, terms, degree) and any relation in relations {
+    frame.matters(lead, term, terms, degree) and any relation in relations {
       relation.lead == lead and not relation.holds_at(field, frame, searched, term)
     }
   }
@@ -202,9 +224,33 @@ pub fn first_mismatch(
   size = frame.size(terms, degree)
   aligned = relations.map(relation => Aligned(frame, relation))
   differences = all_differences(field, searched, aligned, groups(relations), size)
-  failures = List.filled_by(aligned.size, index => {
-    aligned[index].failure(differences[index], size, frame.end(aligned[index].lead, terms, degree))
-  })
+  var failures = List<Int?>()
+  for index, relation in relations {
+    invariant failures.size == index
+    invariant if is_exact {
+      every done in 0..index {
+        relations[done].first_fails_at(field, frame, searched, terms, degree, failures[done])
+      }
+    }
+
+    end = frame.end(relation.lead, terms, degree)
+    failure = aligned[index].failure(differences[index], size, end)
+    proof if is_exact {
+      verdict_carries_over(
+        field,
+        frame,
+        searched,
+        relation,
+        aligned[index],
+        size,
+        differences[index],
+        end,
+        failure,
+      )
+    }
+
+    failures.push(failure)
+  }
 
   index = try failures.find_min_by(failure => failure else Int.max_value())
   Mismatch { lead: relations[index].lead, term: try failures[index] }

@@ -29,6 +29,7 @@ pub fn run(text: Str, asked: Request, is_brief: Bool = false) -> Text {
             and degree == asked.degree
             and brief == is_brief
             and checked.holds_for(layout)
+            and checked.degree == asked.degree
             and search.kept_to(checked.split.searched, checked.field.prime + 1)
             and (asked.terms is none or asked.terms == checked.split.checked)
             and is_within(checked.split.checked, limit_of(layout, asked.degree))

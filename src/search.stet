@@ -55,7 +55,7 @@ pub fn find(layout: Layout, request: Request, edit primes: Primes) -> Checked {
   claim if succeeds { kept_to(result.split.searched, result.field.prime + 1) }
   claim never uses elimination.reduce except [relations.find]
 
-  claim if succeeds { result.holds_for(layout) }
+  claim if succeeds { result.holds_for(layout) and result.degree == request.degree }
   claim if succeeds and request.terms is some(terms) { result.split.checked == terms }
 
   var search = Search { layout, request }
@@ -241,6 +241,7 @@ fn Search.reconstruct(edit self, first: Field, survey: Survey, edit primes: Prim
   claim if succeeds {
     result.split == survey.split
       and result.holds_for(@layout)
+      and result.degree == @request.degree
       and result.field.prime < old primes.below
       and kept_to(survey.split.searched, result.field.prime + 1)
   }

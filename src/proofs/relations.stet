@@ -207,3 +207,48 @@ proof fn bracket_multiplies_out(
   )
   distributes(searched, bracket.heads, factors, n)
 }
+
+// Lining a relation up only renumbers its terms, and there's nothing before its place 0.
+proof fn aligned_agrees(
+  field: Field,
+  frame: Frame,
+  searched: [Series],
+  relation: Relation,
+  aligned: Aligned,
+  n: Int,
+) {
+  require aligned.is_of(frame, relation)
+  claim relation.holds_at(field, frame, searched, n)
+    == (n < aligned.first or aligned.holds_at(field, searched, n - aligned.first))
+
+  prove value_at(searched, aligned.terms, n - aligned.first) == relation.terms.sum(
+    term => Int(term.coefficient) * exact.in_term(frame, searched, term.monomial, n)
+  )
+  prove if n < aligned.first { value_at(searched, aligned.terms, n - aligned.first) == 0 }
+}
+
+proof fn verdict_carries_over(
+  field: Field,
+  frame: Frame,
+  searched: [Series],
+  relation: Relation,
+  aligned: Aligned,
+  size: Int,
+  difference: Size?,
+  end: Int,
+  failure: Int?,
+) {
+  require aligned.is_of(frame, relation), is_verdict(field, searched, aligned, size, difference)
+  require end <= aligned.first + size
+  require min(failure else end, end) == min(aligned.first + (difference else size), end)
+  require if failure is some(n) { n < end and difference is not none }
+  claim every n: Int {
+    if n < (failure else end) { relation.holds_at(field, frame, searched, n) }
+  } by {
+    aligned_agrees(field, frame, searched, relation, aligned, n)
+  }
+
+  claim if failure is some(n) { not relation.holds_at(field, frame, searched, n) }
+
+  if failure is some(n) { aligned_agrees(field, frame, searched, relation, aligned, n) }
+}
