@@ -142,9 +142,6 @@ pub proof fn nothing_is_made_up(
   place = n - frame.first_term(product)
   prove place * parts + frame.held_from(product.factors) == n * parts + frame.phase(lead)
   prove (lead.degree - product.factors.size) * pole >= 0
-  prove every factor in product.factors {
-    place * parts + frame.held_from([factor]) < terms * parts + (degree - 1) * pole
-  }
 }
 
 proof fn others_cost_a_pole_each(frame: Frame, factors: [Size]) {

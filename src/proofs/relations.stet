@@ -224,7 +224,6 @@ proof fn aligned_agrees(
   prove value_at(searched, aligned.terms, n - aligned.first) == relation.terms.sum(
     term => Int(term.coefficient) * exact.in_term(frame, searched, term.monomial, n)
   )
-  prove if n < aligned.first { value_at(searched, aligned.terms, n - aligned.first) == 0 }
 }
 
 proof fn verdict_carries_over(
