@@ -1,3 +1,9 @@
+import random
+import ./beginnings
+import ./definitions
+import ./expansion
+import ./field { Field }
+
 const one = [Fraction.of(1)]
 
 fn number(n: Int) -> Formula { :number(Integer.from_int(n)) }
@@ -33,4 +39,42 @@ test "only coefficients that are known can vanish" {
 
   entries = [Fraction.of(0), Fraction.of(0)]
   expect vanishes(:list(entries), [], 2) and not vanishes(:list(entries), [], 3)
+}
+
+const leaves: List<Text> = [
+  "7/3",
+  "q^-2",
+  "h(-q^2)",
+  "[0, 1/2, -3, 0, 5, 1, 1/7, 2, 9, 4, 4, 6]",
+  "sigma(2, [0, 1/2, -1], [3, 0])",
+  "prod(1 + q^(3n-1))",
+  "prod(1 - q^(2n))",
+]
+
+fn any_formula(edit rng: random.Rng, depth: Int) -> Text {
+  if depth == 0 { return copy leaves[rng.below(leaves.size)] }
+
+  a = any_formula(edit rng, depth - 1)
+  b = any_formula(edit rng, rng.below(depth))
+  match rng.below(5) {
+    0 => "({a} + {b})"
+    1 => "({a} - q*{b})"
+    2 => "({a}*{b})"
+    3 => "({a})^{rng.below(7) - 3}"
+    else => "(D(q^(1/3)*{a})*q^(2/3))"
+  }
+}
+
+test "exact coefficients have the residues that the search works with" (seed: u64) {
+  var rng = random.new(seed)
+  text = "let h = 1/(q + 2*sigma(1))\nf = {any_formula(edit rng, 3)}"
+  all = (beginnings.lay_out(definitions.parse(text), seed) catch beginnings.Invalid(_) {
+    return
+  }).formulas
+
+  (field, size) = (Field(8_388_593), 1 + rng.below(16))
+  found = expand(all[1], all, size)
+  expect expansion.coefficients(field, all[1], all, size) == found.numerators.filter_map(
+    numerator => Fraction { numerator, denominator: found.denominator }.residue(field)
+  )
 }
