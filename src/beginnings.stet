@@ -48,7 +48,7 @@ data Shape {
   lead: Residue,            // the formula's constant term
   known: Fraction? = none,  // if it's made from lists, it's known to O(q^known)
 
-  // False if a factor's pole canceled for more terms than a divisor may.
+  // False if a pole has been followed through more canceled terms than a divisor may have.
   may_divide: Bool = true,
 }
 
@@ -187,7 +187,7 @@ fn Builder.negated(self, take shape: Shape) -> Shape {
   shape
 }
 
-fn Builder.sum(self, take parts: List<Shape>) -> Shape {
+fn Builder.sum(edit self, take parts: List<Shape>) -> Shape {
   var start = copy parts[0].start
   for part in parts {
     if part.start.is_below(start) { start = part.start }
@@ -204,12 +204,10 @@ fn Builder.sum(self, take parts: List<Shape>) -> Shape {
     terms.push(if steps == 0 { part.formula } else { :raised(part.formula, steps) })
   }
 
-  var total = @with_true_pole(Shape { formula: :sum(terms), start, lead, known })
-  total.may_divide = total.start.minus(start).is_below(Fraction.of(most_canceled))
-  total
+  @with_true_pole(Shape { formula: :sum(terms), start, lead, known })
 }
 
-fn Builder.product(self, take a: Shape, take b: Shape) -> Shape {
+fn Builder.product(edit self, take a: Shape, take b: Shape) -> Shape {
   known = least(a.known_beside(b, 1), b.known_beside(a, 1))
   var factors: List<Formula> = match take a.formula {
     :product(all) => all
@@ -261,7 +259,7 @@ fn Builder.inverse(edit self, take divisor: Shape) -> Shape {
 }
 
 // Drops the terms of a pole that cancel, so that they cost nothing.
-fn Builder.with_true_pole(self, take shape: Shape) -> Shape {
+fn Builder.with_true_pole(edit self, take shape: Shape) -> Shape {
   if shape.lead != 0 { return shape }
 
   end = least(Fraction.of(0), shape.known) else panic("0 is an order")
@@ -270,6 +268,7 @@ fn Builder.with_true_pole(self, take shape: Shape) -> Shape {
   below = capped(shape.start.minus(end).floor().neg())
   if below > deepest { fail Problem.too_deep }
   zeros = @scan(shape.formula, below)
+  if zeros >= most_canceled and @leading_zeros(shape.formula) < zeros { shape.may_divide = false }
   @without_zeros(shape, zeros)
 }
 

@@ -28,6 +28,7 @@ test "a divisor may begin anywhere" {
     ("1/(s(q^2000) - s(q^3000))", "2000"),
     ("1/Delta(q^1500)", "1500"),
     ("1/Delta^1200", "1200"),
+    ("q^-700/(s(q^1500)/q^2000)", "200"),
     ("1/sigma(1, [0, 0, 5], [0, 1])", "6"),
     ("1/D(E4(q^7))", "7"),
     ("1/[0, 0, 1]", "2"),
@@ -74,6 +75,7 @@ test "a divisor that's zero as far as it's known is bad input" {
     "(1 - 3/3)",
     "zero",
     "(zero + q^1200)",
+    "((1 - 1 + q^1500)/q^2000)",
     "(s*zero(q^2))",
     "D(7)",
     "sigma(1, [0])",
