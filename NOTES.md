@@ -54,7 +54,8 @@
   where `f` does. So `1/(q^2000 + q^2001)` is accepted, and `1/(1 + q^1000 - 1)` isn't.
 - Where the first terms of a divisor or a pole cancel, they're worked out exactly, which is slow if
   their numbers are huge.
-- A searched series or an inverse can't have a pole of order above 10^12, the limit on `--terms`.
+- A pole of order above 10^12, the limit on `--terms`, is bad input if its terms would have to be
+  held, as a searched series' are.
 - The primes are chosen by a hash of the input, so a run repeats exactly, and editing a comment can
   change the fresh prime.
 - `q`, `n`, `D`, `let`, `prod` and `sigma` can't be names. Brackets nest up to 200 deep.

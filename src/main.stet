@@ -16,7 +16,7 @@ type Digits = Int where 1 <= it <= 1_000_000
 data Options {
   file: cli.FileOrDash?,
   degree: Positive = 3,  // try products of up to N series
-  terms: Positive?,      // use exactly N coefficients, instead of choosing
+  terms: Positive?,      // check to exactly O(q^N), instead of choosing
   digits: Digits = 100,  // allow numerators and denominators of up to N digits
   brief: Bool,           // leave out the closing comments
 }

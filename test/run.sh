@@ -48,3 +48,6 @@ expect_text out 't3^2 = 8*four_squares + 1'
 
 expect_exit 0 "$PROGRAM" "$examples/level-eleven.txt"
 expect_text out 'eta = curve  # 25 terms checked'
+
+expect_exit 0 "$PROGRAM" "$examples/level-two.txt" --brief
+test "$(cat out)" = 't^3 = j*t^2 - 768*t^2 - 196608*t - 16777216  # 1000 terms checked'
