@@ -266,7 +266,7 @@ fn Builder.with_true_pole(edit self, take shape: Shape) -> Shape {
   if not shape.start.is_below(end) { return shape }
 
   below = capped(shape.start.minus(end).floor().neg())
-  if below > deepest { fail Problem.too_deep }
+  if below > deepest and @scan(shape.formula, 1) == 1 { fail Problem.too_deep }
   zeros = @scan(shape.formula, below)
   if zeros >= most_canceled and @leading_zeros(shape.formula) < zeros { shape.may_divide = false }
   @without_zeros(shape, zeros)

@@ -98,6 +98,7 @@ test "no run of unlucky primes changes where a series begins" {
     ("1/(E4^3 - E6^2 + ({unlucky} - 1728)*q)", "1"),
     ("1/(q^2/({unlucky}) + q^3)", "2"),
     ("{unlucky}/q^2 + 1/q", "2"),
+    ("{unlucky}/q^2000000000000*q^1999999999999", "1"),
     ("j(q^2) - j^2 + ({unlucky} + 1488)/q", "1"),
   )
 
