@@ -1,8 +1,7 @@
 # Notes
 
 ## Open questions about the spec
-- May zero be added to a series with fractional exponents? We go by how each part is written, so
-  `eta + 0` and `0*eta + 1` are bad input, and so is `f(-q)` for `f = 0*eta`.
+None.
 
 ## Rules that must always hold
 1. Blocked elimination gives exactly the rank and the reduced matrix that plain elimination does.
@@ -15,6 +14,8 @@
 6. Nothing is missed: unless the command refuses, every relation up to my degree follows from
    those that it prints.
 7. An unlucky prime never changes where a series is taken to begin, or what its inverse is.
+8. If I name a prime, every identity that's printed was checked modulo that prime, and no other is
+   named in its place.
 
 ## Other rules that a user would notice
 ### Answers
@@ -49,7 +50,18 @@
 - Nothing caps a search's size, so one that needs more memory than there is ends with 102, unless
   the system kills it first.
 
+### A named prime
+- The search never uses it. Identities are checked modulo a prime of the command's choosing first,
+  as without `--prime`, so `g = f + 1000003*q^500` isn't taken for `f` with `--prime 1000003`. The
+  check takes about twice as long.
+- Denominators and divisors count as they're written, so P is refused for `P/P`, `[P/P]`, `0/P` and
+  `(1/P)^0`. An exponent's denominator only counts under `D`, which makes it a coefficient's.
+- A series that can't be taken modulo it is refused before the search, and so ahead of any refusal
+  for too few coefficients. Bad input is still bad input.
+
 ### Input
+- A part's exponents go by how it's written, so `eta + 0` and `0*eta + 1` are bad input, and so is
+  `f(-q)` for `f = 0*eta`.
 - A sum's canceled terms are counted from where its earliest part begins, and those of `D(f)` from
   where `f` does. So `1/(q^2000 + q^2001)` is accepted, and `1/(1 + q^1000 - 1)` isn't.
 - Where the first terms of a divisor or a pole cancel, they're worked out exactly, which is slow if
@@ -57,6 +69,6 @@
 - A pole of order above 10^12, the limit on `--terms`, is bad input if its terms would have to be
   held, as a searched series' are.
 - The primes are chosen by a hash of the input, so a run repeats exactly, and editing a comment can
-  change the fresh prime.
+  change the fresh prime, unless `--prime` names it.
 - `q`, `n`, `D`, `let`, `prod` and `sigma` can't be names. Brackets nest up to 200 deep.
 - A line ends with LF or CR LF. A CR by itself doesn't end one, or a comment.
