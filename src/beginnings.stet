@@ -57,6 +57,7 @@ type Builder {
   formulas: List<Formula> = [],
   shapes: List<Shape> = [],  // of the definitions so far, each in terms of its formula there
   zero_counts: Map<Size, Int> = Map(),  // what `leading_zeros` found for those formulas
+  dropped_bases: Map<Size, List<Formula>> = Map(),
 }
 
 // The seed chooses the primes, which can only change how long this takes.
@@ -96,7 +97,8 @@ fn lay_out_modulo(field: Field, definitions: [Definition]) -> Layout {
     Searched { index, zeros: capped(builder.shapes[index].start.plus(pole).floor()) }
   })
 
-  Layout { formulas: builder.formulas, searched, frame, least_known }
+  dropped_bases = take builder.dropped_bases
+  Layout { formulas: builder.formulas, searched, frame, least_known, dropped_bases }
 }
 
 // None stands for a series that never ends.
@@ -226,8 +228,11 @@ fn Shape.known_beside(self, factor: Shape, count: Int) -> Fraction? {
   if factor.start.numerator.negative { order.plus(factor.start.times(count)) } else { order }
 }
 
-fn Builder.power(self, take base: Shape, exponent: Size) -> Shape {
-  if exponent == 0 { return Shape { ..one(), known: base.known } }
+fn Builder.power(edit self, take base: Shape, exponent: Size) -> Shape {
+  if exponent == 0 {
+    @dropped_bases.get_or_insert(@formulas.size, []).push(base.formula)
+    return Shape { ..one(), known: base.known }
+  }
 
   known = base.known_beside(base, exponent - 1)
   Shape {

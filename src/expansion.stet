@@ -18,8 +18,33 @@ pub fn draw_field(layout: Layout, edit primes: Primes) -> Field {
   }
 }
 
+// Returns the first searched series, or helper that one uses, that can't be taken modulo the prime
+// as it's written. If there's none, the prime suits `expand`.
+pub fn first_unsuited(field: Field, layout: Layout) -> Size? {
+  var sizes = List.filled(layout.formulas.size, Size(0))
+  for searched in layout.searched { sizes[searched.index] = 1 }
+  for index, formula in reverse layout.formulas {
+    size = sizes[index]
+    if size == 0 { continue }
+
+    formula.note_needs(size, edit sizes)
+    for base in layout.dropped_bases_of(index) { base.note_needs(1, edit sizes) }
+  }
+
+  var values = List.filled(sizes.size, Series())
+  for index, size in sizes {
+    if size == 0 { continue }
+
+    values[index] = evaluate(field, layout.formulas[index], values, size) else return index
+    bases = layout.dropped_bases_of(index)
+    if bases.any(base => evaluate(field, base, values, 1) is none) { return index }
+  }
+
+  none
+}
+
 // Returns each searched series as the frame holds it, far enough for products up to the degree to
-// reach O(q^terms). The field has to come from `draw_field`, and the lists have to go that far.
+// reach O(q^terms). The prime has to suit the series, and the lists have to go that far.
 pub fn expand(field: Field, layout: Layout, terms: Size, degree: Size) -> List<Series> {
   require terms > 0, degree > 0
 

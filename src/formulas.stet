@@ -26,6 +26,13 @@ pub data Layout {
   searched: List<Searched>,
   frame: Frame,
   least_known: Known?,  // none if no searched series ever ends
+
+  // What each definition raises to the power 0, which its formula leaves out.
+  dropped_bases: Map<Size, List<Formula>>,
+}
+
+pub fn Layout.dropped_bases_of(self, index: Size) -> [Formula] {
+  if @dropped_bases.get(index) is some(bases) { bases } else { [] }
 }
 
 // The frame holds a searched series as this many zeros, and then its formula's coefficients.
@@ -54,7 +61,7 @@ pub fn complete_needs(all: [Formula], edit sizes: [Size]) {
   }
 }
 
-fn Formula.note_needs(self, size: Size, edit sizes: [Size]) {
+pub fn Formula.note_needs(self, size: Size, edit sizes: [Size]) {
   match self {
     :number(_) | :list(_) | :divisor_sum(_, _, _) | :infinite_product(_) => {}
     :earlier(index, _, step) => sizes[index] = max(sizes[index], size.ceil_div(step))
