@@ -95,7 +95,7 @@ fn draw_image(layout: Layout, equations: [Equation], edit primes: Primes) -> Ima
   }
 }
 
-// Equations that held on all of the split's coefficients modulo the prime. Only `check` makes one.
+// Equations that held on all of the split's coefficients modulo the prime. Only a check makes one.
 pub type Checked {
   pub readonly equations: List<Equation>,
   pub readonly split: Split,
@@ -141,7 +141,22 @@ pub fn check(
     relations.first_mismatch(field: result.field, terms: split.checked) returned none
   }
 
-  image = draw_image(layout, equations, edit primes)
+  check_image(layout, equations, draw_image(layout, equations, edit primes), split, degree)
+}
+
+// Checks them again modulo a prime that suits the series. Returns none if that divides one of their
+// denominators.
+pub fn Checked.recheck(self, layout: Layout, field: Field) -> Checked? {
+  check_image(layout, @equations, try modulo(field, @equations), @split, @degree)
+}
+
+fn check_image(
+  layout: Layout,
+  equations: [Equation],
+  image: Image,
+  split: Split,
+  degree: Size,
+) -> Checked {
   searched = expansion.expand(image.field, layout, split.checked, degree)
   frame = layout.frame
   mismatch =

@@ -81,11 +81,14 @@ pub proof fn product_is_not_zero(field: Field, a: Int, b: Int) {
 }
 
 // Hands out primes in falling order, so that each is new.
-pub type Primes { pub readonly below: Int where 2 <= it <= prime_limit }
+pub type Primes {
+  pub readonly below: Int where 2 <= it <= prime_limit,
+  pub readonly reserved: Field?,  // this one is never handed out
+}
 
 // The seed chooses where to start, in the top quarter of the range.
-pub fn Primes.new(seed: u64) -> Primes {
-  Primes { below: prime_limit - Int(seed % (prime_limit / 4)) }
+pub fn Primes.new(seed: u64, reserved: Field? = none) -> Primes {
+  Primes { below: prime_limit - Int(seed % (prime_limit / 4)), reserved }
 }
 
 pub fn Primes.draw(edit self) -> Field {
@@ -94,7 +97,7 @@ pub fn Primes.draw(edit self) -> Field {
 
   while @below > 2 {
     @below -= 1
-    if is_prime(@below) { return Field(@below) }
+    if is_prime(@below) and @reserved?.prime != @below { return Field(@below) }
   }
 
   panic("a search never needs all of the 400,000 primes below its start")

@@ -4,6 +4,12 @@ test "primes are drawn in falling order, with none skipped" {
   expect drawn == [8_388_593, 8_388_587, 8_388_581, 8_388_571]
 }
 
+test "a reserved prime is skipped, and no other" {
+  var primes = Primes(0, reserved: Field(8_388_587))
+  drawn = List.filled_by(3, _ => Int(primes.draw().prime))
+  expect drawn == [8_388_593, 8_388_581, 8_388_571]
+}
+
 test "the square of a prime isn't prime" {
   expect is_prime(2) and is_prime(2887)
   expect not is_prime(4) and not is_prime(2887 * 2887)

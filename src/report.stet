@@ -5,7 +5,8 @@ import ./beginnings { Invalid }
 import ./budget
 import ./definitions { Definition }
 import ./equations { Checked }
-import ./field { Primes }
+import ./expansion
+import ./field { Field, Primes }
 import ./formulas { Known, Layout }
 import ./fractions { Fraction }
 import ./frames { Frame }
@@ -46,11 +47,16 @@ pub fn run(text: Str, asked: Request, is_brief: Bool = false) -> Text {
   seed = fnv.hash_64(text)
   layout = beginnings.lay_out(found, seed) catch Invalid(e) { fail Failure.invalid(e.message()) }
 
+  if asked.prime is some(named) and expansion.first_unsuited(named, layout) is some(index) {
+    place = "a denominator or a divisor's first coefficient in {found[index].name}"
+    fail Failure.refused(divides(named, place))
+  }
+
   limit = limit_of(layout, asked.degree)
   request = Request { ..asked, terms: terms_to_use(asked.terms, limit) }
   names = names_of(found)
 
-  var primes = Primes(seed)
+  var primes = Primes(seed, reserved: asked.prime)
   checked = search.find(layout, request, edit primes) catch Refusal(refusal) {
     fail Failure.refused(explain(refusal, request, limit, layout.frame, names))
   }
@@ -120,7 +126,12 @@ fn explain(refusal: Refusal, request: Request, limit: Limit?, frame: Frame, name
       digits = request.digits.with_noun("digit", "digits")
       "a relation needs a coefficient of more than {digits}, so try a larger --digits"
     }
+    :divides_denominator(named) => divides(named, "a denominator of an identity")
   }
+}
+
+fn divides(named: Field, what: Str) -> Text {
+  "{named.prime} divides {what}, so try another --prime"
 }
 
 // Says what limits the coefficients.

@@ -28,3 +28,25 @@ test "--digits has to cover the identities that are printed, and no more" (seed:
     expect identities(text, longest - 1) fails Failure.refused(_)
   }
 }
+
+// Returns what's printed, or the message.
+fn outcome(text: Str, prime: Field?) -> Text {
+  run(text, Request { degree: 3, terms: 100, digits: 100, prime }) catch failure {
+    match failure {
+      :invalid(message) | :refused(message) => message
+    }
+  }
+}
+
+test "naming a prime changes only the prime in the closing comment" (seed: u64, start: u64) {
+  text = any_definitions(seed)
+  (before, some(rest)) =
+    outcome(text, none).cut_text("fresh prime ") else panic("it has identities")
+
+  // The search itself would draw the last two of these.
+  var anywhere = Primes(start), own = Primes(fnv.hash_64(text))
+  drawn = Field(rest.trim_chars(ascii_set(".\n")).to_int() else panic("it's a number"))
+  for named in [Field(1_000_003), anywhere.draw(), own.draw(), drawn] {
+    expect outcome(text, named) == "{before}fresh prime {named.prime}.\n"
+  }
+}

@@ -19,14 +19,16 @@ import ./relations { Image, Mismatch, Relation }
 
 pub data Request {
   degree: Size where it > 0,
-  terms: Size?,  // how many coefficients there are to use, or none for as many as it takes
-  digits: Size,  // the most in a numerator or a denominator
+  terms: Size?,          // how many coefficients there are to use, or none for as many as it takes
+  digits: Size,          // the most in a numerator or a denominator
+  prime: Field? = none,  // what to check modulo, if it's named
 }
 
 pub type Refusal =
   | too_few(degree: Size, products: Size)
   | unsettled(Mismatch)  // a relation failed, and there are too few coefficients to search more
   | too_many_digits
+  | divides_denominator(Field)  // an identity can't be taken modulo the named prime
 
 type StartAgain {}
 
@@ -48,8 +50,11 @@ spec fn Search.spent(self) -> Int {
 }
 
 // Returns an equation for each product that depends on earlier ones, unless it follows from the
-// equations before it. Every relation up to the degree follows from these.
+// equations before it. Every relation up to the degree follows from these. A named prime has to
+// suit the series.
 pub fn find(layout: Layout, request: Request, edit primes: Primes) -> Checked {
+  proved require primes.reserved == request.prime
+
   // What's reported as unused, and the check's prime, had no part in finding anything, even in an
   // attempt that was given up.
   claim if succeeds { kept_to(result.split.searched, result.field.prime + 1) }
@@ -300,13 +305,13 @@ fn Search.screen(edit self, field: Field, found: [Relation], split: Split) {
 fn Search.check(edit self, candidates: [Equation], split: Split, edit primes: Primes) -> Checked? {
   proved require split.searched == @spent()
 
-  equations.check(
-    @layout,
-    candidates,
-    split,
-    @request.degree,
-    edit primes,
-  ) catch Mismatch(mismatch) {
+  // A drawn prime comes first even if one is named. The input may well have multiples of the named
+  // one, which would hide an error, and a misread denominator is no reason to refuse.
+  {
+    checked = equations.check(@layout, candidates, split, @request.degree, edit primes)
+    named = @request.prime else return checked
+    checked.recheck(@layout, named) else fail Refusal.divides_denominator(named)
+  } catch Mismatch(mismatch) {
     if mismatch.term < split.searched { return none }
     fail @widen(mismatch, split)
   }

@@ -6,10 +6,16 @@ const first_primes = [8_388_593, 8_388_587, 8_388_581, 8_388_571, 8_388_547]
 
 const eisenstein = "E4 = 1 + 240*sigma(3)\nE6 = 1 - 504*sigma(5)\n"
 
-fn run(text: Str, degree: Size, terms: Size? = none, digits: Size = 100) -> Checked {
-  var primes = Primes(0)
+fn run(
+  text: Str,
+  degree: Size,
+  terms: Size? = none,
+  digits: Size = 100,
+  prime: Field? = none,
+) -> Checked {
+  var primes = Primes(0, reserved: prime)
   defined = definitions.parse(text)
-  find(beginnings.lay_out(defined, 0), Request { degree, terms, digits }, edit primes)
+  find(beginnings.lay_out(defined, 0), Request { degree, terms, digits, prime }, edit primes)
 }
 
 fn found(text: Str, degree: Size, terms: Size? = none, digits: Size = 100) -> List<Text> {
@@ -147,4 +153,44 @@ test "an identity isn't left out as following if a pole makes it fail" {
   text = "let x = q^(-1/2)*prod(1 - q^n)\na = x^2 + q^70\nb = x\nc = a*b"
   expect found(text, 2, terms: 69) == ["a*b = c", "b^2 = a"]
   expect run(text, 2, terms: 70) fails Refusal.unsettled(Mismatch { term: 69, .. })
+}
+
+test "a named prime is the check's, even if the search would have drawn it" {
+  p = first_primes[each(0..5)]
+  text = "f = sigma(1)\ng = sigma(3)\nh = g + {p}*f\nk = 7^30*f"
+  checked = run(text, 1, prime: Field(p))
+  expect checked.field == Field(p)
+  expect checked.equations == run(text, 1).equations
+}
+
+test "a named prime hides no error that it divides" {
+  named = Field(1_000_003)
+  expect run("f = sigma(1)\ng = f + 1000003*q^{each(5, 500)}", 1, prime: named).equations == []
+
+  // Modulo the first prime and the named one, this is 3.
+  text = "f = sigma(1)\ng = (3 + {first_primes[0]}*1000003)*f"
+  expect run(text, 1, prime: named).equations == run(text, 1).equations
+}
+
+test "a named prime catches an error that the drawn one divides" {
+  text = "f = sigma(1)\ng = f + {first_primes[1]}*q^500"
+  expect found(text, 1) == ["g = f"]
+  expect run(text, 1, prime: Field(1_000_003)).equations == []
+}
+
+test "only the denominators of identities that are printed count against a named prime" {
+  named = Field(1_000_003)
+  base = "f = 1000003*sigma(1)\n"
+  expect run(base + "g = sigma(1)", 1, prime: named) fails Refusal.divides_denominator(_)
+
+  // This relation fails on later coefficients.
+  expect run(base + "g = sigma(1) + q^500", 1, prime: named).equations == []
+
+  // Modulo each of the first three primes, this coefficient is 1/1000003.
+  text = "f = sigma(1)\ng = 246377437023314111155*f"
+  expect run(text, 1, prime: named).equations == run(text, 1).equations
+
+  // Here b*c = a*d/1000003 is left out, since it follows from the two that are printed.
+  left_out = "a = 1000003*sigma(1)\nb = sigma(3)\nc = a*sigma(1)\nd = a*b"
+  expect run(left_out, 2, prime: named).equations.size == 2
 }
