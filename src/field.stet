@@ -18,7 +18,7 @@ spec fn has_no_divisor(n: Int) -> Bool {
   }
 }
 
-fn is_prime(n: Modulus) -> Bool {
+pub fn is_prime(n: Modulus) -> Bool {
   claim result == has_no_divisor(n)
 
   var divisor = 2

@@ -1,8 +1,9 @@
-// identities [FILE] [--degree N] [--terms N] [--digits N] [--brief]
+// identities [FILE] [--degree N] [--terms N] [--digits N] [--prime P] [--brief]
 import cli
 import io
 import system
 import ./equations
+import ./field { Field, is_prime, prime_limit }
 import ./report
 import ./search { Request }
 
@@ -12,17 +13,21 @@ type Positive = Int where 1 <= it <= 1_000_000_000_000
 // There are enough primes to reconstruct this many digits.
 type Digits = Int where 1 <= it <= 1_000_000
 
+type Prime = Int
+  where 1_000_000 <= it < prime_limit and is_prime(it), "must be a prime from 1,000,000 up to 2^23"
+
 // Finds polynomial identities among the power series that FILE, or standard input, defines.
 data Options {
   file: cli.FileOrDash?,
   degree: Positive = 3,  // try products of up to N series
   terms: Positive?,      // check to exactly O(q^N), instead of choosing
   digits: Digits = 100,  // allow numerators and denominators of up to N digits
+  prime: Prime?,         // check modulo the prime P, from 1,000,000 up to 2^23
   brief: Bool,           // leave out the closing comments
 }
 
 Options is cli.Cli {
-  file as "FILE", degree as "-d --degree", terms as "-t --terms"
+  file as "FILE", degree as "-d --degree", terms as "-t --terms", prime as "--prime P"
 }
 
 const refused = 1
@@ -55,6 +60,7 @@ fn main() -> u8 {
           and request.degree == options.degree
           and request.terms == options.terms
           and request.digits == options.digits
+          and request.prime?.prime == options.prime
           and is_brief == options.brief
       }
     }
@@ -63,7 +69,13 @@ fn main() -> u8 {
   options = cli.read<Options>("identities") catch e { return cli.report(e) }
   input = read_input(options.file) catch e { return complain(bad_input, "{e}") }
   text = input.utf8() else return complain(bad_input, "the input isn't UTF-8 text")
-  request = Request { degree: options.degree, terms: options.terms, digits: options.digits }
+  request = Request {
+    degree: options.degree,
+    terms: options.terms,
+    digits: options.digits,
+    prime: options.prime.map(prime => Field(prime)),
+  }
+
   output = report.run(text, request, options.brief) catch failure {
     return match failure {
       :invalid(message) => complain(bad_input, message)

@@ -263,3 +263,60 @@ test "exponents that don't fit are blamed on their definition" with scenarios {
       == complaint(2, "signed puts -q into a series whose exponents aren't whole numbers")
   })
 }
+
+test "the closing comment names the prime that's given" with scenarios {
+  (prime, comment) = each((1_000_003, ""), (8_388_593, "# for the write-up\n"))
+  expected = """
+    E4^2 = E8  # 1000 terms checked
+    # 1 identity up to degree 2, checked to O(q^1000) but not proved.
+    # The search used 22 terms. The check used those and 978 more, modulo the fresh prime {prime}.
+
+    """
+
+  with_tool(() => {
+    expect run_command("-d 2 --prime {prime}", input: comment + forms)
+      == CommandResult { stdout: expected }
+  })
+}
+
+test "--prime works with the other options, and where there's no identity" with scenarios {
+  with_tool(() => {
+    input = eta + "let E4 = 1 + 240*sigma(3)\nj = E4^3/eta^24\nt = (eta/eta(q^2))^24\n"
+    expect run_command("--prime 1000033 -t 60 --brief", input: input)
+      == printed(60, ["t^3 = j*t^2 - 768*t^2 - 196608*t - 16777216"])
+
+    independent = "E4 = 1 + 240*sigma(3)\nE6 = 1 - 504*sigma(5)\n"
+    expect run_command("-d 2 --prime 1000003", input: independent) == CommandResult {
+      stdout: "# No identities up to degree 2: the products are independent to O(q^22).\n",
+    }
+
+    options = each("tau -d 11", "tau -t 26", "tau -d 2 --digits 1 --brief", "x")
+    expect run_command("{options} --prime 1000003") == run_command(options)
+  })
+}
+
+test "--prime takes only a prime from 1,000,000 up to 2^23" with scenarios {
+  // 2887 is the largest prime whose square is in the range, and 8388617 the first above it.
+  value = each("1000001", "999983", "8334769", "8388608", "8388617", "0", "-1000003", "x", "")
+  with_tool(() => {
+    result = run_command("forms --prime {value}".trim())
+    expect result.exit_code == 2 and result.stdout == "" and result.stderr.contains("--prime")
+  })
+}
+
+test "what can't be taken modulo the named prime is refused" with scenarios {
+  advice = "so try another --prime"
+  with_tool(() => {
+    expect run_command("-d 1 --prime 1000003", input: "f = sigma(1)\ng = 1/(1000003 + q)\n")
+      == complaint(
+        1,
+        "1000003 divides a denominator or a divisor's first coefficient in g, {advice}",
+      )
+    expect run_command("-d 1 --prime 1000003", input: "g = 1000003*sigma(1)\nf = sigma(1)\n")
+      == complaint(1, "1000003 divides a denominator of an identity, {advice}")
+
+    // The other way around, it only divides a numerator.
+    expect run_command("--brief --prime 1000003", input: "f = sigma(1)\ng = 1000003*f")
+      == printed(1000, ["g = 1000003*f"])
+  })
+}

@@ -31,6 +31,7 @@ expect_text err 'no such file or folder'
 
 expect_exit 0 "$PROGRAM" --help
 expect_text out usage
+expect_text out '--prime P'
 
 examples=$(dirname "$0")/../examples
 expect_exit 0 "$PROGRAM" "$examples/level-one.txt"
