@@ -84,7 +84,7 @@ spec fn is_image_of(image: Image, equations: [Equation]) -> Bool {
 // Draws a new prime modulo which the series and the equations make sense.
 fn draw_image(layout: Layout, equations: [Equation], edit primes: Primes) -> Image {
   claim if succeeds { is_image_of(result, equations) }
-  claim primes.below <= old primes.below
+  claim primes.below <= old primes.below and primes.reserved == old primes.reserved
   claim if succeeds {
     result.field.prime < old primes.below and primes.below == result.field.prime
   }
@@ -132,7 +132,7 @@ pub fn check(
   }
 
   claim if succeeds { result.holds_for(layout) }
-  claim primes.below <= old primes.below
+  claim primes.below <= old primes.below and primes.reserved == old primes.reserved
   claim if succeeds {
     result.field.prime < old primes.below and primes.below == result.field.prime
   }
@@ -147,6 +147,10 @@ pub fn check(
 // Checks them again modulo a prime that suits the series. Returns none if that divides one of their
 // denominators.
 pub fn Checked.recheck(self, layout: Layout, field: Field) -> Checked? {
+  claim if succeeds and result is some(again) {
+    again == Checked { ..self, field } and again.holds_for(layout)
+  }
+
   check_image(layout, @equations, try modulo(field, @equations), @split, @degree)
 }
 
@@ -157,6 +161,16 @@ fn check_image(
   split: Split,
   degree: Size,
 ) -> Checked {
+  proved require is_image_of(image, equations)
+  claim if succeeds {
+    result.equations == equations and result.split == split and result.degree == degree
+  }
+
+  claim if succeeds { result.field == image.field and result.holds_for(layout) }
+  claim if succeeds {
+    relations.first_mismatch(field: result.field, terms: split.checked) returned none
+  }
+
   searched = expansion.expand(image.field, layout, split.checked, degree)
   frame = layout.frame
   mismatch =

@@ -8,6 +8,7 @@ import ./series { Series }
 // Draws a new prime modulo which every searched series makes sense.
 pub fn draw_field(layout: Layout, edit primes: Primes) -> Field {
   claim result.prime < old primes.below and primes.below == result.prime
+  claim result != primes.reserved and primes.reserved == old primes.reserved
 
   var sizes = List.filled(layout.formulas.size, Size(0))
   for searched in layout.searched { sizes[searched.index] = 1 }

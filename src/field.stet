@@ -94,6 +94,7 @@ pub fn Primes.new(seed: u64, reserved: Field? = none) -> Primes {
 pub fn Primes.draw(edit self) -> Field {
   claim result.prime < old @below and @below == result.prime
   claim is_prime(result.prime)
+  claim result != @reserved and @reserved == old @reserved
 
   while @below > 2 {
     @below -= 1

@@ -31,13 +31,16 @@ pub fn run(text: Str, asked: Request, is_brief: Bool = false) -> Text {
             and brief == is_brief
             and checked.holds_for(layout)
             and checked.degree == asked.degree
-            and search.kept_to(checked.split.searched, checked.field.prime + 1)
+            and search.is_fresh(checked, asked.prime)
             and (asked.terms is none or asked.terms == checked.split.checked)
             and is_within(checked.split.checked, limit_of(layout, asked.degree))
         }
       }
     }
   }
+
+  // A named prime is the check's, and no other takes its place.
+  claim before show(checked, _, _, _) { asked.prime is none or checked.field == asked.prime }
 
   found = definitions.parse(text) catch scan.ParseError(e) {
     fail Failure.invalid("line {e.line}, column {e.column}: {e.message}")

@@ -37,11 +37,19 @@ type Search { layout: read Layout, request: Request, wanted: Size = 0 }
   claim every method { @spent() >= (old self).spent() }
   claim every method { @request == old @request and identical(@layout, old @layout) }
 
-// No elimination so far has used more than this many coefficients, or a prime below this one.
-pub spec fn kept_to(terms: Int, least_prime: Int) -> Bool {
+// No elimination so far has used more than this many coefficients, a prime below this one, or the
+// prime that's named.
+spec fn kept_to(terms: Int, least_prime: Int, named: Field?) -> Bool {
   every relations.find(field, _, _, _, size, _) returned _ {
-    size <= terms and field.prime >= least_prime
+    size <= terms and field.prime >= least_prime and field != named
   }
+}
+
+// The check's prime is the one that's named, or else is below all that any elimination has used.
+// None of them has used it, or more coefficients than are reported as searched.
+pub spec fn is_fresh(checked: Checked, named: Field?) -> Bool {
+  least_prime = if named is none { checked.field.prime + 1 } else { 0 }
+  (named is none or checked.field == named) and kept_to(checked.split.searched, least_prime, named)
 }
 
 // The coefficients that may have been searched, which every later split searches too.
@@ -57,7 +65,7 @@ pub fn find(layout: Layout, request: Request, edit primes: Primes) -> Checked {
 
   // What's reported as unused, and the check's prime, had no part in finding anything, even in an
   // attempt that was given up.
-  claim if succeeds { kept_to(result.split.searched, result.field.prime + 1) }
+  claim if succeeds { is_fresh(result, request.prime) }
   claim never uses elimination.reduce except [relations.find]
 
   claim if succeeds { result.holds_for(layout) and result.degree == request.degree }
@@ -65,13 +73,16 @@ pub fn find(layout: Layout, request: Request, edit primes: Primes) -> Checked {
 
   var search = Search { layout, request }
   loop {
-    invariant search.request == request and kept_to(search.spent(), primes.below)
+    invariant search.request == request and primes.reserved == request.prime
+    invariant kept_to(search.spent(), primes.below, request.prime)
 
     return search.attempt(edit primes) catch StartAgain(_) { continue }
   }
 }
 
 fn Search.attempt(edit self, edit primes: Primes) -> Checked {
+  proved require primes.reserved == @request.prime
+
   field = expansion.draw_field(@layout, edit primes)
   var survey = @survey(field)
 
@@ -95,10 +106,12 @@ data Survey { relations: List<Relation>, split: Split }
 // Goes up through the degrees. Multiples of a dependent product are never built, so where there are
 // many relations, the products are far fewer than the degree suggests.
 fn Search.survey(edit self, field: Field) -> Survey {
+  proved require field != @request.prime
+
   // With fewer coefficients than products, there would be relations among any series at all.
   claim before relations.find(_, _, _, products, size, _) { products.size <= size }
   claim before relations.find(_, _, _, _, _, has_checksum) { has_checksum }
-  claim kept_to(@spent(), field.prime)
+  claim kept_to(@spent(), field.prime, @request.prime)
   claim if succeeds { result.split.searched == @spent() }
   claim if succeeds and @request.terms is some(terms) { result.split.checked == terms }
 
@@ -184,8 +197,8 @@ fn Search.without_consequences(
   edit primes: Primes,
 ) -> List<Relation> {
   proved require primes.below <= field.prime
-  claim primes.below <= old primes.below
-  claim kept_to(survey.split.searched, primes.below)
+  claim primes.below <= old primes.below and primes.reserved == old primes.reserved
+  claim kept_to(survey.split.searched, primes.below, primes.reserved)
 
   // A relation is left out just if it follows modulo each of two primes, since one may be unlucky.
   claim if succeeds {
@@ -240,15 +253,15 @@ fn Search.solve_again(self, field: Field, products: [Monomial], split: Split) ->
 }
 
 fn Search.reconstruct(edit self, first: Field, survey: Survey, edit primes: Primes) -> Checked {
-  proved require survey.split.searched == @spent()
-  claim primes.below <= old primes.below
-  claim kept_to(survey.split.searched, primes.below)
+  proved require survey.split.searched == @spent() and primes.reserved == @request.prime
+  claim primes.below <= old primes.below and primes.reserved == old primes.reserved
+  claim kept_to(survey.split.searched, primes.below, @request.prime)
   claim if succeeds {
     result.split == survey.split
       and result.holds_for(@layout)
       and result.degree == @request.degree
-      and result.field.prime < old primes.below
-      and kept_to(survey.split.searched, result.field.prime + 1)
+      and (@request.prime is not none or result.field.prime < old primes.below)
+      and is_fresh(result, @request.prime)
   }
 
   // More digits are only asked for if the relations hold as far as a printed one would have to.
@@ -266,7 +279,8 @@ fn Search.reconstruct(edit self, first: Field, survey: Survey, edit primes: Prim
   lifting.add(first, edit values, coefficients(survey.relations, survey.relations))
   loop {
     invariant @request == old @request and @wanted == old @wanted
-    invariant primes.below <= old primes.below and kept_to(split.searched, primes.below)
+    invariant primes.below <= old primes.below and primes.reserved == old primes.reserved
+    invariant kept_to(split.searched, primes.below, @request.prime)
 
     is_last = lifting.reach().compare(largest) >= 0
     bound = if is_last { copy largest } else { lifting.reach() }
