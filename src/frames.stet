@@ -43,8 +43,12 @@ pub spec fn Frame.matters(self, lead: Monomial, n: Int, terms: Int, degree: Int)
     < terms * @parts.value()
 }
 
+pub spec fn Frame.is_without_poles(self) -> Bool { @pole.value() == 0 }
+
 // Takes where each searched series begins. Any but a pole may really begin whole steps later.
 pub fn Frame.new(starts: [Fraction]) -> Frame {
+  claim if starts.all(start => start.numerator.value() >= 0) { result.is_without_poles() }
+
   parts = fractions.common_denominator(starts).to_integer()
   if parts.is_zero() { panic("no denominator is zero") }
 
@@ -102,7 +106,11 @@ fn Frame.beyond(self, terms: Size, poles: Int) -> Integer {
 }
 
 // Returns how many coefficients hold any product up to the degree, to O(q^terms).
-pub fn Frame.size(self, terms: Size, degree: Size) -> Size { @round_up(@beyond(terms, degree)) }
+pub fn Frame.size(self, terms: Size, degree: Size) -> Size {
+  claim if @is_without_poles() { result == terms }
+
+  @round_up(@beyond(terms, degree))
+}
 
 // Returns how many of a searched series' coefficients can reach those. It's `size`, or one less.
 pub fn Frame.needed(self, series: Size, terms: Size, degree: Size) -> Size {

@@ -68,16 +68,29 @@ pub fn find(
   terms: Size,
   has_checksum: Bool = true,
 ) -> List<Relation> {
+  spec height = frame.size(terms, monomials.highest_degree(products))
+
   // The later coefficients can't be used, since they aren't passed on.
   claim before reduce_products(_, known, _, _, rows, _) {
-    rows == frame.size(terms, monomials.highest_degree(products))
+    rows == height
+      and (rows == terms or not frame.is_without_poles())
       and every each in known { each.size == rows }
+  }
+
+  claim before elimination.reduce(_, rows, _, _, _) { rows == height }
+  claim before elimination.of_staircase(rows, _) { rows == height }
+
+  // A pole's extra rows are at the top, so whatever the frame, the last row is the last term.
+  claim before reduce_products(_, _, _, all, rows, _) {
+    every matrix in all { ends_at(terms, frame, products, matrix, rows) }
   }
 
   // Each phase has a matrix of its own, whose last row is the last term.
   size = frame.size(terms, monomials.highest_degree(products))
   var recipes = Recipes(), by_phase = Map<Integer, Matrix>()
   for index, product in products {
+    invariant every _, matrix in by_phase { ends_at(terms, frame, products, matrix, size) }
+
     place = frame.place(product)
     source = Source { index, number: recipes.add(product), shift: size - (terms - place.term) }
     by_phase.get_or_insert(place.phase, []).push(source)
@@ -118,6 +131,14 @@ pub fn find(
 data Source { index: Size, number: Size, shift: Size }
 
 type Matrix = List<Source>
+
+// From its first term on, each product has rows for just the terms below q^terms.
+spec fn ends_at(terms: Int, frame: Frame, products: [Monomial], matrix: Matrix, rows: Int) -> Bool {
+  every source in matrix {
+    products.get(source.index) is some(product)
+      and frame.first_term(product) + (rows - source.shift) == terms
+  }
+}
 
 // Reduces each matrix, which has `size` rows.
 fn reduce_products(
