@@ -54,6 +54,12 @@ assert identities(long, "--terms", str(TERMS)) == ["E4^2 = E8"]
 refusal = run(long, "--degree", "2", "--terms", str(TERMS + 1))
 assert refusal.returncode == 1 and f"q^{TERMS} " in refusal.stderr and refusal.stdout == ""
 
+# A named prime may be smaller than the exponents, which D multiplies by.
+ramanujan = f"let P = {P}\nf = 12*D(P)\ng = P^2 - ({Q})"
+named = run(ramanujan, "--degree", "1", "--terms", "1000100", "--prime", "1000003")
+assert named.stdout.startswith("g = f  # 1000100 terms checked\n"), named.stderr
+assert named.stdout.endswith(" prime 1000003.\n")
+
 # Long coefficients take seconds, and not minutes, wherever they are and however many.
 sys.set_int_max_str_digits(0)
 for fractions in [[(36000, 0)], [(0, 60000)], [(1500, 2500)] * 150 + [(6000, 10000)]]:

@@ -16,6 +16,7 @@ from exact import add_to_span, monomials, multiple, parse_identity, span_of_mult
 
 SEEDS = int(sys.argv[1]) if sys.argv[1:] else 300
 WIDTH = 90  # how many coefficients the model starts with
+NAMED_PRIMES = [1000003, 1000033, 4194301, 6429671, 8388593]
 
 
 class BadInput(Exception):
@@ -116,7 +117,14 @@ def expression(rng, depth, helpers):
 def run(text, *options):
     command = [os.environ["PROGRAM"], "--brief", *map(str, options)]
     result = subprocess.run(command, input=text, capture_output=True, text=True, timeout=60)
-    return result, f"{options}\n{text}{result.stdout}{result.stderr}"
+    context = f"{options}\n{text}{result.stdout}{result.stderr}"
+
+    # Naming a prime changes none of these answers.
+    command += ["--prime", str(random.Random(text).choice(NAMED_PRIMES))]
+    named = subprocess.run(command, input=text, capture_output=True, text=True, timeout=60)
+    for part in ["returncode", "stdout", "stderr"]:
+        assert getattr(named, part) == getattr(result, part), f"{command[-1]} {context}"
+    return result, context
 
 
 def check_expression(rng):
