@@ -5,7 +5,7 @@ test "a residue's number is within the largest norm, and reads back" (
   values: [u32; 32],
 ) {
   var primes = Primes(seed)
-  field = each(Field(2), Field(3), Field(6_429_671), primes.draw())
+  field = each(Field(2), Field(3), Field(5_473_991), Field(6_429_671), primes.draw())
   lattice = Lattice(field)
   for value in values {
     (re, im) = lattice.number(field.of(value))

@@ -4,6 +4,9 @@ import ./field { Primes }
 // Of the primes in the top quarter, this needs the largest d, which makes its numbers large.
 const worst_prime = 6_429_671
 
+// Of all that --prime takes, this has the largest numbers.
+const worst_named_prime = 5_473_991
+
 fn plain_coefficient(field: Field, a: [Residue], b: [Residue], n: Size) -> Residue {
   var total: Residue = 0
   for k in max(n + 1 - b.size, 0)..min(n + 1, a.size) {
@@ -24,7 +27,7 @@ test "products of blocks add up to the plain product" (sizes: [u8; 3], pairs: u8
 }
 
 test "a long product is exact even if every number is as large as can be found" {
-  field = Field(each(worst_prime, 8_388_593))
+  field = Field(each(worst_prime, worst_named_prime, 1_000_003, 8_388_593))
   size = 70_000
   plan = Plan(field, size)
   largest = List.filled_by(5000, n => field.of(n * 1663)).max_by(residue => {
@@ -72,7 +75,7 @@ test "a coefficient that's far from a whole number isn't rounded" {
 }
 
 test "a product is exact when the plan is at its limit" {
-  field = Field(worst_prime)
+  field = Field(each(worst_prime, worst_named_prime))
   plan = Plan(field, 1 << 30)
   expect 2 * plan.most_pairs * plan.block * plan.lattice.largest_norm > exact_norms
 
