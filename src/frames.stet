@@ -145,6 +145,7 @@ pub proof fn nothing_is_made_up(
     if frame.needed(factor, terms, degree) returns count { n - frame.first_term(product) < count }
   }
 
+  // The product's other factors can each bring a coefficient down by the deepest pole at most.
   others_cost_a_pole_each(frame, product.factors)
   (parts, pole) = (frame.parts.value(), frame.pole.value())
   place = n - frame.first_term(product)

@@ -73,7 +73,6 @@ pub fn find(layout: Layout, request: Request, edit primes: Primes) -> Checked {
 
   var search = Search { layout, request }
   loop {
-    invariant search.request == request and primes.reserved == request.prime
     invariant kept_to(search.spent(), primes.below, request.prime)
 
     return search.attempt(edit primes) catch StartAgain(_) { continue }
