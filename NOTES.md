@@ -53,11 +53,11 @@ None.
 ### A named prime
 - The search never uses it. Identities are checked modulo a prime of the command's choosing first,
   as without `--prime`, so `g = f + 1000003*q^500` isn't taken for `f` with `--prime 1000003`. The
-  check takes about twice as long.
+  check takes up to twice as long.
 - Denominators and divisors count as they're written, so P is refused for `P/P`, `[P/P]`, `0/P` and
   `(1/P)^0`. An exponent's denominator only counts under `D`, which makes it a coefficient's.
 - A series that can't be taken modulo it is refused before the search, and so ahead of any refusal
-  for too few coefficients. Bad input is still bad input.
+  for too few coefficients.
 
 ### Input
 - A part's exponents go by how it's written, so `eta + 0` and `0*eta + 1` are bad input, and so is

@@ -315,7 +315,10 @@ test "what can't be taken modulo the named prime is refused" with scenarios {
     expect run_command("-d 1 --prime 1000003", input: "g = 1000003*sigma(1)\nf = sigma(1)\n")
       == complaint(1, "1000003 divides a denominator of an identity, {advice}")
 
-    // The other way around, it only divides a numerator.
+    // That comes ahead of a list's being too short.
+    expect run_command("-t 50 --prime 1000003", input: "f = [1/1000003]").stderr.contains(advice)
+
+    // A numerator is no obstacle.
     expect run_command("--brief --prime 1000003", input: "f = sigma(1)\ng = 1000003*f")
       == printed(1000, ["g = 1000003*f"])
   })
