@@ -323,3 +323,12 @@ test "what can't be taken modulo the named prime is refused" with scenarios {
       == printed(1000, ["g = 1000003*f"])
   })
 }
+
+test "a CR by itself ends a line and its comment" with scenarios {
+  with_tool(() => {
+    expect run_command(
+      "--brief",
+      input: "E4 = 1 + 240*sigma(3) # weight 4\rE8 = 1 + 480*sigma(7)\r",
+    ) == printed(1000, ["E4^2 = E8"])
+  })
+}
