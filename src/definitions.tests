@@ -77,3 +77,20 @@ test "brackets nest 200 deep, and no deeper" {
   answer = complaint("a = " + opening.repeat(depth) + "q" + ")".repeat(depth))
   expect answer.ends_with(if depth <= 200 { "accepted" } else { "this is nested too deeply" })
 }
+
+const sample_lines: List<Text> = [
+  "", "# c = 1", "let a = q # one", "b = [1,", " 2]", "c = 3", " + q",
+]
+
+test "line ends change neither what's read nor where a mistake is" (lines: List<(u8, u8)>) {
+  var plain = "", mixed = ""
+  for (choice, end) in lines.first_items(6) {
+    // The space keeps a CR and the next line's LF from being one line end.
+    line = " " + sample_lines[Int(choice) % sample_lines.size]
+    plain.add(line + "\n")
+    mixed.add(line + ["\n", "\r\n", "\r"][end % 3])
+  }
+
+  expect complaint(mixed) == complaint(plain)
+  if complaint(plain) == "accepted" { expect parse(mixed) == parse(plain) }
+}
