@@ -71,4 +71,4 @@ None.
 - The primes are chosen by a hash of the input, so a run repeats exactly, and editing a comment can
   change the fresh prime, unless `--prime` names it.
 - `q`, `n`, `D`, `let`, `prod` and `sigma` can't be names. Brackets nest up to 200 deep.
-- A line ends with LF or CR LF. A CR by itself doesn't end one, or a comment.
+- LF, CR LF and a CR by itself each end a line and its comment, and count as one line in messages.

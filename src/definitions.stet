@@ -33,7 +33,9 @@ const reserved: List<Text> = ["q", "n", "D", "let", "prod", "sigma"]
 type Parser { input: scan.Scanner, indexes: Map<Text, Size> = Map() }
 
 pub fn parse(text: Str) -> List<Definition> {
-  var parser = Parser { input: scan.new(text.trim_prefix("\u{feff}"), scan.Comments { line: "#" }) }
+  // The scanner only knows LF as the end of a line.
+  lines = text.trim_prefix("\u{feff}").replace("\r\n", "\n").replace("\r", "\n")
+  var parser = Parser { input: scan.new(lines, scan.Comments { line: "#" }) }
   var definitions = List<Definition>()
   while parser.input.skip_to_token() is not none {
     definition = parser.definition() catch TooDeep(_) {
