@@ -332,3 +332,24 @@ test "a CR by itself ends a line and its comment" with scenarios {
     ) == printed(1000, ["E4^2 = E8"])
   })
 }
+
+// The first 20 of sigma(n), and 7 times those.
+const sums = "[1, 3, 4, 7, 6, 12, 8, 15, 13, 18, 12, 28, 14, 24, 24, 31, 18, 39, 20, 42]"
+
+const sevens =
+  "[7, 21, 28, 49, 42, 84, 56, 105, 91, 126, 84, 196, 98, 168, 168, 217, 126, 273, 140, 294]"
+
+test "spreading out a short list doesn't make it enough" with scenarios {
+  (spread, short) = ("f = q*a(q^24)\ng = q*b(q^24)\n", "too few coefficients: a list needs 20")
+  with_tool(() => {
+    expect run_command("-d 1 --brief", input: "let a = [1]\nlet b = [7]\n{spread}")
+      == complaint(1, "{short} entries, but one in a has only 1")
+
+    nineteen = "let table = {sums.replace(", 42]", "]")}\nlet b = {sevens}\n"
+    expect run_command("-d 1 --brief", input: nineteen + spread.replace("a(", "table("))
+      == complaint(1, "{short} entries, but one in table has only 19")
+
+    twenty = "let unused = [1]\nlet a = {sums}\nlet b = {sevens}\n"
+    expect run_command("-d 1 --brief", input: twenty + spread) == printed(480, ["g = 7*f"])
+  })
+}
