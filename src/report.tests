@@ -50,3 +50,39 @@ test "naming a prime changes only the prime in the closing comment" (seed: u64, 
     expect outcome(text, named) == "{before}fresh prime {named.prime}.\n"
   }
 }
+
+// Returns the message of a refusal, or none if there's an answer.
+fn refusal(text: Str, degree: Size, terms: Size? = none) -> Text? {
+  _ = run(text, Request { degree, terms, digits: 100 }) catch failure {
+    :refused(message) = failure else panic("the input is good")
+    return message
+  }
+
+  none
+}
+
+// Each is a way to use x, and begins with a constant term if x does.
+const uses: List<Text> = [
+  "x",
+  "x(q^24)",
+  "x(-q^2)",
+  "1/x",
+  "x^3",
+  "x^0",
+  "1 + 0*x",
+  "1 + q^5000*x",
+  "1 - q*D(x)",
+  "prod(1 - q^n)*(-x)",
+]
+
+test "a list needs 20 entries just if a searched series uses it" (path: [u8; 3], is_used: Bool) {
+  (size, terms) = (each(1, 19, 20), each(none, some(Size(20))))
+  var text = "let h0 = 2*[{"1, ".repeat(size)}]\n"
+  for at, choice in path {
+    text.add("let h{at + 1} = {uses[Int(choice) % uses.size].replace("x", "h{at}")}\n")
+  }
+
+  text.add("f = {if is_used { "h3" } else { "1" }} + sigma(1, [1, 2], [3])")
+  expected = "too few coefficients: a list needs 20 entries, but one in h0 has only {size}"
+  expect refusal(text, 1, terms) == if is_used and size < 20 { some(expected) } else { none }
+}
