@@ -37,8 +37,9 @@ None.
   but multiples of a left side that's been found don't count.
 - With no lists a check may stop at 1000 terms, whatever powers of q are named, so `B = E4(q^1009)`
   is reported as `B = 1` to that order. `--terms` goes further.
-- Coefficients that have to be zero count as checked, so two lists of 3 entries, each taken at
-  `q^10`, can give an identity with "30 terms checked".
+- Coefficients that have to be zero count as checked, so two lists of 20 entries, each taken at
+  `q^10`, can give an identity with "200 terms checked".
+- A list needs its 20 entries even in `0*f` or `f^0`. Of several that are short, the first is named.
 - If a relation fails on later coefficients, the search takes more. Once it has taken half of those
   available it refuses, and says where the relation failed. A typo in a list looks like this.
 - With a pole, a relation has to hold further than the order that's printed, so that its multiples

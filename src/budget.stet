@@ -2,6 +2,9 @@
 
 const least_searched = 10
 
+// A list needs this many, since putting q^k for q gives it more terms but no more coefficients.
+pub const least_entries = 20
+
 // Where the series never end, a check goes at least this far.
 const least_checked = 1000
 

@@ -55,6 +55,8 @@ pub fn run(text: Str, asked: Request, is_brief: Bool = false) -> Text {
     fail Failure.refused(divides(named, place))
   }
 
+  refuse_short_lists(found)
+
   limit = limit_of(layout, asked.degree)
   request = Request { ..asked, terms: terms_to_use(asked.terms, limit) }
   names = names_of(found)
@@ -65,6 +67,16 @@ pub fn run(text: Str, asked: Request, is_brief: Bool = false) -> Text {
   }
 
   show(checked, names, request.degree, is_brief)
+}
+
+fn refuse_short_lists(found: [Definition]) {
+  for index, shortest in definitions.shortest_lists(found) {
+    if shortest is some(entries) and entries < budget.least_entries {
+      need = "a list needs {budget.least_entries} entries"
+      place = "one in {found[index].name}"
+      fail Failure.refused("too few coefficients: {need}, but {place} has only {entries}")
+    }
+  }
 }
 
 // The most terms that the lists allow, and why.
