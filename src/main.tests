@@ -353,3 +353,13 @@ test "spreading out a short list doesn't make it enough" with scenarios {
     expect run_command("-d 1 --brief", input: twenty + spread) == printed(480, ["g = 7*f"])
   })
 }
+
+test "a series that begins past what's known of it isn't taken for zero" with scenarios {
+  reason = "powers of q make f begin at q^20 or later, and it's known only to O(q^20)"
+  with_tool(() => {
+    expect run_command(
+      each("-d 1 --brief", "-d 1 -t 20"),
+      input: "f = q^20*{List.filled_by(20, n => n + 1)}",
+    ) == complaint(1, "too few coefficients: {reason}")
+  })
+}
