@@ -86,3 +86,27 @@ test "a list needs 20 entries just if a searched series uses it" (path: [u8; 3],
   expected = "too few coefficients: a list needs 20 entries, but one in h0 has only {size}"
   expect refusal(text, 1, terms) == if is_used and size < 20 { some(expected) } else { none }
 }
+
+test "no power of q makes a list that has a term pass for zero" (zeros: u8, power: u8, way: u8) {
+  (first, shift) = (Int(zeros) % 20, Int(power) % 30)
+  ways: List<Text> = [
+    "q^{shift}*x",
+    "x*q^({2 * shift + 1}/2)",
+    "(q*prod(1 - q^n))^{shift}*x",
+    "h(q^3)",
+    "h - q^50*x",
+    "x/q^-{shift}",
+  ]
+
+  list = "[{"0, ".repeat(first)}{"1, ".repeat(20 - first)}]"
+  text = "let x = {list}\nlet h = q^{shift}*x\nf = {ways[Int(way) % ways.size]}"
+  message = refusal(text, 1, each(none, some(Size(20)))) else ""
+  expect message.contains("powers of q make f begin") == (first + shift >= 20)
+}
+
+test "a series that's zero as far as it's known is still found to be" {
+  formula = each("zeros", "q^3*zeros", "0*q*x", "q*x - q*x", "q^5*x - q^5/(1 - q)")
+  text = "let zeros = [{"0, ".repeat(20)}]\nlet x = [{"1, ".repeat(20)}]\nf = {formula}"
+  expect run(text, Request { degree: 1, terms: none, digits: 100 }, is_brief: true)
+    == "f = 0  # 20 terms checked\n"
+}
