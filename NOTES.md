@@ -40,6 +40,9 @@ None.
 - Coefficients that have to be zero count as checked, so two lists of 20 entries, each taken at
   `q^10`, can give an identity with "200 terms checked".
 - A list needs its 20 entries even in `0*f` or `f^0`. Of several that are short, the first is named.
+- In asking whether powers of q put a series' start past what's known, zeros that are written count
+  toward the start, so `q^19*[0, 1, …]` with 20 entries is refused. Terms that cancel don't count, and
+  nor do zeros that would reach that far by themselves, so `q*f - q*f` and `q*[0, …, 0]` are 0.
 - If a relation fails on later coefficients, the search takes more. Once it has taken half of those
   available it refuses, and says where the relation failed. A typo in a list looks like this.
 - With a pole, a relation has to hold further than the order that's printed, so that its multiples

@@ -25,7 +25,8 @@ pub data Layout {
   formulas: List<Formula>,
   searched: List<Searched>,
   frame: Frame,
-  least_known: Known?,  // none if no searched series ever ends
+  least_known: Known?,   // none if no searched series ever ends
+  first_hidden: Known?,  // the first whose start is put at or past its order by powers of q
 
   // What each definition raises to the power 0, which its formula leaves out.
   dropped_bases: Map<Size, List<Formula>>,

@@ -56,6 +56,7 @@ pub fn run(text: Str, asked: Request, is_brief: Bool = false) -> Text {
   }
 
   refuse_short_lists(found)
+  refuse_hidden_starts(layout)
 
   limit = limit_of(layout, asked.degree)
   request = Request { ..asked, terms: terms_to_use(asked.terms, limit) }
@@ -77,6 +78,13 @@ fn refuse_short_lists(found: [Definition]) {
       fail Failure.refused("too few coefficients: {need}, but {place} has only {entries}")
     }
   }
+}
+
+fn refuse_hidden_starts(layout: Layout) {
+  Known { name, order } = layout.first_hidden else return
+  late = "powers of q make {name} begin at {power_of_q(order)} or later"
+  known = "it's known only to O({power_of_q(order)})"
+  fail Failure.refused("too few coefficients: {late}, and {known}")
 }
 
 // The most terms that the lists allow, and why.
