@@ -363,3 +363,21 @@ test "a series that begins past what's known of it isn't taken for zero" with sc
     ) == complaint(1, "too few coefficients: {reason}")
   })
 }
+
+const level_eleven = """
+  curve = [0, 1, -2, -1, 2, 1, 2, -2, 0, -2, -2, 1, -2, 4, 4, -1, -4, -2, 4, 0, 2, 2, -2, -1, 0]
+  eta = q * prod(1 - q^n)^2 * prod(1 - q^(11n))^2
+
+  """
+
+test "a short list doesn't let a false identity among other series through" with scenarios {
+  miss = "a relation for B holds until q^37 and fails there"
+  with_tool(() => {
+    input = level_eleven + "let E2 = 1 - 24*sigma(1)\nB = E2(q^37)\n"
+    expect run_command("-d 1 --brief", input: input)
+      == complaint(1, "too few coefficients: {miss}, and curve has only 25")
+    expect run_command("-d 1 --brief -t 25", input: input) == printed(25, ["eta = curve", "B = 1"])
+    expect run_command("-d 2 --brief", input: level_eleven + forms)
+      == printed(25, ["eta = curve", "E4^2 = E8"])
+  })
+}
