@@ -52,8 +52,8 @@ test "naming a prime changes only the prime in the closing comment" (seed: u64, 
 }
 
 // Returns the message of a refusal, or none if there's an answer.
-fn refusal(text: Str, degree: Size, terms: Size? = none) -> Text? {
-  _ = run(text, Request { degree, terms, digits: 100 }) catch failure {
+fn refusal(text: Str, degree: Size, terms: Size? = none, prime: Field? = none) -> Text? {
+  _ = run(text, Request { degree, terms, digits: 100, prime }) catch failure {
     :refused(message) = failure else panic("the input is good")
     return message
   }
@@ -109,4 +109,61 @@ test "a series that's zero as far as it's known is still found to be" {
   text = "let zeros = [{"0, ".repeat(20)}]\nlet x = [{"1, ".repeat(20)}]\nf = {formula}"
   expect run(text, Request { degree: 1, terms: none, digits: 100 }, is_brief: true)
     == "f = 0  # 20 terms checked\n"
+}
+
+// A list that has no relation with the other series here, and limits a search to its length.
+fn short_list(size: Size) -> Text {
+  "short = {List.filled_by(size, n => (n * n * n + 7) % 101)}\n"
+}
+
+// Defines two series that are equal until q^fault, and are known as far as `entries` take them.
+fn near_miss(name: Str, power: Int, start: Str, entries: Size?, fault: Int) -> Text {
+  base = entries.map(size => "[{"1, ".repeat(size)}]") else "1"
+  "{name} = q^({start})*{base}*(1 + sigma({power}))\n{name}2 = 3*{name} + q^({start})*q^{fault}\n"
+}
+
+test "each identity has to hold as far as its own series go" (seed: u64) {
+  var rng = random.new(seed), text = short_list(40), earliest: Int? = none
+  for power, name in ["a", "b", "c"] {
+    entries: Size? = if rng.below(3) == 0 { none } else { 41 + rng.below(3) * 600 + rng.below(3) }
+    (pole, known) = (rng.below(2), entries else 2000)
+    order = min(known - pole, 1000)
+    fault = if rng.below(4) == 0 { 40 + rng.below(1000) } else { max(order - 1 + rng.below(4), 40) }
+    text.add(near_miss(name, power, "{-pole}", entries, fault + pole))
+    if fault < min(order, earliest else order) { earliest = fault }
+  }
+
+  prime = if rng.below(2) == 0 { none } else { some(Field(1_000_003)) }
+  request = Request { degree: 1, terms: none, digits: 100, prime }
+  lines = ["a", "b", "c"].map(name => "{name}2 = 3*{name}  # 40 terms checked\n").join("")
+  expect run(text, Request { ..request, terms: 40 }, is_brief: true) == lines
+  if earliest is some(fault) {
+    miss = "holds until q^{fault} and fails there, and short has only 40"
+    expect refusal(text, 1, prime: prime)?.ends_with(miss) == true
+  } else {
+    expect run(text, request, is_brief: true) == lines
+  }
+}
+
+test "an identity's own pole takes it as far as it would alone, but not past q^1000" {
+  // At degree 2, a list of 90 with a double pole allows 86 terms, and this identity goes 2 further.
+  (start, entries, fault, place) = each<(Str, Size?, Int, Str?)>(
+    ("-2", 90, 89, "q^87"),
+    ("-2", 90, 90, none),
+    ("-2", none, 1001, "q^999"),
+    ("-2", none, 1002, none),
+    ("-1/3", none, 1000, "q^(2999/3)"),
+    ("-1/3", none, 1001, none),
+  )
+
+  text = short_list(60) + near_miss("a", 1, start, entries, fault)
+  expect refusal(text, 2).map(message => message.contains("a2 holds until {place else ""} and"))
+    == place.map(_ => true)
+}
+
+test "a later fault is named ahead of --digits or --prime, even if that prime divides it" {
+  factor = each("1", "10^200", "1/1000003")
+  text = short_list(40) + "f = sigma(1)\ng = {factor}*f + 1000003*q^70"
+  miss = "a relation for g holds until q^70 and fails there"
+  expect refusal(text, 1, prime: Field(1_000_003))?.contains(miss) == true
 }
