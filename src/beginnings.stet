@@ -6,9 +6,8 @@ import big { Integer, Nat }
 import ./definitions { Definition, Expression }
 import ./expansion
 import ./field { Field, Primes, Residue }
-import ./formulas { Formula, Known, Layout, Searched }
+import ./formulas { Formula, Known, Layout, Searched, capped }
 import ./fractions { Fraction }
-import ./frames { Frame }
 import ./rationals
 import ./series { Series, Sign }
 
@@ -72,8 +71,7 @@ pub fn lay_out(definitions: [Definition], seed: u64) -> Layout {
 }
 
 fn lay_out_modulo(field: Field, definitions: [Definition]) -> Layout {
-  var builder = Builder { field }, indexes = List<Size>(), least_known: Known? = none
-  var first_hidden: Known? = none
+  var builder = Builder { field }, searched = List<Searched>(), first_hidden: Known? = none
   for index, definition in definitions {
     var shape = builder.shape_of(definition.expression) catch Problem(problem) {
       fail Invalid { name: definition.name, problem }
@@ -84,33 +82,22 @@ fn lay_out_modulo(field: Field, definitions: [Definition]) -> Layout {
         fail Invalid { name: definition.name, problem: :too_deep }
       }
 
-      indexes.push(index)
-      if shape.known is some(order)
-          and (least_known.map(known => order.is_below(known.order)) else true) {
-        least_known = Known { name: definition.name, order }
-      }
-
-      if first_hidden is none and shape.known is some(order) and builder.hides(shape, order) {
-        first_hidden = Known { name: definition.name, order }
-      }
+      known = shape.known.map(order => Known { name: definition.name, order })
+      if first_hidden is none and builder.is_hidden(shape) { first_hidden = known }
+      searched.push(Searched { index, start: shape.start, known })
     }
 
     builder.formulas.push(replace(edit shape.formula, :earlier(index, :plus, 1)))
     builder.shapes.push(shape)
   }
 
-  frame = Frame(indexes.map(index => builder.shapes[index].start))
-  pole = frame.deepest_pole()
-  searched = indexes.map(index => {
-    Searched { index, zeros: capped(builder.shapes[index].start.plus(pole).floor()) }
-  })
-
   dropped_bases = take builder.dropped_bases
-  Layout { formulas: builder.formulas, searched, frame, least_known, first_hidden, dropped_bases }
+  Layout { ..Layout(Frozen.of(builder.formulas), searched), first_hidden, dropped_bases }
 }
 
-// Returns whether powers of q put the series' start at or past the order.
-fn Builder.hides(edit self, shape: Shape, order: Fraction) -> Bool {
+// Returns whether powers of q put the series' start at or past the order to which it's known.
+fn Builder.is_hidden(edit self, shape: Shape) -> Bool {
+  order = shape.known else return false
   if shape.start.numerator.sign() <= 0 { return false }
   if not shape.start.is_below(order) { return true }
 
@@ -122,11 +109,6 @@ fn Builder.hides(edit self, shape: Shape, order: Fraction) -> Bool {
 // None stands for a series that never ends.
 fn least(a: Fraction?, b: Fraction?) -> Fraction? {
   if a is none or (a is some(x) and b is some(y) and y.is_below(x)) { b } else { a }
-}
-
-// No search can reach the largest Size, so that stands for any more steps.
-fn capped(steps: Integer) -> Size {
-  Size.of(steps.to_int() else Int.max_value()) else Size.largest()
 }
 
 fn Builder.residue(self, number: Fraction) -> Residue {

@@ -6,7 +6,7 @@ const least_searched = 10
 pub const least_entries = 20
 
 // Where the series never end, a check goes at least this far.
-const least_checked = 1000
+pub const least_checked = 1000
 
 // Relations are found from the first `searched` coefficients, and checked on the first `checked`.
 //

@@ -103,6 +103,10 @@ pub type Checked {
   pub readonly field: Field,
 }
 
+pub fn Checked.image(self) -> Image {
+  modulo(@field, @equations) else panic("they were checked modulo this prime")
+}
+
 // If series are multiplied correctly, each equation holds modulo the prime on every coefficient
 // that the split checks, of the series that the layout expands to.
 pub spec fn Checked.holds_for(self, layout: Layout) -> Bool {

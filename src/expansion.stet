@@ -1,7 +1,7 @@
 // Turns formulas into coefficients modulo a prime.
 import ./classical
 import ./field { Field, Primes, Residue }
-import ./formulas { Formula, Layout, before_raising }
+import ./formulas { Formula, Layout, before_raising, capped }
 import ./fractions { Fraction }
 import ./series { Series }
 
@@ -50,9 +50,10 @@ pub fn expand(field: Field, layout: Layout, terms: Size, degree: Size) -> List<S
   require terms > 0, degree > 0
 
   needed = List.filled_by(layout.searched.size, at => layout.frame.needed(at, terms, degree))
+  zeros = layout.searched.map(searched => capped(layout.frame.zeros_before(searched.start)))
   var sizes = List.filled(layout.formulas.size, Size(0))
   for at, searched in layout.searched {
-    sizes[searched.index] = before_raising(needed[at], searched.zeros)
+    sizes[searched.index] = before_raising(needed[at], zeros[at])
   }
 
   formulas.complete_needs(layout.formulas, edit sizes)
@@ -60,7 +61,7 @@ pub fn expand(field: Field, layout: Layout, terms: Size, degree: Size) -> List<S
   size = layout.frame.size(terms, degree)
   List.filled_by(needed.size, at => {
     searched = layout.searched[at]
-    var held = raise(replace(edit all[searched.index], []), searched.zeros, needed[at])
+    var held = raise(replace(edit all[searched.index], []), zeros[at], needed[at])
     if held.size != needed[at] { panic("a search stays within the known coefficients") }
 
     // A series with a later phase may have one place left over, which reaches no term that's used.

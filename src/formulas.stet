@@ -22,25 +22,55 @@ pub type Formula =
 
 // A file's series, with a formula for each definition.
 pub data Layout {
-  formulas: List<Formula>,
+  formulas: Frozen<List<Formula>>,
   searched: List<Searched>,
   frame: Frame,
-  least_known: Known?,   // none if no searched series ever ends
-  first_hidden: Known?,  // the first whose start is put at or past its order by powers of q
+  least_known: Known?,          // none if no searched series ever ends
+  first_hidden: Known? = none,  // the first whose start is put at or past its order by powers of q
 
   // What each definition raises to the power 0, which its formula leaves out.
-  dropped_bases: Map<Size, List<Formula>>,
+  dropped_bases: Map<Size, List<Formula>> = Map(),
+}
+
+pub fn Layout.new(take formulas: Frozen<List<Formula>>, take searched: List<Searched>) -> Layout {
+  var least_known: Known? = none
+  for each in searched {
+    known = each.known else continue
+    if least_known.map(least => known.order.is_below(least.order)) else true { least_known = known }
+  }
+
+  frame = Frame(searched.map(each => each.start))
+  Layout { formulas, searched, frame, least_known }
+}
+
+// Lays out the searched series at these positions as if they were searched alone.
+pub fn Layout.with_only(self, positions: [Size]) -> Layout {
+  Layout(@formulas, positions.map(at => @searched[at]))
+}
+
+// What the poles cost the lists in a search up to the degree.
+pub fn Layout.pole_cost(self, degree: Size) -> Fraction { @frame.deepest_pole().times(degree - 1) }
+
+// Returns the most terms that the lists allow, or none if no search could reach the end of one.
+pub fn Layout.terms_allowed(self, degree: Size) -> Size? {
+  left = (try @least_known).order.minus(@pole_cost(degree)).floor()
+  if left.negative { 0 } else { Size.of(try left.to_int()) }
 }
 
 pub fn Layout.dropped_bases_of(self, index: Size) -> [Formula] {
   if @dropped_bases.get(index) is some(bases) { bases } else { [] }
 }
 
-// The frame holds a searched series as this many zeros, and then its formula's coefficients.
-pub data Searched { index: Size, zeros: Size }
+// A searched series is q^start times its formula.
+pub data Searched { index: Size, start: Fraction, known: Known? }
 
 // A searched series that comes from a list, and so is only known to O(q^order).
 pub data Known { name: Text, order: Fraction }
+
+// No search can reach the largest Size, so that stands for any more steps.
+pub fn capped(steps: Integer) -> Size {
+  Size.of(steps.to_int() else Int.max_value()) else Size.largest()
+}
 
 // Returns how many coefficients `size` of a raised formula's take. Even one that's out of reach
 // gives one, so that a prime which suits a formula at one size suits it at all.

@@ -78,6 +78,11 @@ pub fn Frame.has_pole(self) -> Bool { not @pole.is_zero() }
 
 pub fn Frame.deepest_pole(self) -> Fraction { Fraction.reduced(@pole, @parts.magnitude) }
 
+// Returns how many zeros are held before a searched series that begins here.
+pub fn Frame.zeros_before(self, start: Fraction) -> Integer {
+  divide(start.numerator_over(@parts.magnitude).add(@pole), @parts).quotient
+}
+
 // Returns the exponent that the product is held from.
 pub fn Frame.place(self, product: Monomial) -> Place {
   claim result.term == @first_term(product) and result.phase.value() == @phase(product)

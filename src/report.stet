@@ -10,6 +10,7 @@ import ./field { Field, Primes }
 import ./formulas { Known, Layout }
 import ./fractions { Fraction }
 import ./frames { Frame }
+import ./relations { Mismatch }
 import ./search { Refusal, Request }
 
 // Each holds the message for the user.
@@ -59,7 +60,12 @@ pub fn run(text: Str, asked: Request, is_brief: Bool = false) -> Text {
   refuse_hidden_starts(layout)
 
   limit = limit_of(layout, asked.degree)
-  request = Request { ..asked, terms: terms_to_use(asked.terms, limit) }
+  request = Request {
+    ..asked,
+    terms: terms_to_use(asked.terms, limit),
+    looks_further: asked.terms is none,
+  }
+
   names = names_of(found)
 
   var primes = Primes(seed, reserved: asked.prime)
@@ -93,12 +99,11 @@ data Limit { terms: Size, reason: Text }
 // Returns none if no search could reach the end of a list.
 fn limit_of(layout: Layout, degree: Size) -> Limit? {
   Known { name, order } = try layout.least_known
-  cost = layout.frame.deepest_pole().times(degree - 1)
-  left = order.minus(cost).floor()
-  terms = if left.negative { 0 } else { try Size.of(try left.to_int()) }
+  terms = try layout.terms_allowed(degree)
   if not layout.frame.has_pole() { return Limit { terms, reason: "{name} has only {terms}" } }
 
   known = "{name} is known only to O({power_of_q(order)})"
+  cost = layout.pole_cost(degree)
   Limit {
     terms,
     reason: "{known}, and at degree {degree} the poles cost {cost}, which leaves {terms}",
@@ -137,13 +142,15 @@ fn explain(refusal: Refusal, request: Request, limit: Limit?, frame: Frame, name
       "too few coefficients: {need}, but {shortage(request, limit)}"
     }
     :unsettled(mismatch) => {
-      until = power_of_q(frame.exponent(mismatch.lead, mismatch.term))
-      var miss = "a relation for {mismatch.lead.show(names)} holds until {until} and fails there"
+      var miss = failure_of(mismatch, frame, names)
       if request.terms is some(terms) and mismatch.term >= terms {
         miss.add(", so a pole makes its multiples fail below q^{terms}")
       }
 
       "too few coefficients: {miss}, and {shortage(request, limit)}"
+    }
+    :fails_further(mismatch) => {
+      "too few coefficients: {failure_of(mismatch, frame, names)}, and {shortage(request, limit)}"
     }
     :too_many_digits => {
       digits = request.digits.with_noun("digit", "digits")
@@ -151,6 +158,11 @@ fn explain(refusal: Refusal, request: Request, limit: Limit?, frame: Frame, name
     }
     :divides_denominator(named) => divides(named, "a denominator of an identity")
   }
+}
+
+fn failure_of(mismatch: Mismatch, frame: Frame, names: [Text]) -> Text {
+  until = power_of_q(frame.exponent(mismatch.lead, mismatch.term))
+  "a relation for {mismatch.lead.show(names)} holds until {until} and fails there"
 }
 
 fn divides(named: Field, what: Str) -> Text {

@@ -138,8 +138,8 @@ test "each identity has to hold as far as its own series go" (seed: u64) {
   lines = ["a", "b", "c"].map(name => "{name}2 = 3*{name}  # 40 terms checked\n").join("")
   expect run(text, Request { ..request, terms: 40 }, is_brief: true) == lines
   if earliest is some(fault) {
-    miss = "holds until q^{fault} and fails there, and short has only 40"
-    expect refusal(text, 1, prime: prime)?.ends_with(miss) == true
+    miss = "holds until q^{fault} and fails there, and short "
+    expect refusal(text, 1, prime: prime)?.contains(miss) == true
   } else {
     expect run(text, request, is_brief: true) == lines
   }
@@ -162,8 +162,8 @@ test "an identity's own pole takes it as far as it would alone, but not past q^1
 }
 
 test "a later fault is named ahead of --digits or --prime, even if that prime divides it" {
-  factor = each("1", "10^200", "1/1000003")
-  text = short_list(40) + "f = sigma(1)\ng = {factor}*f + 1000003*q^70"
+  factor = each("1", "10^200", "1000003")
+  text = short_list(40) + "f = {factor}*sigma(1)\ng = sigma(1) + 1000003*q^70"
   miss = "a relation for g holds until q^70 and fails there"
   expect refusal(text, 1, prime: Field(1_000_003))?.contains(miss) == true
 }

@@ -14,6 +14,7 @@ import ./expansion
 import ./field { Field, Primes, Residue }
 import ./formulas { Layout }
 import ./fractions { Lifting }
+import ./further
 import ./monomials { Monomial }
 import ./relations { Image, Mismatch, Relation }
 
@@ -22,11 +23,15 @@ pub data Request {
   terms: Size?,          // how many coefficients there are to use, or none for as many as it takes
   digits: Size,          // the most in a numerator or a denominator
   prime: Field? = none,  // what to check modulo, if it's named
+
+  // Whether identities also have to hold past `terms`, as far as their own series go.
+  looks_further: Bool = false,
 }
 
 pub type Refusal =
   | too_few(degree: Size, products: Size)
-  | unsettled(Mismatch)  // a relation failed, and there are too few coefficients to search more
+  | unsettled(Mismatch)      // a relation failed, and there are too few coefficients to search more
+  | fails_further(Mismatch)  // it held as far as the search goes, but its own series go further
   | too_many_digits
   | divides_denominator(Field)  // an identity can't be taken modulo the named prime
 
@@ -289,6 +294,7 @@ fn Search.reconstruct(edit self, first: Field, survey: Survey, edit primes: Prim
 
     if is_last {
       @screen(first, survey.relations, split)
+      @look_further(Image { field: first, relations: survey.relations }, split)
       fail Refusal.too_many_digits
     }
 
@@ -322,11 +328,21 @@ fn Search.check(edit self, candidates: [Equation], split: Split, edit primes: Pr
   // one, which would hide an error, and a misread denominator is no reason to refuse.
   {
     checked = equations.check(@layout, candidates, split, @request.degree, edit primes)
+    @look_further(checked.image(), split)
     named = @request.prime else return checked
-    checked.recheck(@layout, named) else fail Refusal.divides_denominator(named)
+    again = checked.recheck(@layout, named) else fail Refusal.divides_denominator(named)
+    @look_further(again.image(), split)
+    again
   } catch Mismatch(mismatch) {
     if mismatch.term < split.searched { return none }
     fail @widen(mismatch, split)
+  }
+}
+
+fn Search.look_further(self, image: Image, split: Split) {
+  if @request.looks_further
+      and further.first_mismatch(@layout, image, split.checked, @request.degree) is some(mismatch) {
+    fail Refusal.fails_further(mismatch)
   }
 }
 
