@@ -36,6 +36,11 @@ def term(coefficient, **exponents):
 P, Q, R = "1 - 24*sigma(1)", "1 + 240*sigma(3)", "1 - 504*sigma(5)"
 assert identities(f"P = {P}\nQ = {Q}\nR = {R}", "--degree", str(DEGREE)) == []
 
+# So they are in q^24, where that takes no longer.
+spread = f"let P = {P}\nlet Q = {Q}\nlet R = {R}\na = P(q^24)\nb = Q(q^24)\nc = R(q^24)\n"
+result = run(spread + "d = a + 2*b\n", "-d", "22", "-t", "150000", "--brief")
+assert result.stdout == "d = 2*b + a  # 150000 terms checked\n", result.stderr
+
 # Here there's one identity, whose coefficients are multinomials.
 [found] = identities(f"P = {P}\nQ = {Q}\nz = (1 + P + Q)^{DEGREE}", "--degree", str(DEGREE))
 left, right = found.split(" = ")
