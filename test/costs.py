@@ -1,0 +1,62 @@
+#!/usr/bin/env python3
+"""Compares the time and memory that the built program, $PROGRAM, takes on equivalent inputs."""
+import os
+import random
+import subprocess
+import tempfile
+from collections import namedtuple
+from threading import Timer
+
+Run = namedtuple("Run", "identities seconds megabytes")
+
+
+def run(text, *options):
+    """The seconds are the processor's, so that a busy machine doesn't change them much."""
+    with tempfile.TemporaryFile("w+") as source:
+        source.write(text)
+        source.seek(0)
+        command = [os.environ["PROGRAM"], "--brief", "--digits", "1000", *map(str, options)]
+        child = subprocess.Popen(command, stdin=source, stdout=subprocess.PIPE, text=True)
+        timer = Timer(60, child.kill)
+        timer.start()
+        output = child.stdout.read()
+        _, status, usage = os.wait4(child.pid, 0)
+        timer.cancel()
+
+    assert status == 0, f"status {status} for {options}\n{text[:1000]}"
+    identities = [line.split("  #")[0] for line in output.splitlines()]
+    return Run(identities, usage.ru_utime + usage.ru_stime, usage.ru_maxrss / 1024)
+
+
+def expect_within(times, cheap, costly, context):
+    context = f"{costly[1:]} against {cheap[1:]} for\n{context[:1000]}"
+    assert costly.seconds < times * cheap.seconds + 2, context
+    assert costly.megabytes < times * cheap.megabytes + 50, context
+
+
+HELPERS = f"""
+let P = 1 - 24*sigma(1)
+let Q = 1 + 240*sigma(3)
+let R = 1 - 504*sigma(5)
+let eta = q^(1/24)*prod(1 - q^n)
+let j = Q^3/eta^24
+let table = {random.Random(0).choices(range(1, 100), k=3000)}
+"""
+
+# However series are written in q^K, they have the identities and the cost that they have in q.
+for degree, count, text in [
+    (17, 0, "a = P(q^K)\nb = Q(q^K)\nc = R(q^K)"),
+    (17, 0, "let h = P(q^K)\na = h(q^2)/h\nb = D(h)^2\nc = R(-q^K) + q^K"),
+    (17, 0, "a = prod(1 - q^(Kn))\nb = q^K*prod(1 + q^(Kn + K))\nc = 1/(Q(q^K) - 1)"),
+    (17, 0, "a = eta(q^K)*P(q^K)\nb = (Q(q^K) - 1)/eta(q^K)\nc = 1/eta(q^K) - q^(-K/24)"),
+    (17, 0, "a = table(q^K)\nb = Q(q^K)\nc = R(q^K)"),
+    (17, 1, "a = P(q^K)\nb = Q(q^K)\nc = (1 + a + b)^17"),
+    (22, 1, "a = j(q^K)\nb = a(q^11)"),
+    (2000, 0, "a = q^K"),
+]:
+    plain = run(HELPERS + text.replace("K", "1"), "-d", degree)
+    assert len(plain.identities) == count, text
+    for step in ["2", "24", "499"]:
+        spread = run(HELPERS + text.replace("K", step), "-d", degree)
+        assert spread.identities == plain.identities, f"K = {step} in\n{text}"
+        expect_within(3, plain, spread, text.replace("K", step))
