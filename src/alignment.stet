@@ -4,7 +4,7 @@ part of relations
 // A term whose product is moved this many places later.
 data Placed { monomial: Monomial, coefficient: Residue, shift: Size }
 
-// A relation whose place 0 is the term `first`, where the earliest of its products is held from.
+// A relation whose place 0 is the slot `first`, where the earliest of its products is held from.
 data Aligned { first: Int, lead: Monomial, lead_shift: Size, terms: List<Placed> }
 
 // The coefficient at place n in the sum of the terms.
@@ -34,12 +34,12 @@ spec fn is_verdict(
 
 spec fn Aligned.is_of(self, frame: Frame, relation: Relation) -> Bool {
   @lead == relation.lead
-    and @first + @lead_shift == frame.first_term(@lead)
+    and @first + @lead_shift == frame.first_slot(@lead)
     and @terms.size == relation.terms.size
     and every i, term in relation.terms {
       @terms[i].monomial == term.monomial
         and @terms[i].coefficient == term.coefficient
-        and @first + @terms[i].shift == frame.first_term(term.monomial)
+        and @first + @terms[i].shift == frame.first_slot(term.monomial)
     }
 }
 
@@ -52,21 +52,21 @@ fn Aligned.new(frame: Frame, relation: Relation) -> Aligned {
     panic("a relation's exponents differ by whole numbers")
   }
 
-  first = min(lead.term, places.map(place => place.term).min() else lead.term)
+  first = min(lead.slot, places.map(place => place.slot).min() else lead.slot)
   terms = List.filled_by(places.size, at => {
     Term { monomial, coefficient } = relation.terms[at]
-    Placed { monomial, coefficient, shift: places[at].term - first }
+    Placed { monomial, coefficient, shift: places[at].slot - first }
   })
 
-  Aligned { first, lead: relation.lead, lead_shift: lead.term - first, terms }
+  Aligned { first, lead: relation.lead, lead_shift: lead.slot - first, terms }
 }
 
-// Returns the term that a difference among `size` places is in, if that's below the end.
+// Returns the slot that a difference among `size` places is in, if that's below the end.
 fn Aligned.failure(self, difference: Size?, size: Size, end: Int) -> Int? {
   require end <= @first + size
 
-  term = @first + try difference
-  if term < end { term } else { none }
+  slot = @first + try difference
+  if slot < end { slot } else { none }
 }
 
 fn Aligned.left(self, columns: Columns) -> Series {

@@ -38,14 +38,14 @@ fn show_product(coefficient: Fraction, monomial: Monomial, names: [Text]) -> Tex
   if number == "1" { monomial.show(names) } else { "{number}*{monomial.show(names)}" }
 }
 
-// The two sides have the same coefficient from q^n up to q^(n + 1), modulo the prime.
+// The two sides have the same coefficient in slot n, modulo the prime.
 spec fn Equation.holds_at(self, field: Field, frame: Frame, searched: [Series], n: Int) -> Bool {
   right = @terms.sum(
     term => Int(term.coefficient.residue(field) else 0)
-      * exact.in_term(frame, searched, term.monomial, n)
+      * exact.in_slot(frame, searched, term.monomial, n)
   )
   (every term in @terms { term.coefficient.residue(field) is not none })
-    and right % field.prime == exact.in_term(frame, searched, @lead, n) % field.prime
+    and right % field.prime == exact.in_slot(frame, searched, @lead, n) % field.prime
 }
 
 spec fn Equation.has_image(self, field: Field, relation: Relation) -> Bool {
@@ -116,7 +116,8 @@ pub spec fn Checked.holds_for(self, layout: Layout) -> Bool {
   not exact.multiplies(@field, searched, frame.size(@split.checked, @degree))
     or every equation in @equations {
       every n: Int {
-        if n < @split.checked or frame.matters(equation.lead, n, @split.checked, @degree) {
+        if frame.term_in(equation.lead, n) < @split.checked
+            or frame.matters(equation.lead, n, @split.checked, @degree) {
           equation.holds_at(@field, frame, searched, n)
         }
       }
@@ -184,7 +185,8 @@ fn check_image(
   proof if exact.multiplies(image.field, searched, frame.size(split.checked, degree)) {
     prove every i in 0..equations.size {
       every n: Int {
-        if n < split.checked or frame.matters(equations[i].lead, n, split.checked, degree) {
+        if frame.term_in(equations[i].lead, n) < split.checked
+            or frame.matters(equations[i].lead, n, split.checked, degree) {
           equations[i].holds_at(image.field, frame, searched, n)
         }
       }

@@ -18,9 +18,9 @@ pub spec fn coefficient(searched: [Series], factors: [Size], n: Int) -> Int {
   range_list(0, first.size).sum(k => entry(first, k) * coefficient(searched, factors[1..], n - k))
 }
 
-// The product's one coefficient from q^n up to q^(n + 1), where n may be negative.
-pub spec fn in_term(frame: Frame, searched: [Series], product: Monomial, n: Int) -> Int {
-  coefficient(searched, product.factors, n - frame.first_term(product))
+// The product's one coefficient in slot n, where n may be negative.
+pub spec fn in_slot(frame: Frame, searched: [Series], product: Monomial, n: Int) -> Int {
+  coefficient(searched, product.factors, n - frame.first_slot(product))
 }
 
 spec fn series_at(searched: [Series], position: Int) -> [Residue] { searched.get(position) else [] }

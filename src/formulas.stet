@@ -32,20 +32,24 @@ pub data Layout {
   dropped_bases: Map<Size, List<Formula>> = Map(),
 }
 
-pub fn Layout.new(take formulas: Frozen<List<Formula>>, take searched: List<Searched>) -> Layout {
+pub fn Layout.new(
+  take formulas: Frozen<List<Formula>>,
+  take searched: List<Searched>,
+  spacing: Size = 1,
+) -> Layout {
   var least_known: Known? = none
   for each in searched {
     known = each.known else continue
     if least_known.map(least => known.order.is_below(least.order)) else true { least_known = known }
   }
 
-  frame = Frame(searched.map(each => each.start))
+  frame = Frame(searched.map(each => each.start), spacing)
   Layout { formulas, searched, frame, least_known }
 }
 
 // Lays out the searched series at these positions as if they were searched alone.
 pub fn Layout.with_only(self, positions: [Size]) -> Layout {
-  Layout(@formulas, positions.map(at => @searched[at]))
+  Layout(@formulas, positions.map(at => @searched[at]), @frame.spacing)
 }
 
 // What the poles cost the lists in a search up to the degree.
@@ -61,7 +65,7 @@ pub fn Layout.dropped_bases_of(self, index: Size) -> [Formula] {
   if @dropped_bases.get(index) is some(bases) { bases } else { [] }
 }
 
-// A searched series is q^start times its formula.
+// A searched series is q^start times its formula, with the frame's step for q.
 pub data Searched { index: Size, start: Fraction, known: Known? }
 
 // A searched series that comes from a list, and so is only known to O(q^order).

@@ -32,11 +32,11 @@ pub spec fn Relation.holds_at(
   n: Int,
 ) -> Bool {
   right =
-    @terms.sum(term => Int(term.coefficient) * exact.in_term(frame, searched, term.monomial, n))
-  right % field.prime == exact.in_term(frame, searched, @lead, n) % field.prime
+    @terms.sum(term => Int(term.coefficient) * exact.in_slot(frame, searched, term.monomial, n))
+  right % field.prime == exact.in_slot(frame, searched, @lead, n) % field.prime
 }
 
-// The relation holds on all the terms that matter, or else it first fails in this one.
+// The relation holds in all the slots that matter, or else it first fails in this one.
 spec fn Relation.first_fails_at(
   self,
   field: Field,
@@ -52,7 +52,8 @@ spec fn Relation.first_fails_at(
   }
 
   every n: Int {
-    if (n < terms or frame.matters(@lead, n, terms, degree)) and n < (failure else n + 1) {
+    if (frame.term_in(@lead, n) < terms or frame.matters(@lead, n, terms, degree))
+        and n < (failure else n + 1) {
       @holds_at(field, frame, searched, n)
     }
   }
@@ -73,26 +74,27 @@ pub fn find(
   // The later coefficients can't be used, since they aren't passed on.
   claim before reduce_products(_, known, _, _, rows, _) {
     rows == height
-      and (rows == terms or not frame.is_without_poles())
+      and ((rows - 1) * frame.spacing < terms or not frame.is_without_poles())
       and every each in known { each.size == rows }
   }
 
   claim before elimination.reduce(_, rows, _, _, _) { rows == height }
   claim before elimination.of_staircase(rows, _) { rows == height }
 
-  // A pole's extra rows are at the top, so whatever the frame, the last row is the last term.
+  // A pole's extra rows are at the top, so whatever the frame, the last row is the last slot.
   claim before reduce_products(_, _, _, all, rows, _) {
     every matrix in all { ends_at(terms, frame, products, matrix, rows) }
   }
 
-  // Each phase has a matrix of its own, whose last row is the last term.
+  // Each phase has a matrix of its own, whose last row is its last slot below q^terms.
   size = frame.size(terms, monomials.highest_degree(products))
   var recipes = Recipes(), by_phase = Map<Integer, Matrix>()
   for index, product in products {
     invariant every _, matrix in by_phase { ends_at(terms, frame, products, matrix, size) }
 
     place = frame.place(product)
-    source = Source { index, number: recipes.add(product), shift: size - (terms - place.term) }
+    rows = frame.slot_past(place.phase, terms) - place.slot
+    source = Source { index, number: recipes.add(product), shift: size - rows }
     by_phase.get_or_insert(place.phase, []).push(source)
   }
 
@@ -132,11 +134,11 @@ data Source { index: Size, number: Size, shift: Size }
 
 type Matrix = List<Source>
 
-// From its first term on, each product has rows for just the terms below q^terms.
+// From its first slot on, each product has rows for just its coefficients below q^terms.
 spec fn ends_at(terms: Int, frame: Frame, products: [Monomial], matrix: Matrix, rows: Int) -> Bool {
   every source in matrix {
     products.get(source.index) is some(product)
-      and frame.first_term(product) + (rows - source.shift) == terms
+      and frame.is_first_past(product, frame.first_slot(product) + (rows - source.shift), terms)
   }
 }
 
@@ -228,8 +230,9 @@ pub fn first_mismatch(
   claim if is_exact {
     every relation in relations {
       every n: Int {
-        if (n < terms or frame.matters(relation.lead, n, terms, degree))
-            and n < (result?.term else n + 1) {
+        term = frame.term_in(relation.lead, n)
+        if (term < terms or frame.matters(relation.lead, n, terms, degree))
+            and term < (result?.term else term + 1) {
           relation.holds_at(field, frame, searched, n)
         }
       }
@@ -237,8 +240,13 @@ pub fn first_mismatch(
   }
 
   claim if is_exact and result is some(Mismatch { lead, term }) {
-    frame.matters(lead, term, terms, degree) and any relation in relations {
-      relation.lead == lead and not relation.holds_at(field, frame, searched, term)
+    any relation in relations {
+      any n: Int {
+        relation.lead == lead
+          and frame.term_in(lead, n) == term
+          and frame.matters(lead, n, terms, degree)
+          and not relation.holds_at(field, frame, searched, n)
+      }
     }
   }
 
@@ -273,8 +281,12 @@ pub fn first_mismatch(
     failures.push(failure)
   }
 
-  index = try failures.find_min_by(failure => failure else Int.max_value())
-  Mismatch { lead: relations[index].lead, term: try failures[index] }
+  failed_terms = List.filled_by(failures.size, index => {
+    failures[index].map(slot => frame.term(relations[index].lead, slot))
+  })
+
+  index = try failed_terms.find_min_by(term => term else Int.max_value())
+  Mismatch { lead: relations[index].lead, term: try failed_terms[index] }
 }
 
 fn all_differences(

@@ -140,3 +140,15 @@ test "with a pole, what's found depends on every term from there to the last, an
   expect found.is_empty() == (0 <= changed < 5)
   expect (found == [equality([1], [0])]) == (changed >= 5)
 }
+
+test "in q^24, the earliest mismatch goes by its power of q, and none is past the order" {
+  // Each pair differs in its second coefficient, which is at q^31 for one and q^26 for the other.
+  frame = Frame([7, 7, 2, 2].map(start => Fraction.of(start)), 24)
+  all: List<Series> = [[1, 1], [1, 2], [1, 1], [1, 2]]
+  both = [equality([1], [0]), equality([3], [2])]
+  terms = each(25..=48)
+  expect first_mismatch(Field(101), frame, all, both, terms, 1)
+    == if terms > 26 { some(Mismatch { lead: Monomial([3]), term: 26 }) } else { none }
+  expect find(Field(101), frame, all, support(both), terms)
+    == both[..Int(terms <= 31) + Int(terms <= 26)]
+}

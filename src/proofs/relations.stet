@@ -208,7 +208,7 @@ proof fn bracket_multiplies_out(
   distributes(searched, bracket.heads, factors, n)
 }
 
-// Lining a relation up only renumbers its terms, and there's nothing before its place 0.
+// Lining a relation up only renumbers its slots, and there's nothing before its place 0.
 proof fn aligned_agrees(
   field: Field,
   frame: Frame,
@@ -222,7 +222,7 @@ proof fn aligned_agrees(
     == (n < aligned.first or aligned.holds_at(field, searched, n - aligned.first))
 
   prove value_at(searched, aligned.terms, n - aligned.first) == relation.terms.sum(
-    term => Int(term.coefficient) * exact.in_term(frame, searched, term.monomial, n)
+    term => Int(term.coefficient) * exact.in_slot(frame, searched, term.monomial, n)
   )
 }
 
