@@ -37,6 +37,10 @@ None.
   but multiples of a left side that's been found don't count.
 - With no lists a check may stop at 1000 terms, whatever powers of q are named, so `B = E4(q^1009)`
   is reported as `B = 1` to that order. `--terms` goes further.
+- Series in q^k go by how they're written, so a list with zeros between its entries, or a `sigma`
+  whose weights make them, is in q. Each may have any power of q in front, as `eta(q^24)` has. A search
+  among them that needs more than 500 terms takes k for each product at once, unless that's over
+  10^12. Smaller searches, and what counts as too few terms, are the same as for any series.
 - Coefficients that have to be zero count as checked, so two lists of 20 entries, each taken at
   `q^10`, can give an identity with "200 terms checked".
 - A list needs its 20 entries even in `0*f` or `f^0`. Of several that are short, the first is named.

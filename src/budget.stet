@@ -21,6 +21,19 @@ pub fn Split.unused(self) -> Size { @checked - @searched }
 // The fewest coefficients with which this many products can be searched.
 pub fn needed(products: Size) -> Int { 2 * max(products, least_searched) }
 
+// No more can be asked for with --terms.
+const most_terms = 1_000_000_000_000
+
+// Series in q^spacing need that many terms for each coefficient, and a large search takes them at
+// once. A small one finds out as it goes, so that it can keep to the usual order.
+pub fn in_steps(wanted: Size, coefficients: Size, spacing: Size) -> Size {
+  require spacing > 0
+  claim result >= wanted
+
+  if 2 * wanted <= least_checked or coefficients > most_terms / spacing { return wanted }
+  max(wanted, coefficients * spacing)
+}
+
 // Searches `wanted` coefficients, or as near to that as the products and the limit allow. Returns
 // none if there are too few. With no limit, there are as many coefficients as we like.
 pub fn split(products: Size, wanted: Size, limit: Size?) -> Split? {
@@ -35,6 +48,8 @@ pub fn split(products: Size, wanted: Size, limit: Size?) -> Split? {
   Split { searched: min(searched, terms / 2), checked: terms }
 }
 
+expect [in_steps(500, 30, 24), in_steps(501, 30, 24), in_steps(900, 30, 24)] == [500, 720, 900]
+expect in_steps(501, 30, 1 << 56) == 501
 expect split(30, 46, none) == Split { searched: 46, checked: 1000 }
 expect split(600, 0, none) == Split { searched: 600, checked: 1200 }
 expect split(30, 46, 61) == Split { searched: 30, checked: 61 }

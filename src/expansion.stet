@@ -10,9 +10,7 @@ pub fn draw_field(layout: Layout, edit primes: Primes) -> Field {
   claim result.prime < old primes.below and primes.below == result.prime
   claim result != primes.reserved and primes.reserved == old primes.reserved
 
-  var sizes = List.filled(layout.formulas.size, Size(0))
-  for searched in layout.searched { sizes[searched.index] = 1 }
-  formulas.complete_needs(layout.formulas, edit sizes)
+  sizes = layout.least_sizes()
   loop {
     field = primes.draw()
     if expand_all(field, layout.formulas, sizes) is not none { return field }

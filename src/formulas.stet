@@ -20,7 +20,7 @@ pub type Formula =
   | raised(Formula, steps: Size)          // times q^steps
   | lowered(Formula, steps: Size)         // divided by q^steps, which has to leave no pole
 
-// A file's series, with a formula for each definition.
+// A file's series, with a formula for each definition until it's thinned.
 pub data Layout {
   formulas: Frozen<List<Formula>>,
   searched: List<Searched>,
@@ -59,6 +59,15 @@ pub fn Layout.pole_cost(self, degree: Size) -> Fraction { @frame.deepest_pole().
 pub fn Layout.terms_allowed(self, degree: Size) -> Size? {
   left = (try @least_known).order.minus(@pole_cost(degree)).floor()
   if left.negative { 0 } else { Size.of(try left.to_int()) }
+}
+
+// Returns how many of each formula's coefficients go into the searched series' first. That's 0 just
+// for those that aren't used.
+pub fn Layout.least_sizes(self) -> List<Size> {
+  var sizes = List.filled(@formulas.size, Size(0))
+  for searched in @searched { sizes[searched.index] = 1 }
+  complete_needs(@formulas, edit sizes)
+  sizes
 }
 
 pub fn Layout.dropped_bases_of(self, index: Size) -> [Formula] {

@@ -12,6 +12,7 @@ import ./fractions { Fraction }
 import ./frames { Frame }
 import ./relations { Mismatch }
 import ./search { Refusal, Request }
+import ./thinning
 
 // Each holds the message for the user.
 pub type Failure = invalid(Text) | refused(Text)
@@ -30,7 +31,7 @@ pub fn run(text: Str, asked: Request, is_brief: Bool = false) -> Text {
             and names == names_of(found)
             and degree == asked.degree
             and brief == is_brief
-            and checked.holds_for(layout)
+            and checked.holds_for(thinning.thin(layout))
             and checked.degree == asked.degree
             and search.is_fresh(checked, asked.prime)
             and (asked.terms is none or asked.terms == checked.split.checked)
@@ -69,8 +70,9 @@ pub fn run(text: Str, asked: Request, is_brief: Bool = false) -> Text {
   names = names_of(found)
 
   var primes = Primes(seed, reserved: asked.prime)
-  checked = search.find(layout, request, edit primes) catch Refusal(refusal) {
-    fail Failure.refused(explain(refusal, request, limit, layout.frame, names))
+  thinned = thinning.thin(layout)
+  checked = search.find(thinned, request, edit primes) catch Refusal(refusal) {
+    fail Failure.refused(explain(refusal, request, limit, thinned.frame, names))
   }
 
   show(checked, names, request.degree, is_brief)

@@ -154,8 +154,9 @@ fn Search.survey(edit self, field: Field) -> Survey {
 fn with_margin(terms: Size) -> Size { terms + terms / 16 + 16 }
 
 fn Search.split(edit self, products: Size, degree: Size) -> Split {
-  split = budget.split(products, max(@wanted, with_margin(products)), @request.terms)
-    else fail Refusal.too_few(degree, products)
+  least = with_margin(products)
+  wanted = budget.in_steps(max(@wanted, least), least, @layout.frame.spacing)
+  split = budget.split(products, wanted, @request.terms) else fail Refusal.too_few(degree, products)
   @wanted = split.searched
   split
 }

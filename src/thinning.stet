@@ -1,0 +1,172 @@
+// Rewrites series that go up in powers of q^k with q in place of q^k, so that the zeros between
+// their terms are never held. It goes by how they're written, so no prime has a part in it.
+import big { Integer, Nat }
+import ./classical { Progression }
+import ./formulas { Formula, Layout, Searched, capped }
+import ./fractions { Fraction }
+
+// The series q^offset times the formula at q^spacing. A constant's spacing is 0.
+data Thinned { formula: Formula, spacing: Size, offset: Size = 0 }
+
+type Thinner {
+  formulas: List<Formula> = [],
+  definitions: Map<Size, Thinned> = Map(),  // each in terms of one of those formulas
+}
+
+// Lays out the same series with the longest step that they share. Its formulas aren't numbered as
+// the definitions are, but a prime that suits those suits these.
+pub fn thin(take layout: Layout) -> Layout {
+  var thinner = Thinner {}
+  for index, size in layout.least_sizes() {
+    if size == 0 { continue }
+
+    thinned = thinner.thin(layout.formulas[index])
+    formula = thinner.shared(thinned.formula)
+    thinner.definitions[index] = Thinned { ..thinned, formula }
+  }
+
+  all = layout.searched.map(each => thinner.definitions[each.index])
+  var spacing = common_spacing(all)
+  if spacing == 0 { spacing = common_power(layout.searched) }
+  if spacing <= 1 { return layout }
+
+  searched = List.filled_by(all.size, at => {
+    formula = thinner.spread(all[at], spacing)
+    thinner.formulas.push(formula)
+    start = layout.searched[at].start.plus(Fraction.of(all[at].offset))
+    Searched { ..layout.searched[at], index: thinner.formulas.size - 1, start }
+  })
+
+  Layout(Frozen.of(thinner.formulas), searched, spacing)
+}
+
+fn common_spacing(all: [Thinned]) -> Size {
+  var spacing: Size = 0
+  for each in all { spacing = spacing.gcd(each.spacing) }
+  spacing
+}
+
+// Any step would do for powers of q alone, and this one makes them the least that it can.
+fn common_power(all: [Searched]) -> Size {
+  var power = Nat.zero()
+  for each in all { power = power.gcd(each.start.numerator.magnitude) }
+  capped(power.to_integer())
+}
+
+// A term that's moved as far as the largest Size is out of reach, wherever it really is.
+fn times(a: Size, b: Size) -> Size { min(a.saturating_mul(b), Size.largest()) }
+
+fn plus(a: Size, b: Size) -> Size { min(a + b, Size.largest()) }
+
+fn Thinner.thin(edit self, formula: Formula) -> Thinned {
+  match formula {
+    :number(_) => Thinned { formula, spacing: 0 }
+    :list(_) | :divisor_sum(_, _, _) => Thinned { formula, spacing: 1 }
+    :infinite_product(Progression { sign, first, step }) => {
+      spacing = first.gcd(step)
+      factors = Progression { sign, first: first / spacing, step: step / spacing }
+      Thinned { formula: :infinite_product(factors), spacing }
+    }
+    :earlier(index, sign, step) => {
+      var Thinned { formula: base, spacing, offset } = copy @definitions[index]
+      if sign is :minus {
+        if spacing % 2 == 1 and base is :earlier(at, _, _) { base = :earlier(at, :minus, 1) }
+        if offset % 2 == 1 { base = :negated(base) }
+      }
+
+      Thinned { formula: base, spacing: times(spacing, step), offset: times(offset, step) }
+    }
+    :sum(parts) => {
+      thinned = parts.map(part => @thin(part))
+      @sum(thinned)
+    }
+    :product(factors) => {
+      thinned = factors.map(factor => @thin(factor))
+      var offset: Size = 0
+      for each in thinned { offset = plus(offset, each.offset) }
+      spacing = common_spacing(thinned)
+      Thinned { formula: :product(thinned.map(each => @spread(each, spacing))), spacing, offset }
+    }
+    :negated(inner) => {
+      var thinned = @thin(inner)
+      thinned.formula = :negated(thinned.formula)
+      thinned
+    }
+    :inverse(inner) => {
+      var thinned = @thin(inner)
+      if thinned.offset > 0 { panic("a divisor has a constant term") }
+      thinned.formula = :inverse(thinned.formula)
+      thinned
+    }
+    :power(base, exponent) => {
+      var thinned = @thin(base)
+      thinned.formula = :power(thinned.formula, exponent)
+      thinned.offset = times(thinned.offset, exponent)
+      thinned
+    }
+    :derivative(inner, start) => {
+      thinned = @thin(inner)
+      @derivative(thinned, start)
+    }
+    :raised(inner, steps) => {
+      var thinned = @thin(inner)
+      thinned.offset = plus(thinned.offset, steps)
+      thinned
+    }
+    :lowered(inner, steps) => lowered(@thin(inner), steps)
+  }
+}
+
+fn Thinner.sum(edit self, take parts: List<Thinned>) -> Thinned {
+  offset = parts.map(part => part.offset).min() else panic("a sum has parts")
+  var spacing = common_spacing(parts)
+  for part in parts { spacing = spacing.gcd(part.offset - offset) }
+
+  var terms = List<Formula>()
+  for part in take parts {
+    gap = part.offset - offset
+    formula = @spread(part, spacing)
+    terms.push(if gap == 0 { formula } else { :raised(formula, gap / spacing) })
+  }
+
+  Thinned { formula: :sum(terms), spacing, offset }
+}
+
+// Coefficient n is multiplied by start + offset + spacing * n. That's done in two parts, since
+// dividing by the spacing would rule out the primes that divide it.
+fn Thinner.derivative(edit self, take inner: Thinned, start: Fraction) -> Thinned {
+  (spacing, offset) = (inner.spacing, inner.offset)
+  Fraction { numerator, denominator } = start.plus(Fraction.of(offset))
+  base = @shared(take inner.formula)
+  formula: Formula = :sum([
+    :product([:number(numerator), :inverse(:number(denominator.to_integer())), base]),
+    :product([:number(Integer.from_int(spacing)), :derivative(base, Fraction.of(0))]),
+  ])
+
+  Thinned { formula, spacing, offset }
+}
+
+// The terms that are dropped may end between two of the formula's.
+fn lowered(take inner: Thinned, steps: Size) -> Thinned {
+  if steps <= inner.offset { return Thinned { ..inner, offset: inner.offset - steps } }
+
+  (missing, spacing) = (steps - inner.offset, max(inner.spacing, 1))
+  formula: Formula = :lowered(inner.formula, missing.ceil_div(spacing))
+  Thinned { formula, spacing: inner.spacing, offset: (-missing).floor_mod(spacing) }
+}
+
+// Writes the formula with a spacing that divides its own, and leaves out its offset.
+fn Thinner.spread(edit self, take thinned: Thinned, spacing: Size) -> Formula {
+  if thinned.spacing == 0 or thinned.spacing == spacing { return thinned.formula }
+
+  step = thinned.spacing / spacing
+  if thinned.formula is :earlier(index, sign, 1) { return :earlier(index, sign, step) }
+  @formulas.push(thinned.formula)
+  :earlier(@formulas.size - 1, :plus, step)
+}
+
+// Adds the formula, and returns one that refers to it.
+fn Thinner.shared(edit self, take formula: Formula) -> Formula {
+  @formulas.push(formula)
+  :earlier(@formulas.size - 1, :plus, 1)
+}
