@@ -82,6 +82,13 @@ assert all(modular[b, a] == c for (a, b), c in modular.items())
 kronecker = {(LEVEL, LEVEL): 1, (LEVEL + 1, 0): LEVEL - 1, (0, LEVEL + 1): LEVEL - 1, (1, 1): 1}
 assert {m: c % LEVEL for m, c in modular.items() if c % LEVEL} == kronecker
 
+# So does pasting it back as a difference, or any other whose deep poles cancel.
+pasted = "let {}let k = j(q^{})\nz = {} - ({})\n".format(J, LEVEL, *found.split(" = "))
+assert identities(pasted, "-d", "1") == ["z = 0"]
+difference = "let k = j(q^37)\nz = (j^2 - k^2)^37 - (j - k)^37*(j + k)^37\n"
+result = run("let " + J + difference, "-d", "1", "--brief")
+assert result.stdout == "z = 0  # 1000 terms checked\n", result.stderr
+
 # Fine exponents take no more coefficients, however fine they are.
 eta = "let eta = q^(1/24)*prod(1 - q^n)\nx = q^(1/72057594037927936)*eta\n"
 jacobi = "a = eta(q^2)^5/(eta^2*eta(q^4)^2)\nb = a(-q)\nc = 2*eta(q^4)^2/eta(q^2)"
