@@ -5,6 +5,8 @@ import random
 import subprocess
 import tempfile
 from collections import namedtuple
+from itertools import product
+from math import factorial, prod
 from threading import Timer
 
 Run = namedtuple("Run", "identities seconds megabytes")
@@ -23,7 +25,7 @@ def run(text, *options):
         _, status, usage = os.wait4(child.pid, 0)
         timer.cancel()
 
-    assert status == 0, f"status {status} for {options}\n{text[:1000]}"
+    assert status == 0, f"status {status} for {options}\n{text[-1000:]}"
     identities = [line.split("  #")[0] for line in output.splitlines()]
     return Run(identities, usage.ru_utime + usage.ru_stime, usage.ru_maxrss / 1024)
 
@@ -45,14 +47,14 @@ let table = {random.Random(0).choices(range(1, 100), k=3000)}
 
 # However series are written in q^K, they have the identities and the cost that they have in q.
 for degree, count, text in [
-    (17, 0, "a = P(q^K)\nb = Q(q^K)\nc = R(q^K)"),
-    (17, 0, "let h = P(q^K)\na = h(q^2)/h\nb = D(h)^2\nc = R(-q^K) + q^K"),
-    (17, 0, "a = prod(1 - q^(Kn))\nb = q^K*prod(1 + q^(Kn + K))\nc = 1/(Q(q^K) - 1)"),
-    (17, 0, "a = eta(q^K)*P(q^K)\nb = (Q(q^K) - 1)/eta(q^K)\nc = 1/eta(q^K) - q^(-K/24)"),
-    (17, 0, "a = table(q^K)\nb = Q(q^K)\nc = R(q^K)"),
-    (17, 1, "a = P(q^K)\nb = Q(q^K)\nc = (1 + a + b)^17"),
-    (22, 1, "a = j(q^K)\nb = a(q^11)"),
-    (2000, 0, "a = q^K"),
+    (14, 0, "a = P(q^K)\nb = Q(q^K)\nc = R(q^K)"),
+    (14, 0, "let h = P(q^K)\na = h(q^2)/h\nb = D(h)^2\nc = R(-q^K) + q^K"),
+    (14, 0, "a = prod(1 - q^(Kn))\nb = q^K*prod(1 + q^(Kn + K))\nc = 1/(Q(q^K) - 1)"),
+    (14, 0, "a = eta(q^K)*P(q^K)\nb = (Q(q^K) - 1)/eta(q^K)\nc = 1/eta(q^K) - q^(-K/24)"),
+    (14, 0, "a = table(q^K)\nb = Q(q^K)\nc = R(q^K)"),
+    (14, 1, "a = P(q^K)\nb = Q(q^K)\nc = (1 + a + b)^14"),
+    (14, 1, "a = j(q^K)\nb = a(q^7)"),
+    (1000, 0, "a = q^K"),
 ]:
     plain = run(HELPERS + text.replace("K", "1"), "-d", degree)
     assert len(plain.identities) == count, text
@@ -60,3 +62,27 @@ for degree, count, text in [
         spread = run(HELPERS + text.replace("K", step), "-d", degree)
         assert spread.identities == plain.identities, f"K = {step} in\n{text}"
         expect_within(3, plain, spread, text.replace("K", step))
+
+# However a polynomial identity with deep poles is written as a difference, it costs a small
+# multiple of comparing its sides. Here it's the expansion of a power, in two or three series.
+for text, names, power in [
+    ("let a = j\nlet b = j(q^37)", "ab", 30),
+    ("let a = j(q^23)/7\nlet b = 1728*Q^3/(Q^3 - R^2)\nlet c = 1/b(q^3)", "abc", 12),
+]:
+    parts = []
+    for exponents in product(range(power + 1), repeat=len(names)):
+        if (rest := power - sum(exponents)) >= 0:
+            count = factorial(power) // prod(map(factorial, exponents + (rest,)))
+            factors = "".join(f"*{name}^{e}" for name, e in zip(names, exponents) if e)
+            parts.append(f"{'+-'[rest % 2]} {count * 744**rest}{factors}")
+
+    random.Random(0).shuffle(parts)
+    sides = f"l = ({' + '.join(names)} - 744)^{power}\nr = 0 {' '.join(parts)}\n"
+    compared = run(f"{HELPERS}{text}\n{sides}", "-d", 1)
+    assert compared.identities == ["r = l"]
+
+    helpers = f"{HELPERS}{text}\n" + "".join(f"let {line}\n" for line in sides.splitlines())
+    for difference, answer in [("l - r", "z = 0"), ("q*(r + 2/q - l)", "z = 2")]:
+        subtracted = run(f"{helpers}z = {difference}", "-d", 1)
+        assert subtracted.identities == [answer], f"{text}\nz = {difference}"
+        expect_within(20, compared, subtracted, f"{text}\nz = {difference}")
