@@ -5,6 +5,7 @@ import big { Integer, Nat }
 import ./classical { Progression }
 import ./formulas { Formula }
 import ./fractions { Fraction, exact_quotient }
+import ./polynomials { zeros }
 
 // The coefficients that are known, from q^0 up, over a common denominator.
 data Series { numerators: List<Integer>, denominator: Nat }
@@ -57,8 +58,6 @@ fn evaluate(formula: Formula, earlier: [Series], size: Size) -> Series {
   }
 }
 
-fn zeros(size: Size) -> List<Integer> { List.filled(size, Integer.from_int(0)) }
-
 fn whole(take numerators: List<Integer>) -> Series {
   Series { numerators, denominator: Nat.from_u64(1) }
 }
@@ -75,7 +74,11 @@ fn of_fractions(all: [Fraction]) -> Series {
 // Without canceling, the numbers in an inverse of an inverse would be far too long.
 fn reduced(take numerators: List<Integer>, denominator: Nat) -> Series {
   var common = copy denominator
-  for numerator in reverse numerators { common = numerator.magnitude.gcd(common) }
+  for numerator in reverse numerators {
+    if common.bit_length() == 1 { return Series { numerators, denominator } }
+    common = numerator.magnitude.gcd(common)
+  }
+
   for edit numerator in numerators { numerator = exact_quotient(numerator, common) }
   Series { numerators, denominator: exact_quotient(denominator.to_integer(), common).magnitude }
 }
@@ -94,18 +97,7 @@ fn Series.plus(self, other: Series) -> Series {
 }
 
 fn Series.times(self, other: Series) -> Series {
-  var sums = zeros(min(@size(), other.size()))
-  exponents = List.filled_by(sums.size, n => n).filter(n => not other.numerators[n].is_zero())
-  for m, a in @numerators[..sums.size] {
-    if a.is_zero() { continue }
-
-    for n in exponents {
-      if m + n >= sums.size { break }
-      sums[m + n] = a.mul(other.numerators[n]).add(sums[m + n])
-    }
-  }
-
-  reduced(sums, @denominator.mul(other.denominator))
+  reduced(polynomials.multiply(@numerators, other.numerators), @denominator.mul(other.denominator))
 }
 
 fn Series.power(self, exponent: Size) -> Series {
