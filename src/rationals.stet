@@ -3,6 +3,7 @@
 // It's slow, and is only used where the first terms of a divisor or a pole seem to cancel.
 import big { Integer, Nat }
 import ./classical { Progression }
+import ./factoring
 import ./formulas { Formula }
 import ./fractions { Fraction, exact_quotient }
 import ./polynomials { zeros }
@@ -18,44 +19,84 @@ pub fn vanishes(formula: Formula, earlier: [Formula], size: Size) -> Bool {
 
 // Returns at most `size` coefficients.
 fn expand(formula: Formula, earlier: [Formula], size: Size) -> Series {
-  var values = List<Series>()
+  var values = Values {}
   for index, needed in formula.needs(earlier, size) {
-    values.push(if needed == 0 { whole([]) } else { evaluate(earlier[index], values, needed) })
+    value = if needed == 0 { whole([]) } else { values.evaluate(earlier[index], needed) }
+    values.earlier.push(value)
   }
 
-  evaluate(formula, values, size)
+  values.evaluate(formula, size)
 }
 
-fn evaluate(formula: Formula, earlier: [Series], size: Size) -> Series {
+// What's been worked out so far. A polynomial has the same powers of its series in many terms.
+type Values {
+  earlier: List<Series> = [],
+  powers: Map<(Formula, Size), Series> = Map(),  // by base and exponent
+}
+
+fn Values.evaluate(edit self, formula: Formula, size: Size) -> Series {
   match formula {
     :number(n) => constant(n, size)
-    :earlier(index, sign, step) => earlier[index].substituted(sign.value, step, size)
+    :earlier(index, sign, step) => @earlier[index].substituted(sign.value, step, size)
     :list(entries) => of_fractions(entries.first_items(size))
     :divisor_sum(power, a, b) => divisor_sum(power, of_fractions(a), of_fractions(b), size)
     :infinite_product(factors) => infinite_product(factors, size)
-    :sum(parts) | :product(parts) => {
-      var total = evaluate(parts[0], earlier, size)
-      for part in parts[1..] {
-        value = evaluate(part, earlier, size)
-        total = if formula is :sum(_) { total.plus(value) } else { total.times(value) }
-      }
-
-      total
-    }
-    :negated(inner) => evaluate(inner, earlier, size).negated()
-    :inverse(inner) => evaluate(inner, earlier, size).inverse()
-    :power(base, exponent) => evaluate(base, earlier, size).power(exponent)
-    :derivative(inner, start) => evaluate(inner, earlier, size).derivative(start)
+    :sum(parts) => @combine(factoring.factored(parts), size, (total, value) => total.plus(value))
+    :product(factors) => @combine(factors, size, (total, value) => total.times(value))
+    :negated(inner) => @evaluate(inner, size).negated()
+    :inverse(inner) => @evaluate(inner, size).inverse()
+    :power(base, exponent) if is_named(base) => @power(base, exponent, size)
+    :power(base, exponent) => @evaluate(base, size).power(exponent)
+    :derivative(inner, start) => @evaluate(inner, size).derivative(start)
     :raised(inner, steps) => {
       if steps >= size { return whole(zeros(size)) }
-      value = evaluate(inner, earlier, size - steps)
+      value = @evaluate(inner, size - steps)
       Series { ..value, numerators: zeros(steps) + value.numerators }
     }
     :lowered(inner, steps) => {
-      value = evaluate(inner, earlier, size + steps)
+      value = @evaluate(inner, size + steps)
       reduced(copy value.numerators[steps..], value.denominator)
     }
   }
+}
+
+fn Values.combine(
+  edit self,
+  parts: [Formula],
+  size: Size,
+  join: fn(Series, Series) -> Series,
+) -> Series {
+  var total = @evaluate(parts[0], size)
+  for part in parts[1..] {
+    value = @evaluate(part, size)
+    total = join(total, value)
+  }
+
+  total
+}
+
+fn is_named(base: Formula) -> Bool { base is :earlier(_, _, _) | :inverse(:earlier(_, _, _)) }
+
+// Keeps each power that it passes through, so a run of them takes one multiplication each.
+fn Values.power(edit self, base: Formula, exponent: Size, size: Size) -> Series {
+  require exponent > 0
+
+  key = (copy base, exponent)
+  if @powers.get(key) is some(kept) and kept.size() >= size {
+    return reduced(copy kept.numerators[..size], kept.denominator)
+  }
+
+  value = if exponent == 1 {
+    @evaluate(base, size)
+  } else if exponent % 2 == 0 {
+    @power(base, exponent / 2, size).power(2)
+  } else {
+    most = @power(base, exponent - 1, size)
+    most.times(@power(base, 1, size))
+  }
+
+  @powers[key] = value
+  value
 }
 
 fn whole(take numerators: List<Integer>) -> Series {
@@ -102,6 +143,7 @@ fn Series.times(self, other: Series) -> Series {
 
 fn Series.power(self, exponent: Size) -> Series {
   if exponent == 0 { return constant(Integer.from_int(1), @size()) }
+  if exponent == 1 { return copy self }
 
   root = @power(exponent / 2)
   if exponent % 2 == 0 { root.times(root) } else { root.times(root).times(self) }

@@ -78,3 +78,24 @@ test "exact coefficients have the residues that the search works with" (seed: u6
     numerator => Fraction { numerator, denominator: found.denominator }.residue(field)
   )
 }
+
+const common_factors: List<Text> = [
+  "h^2", "h^3", "h^7", "h^-2", "h(-q^2)^2", "list^2", "list", "q^3", "2/3",
+]
+
+test "so do those of a sum whose terms share factors and powers" (seed: u64) {
+  var rng = random.new(seed), sum = "0"
+  for _ in 0..12 {
+    factors =
+      List.filled_by(1 + rng.below(4), _ => copy common_factors[rng.below(3 + Int(seed % 7))])
+    sum.add([" + ", " - "][rng.below(2)] + factors.join("*"))
+  }
+
+  text = "let h = 1/(q + 2*sigma(1))\nlet list = {leaves[3]}\nf = {sum}"
+  all = beginnings.lay_out(definitions.parse(text), seed).formulas
+  (field, size) = (Field(8_388_593), 1 + rng.below(30))
+  found = expand(all[2], all, size)
+  expect expansion.coefficients(field, all[2], all, size) == found.numerators.filter_map(
+    numerator => Fraction { numerator, denominator: found.denominator }.residue(field)
+  )
+}
