@@ -59,6 +59,7 @@ type Builder {
   formulas: List<Formula> = [],
   shapes: List<Shape> = [],  // of the definitions so far, each in terms of its formula there
   zero_counts: Map<(Size, Zeros), Int> = Map(),  // what `leading_zeros` found for those formulas
+  long_canceled: Set<Formula> = Set(),  // poles that were shown to cancel for `most_canceled` terms
   dropped_bases: Map<Size, List<Formula>> = Map(),
 }
 
@@ -273,8 +274,9 @@ fn Builder.with_true_pole(edit self, take shape: Shape) -> Shape {
   below = capped(shape.start.minus(end).floor().neg())
   if below > deepest and @scan(shape.formula, 1) == 1 { fail Problem.too_deep }
   zeros = @scan(shape.formula, below)
-  if zeros >= most_canceled and @leading_zeros(shape.formula, :canceled) < zeros {
-    shape.may_divide = false
+  if zeros >= most_canceled {
+    @long_canceled.add(shape.formula)
+    if @leading_zeros(shape.formula, :canceled) < zeros { shape.may_divide = false }
   }
 
   @without_zeros(shape, zeros)
@@ -338,7 +340,7 @@ fn Builder.leading_zeros_of(edit self, index: Size, kind: Zeros) -> Int {
 
 // The terms that cancel are counted from where the earliest part begins.
 fn Builder.canceled_zeros(edit self, formula: Formula, parts: [Formula], kind: Zeros) -> Int {
-  if kind is :canceled {
+  if kind is :canceled and not @long_canceled.has(formula) {
     early = @scan(formula, most_canceled)
     if early < most_canceled { return early }
   }
@@ -355,11 +357,13 @@ fn Builder.scan(self, formula: Formula, limit: Size) -> Size {
   // No prime has the last word on a zero.
   claim if succeeds and result > 0 { rationals.vanishes(formula, @formulas, result) returned true }
 
-  var size: Size = 1
+  // The sizes double up to the limit exactly, so the last one is most of the work.
+  var halvings = u64(limit - 1).bit_width()
   loop {
+    size = limit.ceil_div(1 << halvings)
     zeros = series.start_of(@residues(formula, size))
     if zeros > 0 and not rationals.vanishes(formula, @formulas, zeros) { fail UnluckyPrime {} }
-    if zeros < size or size == limit { return zeros }
-    size = min(2 * size, limit)
+    if zeros < size or halvings == 0 { return zeros }
+    halvings -= 1
   }
 }
