@@ -156,7 +156,15 @@ pub fn Frame.slot_past(self, phase: Integer, terms: Size) -> Int {
     if @phase(product) == phase.value() { @is_first_past(product, result, terms) }
   }
 
-  @round_up(@unit.mul_int(terms).sub(phase))
+  slot = @round_up(@unit.mul_int(terms).sub(phase))
+  prove every product: Monomial {
+    if @phase(product) == phase.value() { @is_first_past(product, slot, terms) }
+  } by {
+    counts_in_parts(self, product, slot - 1, terms)
+    counts_in_parts(self, product, slot, terms)
+  }
+
+  slot
 }
 
 // A relation has to hold below this slot, for its multiples up to the degree to hold to O(q^terms).
@@ -167,7 +175,28 @@ pub fn Frame.end(self, lead: Monomial, terms: Size, degree: Size) -> Int {
   }
 
   if lead.degree > degree { panic("no product is above the degree") }
-  @round_up(@beyond(terms, degree - lead.degree).sub(@place(lead).phase))
+  end = @round_up(@beyond(terms, degree - lead.degree).sub(@place(lead).phase))
+  prove every n: Int {
+    if @term_in(lead, n) < terms { n < end }
+  } by {
+    counts_in_parts(self, lead, n, terms)
+  }
+
+  end
+}
+
+proof fn counts_in_parts(frame: Frame, product: Monomial, n: Int, terms: Int) {
+  claim (frame.term_in(product, n) < terms)
+    == (n * frame.parts.value() + frame.phase(product) < terms * frame.unit.value())
+}
+
+pub proof fn terms_are_in_order(frame: Frame, product: Monomial, first: Int, second: Int) {
+  claim if first <= second {
+    frame.term_in(product, first) <= frame.term_in(product, second)
+  }
+
+  counts_in_parts(frame, product, first, frame.term_in(product, second) + 1)
+  counts_in_parts(frame, product, second, frame.term_in(product, second) + 1)
 }
 
 // Each slot that matters comes from coefficients that `needed` counts, in every product that the

@@ -281,12 +281,46 @@ pub fn first_mismatch(
     failures.push(failure)
   }
 
-  failed_terms = List.filled_by(failures.size, index => {
-    failures[index].map(slot => frame.term(relations[index].lead, slot))
-  })
+  mismatch = earliest(frame, relations, failures)
+  prove every index in 0..relations.size {
+    every n: Int {
+      term = frame.term_in(relations[index].lead, n)
+      if term < (mismatch?.term else term + 1) { n < (failures[index] else n + 1) }
+    }
+  } by {
+    frames.terms_are_in_order(frame, relations[index].lead, failures[index] else n, n)
+  }
 
-  index = try failed_terms.find_min_by(term => term else Int.max_value())
-  Mismatch { lead: relations[index].lead, term: try failed_terms[index] }
+  mismatch
+}
+
+// Takes the slot in which each relation first fails, and goes by the power of q that it has there.
+fn earliest(frame: Frame, relations: [Relation], failures: [Int?]) -> Mismatch? {
+  require failures.size == relations.size
+  claim every index, failure in failures {
+    if failure is some(n) {
+      result is some(found) and found.term <= frame.term_in(relations[index].lead, n)
+    }
+  }
+
+  claim if result is some(Mismatch { lead, term }) {
+    any index in 0..failures.size {
+      failures[index] is some(n)
+        and relations[index].lead == lead
+        and frame.term_in(lead, n) == term
+    }
+  }
+
+  var found: Mismatch? = none
+  for index, failure in failures {
+    lead = relations[index].lead
+    term = frame.term(lead, failure else continue)
+    if found is none or (found is some(other) and term < other.term) {
+      found = Mismatch { lead, term }
+    }
+  }
+
+  found
 }
 
 fn all_differences(
