@@ -78,13 +78,17 @@ fn lay_out_modulo(field: Field, definitions: [Definition]) -> Layout {
       fail Invalid { name: definition.name, problem }
     }
 
+    // Counting these in order keeps a long chain of helpers from overflowing the stack.
+    zeros = builder.leading_zeros(shape.formula, :written)
+    builder.zero_counts[(index, :written)] = zeros
+
     if definition.is_searched {
       if shape.start.is_below(Fraction.of(-deepest)) {
         fail Invalid { name: definition.name, problem: :too_deep }
       }
 
       known = shape.known.map(order => Known { name: definition.name, order })
-      if first_hidden is none and builder.is_hidden(shape) { first_hidden = known }
+      if first_hidden is none and shape.is_hidden(Fraction.of(zeros)) { first_hidden = known }
       searched.push(Searched { index, start: shape.start, known })
     }
 
@@ -97,14 +101,14 @@ fn lay_out_modulo(field: Field, definitions: [Definition]) -> Layout {
 }
 
 // Returns whether powers of q put the series' start at or past the order to which it's known.
-fn Builder.is_hidden(edit self, shape: Shape) -> Bool {
-  order = shape.known else return false
-  if shape.start.numerator.sign() <= 0 { return false }
-  if not shape.start.is_below(order) { return true }
+// It takes the count of zeros that the formula is written with.
+fn Shape.is_hidden(self, zeros: Fraction) -> Bool {
+  order = @known else return false
+  if @start.numerator.sign() <= 0 { return false }
+  if not @start.is_below(order) { return true }
 
   // A series that would be zero that far without them may well be zero.
-  zeros = Fraction.of(@leading_zeros(shape.formula, :written))
-  zeros.is_below(order) and not shape.start.plus(zeros).is_below(order)
+  zeros.is_below(order) and not @start.plus(zeros).is_below(order)
 }
 
 // None stands for a series that never ends.

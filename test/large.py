@@ -89,6 +89,10 @@ difference = "let k = j(q^37)\nz = (j^2 - k^2)^37 - (j - k)^37*(j + k)^37\n"
 result = run("let " + J + difference, "-d", "1", "--brief")
 assert result.stdout == "z = 0  # 1000 terms checked\n", result.stderr
 
+# A list may reach a search through any number of helpers.
+chain = "".join(f"let h{i + 1} = -h{i}\n" for i in range(300000))
+assert identities(f"let h0 = q*{list(range(50))}\n{chain}f = h300000\ng = h0", "-d", "1") == ["g = f"]
+
 # Fine exponents take no more coefficients, however fine they are.
 eta = "let eta = q^(1/24)*prod(1 - q^n)\nx = q^(1/72057594037927936)*eta\n"
 jacobi = "a = eta(q^2)^5/(eta^2*eta(q^4)^2)\nb = a(-q)\nc = 2*eta(q^4)^2/eta(q^2)"
