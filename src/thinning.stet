@@ -17,10 +17,13 @@ type Thinner {
 // the definitions are, but a prime that suits those suits these.
 pub fn thin(take layout: Layout) -> Layout {
   var thinner = Thinner {}
+  indexes = Set.of(layout.searched.map(each => each.index))
   for index, size in layout.least_sizes() {
     if size == 0 { continue }
 
     thinned = thinner.thin(layout.formulas[index])
+    if thinned.spacing == 1 and indexes.has(index) { return layout }
+
     formula = thinner.shared(thinned.formula)
     thinner.definitions[index] = Thinned { ..thinned, formula }
   }
