@@ -76,8 +76,8 @@ None.
   `f(-q)` for `f = 0*eta`.
 - A sum's canceled terms are counted from where its earliest part begins, and those of `D(f)` from
   where `f` does. So `1/(q^2000 + q^2001)` is accepted, and `1/(1 + q^1000 - 1)` isn't.
-- Where the first terms of a divisor or a pole cancel, they're worked out exactly, which is slow if
-  their numbers are huge.
+- Where the first terms of a divisor or a pole cancel, they're worked out exactly. That takes
+  seconds for a few thousand terms of a thousand digits, and more as either grows.
 - A pole of order above 10^12, the limit on `--terms`, is bad input if its terms would have to be
   held, as a searched series' are.
 - The primes are chosen by a hash of the input, so a run repeats exactly, and editing a comment can
