@@ -196,7 +196,6 @@ pub proof fn terms_are_in_order(frame: Frame, product: Monomial, first: Int, sec
   }
 
   counts_in_parts(frame, product, first, frame.term_in(product, second) + 1)
-  counts_in_parts(frame, product, second, frame.term_in(product, second) + 1)
 }
 
 // Each slot that matters comes from coefficients that `needed` counts, in every product that the

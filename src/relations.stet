@@ -255,7 +255,6 @@ pub fn first_mismatch(
   differences = all_differences(field, searched, aligned, groups(relations), size)
   var failures = List<Int?>()
   for index, relation in relations {
-    invariant failures.size == index
     invariant if is_exact {
       every done in 0..index {
         relations[done].first_fails_at(field, frame, searched, terms, degree, failures[done])
