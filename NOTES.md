@@ -47,6 +47,7 @@ None.
 - In asking whether powers of q put a series' start past what's known, zeros that are written count
   toward the start, so `q^19*[0, 1, …]` with 20 entries is refused. Terms that cancel don't count, and
   nor do zeros that would reach that far by themselves, so `q*f - q*f` and `q*[0, …, 0]` are 0.
+  A sum starts with its earliest part, even if that's 0, so `q^20*f + 0` isn't refused either.
 - If a relation fails on later coefficients, the search takes more. Once it has taken half of those
   available it refuses, and says where the relation failed. A typo in a list looks like this.
 - With a pole, a relation has to hold further than the order that's printed, so that its multiples
