@@ -9,6 +9,14 @@ const eta = "let eta = q^(1/24)*prod(1 - q^n)\n"
 
 const j = "let E4 = 1 + 240*sigma(3)\nj = E4^3/(q*prod(1 - q^n)^24)\n"
 
+const squares = """
+  # Sums of two, four and six squares.
+  r2 = 1 + 4*sigma(0, [1, 0, -1, 0])
+  r4 = 1 + 8*sigma(1, [1, 1, 1, 0])
+  r6 = 1 + 16*sigma(2, [1], [1, 0, -1, 0])
+    - 4*sigma(2, [1, 0, -1, 0])
+  """
+
 // Has the first 24 of Ramanujan's tau(n), after the constant term.
 const tau = """
   tau = [0, 1, -24, 252, -1472, 4830, -6048, -16744, 84480, -113643, -115920, 534612, -370944,
@@ -40,7 +48,12 @@ const sevens =
 // Helpers
 
 fn with_tool(scene: fn()) {
-  scenarios.run(main, autostart: false, files: [("forms", forms), ("tau", tau)], scene)
+  scenarios.run(
+    main,
+    autostart: false,
+    files: [("forms", forms), ("squares", squares), ("tau", tau)],
+    scene,
+  )
 }
 
 fn first_line(result: CommandResult) -> Text { result.stdout.lines()[0] }
@@ -81,6 +94,12 @@ test "--brief leaves out the closing comments, and nothing else" with scenarios 
   })
 }
 
+test "sums of squares are related" with scenarios {
+  with_tool(() => {
+    expect run_command("squares -d 2 --brief") == printed(1000, ["r2^2 = r4", "r2*r4 = r6"])
+  })
+}
+
 test "a sum of multiples of earlier identities is left out" with scenarios {
   with_tool(() => {
     // E6*E8 = E4*E10 is E4 times the second of these, less E6 times the first.
@@ -90,6 +109,15 @@ test "a sum of multiples of earlier identities is left out" with scenarios {
       "E4*E6 = E10  # 1000 terms checked",
       "# 2 identities up to degree 4, checked to O(q^1000) but not proved.",
     ]
+  })
+}
+
+test "--digits has to cover a coefficient" with scenarios {
+  with_tool(() => {
+    expect run_command("-d 1 --digits 2", input: "f = sigma(1)\ng = 100*f\n") == complaint(
+      1,
+      "a relation needs a coefficient of more than 2 digits, so try a larger --digits",
+    )
   })
 }
 
@@ -150,6 +178,13 @@ test "j is related to an eta quotient" with scenarios {
   with_tool(() => {
     expect run_command("--brief", input: input)
       == printed(1000, ["t^3 = j*t^2 - 768*t^2 - 196608*t - 16777216"])
+  })
+}
+
+test "a divisor that cancels for 999 terms has a pole of that order" with scenarios {
+  with_tool(() => {
+    expect run_command("-d 1 --brief", input: "f = 1/(1 + q^999 - 1)\ng = q^-999\n")
+      == printed(1000, ["g = f"])
   })
 }
 
@@ -279,6 +314,17 @@ test "a series that begins past what's known of it isn't taken for zero" with sc
   })
 }
 
+test "zeros that are written count toward a start, and terms that cancel don't" with scenarios {
+  reason = "powers of q make f begin at q^20 or later, and it's known only to O(q^20)"
+  with_tool(() => {
+    expect run_command("-d 1 --brief", input: "f = q^19*{List.filled_by(20, n => n)}")
+      == complaint(1, "too few coefficients: {reason}")
+
+    input = "let x = {List.filled(20, 1)}\nf = q^5*x - q^5/(1 - q)\n"
+    expect run_command("-d 1 --brief", input: input) == printed(20, ["f = 0"])
+  })
+}
+
 test "a short list doesn't let a false identity among other series through" with scenarios {
   miss = "a relation for B holds until q^37 and fails there"
   with_tool(() => {
@@ -350,6 +396,15 @@ test "what can't be taken modulo the named prime is refused" with scenarios {
     // A numerator is no obstacle.
     expect run_command("--brief --prime 1000003", input: "f = sigma(1)\ng = 1000003*f")
       == printed(1000, ["g = 1000003*f"])
+  })
+}
+
+test "a helper has to suit the named prime, even if it's raised to the power 0" with scenarios {
+  input = "let scale = 1/1000003\nf = sigma(1)\ng = f*scale^0\n"
+  place = "a denominator or a divisor's first coefficient in scale"
+  with_tool(() => {
+    expect run_command("-d 1 --prime 1000003", input: input)
+      == complaint(1, "1000003 divides {place}, so try another --prime")
   })
 }
 

@@ -41,6 +41,11 @@ spread = f"let P = {P}\nlet Q = {Q}\nlet R = {R}\na = P(q^24)\nb = Q(q^24)\nc = 
 result = run(spread + "d = a + 2*b\n", "-d", "22", "-t", "150000", "--brief")
 assert result.stdout == "d = 2*b + a  # 150000 terms checked\n", result.stderr
 
+# A search that large in q^24 takes 24 terms for each product.
+etas = "let eta = q^(1/24)*prod(1 - q^n)\na = eta(q^24)\nb = eta(q^48)\nc = eta(q^96)\n"
+result = run(etas, "-d", "24", "--brief")
+assert result.stdout == "b^24 = 16*a^8*c^16 + a^16*c^8  # 149904 terms checked\n", result.stderr
+
 # Here there's one identity, whose coefficients are multinomials.
 [found] = identities(f"P = {P}\nQ = {Q}\nz = (1 + P + Q)^{DEGREE}", "--degree", str(DEGREE))
 left, right = found.split(" = ")
