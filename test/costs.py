@@ -1,37 +1,21 @@
 #!/usr/bin/env python3
 """Compares the time and memory that the built program, $PROGRAM, takes on equivalent inputs."""
-import os
 import random
-import subprocess
-import tempfile
-from collections import namedtuple
+import sys
 from itertools import product
 from math import factorial, prod
-from threading import Timer
 
-Run = namedtuple("Run", "identities seconds megabytes")
+sys.dont_write_bytecode = True
+import program
 
 
-def run(text, *options):
-    """The seconds are the processor's, so that a busy machine doesn't change them much."""
-    with tempfile.TemporaryFile("w+") as source:
-        source.write(text)
-        source.seek(0)
-        command = [os.environ["PROGRAM"], "--brief", "--digits", "1000", *map(str, options)]
-        child = subprocess.Popen(command, stdin=source, stdout=subprocess.PIPE, text=True)
-        timer = Timer(60, child.kill)
-        timer.start()
-        output = child.stdout.read()
-        _, status, usage = os.wait4(child.pid, 0)
-        timer.cancel()
-
-    assert status == 0, f"status {status} for {options}\n{text[-1000:]}"
-    identities = [line.split("  #")[0] for line in output.splitlines()]
-    return Run(identities, usage.ru_utime + usage.ru_stime, usage.ru_maxrss / 1024)
+def run(text, degree):
+    return program.run(text, "--brief", "--digits", 1000, "-d", degree)
 
 
 def expect_within(times, cheap, costly, context):
-    context = f"{costly[1:]} against {cheap[1:]} for\n{context[:1000]}"
+    costs = [f"{each.seconds:.1f} s and {each.megabytes:.0f} MB" for each in (costly, cheap)]
+    context = f"{' against '.join(costs)} for\n{context[:1000]}"
     assert costly.seconds < times * cheap.seconds + 2, context
     assert costly.megabytes < times * cheap.megabytes + 50, context
 
@@ -56,11 +40,11 @@ for degree, count, text in [
     (14, 1, "a = j(q^K)\nb = a(q^7)"),
     (1000, 0, "a = q^K"),
 ]:
-    plain = run(HELPERS + text.replace("K", "1"), "-d", degree)
-    assert len(plain.identities) == count, text
+    plain = run(HELPERS + text.replace("K", "1"), degree)
+    assert len(plain.identities()) == count, text
     for step in ["2", "24", "499"]:
-        spread = run(HELPERS + text.replace("K", step), "-d", degree)
-        assert spread.identities == plain.identities, f"K = {step} in\n{text}"
+        spread = run(HELPERS + text.replace("K", step), degree)
+        assert spread.identities() == plain.identities(), f"K = {step} in\n{text}"
         expect_within(3, plain, spread, text.replace("K", step))
 
 # However a polynomial identity with deep poles is written as a difference, it costs a small
@@ -78,11 +62,11 @@ for text, names, power in [
 
     random.Random(0).shuffle(parts)
     sides = f"l = ({' + '.join(names)} - 744)^{power}\nr = 0 {' '.join(parts)}\n"
-    compared = run(f"{HELPERS}{text}\n{sides}", "-d", 1)
-    assert compared.identities == ["r = l"]
+    compared = run(f"{HELPERS}{text}\n{sides}", 1)
+    assert compared.identities() == ["r = l"]
 
     helpers = f"{HELPERS}{text}\n" + "".join(f"let {line}\n" for line in sides.splitlines())
     for difference, answer in [("l - r", "z = 0"), ("q*(r + 2/q - l)", "z = 2")]:
-        subtracted = run(f"{helpers}z = {difference}", "-d", 1)
-        assert subtracted.identities == [answer], f"{text}\nz = {difference}"
+        subtracted = run(f"{helpers}z = {difference}", 1)
+        assert subtracted.identities() == [answer], f"{text}\nz = {difference}"
         expect_within(20, compared, subtracted, f"{text}\nz = {difference}")

@@ -4,11 +4,13 @@
 Each printed identity has to hold exactly, none may be a sum of multiples of earlier ones, and
 together they have to account for every relation.
 """
-import os
 import random
-import subprocess
+import sys
 from fractions import Fraction
 from itertools import combinations_with_replacement
+
+sys.dont_write_bytecode = True
+from program import run
 
 TERMS = 120
 DEGREE = 3
@@ -58,7 +60,7 @@ def monomials(degree):
 
 def parse_identity(line):
     """Returns the left side less the right, as a coefficient for each sorted tuple of factors."""
-    left, right = line.split("  #")[0].split(" = ")
+    left, right = line.split(" = ")
     polynomial = {}
     for side, term in [(1, left)] + [(-1, t) for t in right.replace(" - ", " + -").split(" + ")]:
         coefficient, factors = Fraction(-side if term.startswith("-") else side), []
@@ -102,11 +104,9 @@ def span_of_multiples(polynomials, degree):
 
 def check(seed):
     text, searched = generate(random.Random(seed))
-    command = [os.environ["PROGRAM"], "--degree", str(DEGREE), "--terms", str(TERMS)]
-    run = subprocess.run(command, input=text, capture_output=True, text=True)
-    context = f"seed {seed}\n{text}{run.stdout}{run.stderr}"
-    assert run.returncode == 0, context
-    identities = [parse_identity(line) for line in run.stdout.splitlines() if line[0] != "#"]
+    result = run(text, "--degree", DEGREE, "--terms", TERMS)
+    context = f"seed {seed}: {result.context}"
+    identities = [parse_identity(line) for line in result.identities()]
 
     products = {(): ONE}
     for m in monomials(DEGREE)[1:]:

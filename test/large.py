@@ -4,27 +4,19 @@
 The arguments are a degree, a number of terms and a prime level. The defaults suit an unoptimized
 build, and slow/full-size.sh passes larger ones.
 """
-import os
-import subprocess
 import sys
 from fractions import Fraction
 from math import comb
 
 sys.dont_write_bytecode = True
 from exact import parse_identity
+from program import run
 
 DEGREE, TERMS, LEVEL = map(int, sys.argv[1:] or [14, 5000, 11])
 
 
-def run(text, *options):
-    command = [os.environ["PROGRAM"], *options]
-    return subprocess.run(command, input=text, capture_output=True, text=True, timeout=60)
-
-
 def identities(text, *options):
-    result = run(text, *options)
-    assert result.returncode == 0, result.stderr
-    return [line.split("  #")[0] for line in result.stdout.splitlines() if line[0] != "#"]
+    return run(text, *options).identities()
 
 
 def term(coefficient, **exponents):
@@ -62,7 +54,7 @@ assert sorted(right[1:].replace(" + z", "").split(" - ")) == sorted(expected)
 long = f"E4 = {Q}\nE8 = 1 + 480*sigma(7) + q^{TERMS}"
 assert identities(long, "--terms", str(TERMS)) == ["E4^2 = E8"]
 refusal = run(long, "--degree", "2", "--terms", str(TERMS + 1))
-assert refusal.returncode == 1 and f"q^{TERMS} " in refusal.stderr and refusal.stdout == ""
+assert refusal.exit_code == 1 and f"q^{TERMS} " in refusal.stderr and refusal.stdout == ""
 
 # A named prime may be smaller than the exponents, which D multiplies by.
 ramanujan = f"let P = {P}\nf = 12*D(P)\ng = P^2 - ({Q})"

@@ -3,9 +3,7 @@
 
 The argument is how many seeds to try.
 """
-import os
 import random
-import subprocess
 import sys
 from collections import Counter
 from fractions import Fraction
@@ -13,6 +11,7 @@ from math import floor, inf
 
 sys.dont_write_bytecode = True
 from exact import add_to_span, monomials, multiple, parse_identity, span_of_multiples
+import program
 
 SEEDS = int(sys.argv[1]) if sys.argv[1:] else 300
 WIDTH = 90  # how many coefficients the model starts with
@@ -115,16 +114,14 @@ def expression(rng, depth, helpers):
 
 
 def run(text, *options):
-    command = [os.environ["PROGRAM"], "--brief", *map(str, options)]
-    result = subprocess.run(command, input=text, capture_output=True, text=True, timeout=60)
-    context = f"{options}\n{text}{result.stdout}{result.stderr}"
+    result = program.run(text, "--brief", *options)
 
     # Naming a prime changes none of these answers.
-    command += ["--prime", str(random.Random(text).choice(NAMED_PRIMES))]
-    named = subprocess.run(command, input=text, capture_output=True, text=True, timeout=60)
-    for part in ["returncode", "stdout", "stderr"]:
-        assert getattr(named, part) == getattr(result, part), f"{command[-1]} {context}"
-    return result, context
+    prime = random.Random(text).choice(NAMED_PRIMES)
+    named = program.run(text, "--brief", *options, "--prime", prime)
+    for part in ["exit_code", "stdout", "stderr"]:
+        assert getattr(named, part) == getattr(result, part), f"{named.context}\n{result.context}"
+    return result, result.context
 
 
 def check_expression(rng):
@@ -134,7 +131,7 @@ def check_expression(rng):
         text, value = expression(rng, rng.randint(1, 4), helpers)
     except BadInput:
         result, context = run("".join(helpers) + "f = q\n")
-        assert result.returncode == 2 and f" h{len(helpers) - 1} " in result.stderr, context
+        assert result.exit_code == 2 and f" h{len(helpers) - 1} " in result.stderr, context
         return "bad input"
 
     # The powers of a series with few terms can have relations of their own.
@@ -151,7 +148,7 @@ def check_expression(rng):
     written = f"q^({value.start})*({' + '.join(parts or ['0'])})"
     result, context = run("".join(helpers) + f"f = {text}\ng = {written}\n", *options)
     if terms < 20:
-        assert result.returncode == 1 and "too few" in result.stderr, context
+        assert result.exit_code == 1 and "too few" in result.stderr, context
         return "too few"
 
     if not any(c and 0 != value.start + n < 10 for n, c in enumerate(value.values)):
@@ -184,12 +181,11 @@ def check_search(rng):
         for i, s in enumerate(searched)
     )
     result, context = run(text, "-d", degree, "-t", terms)
-    if is_spoiled and result.returncode == 1:
+    if is_spoiled and result.exit_code == 1:
         assert "and fails there" in result.stderr, context
         return "refused"
 
-    assert result.returncode == 0, context
-    identities = [parse_identity(line) for line in result.stdout.splitlines()]
+    identities = [parse_identity(line) for line in result.identities()]
     products, columns = {(): parts[5]}, {}
     for m in monomials(degree):
         p = products[m] = products[m[:-1]] * searched[m[-1]] if m else parts[5]
