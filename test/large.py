@@ -9,7 +9,7 @@ from fractions import Fraction
 from math import comb
 
 sys.dont_write_bytecode = True
-from exact import parse_identity
+from algebra import parse_identity
 from program import run
 
 DEGREE, TERMS, LEVEL = map(int, sys.argv[1:] or [14, 5000, 11])

@@ -10,8 +10,8 @@ from fractions import Fraction
 from math import floor, inf
 
 sys.dont_write_bytecode = True
-from exact import add_to_span, monomials, multiple, parse_identity, span_of_multiples
 import program
+from algebra import check_identities, monomials
 
 SEEDS = int(sys.argv[1]) if sys.argv[1:] else 300
 WIDTH = 90  # how many coefficients the model starts with
@@ -185,25 +185,14 @@ def check_search(rng):
         assert "and fails there" in result.stderr, context
         return "refused"
 
-    identities = [parse_identity(line) for line in result.identities()]
+    identities = result.identities()
     products, columns = {(): parts[5]}, {}
     for m in monomials(degree):
         p = products[m] = products[m[:-1]] * searched[m[-1]] if m else parts[5]
         assert p.end >= terms, "the model needs more coefficients"
         columns[m] = {p.start + n: c for n, c in enumerate(p.values) if p.start + n < terms}
 
-    for index, identity in enumerate(identities):
-        total = Counter()
-        for m, c in identity.items():
-            total.update({exponent: c * value for exponent, value in columns[m].items()})
-        assert not any(total.values()), "false: " + context
-        earlier = span_of_multiples(identities[:index], max(map(len, identity)) + 1)
-        assert add_to_span(earlier, multiple(identity, ())), "a multiple: " + context
-
-    span = {}
-    relations = sum(not add_to_span(span, column) for column in columns.values())
-    explained = sum(d <= degree for d, _ in span_of_multiples(identities, degree + 3))
-    assert explained == relations, "missed: " + context
+    check_identities(identities, columns, degree, context)
     return "found" if identities else "independent"
 
 
