@@ -3,6 +3,7 @@ import ./beginnings
 import ./definitions
 import ./expansion
 import ./field { Field }
+import ./generated { any_formula }
 
 const one = [Fraction.of(1)]
 
@@ -51,23 +52,9 @@ const leaves: List<Text> = [
   "prod(1 - q^(2n))",
 ]
 
-fn any_formula(edit rng: random.Rng, depth: Int) -> Text {
-  if depth == 0 { return copy leaves[rng.below(leaves.size)] }
-
-  a = any_formula(edit rng, depth - 1)
-  b = any_formula(edit rng, rng.below(depth))
-  match rng.below(5) {
-    0 => "({a} + {b})"
-    1 => "({a} - q*{b})"
-    2 => "({a}*{b})"
-    3 => "({a})^{rng.below(7) - 3}"
-    else => "(D(q^(1/3)*{a})*q^(2/3))"
-  }
-}
-
 test "exact coefficients have the residues that the search works with" (seed: u64) {
   var rng = random.new(seed)
-  text = "let h = 1/(q + 2*sigma(1))\nf = {any_formula(edit rng, 3)}"
+  text = "let h = 1/(q + 2*sigma(1))\nf = {any_formula(edit rng, leaves, 1, 3)}"
   all = (beginnings.lay_out(definitions.parse(text), seed) catch beginnings.Invalid(_) {
     return
   }).formulas

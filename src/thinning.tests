@@ -4,6 +4,7 @@ import ./definitions
 import ./equations { Checked }
 import ./expansion
 import ./field { Field, Primes, Residue }
+import ./generated { any_formula }
 import ./monomials { Monomial }
 import ./search { Refusal, Request }
 
@@ -46,21 +47,6 @@ const leaves: List<Text> = [
   "(q*(1/eta(q^24) - 1/q))",
 ]
 
-fn any_formula(edit rng: random.Rng, depth: Int) -> Text {
-  if depth == 0 { return copy leaves[rng.below(leaves.size)] }
-
-  a = any_formula(edit rng, depth - 1)
-  b = any_formula(edit rng, rng.below(depth))
-  match rng.below(6) {
-    0 => "({a} + {b})"
-    1 => "({a} - q^{3 * rng.below(3)}*{b})"
-    2 => "({a}*{b})"
-    3 => "({a})^{rng.below(7) - 3}"
-    4 => "(({a} - {b})/q^2 + {b}/q^2)^3"
-    else => "(D(q^(1/2)*{a})*q^(5/2))"
-  }
-}
-
 // Returns the first series' terms below q^terms, each with its exponent.
 fn terms_of(layout: Layout, terms: Size) -> List<(Fraction, Residue)> {
   (frame, series) = (layout.frame, Monomial([0]))
@@ -75,7 +61,8 @@ fn terms_of(layout: Layout, terms: Size) -> List<(Fraction, Residue)> {
 
 test "thinning changes no term, as far as a series is known" (seed: u64) {
   var rng = random.new(seed)
-  text = "let h = {any_formula(edit rng, 3)}\nf = q^({rng.below(9) - 4}/2)*h({each("q", "-q^5")})"
+  formula = any_formula(edit rng, leaves, 3, 3)
+  text = "let h = {formula}\nf = q^({rng.below(9) - 4}/2)*h({each("q", "-q^5")})"
   layout = layout_of(text) catch beginnings.Invalid(_) { return }
   terms = min(layout.terms_allowed(1) else 200, 200)
   if terms == 0 { return }
