@@ -23,7 +23,6 @@ pub data Dependent { index: Size, multiples: List<Residue> }
 pub data Reduced {
   pivots: List<Size>,  // the column of each row's leading 1
   dependents: List<Dependent>,
-  rows_needed: Size,  // the fewest rows, from the top, that have the same rank
 }
 
 pub fn Reduced.rank(self) -> Size { @pivots.size }
@@ -48,7 +47,7 @@ pub fn reduce(
 
   // The checksum has the highest index, so it's always the last of these.
   var waiting: List<Column> = [Column.ending_with(starts.size, List.filled(rows, 0), rows)]
-  var finished = List<List<Column>>(), rows_needed: Size = 0
+  var finished = List<List<Column>>()
   for number, indexes in arrivals {
     if not indexes.is_empty() {
       arrived = build(indexes)
@@ -70,8 +69,7 @@ pub fn reduce(
     var panel = Panel(field), pivots = List<Column>(), others = List<Column>()
     others.reserve(waiting.size)
     for column in take waiting {
-      if not panel.is_full() and panel.offer(column.panel(top)) is some(row) {
-        rows_needed = max(rows_needed, top + row + 1)
+      if not panel.is_full() and panel.offer(column.panel(top)) {
         pivots.push(column)
       } else {
         others.push(column)
@@ -88,7 +86,7 @@ pub fn reduce(
   }
 
   solve(field, finished, edit waiting)
-  var reduced = in_echelon_order(finished, waiting, zeros, rows_needed)
+  var reduced = in_echelon_order(finished, waiting, zeros)
   checksum = reduced.dependents.pop() else panic("the checksum is the last dependent column")
   if checksum.multiples != reduced.weigh(field, weights) {
     panic("elimination recovers the checksum's weights")
@@ -126,12 +124,7 @@ fn solve(field: Field, finished: [List<Column>], edit dependents: [Column]) {
 // A pivot's column, and the row where a dependent column holds its multiple.
 data Place { index: Size, row: Size }
 
-fn in_echelon_order(
-  finished: [List<Column>],
-  take solved: List<Column>,
-  zeros: [Size],
-  rows_needed: Size,
-) -> Reduced {
+fn in_echelon_order(finished: [List<Column>], take solved: List<Column>, zeros: [Size]) -> Reduced {
   var places = List<Place>()
   for number, pivots in finished {
     for rank, pivot in pivots {
@@ -147,5 +140,5 @@ fn in_echelon_order(
   }
 
   dependents.sort_by_int(dependent => dependent.index)
-  Reduced { pivots: places.map(place => place.index), dependents, rows_needed }
+  Reduced { pivots: places.map(place => place.index), dependents }
 }

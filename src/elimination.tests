@@ -112,19 +112,6 @@ test "they're equal when the columns begin at different rows" (
   expect blocked_reduce(prime.value, 110, columns) == plain_reduce(prime.value, 110, columns)
 }
 
-test "the rows that are needed have the whole rank, and fewer don't" (
-  prime: TestPrime,
-  width: Side,
-  seed: u64,
-) {
-  columns = mixed_columns(prime.value, 50, width, seed)
-  reduced = reduce_columns(prime.value, 50, columns)
-  for fewer in 0..=min(1, reduced.rank()) {
-    expect plain_reduce(prime.value, reduced.rows_needed - fewer, columns).pivots.size
-      == reduced.rank() - fewer
-  }
-}
-
 test "they're equal across full panels and several bands" {
   prime = each(TestPrime.all).value
   (height, width) = each((161, 270), (230, 135))

@@ -34,24 +34,24 @@ pub type Panel {
 
   // The row operations so far, as a matrix by columns. It takes pivot i's column to unit vector i.
   operations: Strip,
-  free_rows: List<Size>,  // those with no pivot, in order, which the operations put last
+  rank: Size = 0,  // how many pivots there are, whose rows the operations put first
 }
   claim hold_factors(@operations)
 
 pub fn Panel.new(field: Field) -> Panel {
   var operations: Strip = [[0.0; panel_rows]; panel_rows]
   for row in 0..panel_rows { operations[row][row] = 1.0 }
-  Panel { field, operations, free_rows: List.filled_by(panel_rows, row => row) }
+  Panel { field, operations }
 }
 
-pub fn Panel.is_full(self) -> Bool { @free_rows.is_empty() }
+pub fn Panel.is_full(self) -> Bool { @rank == panel_rows }
 
-// Makes a pivot of a column's entries and returns its row, unless they depend on earlier pivots'.
-pub simd fn Panel.offer(edit self, entries: [Residue]) -> Size? {
+// Makes a pivot of a column's entries. Returns false if they depend on earlier pivots'.
+pub simd fn Panel.offer(edit self, entries: [Residue]) -> Bool {
   require entries.size == panel_rows
 
   simd512.enable()
-  if is_zero(entries) { return none }
+  if is_zero(entries) { return false }
 
   reducer = Reducer(@field)
   sums = @apply(entries)
@@ -68,8 +68,8 @@ pub simd fn Panel.offer(edit self, entries: [Residue]) -> Size? {
     nonzero |= if reduced[k] != 0 { u32(1) << k } else { 0 }
   }
 
-  rank = panel_rows - @free_rows.size
-  if u64(nonzero) >> rank == 0 { return none }
+  rank = @rank
+  if u64(nonzero) >> rank == 0 { return false }
 
   place = rank + (u64(nonzero) >> rank).trailing_zeros()
   inverse = tiles.to_double(@field.inverse(reduced[place]) else panic("a pivot isn't zero"))
@@ -87,17 +87,14 @@ pub simd fn Panel.offer(edit self, entries: [Residue]) -> Size? {
     add_multiple(reducer, edit column, column[place], line)
   }
 
-  for row in reverse rank..place {
+  for edit column in @operations {
     invariant hold_factors(@operations)
 
-    for edit column in @operations {
-      invariant hold_factors(@operations)
-
-      column.swap(row, row + 1)
-    }
+    column.swap(rank, place)
   }
 
-  @free_rows.remove(place - rank)
+  @rank += 1
+  true
 }
 
 inline fn add_multiple(reducer: Reducer, edit column: Line, factor: F64, line: Line) {

@@ -97,11 +97,7 @@ pub fn of_staircase(rows: Size, starts: [Size]) -> Reduced? {
   }
 
   dependents = zeros.map(index => Dependent { index, multiples: List.filled(pivots.size, 0) })
-  reduced = Reduced {
-    pivots,
-    dependents,
-    rows_needed: pivots.map(index => starts[index] + 1).max() else 0,
-  }
+  reduced = Reduced { pivots, dependents }
 
   prove every field: Field {
     every columns: List<List<Residue>> {
