@@ -1,5 +1,6 @@
 // Relations with exact coefficients, and the check that they have to pass before they're printed.
 import ./budget { Split }
+import ./checker
 import ./exact
 import ./expansion
 import ./field { Field, Primes }
@@ -143,7 +144,7 @@ pub fn check(
   }
 
   claim if succeeds {
-    relations.first_mismatch(field: result.field, terms: split.checked) returned none
+    checker.first_mismatch(field: result.field, terms: split.checked) returned none
   }
 
   check_image(layout, equations, draw_image(layout, equations, edit primes), split, degree)
@@ -173,13 +174,13 @@ fn check_image(
 
   claim if succeeds { result.field == image.field and result.holds_for(layout) }
   claim if succeeds {
-    relations.first_mismatch(field: result.field, terms: split.checked) returned none
+    checker.first_mismatch(field: result.field, terms: split.checked) returned none
   }
 
   searched = expansion.expand(image.field, layout, split.checked, degree)
   frame = layout.frame
   mismatch =
-    relations.first_mismatch(image.field, frame, searched, image.relations, split.checked, degree)
+    checker.first_mismatch(image.field, frame, searched, image.relations, split.checked, degree)
   if mismatch is some(found) { fail found }
 
   proof if exact.multiplies(image.field, searched, frame.size(split.checked, degree)) {

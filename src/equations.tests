@@ -1,7 +1,7 @@
 import big { Integer, Nat }
 import ./beginnings
+import ./checker { Mismatch }
 import ./definitions
-import ./relations { Mismatch }
 
 const largest_prime = 8_388_593
 

@@ -1,10 +1,11 @@
 // One short list limits a whole search, so this tries each relation as far as its own series go.
 import ./budget
+import ./checker { Mismatch }
 import ./expansion
 import ./formulas { Layout }
 import ./fractions { Fraction }
 import ./monomials { Monomial }
-import ./relations { Image, Mismatch, Relation, Term }
+import ./relations { Image, Relation, Term }
 
 // Returns the earliest mismatch below q^1000 that a check of the relation's own series would find,
 // if they were searched alone. The relations have to have been checked to O(q^checked).
@@ -27,7 +28,7 @@ pub fn first_mismatch(layout: Layout, image: Image, checked: Size, degree: Size)
     own = layout.with_only(positions)
     searched = expansion.expand(image.field, own, terms, degree)
     renumbered = group.map(relation => among(positions, relation))
-    Mismatch { lead, term } = relations.first_mismatch(
+    Mismatch { lead, term } = checker.first_mismatch(
       image.field, own.frame, searched, renumbered, terms, degree,
     ) else continue
 

@@ -3,6 +3,7 @@ import fnv
 import scan
 import ./beginnings { Invalid }
 import ./budget
+import ./checker { Mismatch }
 import ./definitions { Definition }
 import ./equations { Checked }
 import ./expansion
@@ -10,7 +11,6 @@ import ./field { Field, Primes }
 import ./formulas { Known, Layout }
 import ./fractions { Fraction }
 import ./frames { Frame }
-import ./relations { Mismatch }
 import ./search { Refusal, Request }
 import ./thinning
 

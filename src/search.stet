@@ -7,16 +7,18 @@
 import big { Nat }
 import parallel
 import ./budget { Split }
+import ./checker { Mismatch }
 import ./consequences
 import ./elimination
 import ./equations { Checked, Equation, Term }
 import ./expansion
 import ./field { Field, Primes, Residue }
+import ./finder
 import ./formulas { Layout }
 import ./fractions { Lifting }
 import ./further
 import ./monomials { Monomial }
-import ./relations { Image, Mismatch, Relation }
+import ./relations { Image, Relation }
 
 pub data Request {
   degree: Size where it > 0,
@@ -45,7 +47,7 @@ type Search { layout: read Layout, request: Request, wanted: Size = 0 }
 // No elimination so far has used more than this many coefficients, a prime below this one, or the
 // prime that's named.
 spec fn kept_to(terms: Int, least_prime: Int, named: Field?) -> Bool {
-  every relations.find(field, _, _, _, size, _) returned _ {
+  every finder.find(field, _, _, _, size, _) returned _ {
     size <= terms and field.prime >= least_prime and field != named
   }
 }
@@ -71,7 +73,7 @@ pub fn find(layout: Layout, request: Request, edit primes: Primes) -> Checked {
   // What's reported as unused, and the check's prime, had no part in finding anything, even in an
   // attempt that was given up.
   claim if succeeds { is_fresh(result, request.prime) }
-  claim never uses elimination.reduce except [relations.find]
+  claim never uses elimination.reduce except [finder.find]
 
   claim if succeeds { result.holds_for(layout) and result.degree == request.degree }
   claim if succeeds and request.terms is some(terms) { result.split.checked == terms }
@@ -113,8 +115,8 @@ fn Search.survey(edit self, field: Field) -> Survey {
   proved require field != @request.prime
 
   // With fewer coefficients than products, there would be relations among any series at all.
-  claim before relations.find(_, _, _, products, size, _) { products.size <= size }
-  claim before relations.find(_, _, _, _, _, has_checksum) { has_checksum }
+  claim before finder.find(_, _, _, products, size, _) { products.size <= size }
+  claim before finder.find(_, _, _, _, _, has_checksum) { has_checksum }
   claim kept_to(@spent(), field.prime, @request.prime)
   claim if succeeds { result.split.searched == @spent() }
   claim if succeeds and @request.terms is some(terms) { result.split.checked == terms }
@@ -174,8 +176,8 @@ fn Search.solve(
   // here, before any primes are spent on them.
   screened = 2 * split.searched
   searched = expansion.expand(field, @layout, screened, degree)
-  found = relations.find(field, @layout.frame, searched, products, split.searched)
-  if relations.first_mismatch(field, @layout.frame, searched, found, screened, degree)
+  found = finder.find(field, @layout.frame, searched, products, split.searched)
+  if checker.first_mismatch(field, @layout.frame, searched, found, screened, degree)
       is some(mismatch) {
     fail @widen(mismatch, split)
   }
@@ -207,7 +209,7 @@ fn Search.without_consequences(
 
   // A relation is left out just if it follows modulo each of two primes, since one may be unlucky.
   claim if succeeds {
-    any relations.find(other, _, _, _, _, _) returned again {
+    any finder.find(other, _, _, _, _, _) returned again {
       other != field
         and leads_of(again) == leads_of(survey.relations)
         and result == new_in_either(
@@ -254,7 +256,7 @@ fn leads_of(all: [Relation]) -> List<Monomial> { all.map(relation => relation.le
 // The survey has settled which relations there are, so this needs no checksum.
 fn Search.solve_again(self, field: Field, products: [Monomial], split: Split) -> List<Relation> {
   searched = expansion.expand(field, @layout, split.searched, monomials.highest_degree(products))
-  relations.find(field, @layout.frame, searched, products, split.searched, has_checksum: false)
+  finder.find(field, @layout.frame, searched, products, split.searched, has_checksum: false)
 }
 
 fn Search.reconstruct(edit self, first: Field, survey: Survey, edit primes: Primes) -> Checked {
@@ -271,7 +273,7 @@ fn Search.reconstruct(edit self, first: Field, survey: Survey, edit primes: Prim
 
   // More digits are only asked for if the relations hold as far as a printed one would have to.
   claim if fails Refusal.too_many_digits {
-    relations.first_mismatch(relations: survey.relations, terms: survey.split.checked) returned none
+    checker.first_mismatch(relations: survey.relations, terms: survey.split.checked) returned none
   }
 
   split = survey.split
@@ -314,7 +316,7 @@ fn Search.screen(edit self, field: Field, found: [Relation], split: Split) {
   proved require split.searched == @spent()
 
   searched = expansion.expand(field, @layout, split.checked, @request.degree)
-  if relations.first_mismatch(field, @layout.frame, searched, found, split.checked, @request.degree)
+  if checker.first_mismatch(field, @layout.frame, searched, found, split.checked, @request.degree)
       is some(mismatch) {
     fail @widen(mismatch, split)
   }

@@ -1,37 +1,12 @@
-import big { Nat }
 import ./fractions { Fraction }
-
-// These are 1 + q, its square, and its square with a change at q^7.
-const searched: List<Series> = [
-  [1, 1, 0, 0, 0, 0, 0, 0],
-  [1, 2, 1, 0, 0, 0, 0, 0],
-  [1, 2, 1, 0, 0, 0, 0, 5],
-]
-
-fn term(coefficient: Residue, factors: [Size]) -> Term {
-  Term { monomial: Monomial(factors), coefficient }
-}
-
-fn equality(lead: [Size], other: [Size]) -> Relation {
-  Relation { lead: Monomial(lead), terms: [term(1, other)] }
-}
-
-fn plain_frame(count: Size) -> Frame { Frame(List.filled(count, Fraction.of(0))) }
+import ./samples { equality, plain_frame, searched, term }
 
 fn plain_mismatch(all: [Series], relations: [Relation], terms: Size) -> Mismatch? {
   first_mismatch(Field(101), plain_frame(all.size), all, relations, terms, 3)
 }
 
-test "multiples of a dependent product get no relation of their own" {
-  all: List<List<Size>> = [[], [0], [1], [0, 0], [0, 1], [0, 0, 0]]
-  expect find(Field(101), plain_frame(3), searched, all.map(factors => Monomial(factors)), 8)
-    == [equality([0, 0], [1])]
-}
-
 test "a relation that fits the first coefficients is caught by the last one" {
-  relations =
-    find(Field(101), plain_frame(3), searched, [Monomial([1]), Monomial([2]), Monomial([0, 0])], 4)
-  expect relations == [equality([2], [1]), equality([0, 0], [1])]
+  relations = [equality([2], [1]), equality([0, 0], [1])]
   expect plain_mismatch(searched, relations, 7) is none
   expect plain_mismatch(searched, relations, 8) == Mismatch { lead: Monomial([2]), term: 7 }
 }
@@ -78,12 +53,6 @@ test "a relation whose terms share a tail is compared at every place" {
   expect (found?.term else 8) == changed
 }
 
-test "what's found depends on the last of `size` coefficients, and on none after it" {
-  expect find(Field(101), plain_frame(3), searched, [Monomial([1]), Monomial([2])], 7)
-    == [equality([2], [1])]
-  expect find(Field(101), plain_frame(3), searched, [Monomial([1]), Monomial([2])], 8) == []
-}
-
 test "a part that's moved is added from its place on" {
   (field, size, shift) =
     (Field(101), 2 * stretch + 9, each(0, 1, stretch - 1, stretch, 3 * stretch))
@@ -119,28 +88,6 @@ test "a relation is compared as much further as a pole can cost its multiples" {
   expect found?.term == if 9 - 2 * (degree - 1) < terms { some(9) } else { none }
 }
 
-test "products are only related if their exponents differ by whole numbers" {
-  // These are q^(1/2), the same again, and q.
-  half = Fraction.reduced(Integer.from_int(1), Nat.from_u64(2))
-  frame = Frame([half, half, Fraction.of(1)])
-  all: List<Series> = [[1, 0, 0, 0], [1, 0, 0, 0], [0, 1, 0, 0]]
-  wanted: List<List<Size>> = [[], [0], [1], [2], [0, 0], [0, 1], [0, 2]]
-  expect find(Field(101), frame, all, wanted.map(factors => Monomial(factors)), 4)
-    == [equality([1], [0]), equality([0, 0], [2])]
-}
-
-test "with a pole, what's found depends on every term from there to the last, and on no other" {
-  // These are 1/q, and the same with a change at some term.
-  frame = Frame([Fraction.of(-1), Fraction.of(-1)])
-  changed = each(-1..=6)
-  var g = series.constant(1, 8)
-  g[changed + 1] += 1
-  wanted = [Monomial([0]), Monomial([1]), Monomial([0, 0])]
-  found = find(Field(101), frame, [series.constant(1, 8), g], wanted, 5)
-  expect found.is_empty() == (0 <= changed < 5)
-  expect (found == [equality([1], [0])]) == (changed >= 5)
-}
-
 test "in q^24, the earliest mismatch goes by its power of q, and none is past the order" {
   // Each pair differs in its second coefficient, which is at q^31 for one and q^26 for the other.
   frame = Frame([7, 7, 2, 2].map(start => Fraction.of(start)), 24)
@@ -149,6 +96,4 @@ test "in q^24, the earliest mismatch goes by its power of q, and none is past th
   terms = each(25..=48)
   expect first_mismatch(Field(101), frame, all, both, terms, 1)
     == if terms > 26 { some(Mismatch { lead: Monomial([3]), term: 26 }) } else { none }
-  expect find(Field(101), frame, all, support(both), terms)
-    == both[..Int(terms <= 31) + Int(terms <= 26)]
 }

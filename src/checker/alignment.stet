@@ -1,5 +1,5 @@
 // Lines up a relation's products, so that it can be checked as one among power series.
-part of relations
+part of checker
 
 // A term whose product is moved this many places later.
 data Placed { monomial: Monomial, coefficient: Residue, shift: Size }

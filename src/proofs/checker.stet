@@ -1,5 +1,5 @@
 // Why the check, with its brackets and remainders, adds up to what the relation says.
-part of relations
+part of checker
 
 // The parts have the remainders of the terms' sum.
 spec fn add_up_to(

@@ -1,5 +1,5 @@
 // The check's last step: adding up a right side, and comparing it with the left.
-part of relations
+part of checker
 
 // The values count from place `shift` on.
 data Part { coefficient: u32, values: [u32], shift: Size = 0 }

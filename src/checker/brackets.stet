@@ -1,5 +1,5 @@
 // Checks one relation with few multiplications, by taking out the tails that its terms share.
-part of relations
+part of checker
 
 // The tail times the sum of the heads.
 data Bracket { tail: Monomial, heads: List<Placed> }
