@@ -19,7 +19,7 @@ pub type Failure = invalid(Text) | refused(Text)
 
 // Returns all that the command prints. If the request has no number of terms, the search uses all
 // that the lists determine.
-pub fn run(text: Str, asked: Request, is_brief: Bool = false) -> Text {
+pub fn run(text: Str, request: Request, is_brief: Bool = false) -> Text {
   // What's shown was checked, on the series that the text defines, to the order that was asked for.
   claim if succeeds {
     any definitions.parse(source) returned found {
@@ -29,20 +29,20 @@ pub fn run(text: Str, asked: Request, is_brief: Bool = false) -> Text {
             and defined == found
             and result == shown
             and names == names_of(found)
-            and degree == asked.degree
+            and degree == request.degree
             and brief == is_brief
             and checked.holds_for(thinning.thin(layout))
-            and checked.degree == asked.degree
-            and search.is_fresh(checked, asked.prime)
-            and (asked.terms is none or asked.terms == checked.split.checked)
-            and is_within(checked.split.checked, limit_of(layout, asked.degree))
+            and checked.degree == request.degree
+            and search.is_fresh(checked, request.prime)
+            and (request.terms is none or request.terms == checked.split.checked)
+            and is_within(checked.split.checked, limit_of(layout, request.degree))
         }
       }
     }
   }
 
   // A named prime is the check's, and no other takes its place.
-  claim before show(checked, _, _, _) { asked.prime is none or checked.field == asked.prime }
+  claim before show(checked, _, _, _) { request.prime is none or checked.field == request.prime }
 
   found = definitions.parse(text) catch scan.ParseError(e) {
     fail Failure.invalid("line {e.line}, column {e.column}: {e.message}")
@@ -52,7 +52,7 @@ pub fn run(text: Str, asked: Request, is_brief: Bool = false) -> Text {
   seed = fnv.hash_64(text)
   layout = beginnings.lay_out(found, seed) catch Invalid(e) { fail Failure.invalid(e.message()) }
 
-  if asked.prime is some(named) and expansion.first_unsuited(named, layout) is some(index) {
+  if request.prime is some(named) and expansion.first_unsuited(named, layout) is some(index) {
     place = "a denominator or a divisor's first coefficient in {found[index].name}"
     fail Failure.refused(divides(named, place))
   }
@@ -60,19 +60,14 @@ pub fn run(text: Str, asked: Request, is_brief: Bool = false) -> Text {
   refuse_short_lists(found)
   refuse_hidden_starts(layout)
 
-  limit = limit_of(layout, asked.degree)
-  request = Request {
-    ..asked,
-    terms: terms_to_use(asked.terms, limit),
-    looks_further: asked.terms is none,
-  }
-
+  limit = limit_of(layout, request.degree)
+  terms = terms_to_use(request.terms, limit)
   names = names_of(found)
 
-  var primes = Primes(seed, reserved: asked.prime)
+  var primes = Primes(seed, reserved: request.prime)
   thinned = thinning.thin(layout)
-  checked = search.find(thinned, request, edit primes) catch Refusal(refusal) {
-    fail Failure.refused(explain(refusal, request, limit, thinned.frame, names))
+  checked = search.find(thinned, request, terms, edit primes) catch Refusal(refusal) {
+    fail Failure.refused(explain(refusal, request, terms, limit, thinned.frame, names))
   }
 
   show(checked, names, request.degree, is_brief)
@@ -137,22 +132,29 @@ fn terms_to_use(asked: Size?, limit: Limit?) -> Size? {
   terms
 }
 
-fn explain(refusal: Refusal, request: Request, limit: Limit?, frame: Frame, names: [Text]) -> Text {
+fn explain(
+  refusal: Refusal,
+  request: Request,
+  usable: Size?,
+  limit: Limit?,
+  frame: Frame,
+  names: [Text],
+) -> Text {
   match refusal {
     :too_few(degree, products) => {
       need = "the {products} products up to degree {degree} need {budget.needed(products)}"
-      "too few coefficients: {need}, but {shortage(request, limit)}"
+      "too few coefficients: {need}, but {shortage(usable, limit)}"
     }
     :unsettled(mismatch) => {
       var miss = failure_of(mismatch, frame, names)
-      if request.terms is some(terms) and mismatch.term >= terms {
+      if usable is some(terms) and mismatch.term >= terms {
         miss.add(", so a pole makes its multiples fail below q^{terms}")
       }
 
-      "too few coefficients: {miss}, and {shortage(request, limit)}"
+      "too few coefficients: {miss}, and {shortage(usable, limit)}"
     }
     :fails_further(mismatch) => {
-      "too few coefficients: {failure_of(mismatch, frame, names)}, and {shortage(request, limit)}"
+      "too few coefficients: {failure_of(mismatch, frame, names)}, and {shortage(usable, limit)}"
     }
     :too_many_digits => {
       digits = request.digits.with_noun("digit", "digits")
@@ -172,8 +174,8 @@ fn divides(named: Field, what: Str) -> Text {
 }
 
 // Says what limits the coefficients.
-fn shortage(request: Request, limit: Limit?) -> Text {
-  terms = request.terms else panic("only a limit can leave too few coefficients")
+fn shortage(usable: Size?, limit: Limit?) -> Text {
+  terms = usable else panic("only a limit can leave too few coefficients")
   if limit is some(least) and least.terms == terms { return least.reason }
   "--terms allows only {terms}"
 }

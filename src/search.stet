@@ -20,14 +20,12 @@ import ./further
 import ./monomials { Monomial }
 import ./relations { Image, Relation }
 
+// The user's options.
 pub data Request {
   degree: Size where it > 0,
-  terms: Size?,          // how many coefficients there are to use, or none for as many as it takes
+  terms: Size?,          // the order to check to, if one is named
   digits: Size,          // the most in a numerator or a denominator
   prime: Field? = none,  // what to check modulo, if it's named
-
-  // Whether identities also have to hold past `terms`, as far as their own series go.
-  looks_further: Bool = false,
 }
 
 pub type Refusal =
@@ -39,10 +37,12 @@ pub type Refusal =
 
 type StartAgain {}
 
-type Search { layout: read Layout, request: Request, wanted: Size = 0 }
+type Search { layout: read Layout, request: Request, limit: Size?, wanted: Size = 0 }
   // A coefficient that's unused in the end was never used.
   claim every method { @spent() >= (old self).spent() }
-  claim every method { @request == old @request and identical(@layout, old @layout) }
+  claim every method {
+    @request == old @request and @limit == old @limit and identical(@layout, old @layout)
+  }
 
 // No elimination so far has used more than this many coefficients, a prime below this one, or the
 // prime that's named.
@@ -61,13 +61,13 @@ pub spec fn is_fresh(checked: Checked, named: Field?) -> Bool {
 
 // The coefficients that may have been searched, which every later split searches too.
 spec fn Search.spent(self) -> Int {
-  if @request.terms is some(terms) { min(@wanted, terms / 2) } else { @wanted }
+  if @limit is some(terms) { min(@wanted, terms / 2) } else { @wanted }
 }
 
 // Returns an equation for each product that depends on earlier ones, unless it follows from the
 // equations before it. Every relation up to the degree follows from these. A named prime has to
-// suit the series.
-pub fn find(layout: Layout, request: Request, edit primes: Primes) -> Checked {
+// suit the series. The limit is how many terms there are to use, or none for as many as it takes.
+pub fn find(layout: Layout, request: Request, limit: Size?, edit primes: Primes) -> Checked {
   proved require primes.reserved == request.prime
 
   // What's reported as unused, and the check's prime, had no part in finding anything, even in an
@@ -76,9 +76,9 @@ pub fn find(layout: Layout, request: Request, edit primes: Primes) -> Checked {
   claim never uses elimination.reduce except [finder.find]
 
   claim if succeeds { result.holds_for(layout) and result.degree == request.degree }
-  claim if succeeds and request.terms is some(terms) { result.split.checked == terms }
+  claim if succeeds and limit is some(terms) { result.split.checked == terms }
 
-  var search = Search { layout, request }
+  var search = Search { layout, request, limit }
   loop {
     invariant kept_to(search.spent(), primes.below, request.prime)
 
@@ -119,7 +119,7 @@ fn Search.survey(edit self, field: Field) -> Survey {
   claim before finder.find(_, _, _, _, _, has_checksum) { has_checksum }
   claim kept_to(@spent(), field.prime, @request.prime)
   claim if succeeds { result.split.searched == @spent() }
-  claim if succeeds and @request.terms is some(terms) { result.split.checked == terms }
+  claim if succeeds and @limit is some(terms) { result.split.checked == terms }
 
   series_count = @layout.searched.size
   var products: List<Monomial> = [Monomial([])], leads = List<Monomial>(), solved = 0
@@ -135,7 +135,7 @@ fn Search.survey(edit self, field: Field) -> Survey {
 
     // Each elimination starts from nothing, so we wait until the products are about to double.
     total = products.size + level.size
-    has_room = budget.split(total, 0, @request.terms) is not none
+    has_room = budget.split(total, 0, @limit) is not none
     if not level.is_empty() and total <= 2 * solved and has_room { continue }
 
     survey = @solve(field, products, split, degree)
@@ -158,7 +158,7 @@ fn with_margin(terms: Size) -> Size { terms + terms / 16 + 16 }
 fn Search.split(edit self, products: Size, degree: Size) -> Split {
   least = with_margin(products)
   wanted = budget.in_steps(max(@wanted, least), least, @layout.frame.spacing)
-  split = budget.split(products, wanted, @request.terms) else fail Refusal.too_few(degree, products)
+  split = budget.split(products, wanted, @limit) else fail Refusal.too_few(degree, products)
   @wanted = split.searched
   split
 }
@@ -189,9 +189,7 @@ fn Search.solve(
 fn Search.widen(edit self, mismatch: Mismatch, split: Split) -> StartAgain {
   proved require split.searched == @spent()
 
-  if @request.terms is some(terms) and split.searched == terms / 2 {
-    fail Refusal.unsettled(mismatch)
-  }
+  if @limit is some(terms) and split.searched == terms / 2 { fail Refusal.unsettled(mismatch) }
 
   @wanted = max(2 * split.searched, with_margin(mismatch.term))
   StartAgain {}
@@ -285,7 +283,7 @@ fn Search.reconstruct(edit self, first: Field, survey: Survey, edit primes: Prim
   var values = List.filled(survey.relations.sum(relation => relation.terms.size), Nat.zero())
   lifting.add(first, edit values, coefficients(survey.relations, survey.relations))
   loop {
-    invariant @request == old @request and @wanted == old @wanted
+    invariant @request == old @request and @limit == old @limit and @wanted == old @wanted
     invariant primes.below <= old primes.below and primes.reserved == old primes.reserved
     invariant kept_to(split.searched, primes.below, @request.prime)
 
@@ -342,8 +340,9 @@ fn Search.check(edit self, candidates: [Equation], split: Split, edit primes: Pr
   }
 }
 
+// Unless the user named an order, identities also have to hold as far as their own series go.
 fn Search.look_further(self, image: Image, split: Split) {
-  if @request.looks_further
+  if @request.terms is none
       and further.first_mismatch(@layout, image, split.checked, @request.degree) is some(mismatch) {
     fail Refusal.fails_further(mismatch)
   }

@@ -82,7 +82,9 @@ type Outcome = checked(Checked) | refused(Refusal)
 fn outcome(layout: Layout, terms: Size) -> Outcome {
   var primes = Primes(0)
   request = Request { degree: 2, terms, digits: 100 }
-  :checked(search.find(layout, request, edit primes) catch refusal { return :refused(refusal) })
+  :checked(search.find(layout, request, terms, edit primes) catch refusal {
+    return :refused(refusal)
+  })
 }
 
 test "thinning changes no small search, wherever its order falls" (seed: u64) {
