@@ -1,4 +1,5 @@
 import random
+import ./field { Field }
 
 // Defines four polynomials in one series, which have many relations.
 fn any_definitions(seed: u64) -> Text {
