@@ -51,14 +51,11 @@ data Shape {
   may_divide: Bool = true,
 }
 
-// Whether to count just the zeros that are written, or those that come of canceling too.
-type Zeros = written | canceled
-
 type Builder {
   field: Field,
   formulas: List<Formula> = [],
   shapes: List<Shape> = [],  // of the definitions so far, each in terms of its formula there
-  zero_counts: Map<(Size, Zeros), Int> = Map(),  // what `leading_zeros` found for those formulas
+  zero_counts: Map<Size, Int> = Map(),  // what `leading_zeros` found for those formulas
   long_canceled: Set<Formula> = Set(),  // poles that were shown to cancel for `most_canceled` terms
   dropped_bases: Map<Size, List<Formula>> = Map(),
 }
@@ -72,15 +69,11 @@ pub fn lay_out(definitions: [Definition], seed: u64) -> Layout {
 }
 
 fn lay_out_modulo(field: Field, definitions: [Definition]) -> Layout {
-  var builder = Builder { field }, searched = List<Searched>(), first_hidden: Known? = none
+  var builder = Builder { field }, searched = List<Searched>()
   for index, definition in definitions {
     var shape = builder.shape_of(definition.expression) catch Problem(problem) {
       fail Invalid { name: definition.name, problem }
     }
-
-    // Counting these in order keeps a long chain of helpers from overflowing the stack.
-    zeros = builder.leading_zeros(shape.formula, :written)
-    builder.zero_counts[(index, :written)] = zeros
 
     if definition.is_searched {
       if shape.start.is_below(Fraction.of(-deepest)) {
@@ -88,7 +81,6 @@ fn lay_out_modulo(field: Field, definitions: [Definition]) -> Layout {
       }
 
       known = shape.known.map(order => Known { name: definition.name, order })
-      if first_hidden is none and shape.is_hidden(Fraction.of(zeros)) { first_hidden = known }
       searched.push(Searched { index, start: shape.start, known })
     }
 
@@ -97,18 +89,7 @@ fn lay_out_modulo(field: Field, definitions: [Definition]) -> Layout {
   }
 
   dropped_bases = take builder.dropped_bases
-  Layout { ..Layout(Frozen.of(builder.formulas), searched), first_hidden, dropped_bases }
-}
-
-// Returns whether powers of q put the series' start at or past the order to which it's known.
-// It takes the count of zeros that the formula is written with.
-fn Shape.is_hidden(self, zeros: Fraction) -> Bool {
-  order = @known else return false
-  if @start.numerator.sign() <= 0 { return false }
-  if not @start.is_below(order) { return true }
-
-  // A series that would be zero that far without them may well be zero.
-  zeros.is_below(order) and not @start.plus(zeros).is_below(order)
+  Layout { ..Layout(Frozen.of(builder.formulas), searched), dropped_bases }
 }
 
 // None stands for a series that never ends.
@@ -250,7 +231,7 @@ fn Builder.power(edit self, take base: Shape, exponent: Size) -> Shape {
 }
 
 fn Builder.inverse(edit self, take divisor: Shape) -> Shape {
-  zeros = if divisor.lead == 0 { @leading_zeros(divisor.formula, :canceled) } else { 0 }
+  zeros = if divisor.lead == 0 { @leading_zeros(divisor.formula) } else { 0 }
   if zeros > Size.largest() or not divisor.may_divide { fail Problem.zero_divisor }
   if divisor.known is some(order) and not divisor.start.plus(Fraction.of(zeros)).is_below(order) {
     fail Problem.zero_divisor
@@ -280,7 +261,7 @@ fn Builder.with_true_pole(edit self, take shape: Shape) -> Shape {
   zeros = @scan(shape.formula, below)
   if zeros >= most_canceled {
     @long_canceled.add(shape.formula)
-    if @leading_zeros(shape.formula, :canceled) < zeros { shape.may_divide = false }
+    if @leading_zeros(shape.formula) < zeros { shape.may_divide = false }
   }
 
   @without_zeros(shape, zeros)
@@ -302,55 +283,46 @@ fn Builder.residues(self, formula: Formula, size: Size) -> Series {
   expansion.coefficients(@field, formula, @formulas, size) else fail UnluckyPrime {}
 }
 
-// The count of zeros in a formula that has no terms at all.
-const endless = Int.max_value()
-
 // Returns a count of zeros that the formula is sure to begin with. It's all of them, unless a list
 // ends there or something cancels for too long.
-fn Builder.leading_zeros(edit self, formula: Formula, kind: Zeros) -> Int {
+fn Builder.leading_zeros(edit self, formula: Formula) -> Int {
   match formula {
-    :number(n) => if n.is_zero() { endless } else { 0 }
-    :earlier(index, _, step) => @leading_zeros_of(index, kind).saturating_mul(step)
-    :list(entries) => first_term(entries) else entries.size
-    :divisor_sum(_, a, b) => match (first_term(a), first_term(b)) {
-      (some(divisor), some(cofactor)) => (divisor + 1) * (cofactor + 1)
-      else => endless
+    :number(_) | :list(_) | :divisor_sum(_, _, _) | :infinite_product(_) | :inverse(_) => {
+      formula.written_zeros([])
     }
-    :infinite_product(_) | :inverse(_) => 0
-    :sum(parts) => @canceled_zeros(formula, parts, kind)
-    :derivative(inner, _) => @canceled_zeros(formula, [inner], kind)
+    :earlier(index, _, step) => @leading_zeros_of(index).saturating_mul(step)
+    :sum(parts) => @canceled_zeros(formula, parts)
+    :derivative(inner, _) => @canceled_zeros(formula, [inner])
     :product(factors) => {
       var total = 0
-      for factor in factors { total = @leading_zeros(factor, kind).saturating_add(total) }
+      for factor in factors { total = @leading_zeros(factor).saturating_add(total) }
       total
     }
-    :negated(inner) => @leading_zeros(inner, kind)
-    :power(base, exponent) => @leading_zeros(base, kind).saturating_mul(exponent)
-    :raised(inner, steps) => @leading_zeros(inner, kind).saturating_add(steps)
-    :lowered(inner, steps) => max(@leading_zeros(inner, kind) - steps, 0)
+    :negated(inner) => @leading_zeros(inner)
+    :power(base, exponent) => @leading_zeros(base).saturating_mul(exponent)
+    :raised(inner, steps) => @leading_zeros(inner).saturating_add(steps)
+    :lowered(inner, steps) => max(@leading_zeros(inner) - steps, 0)
   }
 }
 
-fn first_term(all: [Fraction]) -> Size? { all.find_where(each => not each.numerator.is_zero()) }
-
-fn Builder.leading_zeros_of(edit self, index: Size, kind: Zeros) -> Int {
+fn Builder.leading_zeros_of(edit self, index: Size) -> Int {
   if @shapes[index].lead != 0 { return 0 }
-  if @zero_counts.get((index, kind)) is some(count) { return count }
+  if @zero_counts.get(index) is some(count) { return count }
 
-  count = @leading_zeros(copy @formulas[index], kind)
-  @zero_counts[(index, kind)] = count
+  count = @leading_zeros(copy @formulas[index])
+  @zero_counts[index] = count
   count
 }
 
 // The terms that cancel are counted from where the earliest part begins.
-fn Builder.canceled_zeros(edit self, formula: Formula, parts: [Formula], kind: Zeros) -> Int {
-  if kind is :canceled and not @long_canceled.has(formula) {
+fn Builder.canceled_zeros(edit self, formula: Formula, parts: [Formula]) -> Int {
+  if not @long_canceled.has(formula) {
     early = @scan(formula, most_canceled)
     if early < most_canceled { return early }
   }
 
-  earliest = parts.map(part => @leading_zeros(part, kind)).min() else panic("a sum has parts")
-  if kind is :written or earliest == 0 or earliest > deepest { return earliest }
+  earliest = parts.map(part => @leading_zeros(part)).min() else panic("a sum has parts")
+  if earliest == 0 or earliest > deepest { return earliest }
 
   zeros = @scan(formula, earliest + most_canceled)
   if zeros < earliest + most_canceled { zeros } else { earliest }

@@ -25,8 +25,7 @@ pub data Layout {
   formulas: Frozen<List<Formula>>,
   searched: List<Searched>,
   frame: Frame,
-  least_known: Known?,          // none if no searched series ever ends
-  first_hidden: Known? = none,  // the first whose start is put at or past its order by powers of q
+  least_known: Known?,  // none if no searched series ever ends
 
   // What each definition raises to the power 0, which its formula leaves out.
   dropped_bases: Map<Size, List<Formula>> = Map(),
@@ -117,3 +116,34 @@ pub fn Formula.note_needs(self, size: Size, edit sizes: [Size]) {
     :lowered(inner, steps) => inner.note_needs(size + steps, edit sizes)
   }
 }
+
+// The count of zeros in a formula that has no terms at all.
+const endless = Int.max_value()
+
+// Counts the zeros that the formula is written to begin with, and not those that come of canceling.
+// It takes that count for each earlier formula.
+pub fn Formula.written_zeros(self, earlier: [Int]) -> Int {
+  match self {
+    :number(n) => if n.is_zero() { endless } else { 0 }
+    :earlier(index, _, step) => earlier[index].saturating_mul(step)
+    :list(entries) => first_term(entries) else entries.size
+    :divisor_sum(_, a, b) => match (first_term(a), first_term(b)) {
+      (some(divisor), some(cofactor)) => (divisor + 1) * (cofactor + 1)
+      else => endless
+    }
+    :infinite_product(_) | :inverse(_) => 0
+    :sum(parts) =>
+      parts.map(part => part.written_zeros(earlier)).min() else panic("a sum has parts")
+    :product(factors) => {
+      var total = 0
+      for factor in factors { total = factor.written_zeros(earlier).saturating_add(total) }
+      total
+    }
+    :negated(inner) | :derivative(inner, _) => inner.written_zeros(earlier)
+    :power(base, exponent) => base.written_zeros(earlier).saturating_mul(exponent)
+    :raised(inner, steps) => inner.written_zeros(earlier).saturating_add(steps)
+    :lowered(inner, steps) => max(inner.written_zeros(earlier) - steps, 0)
+  }
+}
+
+fn first_term(all: [Fraction]) -> Size? { all.find_where(each => not each.numerator.is_zero()) }

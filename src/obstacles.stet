@@ -4,6 +4,7 @@ import ./definitions { Definition }
 import ./expansion
 import ./field { Field }
 import ./formulas { Known, Layout }
+import ./fractions { Fraction }
 
 // Each name is that of the definition at fault.
 pub type Obstacle =
@@ -24,7 +25,30 @@ pub fn refuse_definitions(all: [Definition], layout: Layout, prime: Field?) {
     }
   }
 
-  if layout.first_hidden is some(known) { fail Obstacle.hidden_start(known) }
+  refuse_hidden_starts(layout)
+}
+
+fn refuse_hidden_starts(layout: Layout) {
+  // Counting these in order keeps a long chain of helpers from overflowing the stack.
+  var zeros = List<Int>()
+  for formula in layout.formulas { zeros.push(formula.written_zeros(zeros)) }
+
+  for searched in layout.searched {
+    known = searched.known else continue
+    if is_hidden(searched.start, Fraction.of(zeros[searched.index]), known.order) {
+      fail Obstacle.hidden_start(known)
+    }
+  }
+}
+
+// Returns whether powers of q put a series' start at or past the order to which it's known. The
+// series is q^start times a formula that's written with this many zeros first.
+fn is_hidden(start: Fraction, zeros: Fraction, order: Fraction) -> Bool {
+  if start.numerator.sign() <= 0 { return false }
+  if not start.is_below(order) { return true }
+
+  // A series that would be zero that far without them may well be zero.
+  zeros.is_below(order) and not start.plus(zeros).is_below(order)
 }
 
 // Takes the terms that were asked for and those that the lists allow. None stands for no limit.
