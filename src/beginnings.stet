@@ -6,10 +6,12 @@ import big { Integer, Nat }
 import ./definitions { Definition, Expression }
 import ./expansion
 import ./field { Field, Primes, Residue }
-import ./formulas { Formula, Known, Layout, Searched, capped }
+import ./formulas { Formula, capped }
 import ./fractions { Fraction }
+import ./layouts { Known, Searched }
 import ./rationals
 import ./series { Series, Sign }
+import ./translations { Translation }
 
 // A divisor may cancel for fewer terms than this.
 const most_canceled = 1000
@@ -61,14 +63,14 @@ type Builder {
 }
 
 // The seed chooses the primes, which can only change how long this takes.
-pub fn lay_out(definitions: [Definition], seed: u64) -> Layout {
+pub fn translate(definitions: [Definition], seed: u64) -> Translation {
   var primes = Primes(seed)
   loop {
-    return lay_out_modulo(primes.draw(), definitions) catch UnluckyPrime(_) { continue }
+    return translate_modulo(primes.draw(), definitions) catch UnluckyPrime(_) { continue }
   }
 }
 
-fn lay_out_modulo(field: Field, definitions: [Definition]) -> Layout {
+fn translate_modulo(field: Field, definitions: [Definition]) -> Translation {
   var builder = Builder { field }, searched = List<Searched>()
   for index, definition in definitions {
     var shape = builder.shape_of(definition.expression) catch Problem(problem) {
@@ -89,7 +91,7 @@ fn lay_out_modulo(field: Field, definitions: [Definition]) -> Layout {
   }
 
   dropped_bases = take builder.dropped_bases
-  Layout { ..Layout(Frozen.of(builder.formulas), searched), dropped_bases }
+  Translation { formulas: Frozen.of(builder.formulas), searched, dropped_bases }
 }
 
 // None stands for a series that never ends.
@@ -116,7 +118,8 @@ fn Builder.shape_of(edit self, expression: Expression) -> Shape {
     }
     :earlier(index, sign, step) => @substituted(index, sign, step)
     :list(entries) => {
-      Shape { ..from_zero(:list(entries), @residue(entries[0])), known: Fraction.of(entries.size) }
+      shape = from_zero(:list(Frozen.of(entries)), @residue(entries[0]))
+      Shape { ..shape, known: Fraction.of(entries.size) }
     }
     :divisor_sum(power, a, b) => from_zero(:divisor_sum(power, a, b), 0)
     :infinite_product(factors) => from_zero(:infinite_product(factors), 1)

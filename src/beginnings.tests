@@ -1,3 +1,5 @@
+import ./layouts { Layout }
+
 // These are the first primes that the seed 0 chooses.
 const unlucky = "8388593*8388587*8388581*8388571*8388547*8388539*8388473*8388461*8388451*8388449"
 
@@ -13,7 +15,9 @@ const forms = """
 
   """
 
-fn layout_of(formula: Str) -> Layout { lay_out(definitions.parse("{forms}g = {formula}"), 0) }
+fn layout_of(formula: Str) -> Layout {
+  translate(definitions.parse("{forms}g = {formula}"), 0).layout()
+}
 
 fn pole_of(formula: Str) -> Text { "{layout_of(formula).frame.deepest_pole()}" }
 

@@ -26,37 +26,6 @@ pub data Definition {
   is_searched: Bool,  // false for a helper, which begins with `let`
 }
 
-// Returns how many entries each definition's own shortest list of coefficients has. That's none if
-// it has no list, or is a helper that no searched series uses.
-pub fn shortest_lists(all: [Definition]) -> List<Size?> {
-  var is_used = all.map(definition => definition.is_searched)
-  var shortest: List<Size?> = List.filled(all.size, none)
-  for index, definition in reverse all {
-    if is_used[index] {
-      shortest[index] = definition.expression.shortest_list(edit is_used)
-    }
-  }
-
-  shortest
-}
-
-// It also marks the definitions that the expression uses.
-fn Expression.shortest_list(self, edit is_used: [Bool]) -> Size? {
-  match self {
-    :number(_) | :q | :root_of_q(_) | :divisor_sum(_, _, _) | :infinite_product(_) => none
-    :earlier(index, _, _) => {
-      is_used[index] = true
-      none
-    }
-    :list(entries) => entries.size
-    :sum(parts) | :product(parts) =>
-      parts.filter_map(part => part.shortest_list(edit is_used)).min()
-    :negated(inner) | :inverse(inner) | :power(inner, _) | :derivative(inner) => {
-      inner.shortest_list(edit is_used)
-    }
-  }
-}
-
 const digits = ascii_set("0123456789")
 const name_chars = ascii_set_where(c => c is 'a'..='z' | 'A'..='Z' | '0'..='9' | '_')
 const reserved: List<Text> = ["q", "n", "D", "let", "prod", "sigma"]

@@ -4,9 +4,9 @@ import ./checker
 import ./exact
 import ./expansion
 import ./field { Field, Primes }
-import ./formulas { Layout }
 import ./fractions { Fraction }
 import ./frames { Frame }
+import ./layouts { Layout }
 import ./monomials { Monomial }
 import ./relations { Image, Relation }
 import ./series { Series }

@@ -26,7 +26,7 @@ fn check_multiple(text: Str, numerator: Int, denominator: u64) -> Checked {
   equation = Equation { lead: Monomial([1]), terms: [term(numerator, denominator, [0])] }
   defined = definitions.parse(text)
   check(
-    beginnings.lay_out(defined, 0),
+    beginnings.translate(defined, 0).layout(),
     [equation],
     budget.split(3, 0, 40) else panic("40 is enough"),
     1,

@@ -1,9 +1,13 @@
 // Turns formulas into coefficients modulo a prime.
 import ./classical
 import ./field { Field, Primes, Residue }
-import ./formulas { Formula, Layout, before_raising, capped }
+import ./formulas { Formula, before_raising, capped }
 import ./fractions { Fraction }
+import ./layouts { Layout }
 import ./series { Series }
+
+// The prime divides a denominator or a divisor's constant term in the formula at this position.
+type Unsuited { index: Size }
 
 // Draws a new prime modulo which every searched series makes sense.
 pub fn draw_field(layout: Layout, edit primes: Primes) -> Field {
@@ -13,32 +17,13 @@ pub fn draw_field(layout: Layout, edit primes: Primes) -> Field {
   sizes = layout.least_sizes()
   loop {
     field = primes.draw()
-    if expand_all(field, layout.formulas, sizes) is not none { return field }
+    if first_unsuited(field, layout.formulas, sizes) is none { return field }
   }
 }
 
-// Returns the first searched series, or helper that one uses, that can't be taken modulo the prime
-// as it's written. If there's none, the prime suits `expand`.
-pub fn first_unsuited(field: Field, layout: Layout) -> Size? {
-  var sizes = List.filled(layout.formulas.size, Size(0))
-  for searched in layout.searched { sizes[searched.index] = 1 }
-  for index, formula in reverse layout.formulas {
-    size = sizes[index]
-    if size == 0 { continue }
-
-    formula.note_needs(size, edit sizes)
-    for base in layout.dropped_bases_of(index) { base.note_needs(1, edit sizes) }
-  }
-
-  var values = List.filled(sizes.size, Series())
-  for index, size in sizes {
-    if size == 0 { continue }
-
-    values[index] = evaluate(field, layout.formulas[index], values, size) else return index
-    bases = layout.dropped_bases_of(index)
-    if bases.any(base => evaluate(field, base, values, 1) is none) { return index }
-  }
-
+// Returns the first formula that can't be taken modulo the prime, of those whose sizes aren't 0.
+pub fn first_unsuited(field: Field, all: [Formula], sizes: [Size]) -> Size? {
+  _ = expand_all(field, all, sizes) catch Unsuited { index } { return index }
   none
 }
 
@@ -55,7 +40,10 @@ pub fn expand(field: Field, layout: Layout, terms: Size, degree: Size) -> List<S
   }
 
   formulas.complete_needs(layout.formulas, edit sizes)
-  var all = expand_all(field, layout.formulas, sizes) else panic("the prime was tried")
+  var all = expand_all(field, layout.formulas, sizes) catch Unsuited(_) {
+    panic("the prime was tried")
+  }
+
   size = layout.frame.size(terms, degree)
   List.filled_by(needed.size, at => {
     searched = layout.searched[at]
@@ -70,13 +58,18 @@ pub fn expand(field: Field, layout: Layout, terms: Size, degree: Size) -> List<S
 
 // Returns at most `size` coefficients, or none if the prime doesn't suit the formula.
 pub fn coefficients(field: Field, formula: Formula, earlier: [Formula], size: Size) -> Series? {
-  evaluate(field, formula, try expand_all(field, earlier, formula.needs(earlier, size)), size)
+  values = expand_all(field, earlier, formula.needs(earlier, size)) catch Unsuited(_) {
+    return none
+  }
+
+  evaluate(field, formula, values, size)
 }
 
-fn expand_all(field: Field, all: [Formula], sizes: [Size]) -> List<Series>? {
+fn expand_all(field: Field, all: [Formula], sizes: [Size]) -> List<Series> {
   var values = List<Series>()
   for index, size in sizes {
-    values.push(if size == 0 { [] } else { try evaluate(field, all[index], values, size) })
+    value = if size == 0 { some(Series()) } else { evaluate(field, all[index], values, size) }
+    values.push(value else fail Unsuited { index })
   }
 
   values

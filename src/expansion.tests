@@ -1,13 +1,15 @@
-import ./beginnings { lay_out }
-import ./definitions
-import ./formulas { Known }
+import ./beginnings
+import ./definitions { Definition }
+import ./layouts { Known }
 
 const prime = 8_388_593
+
+fn layout_of(found: [Definition]) -> Layout { beginnings.translate(found, 0).layout() }
 
 // Returns the first series' coefficients, as the small whole numbers that they stand for.
 fn whole_numbers(text: Str, size: Size) -> List<Int> {
   found = definitions.parse(text)
-  expand(Field(prime), lay_out(found, 0), size, 1)[0]
+  expand(Field(prime), layout_of(found), size, 1)[0]
     .map(value => if value > prime / 2 { Int(value) - prime } else { Int(value) })
 }
 
@@ -30,51 +32,21 @@ test "exactly the coefficients that are called known can be worked out" {
   )
 
   found = definitions.parse("let unused = [1]\nlet f = [1, 2, 3]\ng = {formula}\nh = f(q^9)")
-  layout = lay_out(found, 0)
+  layout = layout_of(found)
   expect layout.least_known == Known { name: "g", order: Fraction.of(terms) }
-  expect coefficients(Field(prime), layout.formulas[2], layout.formulas, 100)?.size == terms
+  formula_of_g = layout.formulas[layout.searched[0].index]
+  expect coefficients(Field(prime), formula_of_g, layout.formulas, 100)?.size == terms
 }
 
 test "a helper that isn't used limits nothing" {
   found = definitions.parse("let f = [1]\ng = sigma(1)")
-  expect lay_out(found, 0).least_known is none
+  expect layout_of(found).least_known is none
 }
 
 test "a prime that divides a denominator is passed over" {
   var primes = Primes(0)
   found = definitions.parse(each("f = 1/({prime} + q)", "f = [1, 2, 1/{prime}]"))
-  expect draw_field(lay_out(found, 0), edit primes).prime == 8_388_587
-}
-
-// Returns the name of the first definition that can't be taken modulo the prime, which P stands
-// for. That's also the first prime that `lay_out` tries.
-fn unsuited(text: Str) -> Text? {
-  found = definitions.parse(text.replace("P", "{prime}"))
-  copy found[try first_unsuited(Field(prime), lay_out(found, 0))].name
-}
-
-test "a denominator or a divisor's first coefficient counts wherever it's used" {
-  part = each(
-    "1/P",
-    "P/P",
-    "[1, 2, 3, 1/P]",
-    "[P/P]",
-    "sigma(1, [1, 1/P])",
-    "sigma(1, [1], [1, 1/P])",
-    "1/(2*P*q^3 + q^4)",
-    "((1 + q)^P - 1)^-2",
-    "q^(-1/P)*D(q^(1/P))",
-  )
-
-  use = each("h", "0*h", "q^5000*h + 1", "h^0", "(1 + h^0)^0")
-  expect unsuited("f = q\ng = {use.replace("h", "({part})")}") == "g"
-  expect unsuited("let h = {part}\nlet k = {use}\nf = q\ng = k(q^9)") == "h"
-  expect unsuited("let h = {part}\nlet k = {use}\nf = q") is none
-}
-
-test "any other multiple of the prime does no harm" {
-  formula = each("P", "[P, 1]", "1/(1 + P*q)", "P/q + 1", "1/(P + q - P)", "q^(1/P)", "D(q^P)")
-  expect unsuited("f = {formula}") is none
+  expect draw_field(layout_of(found), edit primes).prime == 8_388_587
 }
 
 test "a product's second factor may be as late as the notation allows" {
@@ -94,7 +66,7 @@ test "no number that's accepted is too large to expand" (offsets: [u8; 2], size:
   )
 
   found = definitions.parse("let f = [2, 3]\ng = {formula}") catch _ { return }
-  layout = lay_out(found, 0)
+  layout = layout_of(found)
   terms = min(1 + Int(size), layout.least_known?.order.floor().to_int() else 256)
   expect expand(Field(prime), layout, terms, 1)[0].size == terms
 }

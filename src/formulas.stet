@@ -2,13 +2,12 @@
 import big { Integer }
 import ./classical { Progression }
 import ./fractions { Fraction }
-import ./frames { Frame }
 import ./series { Sign }
 
 pub type Formula =
   | number(Integer)
   | earlier(index: Size, sign: Sign, step: Size)  // a formula before this, at q^step or -q^step
-  | list(List<Fraction>)
+  | list(Frozen<List<Fraction>>)
   | divisor_sum(power: Size, a: List<Fraction>, b: List<Fraction>)
   | infinite_product(Progression)
   | sum(List<Formula>)
@@ -19,65 +18,6 @@ pub type Formula =
   | derivative(Formula, start: Fraction)  // multiplies the coefficient of q^n by start + n
   | raised(Formula, steps: Size)          // times q^steps
   | lowered(Formula, steps: Size)         // divided by q^steps, which has to leave no pole
-
-// A file's series, with a formula for each definition until it's thinned.
-pub data Layout {
-  formulas: Frozen<List<Formula>>,
-  searched: List<Searched>,
-  frame: Frame,
-  least_known: Known?,  // none if no searched series ever ends
-
-  // What each definition raises to the power 0, which its formula leaves out.
-  dropped_bases: Map<Size, List<Formula>> = Map(),
-}
-
-pub fn Layout.new(
-  take formulas: Frozen<List<Formula>>,
-  take searched: List<Searched>,
-  spacing: Size = 1,
-) -> Layout {
-  var least_known: Known? = none
-  for each in searched {
-    known = each.known else continue
-    if least_known.map(least => known.order.is_below(least.order)) else true { least_known = known }
-  }
-
-  frame = Frame(searched.map(each => each.start), spacing)
-  Layout { formulas, searched, frame, least_known }
-}
-
-// Lays out the searched series at these positions as if they were searched alone.
-pub fn Layout.with_only(self, positions: [Size]) -> Layout {
-  Layout(@formulas, positions.map(at => @searched[at]), @frame.spacing)
-}
-
-// What the poles cost the lists in a search up to the degree.
-pub fn Layout.pole_cost(self, degree: Size) -> Fraction { @frame.deepest_pole().times(degree - 1) }
-
-// Returns the most terms that the lists allow, or none if no search could reach the end of one.
-pub fn Layout.terms_allowed(self, degree: Size) -> Size? {
-  left = (try @least_known).order.minus(@pole_cost(degree)).floor()
-  if left.negative { 0 } else { Size.of(try left.to_int()) }
-}
-
-// Returns how many of each formula's coefficients go into the searched series' first. That's 0 just
-// for those that aren't used.
-pub fn Layout.least_sizes(self) -> List<Size> {
-  var sizes = List.filled(@formulas.size, Size(0))
-  for searched in @searched { sizes[searched.index] = 1 }
-  complete_needs(@formulas, edit sizes)
-  sizes
-}
-
-pub fn Layout.dropped_bases_of(self, index: Size) -> [Formula] {
-  if @dropped_bases.get(index) is some(bases) { bases } else { [] }
-}
-
-// A searched series is q^start times its formula, with the frame's step for q.
-pub data Searched { index: Size, start: Fraction, known: Known? }
-
-// A searched series that comes from a list, and so is only known to O(q^order).
-pub data Known { name: Text, order: Fraction }
 
 // No search can reach the largest Size, so that stands for any more steps.
 pub fn capped(steps: Integer) -> Size {
@@ -96,6 +36,15 @@ pub fn Formula.needs(self, earlier: [Formula], size: Size) -> List<Size> {
   sizes
 }
 
+// Returns how many of each formula's coefficients go into the first of those at these positions.
+// That's 0 just for the formulas that they don't use.
+pub fn least_sizes(all: [Formula], positions: [Size]) -> List<Size> {
+  var sizes = List.filled(all.size, Size(0))
+  for at in positions { sizes[at] = 1 }
+  complete_needs(all, edit sizes)
+  sizes
+}
+
 // Takes the coefficients that are wanted of each formula, and adds what those take of the others.
 pub fn complete_needs(all: [Formula], edit sizes: [Size]) {
   for index, formula in reverse all {
@@ -104,7 +53,7 @@ pub fn complete_needs(all: [Formula], edit sizes: [Size]) {
   }
 }
 
-pub fn Formula.note_needs(self, size: Size, edit sizes: [Size]) {
+fn Formula.note_needs(self, size: Size, edit sizes: [Size]) {
   match self {
     :number(_) | :list(_) | :divisor_sum(_, _, _) | :infinite_product(_) => {}
     :earlier(index, _, step) => sizes[index] = max(sizes[index], size.ceil_div(step))
@@ -147,3 +96,16 @@ pub fn Formula.written_zeros(self, earlier: [Int]) -> Int {
 }
 
 fn first_term(all: [Fraction]) -> Size? { all.find_where(each => not each.numerator.is_zero()) }
+
+// Returns how many entries its own shortest list of coefficients has, if it has any list.
+pub fn Formula.shortest_list(self) -> Size? {
+  match self {
+    :number(_) | :earlier(_, _, _) | :divisor_sum(_, _, _) | :infinite_product(_) => none
+    :list(entries) => entries.size
+    :sum(parts) | :product(parts) => parts.filter_map(part => part.shortest_list()).min()
+    :negated(inner) | :inverse(inner) | :power(inner, _) | :derivative(inner, _) => {
+      inner.shortest_list()
+    }
+    :raised(inner, _) | :lowered(inner, _) => inner.shortest_list()
+  }
+}

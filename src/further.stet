@@ -2,8 +2,8 @@
 import ./budget
 import ./checker { Mismatch }
 import ./expansion
-import ./formulas { Layout }
 import ./fractions { Fraction }
+import ./layouts { Layout }
 import ./monomials { Monomial }
 import ./relations { Image, Relation, Term }
 

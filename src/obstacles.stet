@@ -3,8 +3,10 @@ import ./budget
 import ./definitions { Definition }
 import ./expansion
 import ./field { Field }
-import ./formulas { Known, Layout }
+import ./formulas
 import ./fractions { Fraction }
+import ./layouts { Known }
+import ./translations { Translation }
 
 // Each name is that of the definition at fault.
 pub type Obstacle =
@@ -13,27 +15,31 @@ pub type Obstacle =
   | hidden_start(Known)      // powers of q put a series' start at or past its order
   | past_lists(terms: Size)  // --terms asks for more than the lists allow
 
-// Fails with the first Obstacle that's in the definitions themselves.
-pub fn refuse_definitions(all: [Definition], layout: Layout, prime: Field?) {
-  if prime is some(named) and expansion.first_unsuited(named, layout) is some(index) {
+// Fails with the first Obstacle that's in a searched series, or a helper that one uses.
+pub fn refuse_definitions(all: [Definition], translation: Translation, prime: Field?) {
+  written = translation.as_written()
+  sizes = formulas.least_sizes(written, translation.searched.map(each => each.index))
+  if prime is some(named) and expansion.first_unsuited(named, written, sizes) is some(index) {
     fail Obstacle.unsuited_prime(named, all[index].name)
   }
 
-  for index, shortest in definitions.shortest_lists(all) {
-    if shortest is some(entries) and entries < budget.least_entries {
+  for index, formula in written {
+    if sizes[index] > 0
+        and formula.shortest_list() is some(entries)
+        and entries < budget.least_entries {
       fail Obstacle.short_list(all[index].name, entries)
     }
   }
 
-  refuse_hidden_starts(layout)
+  refuse_hidden_starts(translation)
 }
 
-fn refuse_hidden_starts(layout: Layout) {
+fn refuse_hidden_starts(translation: Translation) {
   // Counting these in order keeps a long chain of helpers from overflowing the stack.
   var zeros = List<Int>()
-  for formula in layout.formulas { zeros.push(formula.written_zeros(zeros)) }
+  for formula in translation.formulas { zeros.push(formula.written_zeros(zeros)) }
 
-  for searched in layout.searched {
+  for searched in translation.searched {
     known = searched.known else continue
     if is_hidden(searched.start, Fraction.of(zeros[searched.index]), known.order) {
       fail Obstacle.hidden_start(known)

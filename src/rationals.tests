@@ -28,7 +28,7 @@ test "fractions are exact, and a list gives no more than it has" {
     Fraction.of(-3),
     Fraction.reduced(Integer.from_int(1), Nat.from_u64(2)),
   ]
-  earlier: List<Formula> = [:list(entries), :lowered(:earlier(0, :plus, 1), 1)]
+  earlier: List<Formula> = [:list(Frozen.of(entries)), :lowered(:earlier(0, :plus, 1), 1)]
   expect shown(:inverse(:earlier(1, :plus, 1)), earlier, 9) == "-1/3 -1/18"
   expect shown(:raised(:negated(:earlier(1, :minus, 2)), 1), earlier, 9) == "0 3 0 1/2 0"
   expect shown(:derivative(:earlier(0, :plus, 1), entries[2]), earlier, 9) == "0 -9/2 5/4"
@@ -39,7 +39,8 @@ test "only coefficients that are known can vanish" {
   expect vanishes(late, [], 5) and not vanishes(late, [], 6)
 
   entries = [Fraction.of(0), Fraction.of(0)]
-  expect vanishes(:list(entries), [], 2) and not vanishes(:list(entries), [], 3)
+  expect vanishes(:list(Frozen.of(entries)), [], 2)
+    and not vanishes(:list(Frozen.of(entries)), [], 3)
 }
 
 const leaves: List<Text> = [
@@ -55,7 +56,7 @@ const leaves: List<Text> = [
 test "exact coefficients have the residues that the search works with" (seed: u64) {
   var rng = random.new(seed)
   text = "let h = 1/(q + 2*sigma(1))\nf = {any_formula(edit rng, leaves, 1, 3)}"
-  all = (beginnings.lay_out(definitions.parse(text), seed) catch beginnings.Invalid(_) {
+  all = (beginnings.translate(definitions.parse(text), seed) catch beginnings.Invalid(_) {
     return
   }).formulas
 
@@ -79,7 +80,7 @@ test "so do those of a sum whose terms share factors and powers" (seed: u64) {
   }
 
   text = "let h = 1/(q + 2*sigma(1))\nlet list = {leaves[3]}\nf = {sum}"
-  all = beginnings.lay_out(definitions.parse(text), seed).formulas
+  all = beginnings.translate(definitions.parse(text), seed).formulas
   (field, size) = (Field(8_388_593), 1 + rng.below(30))
   found = expand(all[2], all, size)
   expect expansion.coefficients(field, all[2], all, size) == found.numerators.filter_map(

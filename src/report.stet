@@ -19,7 +19,8 @@ pub fn run(text: Str, request: Request, is_brief: Bool = false) -> Text {
   // the text's. That those have the same terms as the text's is only tested.
   claim if succeeds {
     any definitions.parse(source) returned found {
-      any beginnings.lay_out(defined, _) returned layout {
+      any beginnings.translate(defined, _) returned translation {
+        layout = translation.layout()
         any wording.show(checked, names, degree, brief) returned shown {
           source == text
             and defined == found
@@ -48,10 +49,13 @@ pub fn run(text: Str, request: Request, is_brief: Bool = false) -> Text {
 
   // A run can be repeated exactly, but no prime is special to every input.
   seed = fnv.hash_64(text)
-  layout = beginnings.lay_out(found, seed) catch Invalid(e) { fail Failure.invalid(e.message()) }
+  translation = beginnings.translate(found, seed) catch Invalid(e) {
+    fail Failure.invalid(e.message())
+  }
 
+  layout = translation.layout()
   limit = {
-    obstacles.refuse_definitions(found, layout, request.prime)
+    obstacles.refuse_definitions(found, translation, request.prime)
     obstacles.terms_to_use(request.terms, layout.terms_allowed(request.degree))
   } catch Obstacle(obstacle) {
     fail Failure.refused(wording.explain_obstacle(obstacle, layout, request.degree))

@@ -14,9 +14,9 @@ import ./equations { Checked, Equation, Term }
 import ./expansion
 import ./field { Field, Primes, Residue }
 import ./finder
-import ./formulas { Layout }
 import ./fractions { Lifting }
 import ./further
+import ./layouts { Layout }
 import ./monomials { Monomial }
 import ./relations { Image, Relation }
 

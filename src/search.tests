@@ -15,7 +15,12 @@ fn run(
 ) -> Checked {
   var primes = Primes(0, reserved: prime)
   defined = definitions.parse(text)
-  find(beginnings.lay_out(defined, 0), Request { degree, terms, digits, prime }, terms, edit primes)
+  find(
+    beginnings.translate(defined, 0).layout(),
+    Request { degree, terms, digits, prime },
+    terms,
+    edit primes,
+  )
 }
 
 fn found(text: Str, degree: Size, terms: Size? = none, digits: Size = 100) -> List<Text> {

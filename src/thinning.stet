@@ -2,8 +2,9 @@
 // their terms are never held. It goes by how they're written, so no prime has a part in it.
 import big { Integer, Nat }
 import ./classical { Progression }
-import ./formulas { Formula, Layout, Searched, capped }
+import ./formulas { Formula, capped }
 import ./fractions { Fraction }
+import ./layouts { Layout, Searched }
 
 // The series q^offset times the formula at q^spacing. A constant's spacing is 0.
 data Thinned { formula: Formula, spacing: Size, offset: Size = 0 }
@@ -13,8 +14,8 @@ type Thinner {
   definitions: Map<Size, Thinned> = Map(),  // each in terms of one of those formulas
 }
 
-// Lays out the same series with the longest step that they share. Its formulas aren't numbered as
-// the definitions are, but a prime that suits those suits these.
+// Lays out the same series with the longest step that they share. A prime that suits the one
+// layout suits the other.
 pub fn thin(take layout: Layout) -> Layout {
   var thinner = Thinner {}
   indexes = Set.of(layout.searched.map(each => each.index))

@@ -16,7 +16,9 @@ const helpers = """
 
   """
 
-fn layout_of(text: Str) -> Layout { beginnings.lay_out(definitions.parse(helpers + text), 0) }
+fn layout_of(text: Str) -> Layout {
+  beginnings.translate(definitions.parse(helpers + text), 0).layout()
+}
 
 test "the step is the longest that the series are written with" {
   (text, spacing) = each(

@@ -3,9 +3,9 @@ import ./budget
 import ./checker { Mismatch }
 import ./equations { Checked }
 import ./field { Field }
-import ./formulas { Known, Layout }
 import ./fractions { Fraction }
 import ./frames { Frame }
+import ./layouts { Known, Layout }
 import ./obstacles { Obstacle }
 import ./search { Refusal, Request }
 
