@@ -72,6 +72,13 @@ test "a divisor may cancel for 999 terms, and not for 1000" {
   }
 }
 
+test "a pole that canceled for 1000 terms can't be a divisor's factor, but may be part of a sum" {
+  divisor = each("h", "-h^2", "D(h)", "(q*h(q^2))", "(s*h)")
+  text = "let h = q^-2000 + q^-1000 - q^-2000\nk = 1/"
+  expect layout_of("1\n{text}{divisor}") fails Invalid { name: "k", problem: :zero_divisor }
+  expect pole_of("1\n{text}({divisor} + 1)") == "0"
+}
+
 test "a divisor that's zero as far as it's known is bad input" {
   divisor = each(
     "0",

@@ -8,6 +8,10 @@ pub const least_entries = 20
 // Where the series never end, a check goes at least this far.
 pub const least_checked = 1000
 
+// No machine could hold more terms than this. It's the most that an option can ask for, and the
+// order of the deepest pole.
+pub const most_terms = 1_000_000_000_000
+
 // Relations are found from the first `searched` coefficients, and checked on the first `checked`.
 //
 // Keeping back half matters for series that begin late. If f begins at q^s, some power of f is zero
@@ -20,9 +24,6 @@ pub fn Split.unused(self) -> Size { @checked - @searched }
 
 // The fewest coefficients with which this many products can be searched.
 pub fn needed(products: Size) -> Int { 2 * max(products, least_searched) }
-
-// No more can be asked for with --terms.
-const most_terms = 1_000_000_000_000
 
 // Series in q^spacing need that many terms for each coefficient, and a large search takes them at
 // once. A small one finds out as it goes, so that it can keep to the usual order.

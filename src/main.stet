@@ -2,13 +2,14 @@
 import cli
 import io
 import system
+import ./budget
 import ./equations
 import ./field { Field, is_prime, prime_limit }
 import ./report
 import ./search { Request }
 
-// No machine could hold more products or coefficients than this.
-type Positive = Int where 1 <= it <= 1_000_000_000_000
+// Each product needs a term, so this limits the degree too.
+type Positive = Int where 1 <= it <= budget.most_terms
 
 // There are enough primes to reconstruct this many digits.
 type Digits = Int where 1 <= it <= 1_000_000
