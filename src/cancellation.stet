@@ -15,7 +15,7 @@ import ./expansion
 import ./field { Field, Residue }
 import ./formulas { Formula, capped }
 import ./fractions { Fraction }
-import ./rationals
+import ./exact/rationals
 import ./series { Series }
 import ./shapes { Problem, Shape, UnluckyPrime }
 

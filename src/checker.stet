@@ -6,7 +6,7 @@ part checker/alignment, checker/brackets, checker/sums, proofs/checker
 
 import parallel
 import cpu/simd512
-import ./exact
+import ./specs
 import ./field { Field, Residue }
 import ./frames { Frame }
 import ./monomials { Monomial }
@@ -91,7 +91,7 @@ pub fn first_mismatch(
   terms: Size,
   degree: Size,
 ) -> Mismatch? {
-  spec is_exact = exact.multiplies(field, searched, frame.size(terms, degree))
+  spec is_exact = specs.multiplies(field, searched, frame.size(terms, degree))
 
   // No relation, term or coefficient escapes, however deep a pole is, and no mismatch is made up.
   claim if is_exact {
@@ -198,7 +198,7 @@ fn all_differences(
 ) -> List<Size?> {
   proved require are_groups(all_groups, relations.size)
 
-  spec is_exact = exact.multiplies(field, searched, size)
+  spec is_exact = specs.multiplies(field, searched, size)
   claim result.size == relations.size
   claim if is_exact {
     every index in 0..relations.size {
@@ -248,14 +248,14 @@ fn first_differences(
 ) -> List<Size?> {
   proved require every index in group { index < relations.size }
   claim result.size == group.size
-  claim if exact.multiplies(field, searched, size) {
+  claim if specs.multiplies(field, searched, size) {
     every at, index in group {
       is_verdict(field, searched, relations[index], size, result[at])
     }
   }
 
   if group.size == 1 {
-    return [factored_difference(field, searched, relations[group[0]], size)]
+    return [bracketed_difference(field, searched, relations[group[0]], size)]
   }
 
   var wanted = Set<Monomial>()
@@ -270,14 +270,14 @@ fn first_differences(
 
 fn whole_difference(field: Field, relation: Aligned, columns: Columns, size: Size) -> Size? {
   claim every searched: List<Series> {
-    if exact.are_products(field, searched, size, columns) {
+    if specs.are_products(field, searched, size, columns) {
       is_verdict(field, searched, relation, size, result)
     }
   }
 
   right = parts_of(relation.terms, columns)
   prove every searched: List<Series> {
-    if exact.are_products(field, searched, size, columns) {
+    if specs.are_products(field, searched, size, columns) {
       add_up_to(field, searched, size, right, relation.terms)
     }
   } by {

@@ -44,7 +44,7 @@ test "a relation whose terms share a tail is compared at every place" {
   // With f = 1 + q and g = f^2, this is h = 5*f + (2 + 3*f)*g.
   terms = [term(5, [0]), term(2, [1]), term(3, [0, 1])]
   relation = Relation { lead: Monomial([2]), terms }
-  expect factor(Aligned(plain_frame(3), relation).terms).brackets.size == 1
+  expect bracket_tails(Aligned(plain_frame(3), relation).terms).brackets.size == 1
 
   var h: Series = [10, 18, 11, 3, 0, 0, 0, 0]
   changed = each(0..=8)

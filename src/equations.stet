@@ -1,7 +1,7 @@
 // Relations with exact coefficients, and the check that they have to pass before they're printed.
 import ./budget { Split }
 import ./checker
-import ./exact
+import ./specs
 import ./expansion
 import ./field { Field, Primes }
 import ./fractions { Fraction }
@@ -43,10 +43,10 @@ fn show_product(coefficient: Fraction, monomial: Monomial, names: [Text]) -> Tex
 spec fn Equation.holds_at(self, field: Field, frame: Frame, searched: [Series], n: Int) -> Bool {
   right = @terms.sum(
     term => Int(term.coefficient.residue(field) else 0)
-      * exact.in_slot(frame, searched, term.monomial, n)
+      * specs.in_slot(frame, searched, term.monomial, n)
   )
   (every term in @terms { term.coefficient.residue(field) is not none })
-    and right % field.prime == exact.in_slot(frame, searched, @lead, n) % field.prime
+    and right % field.prime == specs.in_slot(frame, searched, @lead, n) % field.prime
 }
 
 spec fn Equation.has_image(self, field: Field, relation: Relation) -> Bool {
@@ -114,7 +114,7 @@ pub spec fn Checked.holds_for(self, layout: Layout) -> Bool {
   opaque
   frame = layout.frame
   searched = expansion.expand(@field, layout, @split.checked, @degree)
-  not exact.multiplies(@field, searched, frame.size(@split.checked, @degree))
+  not specs.multiplies(@field, searched, frame.size(@split.checked, @degree))
     or every equation in @equations {
       every n: Int {
         if frame.term_in(equation.lead, n) < @split.checked
@@ -183,7 +183,7 @@ fn check_image(
     checker.first_mismatch(image.field, frame, searched, image.relations, split.checked, degree)
   if mismatch is some(found) { fail found }
 
-  proof if exact.multiplies(image.field, searched, frame.size(split.checked, degree)) {
+  proof if specs.multiplies(image.field, searched, frame.size(split.checked, degree)) {
     prove every i in 0..equations.size {
       every n: Int {
         if frame.term_in(equations[i].lead, n) < split.checked

@@ -1,6 +1,6 @@
 // Relations among products of series, modulo one prime. finder.stet finds them, and checker.stet
 // checks them.
-import ./exact
+import ./specs
 import ./field { Field, Residue }
 import ./frames { Frame }
 import ./monomials { Monomial }
@@ -22,8 +22,8 @@ pub spec fn Relation.holds_at(
   n: Int,
 ) -> Bool {
   right =
-    @terms.sum(term => Int(term.coefficient) * exact.in_slot(frame, searched, term.monomial, n))
-  right % field.prime == exact.in_slot(frame, searched, @lead, n) % field.prime
+    @terms.sum(term => Int(term.coefficient) * specs.in_slot(frame, searched, term.monomial, n))
+  right % field.prime == specs.in_slot(frame, searched, @lead, n) % field.prime
 }
 
 // Returns every monomial that appears in the relations, in order.

@@ -11,13 +11,13 @@ data Aligned { first: Int, lead: Monomial, lead_shift: Size, terms: List<Placed>
 spec fn value_at(searched: [Series], terms: [Placed], n: Int) -> Int {
   terms.sum(
     term => Int(term.coefficient)
-      * exact.coefficient(searched, term.monomial.factors, n - term.shift)
+      * specs.coefficient(searched, term.monomial.factors, n - term.shift)
   )
 }
 
 spec fn Aligned.holds_at(self, field: Field, searched: [Series], n: Int) -> Bool {
   value_at(searched, @terms, n) % field.prime
-    == exact.coefficient(searched, @lead.factors, n - @lead_shift) % field.prime
+    == specs.coefficient(searched, @lead.factors, n - @lead_shift) % field.prime
 }
 
 // The relation holds below place `size`, or else it first fails at the difference.

@@ -5,7 +5,7 @@ part of checker
 data Bracket { tail: Monomial, heads: List<Placed> }
 
 // The sum of the terms and the brackets.
-data Factored { terms: List<Placed> = [], brackets: List<Bracket> = [] }
+data Bracketed { terms: List<Placed> = [], brackets: List<Bracket> = [] }
 
 spec fn Bracket.value_at(self, searched: [Series], n: Int) -> Int {
   with_tail(searched, @heads, @tail.factors, n)
@@ -24,40 +24,40 @@ spec fn Bracket.is_expanded(
 spec fn with_tail(searched: [Series], heads: [Placed], tail: [Size], n: Int) -> Int {
   heads.sum(
     head => Int(head.coefficient)
-      * exact.coefficient(searched, head.monomial.factors + tail, n - head.shift)
+      * specs.coefficient(searched, head.monomial.factors + tail, n - head.shift)
   )
 }
 
-spec fn Factored.value_at(self, searched: [Series], n: Int) -> Int {
+spec fn Bracketed.value_at(self, searched: [Series], n: Int) -> Int {
   value_at(searched, @terms, n) + @brackets.sum(bracket => bracket.value_at(searched, n))
 }
 
-fn factor(terms: [Placed]) -> Factored {
+fn bracket_tails(terms: [Placed]) -> Bracketed {
   claim every searched: List<Series> {
     every n: Int { result.value_at(searched, n) == value_at(searched, terms, n) }
   }
 
-  var factored = Factored {}
+  var bracketed = Bracketed {}
   by_tail = terms.group_by(term => term.monomial.tail())
   for done, entry in by_tail.entry_list() {
     invariant every searched: List<Series> {
       every n: Int {
-        factored.value_at(searched, n)
+        bracketed.value_at(searched, n)
           == by_tail.entry_list()[..done].sum(each => value_at(searched, each.value, n))
       }
     }
 
-    spec before = factored
+    spec before = bracketed
     (tail, alike) = (entry.key, entry.value)
     if alike.size == 1 {
-      factored.terms.push(alike[0])
+      bracketed.terms.push(alike[0])
     } else {
-      factored.brackets.push(Bracket(tail, alike))
+      bracketed.brackets.push(Bracket(tail, alike))
     }
 
     prove every searched: List<Series> {
       every n: Int {
-        factored.value_at(searched, n)
+        bracketed.value_at(searched, n)
           == before.value_at(searched, n) + value_at(searched, alike, n)
       }
     }
@@ -74,11 +74,11 @@ fn factor(terms: [Placed]) -> Factored {
       term => term.monomial.tail(),
       by_tail,
       term => Int(term.coefficient)
-        * exact.coefficient(searched, term.monomial.factors, n - term.shift),
+        * specs.coefficient(searched, term.monomial.factors, n - term.shift),
     )
   }
 
-  factored
+  bracketed
 }
 
 fn Bracket.new(tail: Monomial, terms: [Placed]) -> Bracket {
@@ -91,7 +91,7 @@ fn Bracket.new(tail: Monomial, terms: [Placed]) -> Bracket {
   Bracket { tail, heads }
 }
 
-fn Factored.monomials(self, lead: Monomial) -> List<Monomial> {
+fn Bracketed.monomials(self, lead: Monomial) -> List<Monomial> {
   var all = Set.of([lead])
   for term in @terms { all.add(term.monomial) }
   for bracket in @brackets {
@@ -102,23 +102,23 @@ fn Factored.monomials(self, lead: Monomial) -> List<Monomial> {
   all.keys().sorted()
 }
 
-fn factored_difference(field: Field, searched: [Series], relation: Aligned, size: Size) -> Size? {
-  claim if exact.multiplies(field, searched, size) {
+fn bracketed_difference(field: Field, searched: [Series], relation: Aligned, size: Size) -> Size? {
+  claim if specs.multiplies(field, searched, size) {
     is_verdict(field, searched, relation, size, result)
   }
 
-  factored = factor(relation.terms)
-  columns = products.multiply_out(field, searched, factored.monomials(relation.lead), size)
-  prove if exact.multiplies(field, searched, size) {
-    exact.are_products(field, searched, size, columns)
+  bracketed = bracket_tails(relation.terms)
+  columns = products.multiply_out(field, searched, bracketed.monomials(relation.lead), size)
+  prove if specs.multiplies(field, searched, size) {
+    specs.are_products(field, searched, size, columns)
   }
 
-  brackets = parallel.map(factored.brackets, bracket => expand(field, bracket, columns, size))
-  terms = parts_of(factored.terms, columns)
+  brackets = parallel.map(bracketed.brackets, bracket => expand(field, bracket, columns, size))
+  terms = parts_of(bracketed.terms, columns)
   sums = brackets.map(values => Part { coefficient: 1, values })
-  proof if exact.multiplies(field, searched, size) {
-    parts_add_up(field, searched, size, columns, factored.terms, terms)
-    factored_adds_up(field, searched, size, factored, terms, sums, relation.terms)
+  proof if specs.multiplies(field, searched, size) {
+    parts_add_up(field, searched, size, columns, bracketed.terms, terms)
+    bracketed_adds_up(field, searched, size, bracketed, terms, sums, relation.terms)
   }
 
   first_difference(field, relation.left(columns), terms + sums)
@@ -126,7 +126,7 @@ fn factored_difference(field: Field, searched: [Series], relation: Aligned, size
 
 fn expand(field: Field, bracket: Bracket, columns: Columns, size: Size) -> Series {
   claim every searched: List<Series> {
-    if exact.multiplies_pairs(field, size) and exact.are_products(field, searched, size, columns) {
+    if specs.multiplies_pairs(field, size) and specs.are_products(field, searched, size, columns) {
       bracket.is_expanded(field, searched, size, result)
     }
   }
@@ -136,12 +136,12 @@ fn expand(field: Field, bracket: Bracket, columns: Columns, size: Size) -> Serie
   tail = columns[bracket.tail]
   product = series.multiply(field, sum, tail)
   prove every searched: List<Series> {
-    if exact.multiplies_pairs(field, size) and exact.are_products(field, searched, size, columns) {
+    if specs.multiplies_pairs(field, size) and specs.are_products(field, searched, size, columns) {
       bracket.is_expanded(field, searched, size, product)
     }
   } by {
     parts_add_up(field, searched, size, columns, bracket.heads, heads)
-    prove exact.is_reduced(field, size, sum) and exact.is_reduced(field, size, tail)
+    prove specs.is_reduced(field, size, sum) and specs.is_reduced(field, size, tail)
     prove every n in 0..size { product[n] == bracket.value_at(searched, n) % field.prime } by {
       bracket_multiplies_out(field, searched, bracket, sum, tail, n)
     }

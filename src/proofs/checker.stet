@@ -32,7 +32,7 @@ proof fn parts_add_up(
   terms: [Placed],
   parts: [Part],
 ) {
-  require exact.are_products(field, searched, size, columns), are_parts(terms, columns, parts)
+  require specs.are_products(field, searched, size, columns), are_parts(terms, columns, parts)
   claim add_up_to(field, searched, size, parts, terms)
 
   prove every n in 0..size {
@@ -51,7 +51,7 @@ proof fn parts_add_up_at(
   parts: [Part],
   n: Int,
 ) {
-  require exact.are_products(field, searched, size, columns),
+  require specs.are_products(field, searched, size, columns),
     are_parts(terms, columns, parts),
     0 <= n < size
   decreases terms.size
@@ -61,37 +61,37 @@ proof fn parts_add_up_at(
   if not terms.is_empty() {
     parts_add_up_at(field, searched, size, columns, terms[1..], parts[1..], n)
     (term, part) = (terms[0], parts[0])
-    exact.same_remainders(
+    specs.same_remainders(
       sum_at(parts[1..], n),
       value_at(searched, terms[1..], n),
       part.coefficient,
       term.coefficient,
-      exact.entry(part.values, n - part.shift),
-      exact.coefficient(searched, term.monomial.factors, n - term.shift),
+      specs.entry(part.values, n - part.shift),
+      specs.coefficient(searched, term.monomial.factors, n - term.shift),
       field.prime,
     )
   }
 }
 
-proof fn factored_adds_up(
+proof fn bracketed_adds_up(
   field: Field,
   searched: [Series],
   size: Size,
-  factored: Factored,
+  bracketed: Bracketed,
   terms: [Part],
   sums: [Part],
   whole: [Placed],
 ) {
-  require add_up_to(field, searched, size, terms, factored.terms),
-    sums.size == factored.brackets.size
+  require add_up_to(field, searched, size, terms, bracketed.terms),
+    sums.size == bracketed.brackets.size
   require every i, sum in sums {
     sum.coefficient == 1
       and sum.shift == 0
-      and factored.brackets[i].is_expanded(field, searched, size, sum.values)
+      and bracketed.brackets[i].is_expanded(field, searched, size, sum.values)
   }
 
   require every n in 0..size {
-    factored.value_at(searched, n) == value_at(searched, whole, n)
+    bracketed.value_at(searched, n) == value_at(searched, whole, n)
   }
 
   claim add_up_to(field, searched, size, terms + sums, whole)
@@ -99,7 +99,7 @@ proof fn factored_adds_up(
   prove every n in 0..size {
     sum_at(terms + sums, n) % field.prime == value_at(searched, whole, n) % field.prime
   } by {
-    brackets_add_up_at(field, searched, factored.brackets, sums, n)
+    brackets_add_up_at(field, searched, bracketed.brackets, sums, n)
   }
 }
 
@@ -114,7 +114,7 @@ proof fn brackets_add_up_at(
   require every i, part in parts {
     part.coefficient == 1
       and part.shift == 0
-      and exact.entry(part.values, n) == brackets[i].value_at(searched, n) % field.prime
+      and specs.entry(part.values, n) == brackets[i].value_at(searched, n) % field.prime
   }
 
   decreases parts.size
@@ -133,34 +133,34 @@ proof fn brackets_add_up_at(
 proof fn distributes(searched: [Series], heads: [Placed], tail: [Size], n: Int) {
   require n >= 0
   claim range_list(0, n + 1)
-      .sum(j => value_at(searched, heads, j) * exact.coefficient(searched, tail, n - j))
+      .sum(j => value_at(searched, heads, j) * specs.coefficient(searched, tail, n - j))
     == with_tail(searched, heads, tail, n)
 
   places = range_list(0, n + 1)
   prove every head in heads {
     Int(head.coefficient)
-        * exact.coefficient(searched, head.monomial.factors + tail, n - head.shift)
+        * specs.coefficient(searched, head.monomial.factors + tail, n - head.shift)
       == places.sum(j => cell(searched, head, tail, j, n))
   } by {
-    exact.associates(searched, head.monomial.factors, tail, head.shift, n)
+    specs.associates(searched, head.monomial.factors, tail, head.shift, n)
     sum_scaled(
       places,
       head.coefficient,
-      j => exact.coefficient(searched, head.monomial.factors, j - head.shift)
-        * exact.coefficient(searched, tail, n - j),
+      j => specs.coefficient(searched, head.monomial.factors, j - head.shift)
+        * specs.coefficient(searched, tail, n - j),
       j => cell(searched, head, tail, j, n),
     )
   }
 
   prove every j in places {
-    value_at(searched, heads, j) * exact.coefficient(searched, tail, n - j)
+    value_at(searched, heads, j) * specs.coefficient(searched, tail, n - j)
       == heads.sum(head => cell(searched, head, tail, j, n))
   } by {
     sum_scaled(
       heads,
-      exact.coefficient(searched, tail, n - j),
+      specs.coefficient(searched, tail, n - j),
       head => Int(head.coefficient)
-        * exact.coefficient(searched, head.monomial.factors, j - head.shift),
+        * specs.coefficient(searched, head.monomial.factors, j - head.shift),
       head => cell(searched, head, tail, j, n),
     )
   }
@@ -170,14 +170,14 @@ proof fn distributes(searched: [Series], heads: [Placed], tail: [Size], n: Int) 
     places,
     (head, j) => cell(searched, head, tail, j, n),
     head => Int(head.coefficient)
-      * exact.coefficient(searched, head.monomial.factors + tail, n - head.shift),
-    j => value_at(searched, heads, j) * exact.coefficient(searched, tail, n - j),
+      * specs.coefficient(searched, head.monomial.factors + tail, n - head.shift),
+    j => value_at(searched, heads, j) * specs.coefficient(searched, tail, n - j),
   )
 }
 
 spec fn cell(searched: [Series], head: Placed, tail: [Size], j: Int, n: Int) -> Int {
-  Int(head.coefficient) * exact.coefficient(searched, head.monomial.factors, j - head.shift)
-    * exact.coefficient(searched, tail, n - j)
+  Int(head.coefficient) * specs.coefficient(searched, head.monomial.factors, j - head.shift)
+    * specs.coefficient(searched, tail, n - j)
 }
 
 proof fn bracket_multiplies_out(
@@ -191,18 +191,18 @@ proof fn bracket_multiplies_out(
   require 0 <= n < sum.size, n < tail.size
   require every j in 0..sum.size { sum[j] == value_at(searched, bracket.heads, j) % field.prime }
   require every j in 0..tail.size {
-    tail[j] == exact.coefficient(searched, bracket.tail.factors, j) % field.prime
+    tail[j] == specs.coefficient(searched, bracket.tail.factors, j) % field.prime
   }
 
-  claim exact.convolution(sum, tail, n) % field.prime == bracket.value_at(searched, n) % field.prime
+  claim specs.convolution(sum, tail, n) % field.prime == bracket.value_at(searched, n) % field.prime
 
   places = range_list(0, n + 1)
   factors = bracket.tail.factors
 
-  exact.same_sums(
+  specs.same_sums(
     places,
-    j => exact.entry(sum, j) * exact.entry(tail, n - j),
-    j => value_at(searched, bracket.heads, j) * exact.coefficient(searched, factors, n - j),
+    j => specs.entry(sum, j) * specs.entry(tail, n - j),
+    j => value_at(searched, bracket.heads, j) * specs.coefficient(searched, factors, n - j),
     field.prime,
   )
   distributes(searched, bracket.heads, factors, n)
@@ -222,7 +222,7 @@ proof fn aligned_agrees(
     == (n < aligned.first or aligned.holds_at(field, searched, n - aligned.first))
 
   prove value_at(searched, aligned.terms, n - aligned.first) == relation.terms.sum(
-    term => Int(term.coefficient) * exact.in_slot(frame, searched, term.monomial, n)
+    term => Int(term.coefficient) * specs.in_slot(frame, searched, term.monomial, n)
   )
 }
 

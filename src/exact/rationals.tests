@@ -1,9 +1,9 @@
 import random
-import ./beginnings
-import ./definitions
-import ./expansion
-import ./field { Field }
-import ./generated { any_formula }
+import ../beginnings
+import ../definitions
+import ../expansion
+import ../field { Field }
+import ../generated { any_formula }
 
 const one = [Fraction.of(1)]
 

@@ -1,12 +1,12 @@
-// Takes common factors out of a sum, so that a polynomial needs few multiplications of series.
-import ./formulas { Formula }
+// Regroups a sum around its common factors, so that a polynomial needs few multiplications.
+import ../formulas { Formula }
 
 // A part of a sum, as q^steps times the product of its factors.
 data Term { factors: List<Formula>, steps: Size = 0 }
 
 // Returns parts with the same sum, in which the products that end alike share their last factors.
 // The earliest come first, since they need the most coefficients of the powers that they share.
-pub fn factored(parts: [Formula]) -> List<Formula> {
+pub fn regroup(parts: [Formula]) -> List<Formula> {
   var groups = List<List<Term>>(), by_last = Map<Formula, Size>()
   for term in take parts.map(term_of).sorted_by(term => term.steps) {
     at = match term.factors {
@@ -18,11 +18,11 @@ pub fn factored(parts: [Formula]) -> List<Formula> {
     groups[at].push(term)
   }
 
-  groups.map(group => formula_of(if group.size == 1 { copy group[0] } else { bracketed(group) }))
+  groups.map(group => formula_of(if group.size == 1 { copy group[0] } else { merged(group) }))
 }
 
 // The terms end in the same factor, and the first is the earliest.
-fn bracketed(terms: [Term]) -> Term {
+fn merged(terms: [Term]) -> Term {
   Term { factors, steps } = terms[0]
   var shared = 1
   while terms.all(term => {

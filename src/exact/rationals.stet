@@ -2,10 +2,10 @@
 //
 // It's slow, and is only used where the first terms of a divisor or a pole seem to cancel.
 import big { Integer, Nat }
-import ./classical { Progression }
-import ./factoring
-import ./formulas { Formula }
-import ./fractions { Fraction, exact_quotient }
+import ../classical { Progression }
+import ./regrouping
+import ../formulas { Formula }
+import ../fractions { Fraction, exact_quotient }
 import ./polynomials { zeros }
 
 // The coefficients that are known, from q^0 up, over a common denominator.
@@ -41,7 +41,7 @@ fn Values.evaluate(edit self, formula: Formula, size: Size) -> Series {
     :list(entries) => of_fractions(entries.first_items(size))
     :divisor_sum(power, a, b) => divisor_sum(power, of_fractions(a), of_fractions(b), size)
     :infinite_product(factors) => infinite_product(factors, size)
-    :sum(parts) => @combine(factoring.factored(parts), size, (total, value) => total.plus(value))
+    :sum(parts) => @combine(regrouping.regroup(parts), size, (total, value) => total.plus(value))
     :product(factors) => @combine(factors, size, (total, value) => total.times(value))
     :negated(inner) => @evaluate(inner, size).negated()
     :inverse(inner) => @evaluate(inner, size).inverse()
