@@ -122,13 +122,13 @@ fn solve(field: Field, finished: [List<Column>], edit dependents: [Column]) {
 }
 
 // A pivot's column, and the row where a dependent column holds its multiple.
-data Place { index: Size, row: Size }
+data PivotRow { index: Size, row: Size }
 
 fn in_echelon_order(finished: [List<Column>], take solved: List<Column>, zeros: [Size]) -> Reduced {
-  var places = List<Place>()
+  var places = List<PivotRow>()
   for number, pivots in finished {
     for rank, pivot in pivots {
-      places.push(Place { index: pivot.index, row: number * panel_rows + rank })
+      places.push(PivotRow { index: pivot.index, row: number * panel_rows + rank })
     }
   }
 

@@ -44,8 +44,8 @@ pub fn find(
 
     place = frame.place(product)
     rows = frame.slot_past(place.phase, terms) - place.slot
-    source = Source { index, number: recipes.add(product), shift: size - rows }
-    by_phase.get_or_insert(place.phase, []).push(source)
+    column = ProductColumn { index, number: recipes.add(product), shift: size - rows }
+    by_phase.get_or_insert(place.phase, []).push(column)
   }
 
   matrices = by_phase.values()
@@ -80,15 +80,15 @@ pub fn find(
 }
 
 // A column: its product's position, the step that builds that, and the row that it's held from.
-data Source { index: Size, number: Size, shift: Size }
+data ProductColumn { index: Size, number: Size, shift: Size }
 
-type Matrix = List<Source>
+type Matrix = List<ProductColumn>
 
 // From its first slot on, each product has rows for just its coefficients below q^terms.
 spec fn ends_at(terms: Int, frame: Frame, products: [Monomial], matrix: Matrix, rows: Int) -> Bool {
-  every source in matrix {
-    products.get(source.index) is some(product)
-      and frame.is_first_past(product, frame.first_slot(product) + (rows - source.shift), terms)
+  every column in matrix {
+    products.get(column.index) is some(product)
+      and frame.is_first_past(product, frame.first_slot(product) + (rows - column.shift), terms)
   }
 }
 
@@ -106,7 +106,7 @@ fn reduce_products(
   // The matrices share their heads and tails, which staircases don't need.
   var shared: Products? = none
   matrices.map(matrix => {
-    starts: List<Size> = matrix.map(source => min(source.shift + all_starts[source.number], size))
+    starts: List<Size> = matrix.map(column => min(column.shift + all_starts[column.number], size))
     if elimination.of_staircase(size, starts) is some(reduced) { return reduced }
 
     if shared is none { shared = Products(field, recipes, searched, size) }

@@ -8,7 +8,7 @@ import ./monomials { Monomial }
 import ./series { Series }
 import ./spectra { Plan, Spectrum }
 
-// The parts of a product are earlier steps.
+// The operands of a product are earlier steps.
 type Step = one | searched(Size) | product(head: Size, tail: Size)
 
 // How to build some monomials, whatever the prime. Each is known by the number of its step.
@@ -82,7 +82,7 @@ pub fn Recipes.starts(self, searched: [Series], size: Size) -> List<Size> {
 }
 
 // A head or a tail, from its first term on.
-type Part {
+type Operand {
   body: Series = [],
   terms: List<series.Term>? = none,  // if it's sparse
   spectrum: Spectrum? = none,        // if it's the tail of enough products
@@ -97,15 +97,15 @@ pub type Products {
   plan: Plan,
   steps: [Step],
   pub readonly starts: List<Size>,
-  parts: List<Part>,
+  operands: List<Operand>,
 }
 
 pub fn Products.new(field: Field, recipes: Recipes, searched: [Series], size: Size) -> Products {
   steps = recipes.steps[..]
-  var is_part = List.filled(steps.size, false), tail_uses = List.filled(steps.size, 0)
+  var is_operand = List.filled(steps.size, false), tail_uses = List.filled(steps.size, 0)
   for step in steps {
     :product(head, tail) = step else continue
-    (is_part[head], is_part[tail]) = (true, true)
+    (is_operand[head], is_operand[tail]) = (true, true)
     tail_uses[tail] += 1
   }
 
@@ -115,10 +115,10 @@ pub fn Products.new(field: Field, recipes: Recipes, searched: [Series], size: Si
     plan: Plan(field, size),
     steps,
     starts: recipes.starts(searched, size),
-    parts: List.filled(steps.size, Part {}),
+    operands: List.filled(steps.size, Operand {}),
   }
 
-  numbers = List.filled_by(steps.size, number => number).filter(number => is_part[number])
+  numbers = List.filled_by(steps.size, number => number).filter(number => is_operand[number])
   for depth in 0..=(recipes.depths.max() else 0) {
     wave = numbers.filter(number => recipes.depths[number] == depth)
     built = parallel.map(wave, number => {
@@ -126,10 +126,10 @@ pub fn Products.new(field: Field, recipes: Recipes, searched: [Series], size: Si
       terms = series.sparse_terms(body)
       is_kept = terms is none and tail_uses[number] >= least_uses
       spectrum = if is_kept { some(products.plan.transform(body)) } else { none }
-      Part { body, terms, spectrum }
+      Operand { body, terms, spectrum }
     })
 
-    for index, part in take built { products.parts[wave[index]] = part }
+    for index, operand in take built { products.operands[wave[index]] = operand }
   }
 
   products
@@ -154,7 +154,7 @@ fn Products.build_alike(self, searched: [Series], numbers: [Size]) -> List<Serie
       :product(first, second) => (first, second)
     }
 
-    (a, b) = (@parts[head], @parts[tail])
+    (a, b) = (@operands[head], @operands[tail])
     if rest == 0 { return Series() }
     if b.terms is some(terms) and terms.size <= (a.terms?.size else terms.size) {
       return series.multiply_sparse(@field, terms, a.body, rest)

@@ -12,12 +12,12 @@ pub data Entry { number: u32, coefficient: Residue }
 pub type Polynomial = List<Entry>
 
 // The rule that's used on a monomial, and what that makes of it.
-data Step { rule: Size, terms: Polynomial }
+data Rewrite { rule: Size, terms: Polynomial }
 
-type Known {
+type Numbered {
   monomial: Monomial,
   key: u64,
-  step: Step? = none,
+  step: Rewrite? = none,
   rules_tried: Size = 0,  // how many rules the step was chosen from
 }
 
@@ -32,7 +32,7 @@ pub type Rules {
   right_sides: List<Polynomial> = [],
 
   // These are by number.
-  known: List<Known> = [],
+  numbered: List<Numbered> = [],
   masks: List<u64> = [],
 
   numbers: Map<Monomial, u32> = Map(),
@@ -58,9 +58,9 @@ pub fn Rules.polynomial(edit self, relation: Relation) -> Polynomial {
 fn Rules.number(edit self, monomial: Monomial) -> u32 {
   if @numbers.get(monomial) is some(number) { return number }
 
-  number = u32(@known.size)
+  number = u32(@numbered.size)
   @numbers[monomial] = number
-  @known.push(Known { monomial, key: monomial.order_key() })
+  @numbered.push(Numbered { monomial, key: monomial.order_key() })
   @masks.push(monomial.mask())
   @sums.push(0)
   number
@@ -69,7 +69,7 @@ fn Rules.number(edit self, monomial: Monomial) -> u32 {
 fn Rules.product(edit self, a: u32, b: u32) -> u32 {
   if @products.get((a, b)) is some(number) { return number }
 
-  number = @number(@known[a].monomial.times(@known[b].monomial))
+  number = @number(@numbered[a].monomial.times(@numbered[b].monomial))
   @products[(a, b)] = number
   number
 }
@@ -84,7 +84,7 @@ pub fn Rules.add(edit self, take zero: Polynomial) {
     entry.coefficient = @field.multiply(entry.coefficient, scale)
   }
 
-  @leads.push(@known[top.number].monomial)
+  @leads.push(@numbered[top.number].monomial)
   @lead_masks.push(@masks[top.number])
   @right_sides.push(zero)
 }
@@ -136,19 +136,19 @@ pub fn Rules.difference(edit self, monomial: Monomial, first: Size, second: Size
 }
 
 // A monomial, and one way to begin rewriting it.
-data Source { rule: Size, multiple: Monomial }
+data Origin { rule: Size, multiple: Monomial }
 
 // A rule for the wanted monomial usually comes from an overlap that one step rewrites into terms
 // which include it. This tries those up to a degree, cheapest first, and returns any difference.
 pub fn Rules.search_near(edit self, wanted: Monomial, degree: Int) -> Polynomial? {
-  var sources = @sources(wanted, degree)
-  sources.sort_by(source => (source.multiple.degree, @right_sides[source.rule].size))
+  var origins = @origins(wanted, degree)
+  origins.sort_by(origin => (origin.multiple.degree, @right_sides[origin.rule].size))
 
   // Weights keep the differences in a batch from canceling.
   var weights = random.new(u64(@leads.size)), done = 0
-  while done < sources.size {
-    batch = sources[done..].first_items(2 * done + 2)
-    for source in batch { @add_source(source, @field.of(weights.below(@field.prime))) }
+  while done < origins.size {
+    batch = origins[done..].first_items(2 * done + 2)
+    for origin in batch { @add_origin(origin, @field.of(weights.below(@field.prime))) }
     difference = @finish()
     if not difference.is_empty() { return difference }
     done += batch.size
@@ -157,32 +157,32 @@ pub fn Rules.search_near(edit self, wanted: Monomial, degree: Int) -> Polynomial
   none
 }
 
-fn Rules.sources(self, wanted: Monomial, degree: Int) -> List<Source> {
+fn Rules.origins(self, wanted: Monomial, degree: Int) -> List<Origin> {
   absent = ~wanted.mask()
-  var sources = List<Source>()
+  var origins = List<Origin>()
   for rule, lead in @leads {
     if lead.degree >= degree { continue }
 
     for entry in @right_sides[rule] {
       if (@masks[entry.number] & absent) != 0 { continue }
 
-      term = @known[entry.number].monomial
+      term = @numbered[entry.number].monomial
       if 0 < wanted.degree - term.degree <= degree - lead.degree and term.divides(wanted) {
-        sources.push(Source { rule, multiple: wanted.without(term).times(lead) })
+        origins.push(Origin { rule, multiple: wanted.without(term).times(lead) })
       }
     }
   }
 
-  sources
+  origins
 }
 
-// Adds a multiple of the difference between the source's step and its monomial.
-fn Rules.add_source(edit self, source: Source, weight: Residue) {
-  number = @number(source.multiple)
+// Adds a multiple of the difference between the origin's step and its monomial.
+fn Rules.add_origin(edit self, origin: Origin, weight: Residue) {
+  number = @number(origin.multiple)
   @find_step(number)
-  if @known[number].step?.rule == source.rule { return }
+  if @numbered[number].step?.rule == origin.rule { return }
 
-  var terms = @apply(source.rule, source.multiple)
+  var terms = @apply(origin.rule, origin.multiple)
   terms.push(Entry { number, coefficient: @field.of(-1) })
   @add_terms(terms, weight)
 }
@@ -214,8 +214,12 @@ fn accumulate(
   arrived.truncate(count)
 }
 
-inline fn is_higher(known: [Known], a: Queued, b: Queued) -> Bool {
-  if a.key == b.key { known[a.number].monomial > known[b.number].monomial } else { a.key > b.key }
+inline fn is_higher(numbered: [Numbered], a: Queued, b: Queued) -> Bool {
+  if a.key == b.key {
+    numbered[a.number].monomial > numbered[b.number].monomial
+  } else {
+    a.key > b.key
+  }
 }
 
 fn Rules.take_sum(edit self, number: u32) -> Residue {
@@ -228,16 +232,19 @@ fn Rules.finish(edit self) -> Polynomial {
   loop {
     while @arrived.pop() is some(number) {
       @find_step(number)
-      if @known[number].step is none {
+      if @numbered[number].step is none {
         settled.push(number)
       } else {
-        queue.push(Queued { key: @known[number].key, number }, (a, b) => is_higher(@known, a, b))
+        queue.push(
+          Queued { key: @numbered[number].key, number },
+          (a, b) => is_higher(@numbered, a, b),
+        )
       }
     }
 
-    top = queue.pop((a, b) => is_higher(@known, a, b)) else break
+    top = queue.pop((a, b) => is_higher(@numbered, a, b)) else break
     coefficient = @take_sum(top.number)
-    step = @known[top.number].step else panic("only a monomial with a step is queued")
+    step = @numbered[top.number].step else panic("only a monomial with a step is queued")
     if coefficient != 0 {
       accumulate(@field, step.terms, coefficient, edit @sums, edit @arrived)
     }
@@ -245,21 +252,21 @@ fn Rules.finish(edit self) -> Polynomial {
 
   var remainder = settled.map(number => Entry { number, coefficient: @take_sum(number) })
   remainder.retain(entry => entry.coefficient != 0)
-  remainder.sort_with((a, b) => @known[a.number].monomial > @known[b.number].monomial)
+  remainder.sort_with((a, b) => @numbered[a.number].monomial > @numbered[b.number].monomial)
   remainder
 }
 
 // Gives the monomial a step if any rule fits, by the rule that has the fewest terms.
 inline fn Rules.find_step(edit self, number: u32) {
-  if @known[number].rules_tried < @leads.size { @try_new_rules(number) }
+  if @numbered[number].rules_tried < @leads.size { @try_new_rules(number) }
 }
 
 fn Rules.try_new_rules(edit self, number: u32) {
-  first = replace(edit @known[number].rules_tried, @leads.size)
-  fitting = @fitting(@known[number].monomial, first)
+  first = replace(edit @numbered[number].rules_tried, @leads.size)
+  fitting = @fitting(@numbered[number].monomial, first)
   rule = fitting.min_by(each => @right_sides[each].size) else return
-  if @known[number].step is some(step) and step.terms.size <= @right_sides[rule].size { return }
+  if @numbered[number].step is some(step) and step.terms.size <= @right_sides[rule].size { return }
 
-  terms = @apply(rule, @known[number].monomial)
-  @known[number].step = Step { rule, terms }
+  terms = @apply(rule, @numbered[number].monomial)
+  @numbered[number].step = Rewrite { rule, terms }
 }

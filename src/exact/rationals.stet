@@ -9,7 +9,7 @@ import ../fractions { Fraction, exact_quotient }
 import ./polynomials { zeros }
 
 // The coefficients that are known, from q^0 up, over a common denominator.
-data Series { numerators: List<Integer>, denominator: Nat }
+data ExactSeries { numerators: List<Integer>, denominator: Nat }
 
 // Returns whether the formula is known to have no term below q^size.
 pub fn vanishes(formula: Formula, earlier: [Formula], size: Size) -> Bool {
@@ -18,7 +18,7 @@ pub fn vanishes(formula: Formula, earlier: [Formula], size: Size) -> Bool {
 }
 
 // Returns at most `size` coefficients.
-fn expand(formula: Formula, earlier: [Formula], size: Size) -> Series {
+fn expand(formula: Formula, earlier: [Formula], size: Size) -> ExactSeries {
   var values = Values {}
   for index, needed in formula.needs(earlier, size) {
     value = if needed == 0 { whole([]) } else { values.evaluate(earlier[index], needed) }
@@ -30,11 +30,11 @@ fn expand(formula: Formula, earlier: [Formula], size: Size) -> Series {
 
 // What's been worked out so far. A polynomial has the same powers of its series in many terms.
 type Values {
-  earlier: List<Series> = [],
-  powers: Map<(Formula, Size), Series> = Map(),  // by base and exponent
+  earlier: List<ExactSeries> = [],
+  powers: Map<(Formula, Size), ExactSeries> = Map(),  // by base and exponent
 }
 
-fn Values.evaluate(edit self, formula: Formula, size: Size) -> Series {
+fn Values.evaluate(edit self, formula: Formula, size: Size) -> ExactSeries {
   match formula {
     :number(n) => constant(n, size)
     :earlier(index, sign, step) => @earlier[index].substituted(sign.value, step, size)
@@ -51,7 +51,7 @@ fn Values.evaluate(edit self, formula: Formula, size: Size) -> Series {
     :raised(inner, steps) => {
       if steps >= size { return whole(zeros(size)) }
       value = @evaluate(inner, size - steps)
-      Series { ..value, numerators: zeros(steps) + value.numerators }
+      ExactSeries { ..value, numerators: zeros(steps) + value.numerators }
     }
     :lowered(inner, steps) => {
       value = @evaluate(inner, size + steps)
@@ -64,8 +64,8 @@ fn Values.combine(
   edit self,
   parts: [Formula],
   size: Size,
-  join: fn(Series, Series) -> Series,
-) -> Series {
+  join: fn(ExactSeries, ExactSeries) -> ExactSeries,
+) -> ExactSeries {
   var total = @evaluate(parts[0], size)
   for part in parts[1..] {
     value = @evaluate(part, size)
@@ -78,7 +78,7 @@ fn Values.combine(
 fn is_named(base: Formula) -> Bool { base is :earlier(_, _, _) | :inverse(:earlier(_, _, _)) }
 
 // Keeps each power that it passes through, so a run of them takes one multiplication each.
-fn Values.power(edit self, base: Formula, exponent: Size, size: Size) -> Series {
+fn Values.power(edit self, base: Formula, exponent: Size, size: Size) -> ExactSeries {
   require exponent > 0
 
   key = (copy base, exponent)
@@ -99,36 +99,41 @@ fn Values.power(edit self, base: Formula, exponent: Size, size: Size) -> Series 
   value
 }
 
-fn whole(take numerators: List<Integer>) -> Series {
-  Series { numerators, denominator: Nat.from_u64(1) }
+fn whole(take numerators: List<Integer>) -> ExactSeries {
+  ExactSeries { numerators, denominator: Nat.from_u64(1) }
 }
 
-fn constant(n: Integer, size: Size) -> Series {
+fn constant(n: Integer, size: Size) -> ExactSeries {
   whole(List.filled_by(size, at => if at == 0 { copy n } else { Integer.from_int(0) }))
 }
 
-fn of_fractions(all: [Fraction]) -> Series {
+fn of_fractions(all: [Fraction]) -> ExactSeries {
   denominator = fractions.common_denominator(all)
-  Series { numerators: all.map(each => each.numerator_over(denominator)), denominator }
+  ExactSeries { numerators: all.map(each => each.numerator_over(denominator)), denominator }
 }
 
 // Without canceling, the numbers in an inverse of an inverse would be far too long.
-fn reduced(take numerators: List<Integer>, denominator: Nat) -> Series {
+fn reduced(take numerators: List<Integer>, denominator: Nat) -> ExactSeries {
   var common = copy denominator
   for numerator in reverse numerators {
-    if common.bit_length() == 1 { return Series { numerators, denominator } }
+    if common.bit_length() == 1 { return ExactSeries { numerators, denominator } }
     common = numerator.magnitude.gcd(common)
   }
 
   for edit numerator in numerators { numerator = exact_quotient(numerator, common) }
-  Series { numerators, denominator: exact_quotient(denominator.to_integer(), common).magnitude }
+  ExactSeries {
+    numerators,
+    denominator: exact_quotient(denominator.to_integer(), common).magnitude,
+  }
 }
 
-fn Series.size(self) -> Size { @numerators.size }
+fn ExactSeries.size(self) -> Size { @numerators.size }
 
-fn Series.negated(self) -> Series { Series { ..self, numerators: @numerators.map(n => n.neg()) } }
+fn ExactSeries.negated(self) -> ExactSeries {
+  ExactSeries { ..self, numerators: @numerators.map(n => n.neg()) }
+}
 
-fn Series.plus(self, other: Series) -> Series {
+fn ExactSeries.plus(self, other: ExactSeries) -> ExactSeries {
   (mine, theirs) = (@denominator.to_integer(), other.denominator.to_integer())
   sums = List.filled_by(min(@size(), other.size()), n => {
     @numerators[n].mul(theirs).add(other.numerators[n].mul(mine))
@@ -137,11 +142,11 @@ fn Series.plus(self, other: Series) -> Series {
   reduced(sums, @denominator.mul(other.denominator))
 }
 
-fn Series.times(self, other: Series) -> Series {
+fn ExactSeries.times(self, other: ExactSeries) -> ExactSeries {
   reduced(polynomials.multiply(@numerators, other.numerators), @denominator.mul(other.denominator))
 }
 
-fn Series.power(self, exponent: Size) -> Series {
+fn ExactSeries.power(self, exponent: Size) -> ExactSeries {
   if exponent == 0 { return constant(Integer.from_int(1), @size()) }
   if exponent == 1 { return copy self }
 
@@ -150,7 +155,7 @@ fn Series.power(self, exponent: Size) -> Series {
 }
 
 // A round of Newton's method, x(2 - ax), doubles the coefficients that are right.
-fn Series.inverse(self) -> Series {
+fn ExactSeries.inverse(self) -> ExactSeries {
   first = @numerators[0]
   var answer =
     reduced([Integer.from_sign_and_magnitude(first.negative, @denominator)], first.magnitude)
@@ -164,13 +169,13 @@ fn Series.inverse(self) -> Series {
   answer
 }
 
-fn Series.derivative(self, start: Fraction) -> Series {
+fn ExactSeries.derivative(self, start: Fraction) -> ExactSeries {
   step = start.denominator.to_integer()
   scaled = List.filled_by(@size(), n => @numerators[n].mul(step.mul_int(n).add(start.numerator)))
   reduced(scaled, @denominator.mul(start.denominator))
 }
 
-fn Series.substituted(self, sign: Int, step: Size, size: Size) -> Series {
+fn ExactSeries.substituted(self, sign: Int, step: Size, size: Size) -> ExactSeries {
   var spread = zeros(if @size() >= size.ceil_div(step) { size } else { @size() * step })
   for n in 0..spread.size.ceil_div(step) {
     spread[n * step] = @numerators[n].mul_int(sign.pow(n % 2))
@@ -179,7 +184,7 @@ fn Series.substituted(self, sign: Int, step: Size, size: Size) -> Series {
   reduced(spread, @denominator)
 }
 
-fn divisor_sum(power: Size, a: Series, b: Series, size: Size) -> Series {
+fn divisor_sum(power: Size, a: ExactSeries, b: ExactSeries, size: Size) -> ExactSeries {
   var sums = zeros(size)
   for divisor in 1..size {
     weighted = Integer.from_int(divisor).pow(power).mul(a.numerators[(divisor - 1) % a.size()])
@@ -191,7 +196,7 @@ fn divisor_sum(power: Size, a: Series, b: Series, size: Size) -> Series {
   reduced(sums, a.denominator.mul(b.denominator))
 }
 
-fn infinite_product(factors: Progression, size: Size) -> Series {
+fn infinite_product(factors: Progression, size: Size) -> ExactSeries {
   var total = constant(Integer.from_int(1), size).numerators
   for exponent in factors.first..size by factors.step {
     for n in reverse exponent..size {
