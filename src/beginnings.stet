@@ -91,8 +91,8 @@ fn Builder.shape_of(edit self, expression: Expression) -> Shape {
     }
     :divisor_sum(power, a, b) => from_zero(:divisor_sum(power, a, b), 0)
     :infinite_product(factors) => from_zero(:infinite_product(factors), 1)
-    :sum(terms) => {
-      parts = terms.map(term => @shape_of(term))
+    :sum(summands) => {
+      parts = summands.map(summand => @shape_of(summand))
       @sum(parts)
     }
     :product(factors) => {
@@ -151,7 +151,7 @@ fn Builder.sum(self, take parts: List<Shape>) -> Shape {
     if part.start.is_below(start) { start = part.start }
   }
 
-  var terms = List<Formula>(), lead: Residue = 0, known: Fraction? = none
+  var summands = List<Formula>(), lead: Residue = 0, known: Fraction? = none
   for part in take parts {
     gap = part.start.minus(start)
     if not gap.is_whole() { fail Problem.mixed_exponents }
@@ -159,10 +159,10 @@ fn Builder.sum(self, take parts: List<Shape>) -> Shape {
     steps = capped(gap.numerator)
     if steps == 0 { lead = @field.add(lead, part.lead) }
     known = least(known, part.known)
-    terms.push(if steps == 0 { part.formula } else { :raised(part.formula, steps) })
+    summands.push(if steps == 0 { part.formula } else { :raised(part.formula, steps) })
   }
 
-  @trimmer.trim_pole(Shape { formula: :sum(terms), start, lead, known })
+  @trimmer.trim_pole(Shape { formula: :sum(summands), start, lead, known })
 }
 
 fn Builder.product(self, take a: Shape, take b: Shape) -> Shape {

@@ -11,7 +11,7 @@ import ./field { Field, Residue }
 import ./frames { Frame }
 import ./monomials { Monomial }
 import ./products { Columns }
-import ./relations { Relation, Term }
+import ./relations { Relation, Summand }
 import ./series { Series }
 
 // The two sides of the relation for this lead first differ from q^term up to q^(term + 1).
@@ -57,8 +57,8 @@ pub fn groups(relations: [Relation]) -> List<List<Size>> {
 
   var parents = List.filled_by(relations.size, index => index), users = Map<Monomial, Size>()
   for index, relation in relations {
-    for term in relation.terms {
-      var other = copy users.get_or_insert(term.monomial, index)
+    for summand in relation.summands {
+      var other = copy users.get_or_insert(summand.monomial, index)
       while other != index { other = replace(edit parents[other], index) }
     }
   }
@@ -93,7 +93,7 @@ pub fn first_mismatch(
 ) -> Mismatch? {
   spec is_exact = specs.multiplies(field, searched, frame.size(terms, degree))
 
-  // No relation, term or coefficient escapes, however deep a pole is, and no mismatch is made up.
+  // No relation, summand or coefficient escapes, even in a deep pole, and no mismatch is made up.
   claim if is_exact {
     every relation in relations {
       every n: Int {
@@ -261,7 +261,7 @@ fn first_differences(
   var wanted = Set<Monomial>()
   for index in group {
     wanted.add(relations[index].lead)
-    for term in relations[index].terms { wanted.add(term.monomial) }
+    for summand in relations[index].summands { wanted.add(summand.monomial) }
   }
 
   columns = products.multiply_out(field, searched, wanted.keys().sorted(), size)
@@ -275,24 +275,24 @@ fn whole_difference(field: Field, relation: Aligned, columns: Columns, size: Siz
     }
   }
 
-  right = parts_of(relation.terms, columns)
+  right = parts_of(relation.summands, columns)
   prove every searched: List<Series> {
     if specs.are_products(field, searched, size, columns) {
-      add_up_to(field, searched, size, right, relation.terms)
+      add_up_to(field, searched, size, right, relation.summands)
     }
   } by {
-    parts_add_up(field, searched, size, columns, relation.terms, right)
+    parts_add_up(field, searched, size, columns, relation.summands, right)
   }
 
   first_difference(field, relation.left(columns), right)
 }
 
-fn parts_of(terms: [Placed], columns: Columns) -> List<Part> {
-  claim are_parts(terms, columns, result)
+fn parts_of(summands: [Placed], columns: Columns) -> List<Part> {
+  claim are_parts(summands, columns, result)
 
-  terms.map(term => Part {
-    coefficient: term.coefficient,
-    values: columns[term.monomial],
-    shift: term.shift,
+  summands.map(summand => Part {
+    coefficient: summand.coefficient,
+    values: columns[summand.monomial],
+    shift: summand.shift,
   })
 }

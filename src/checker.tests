@@ -1,5 +1,5 @@
 import ./fractions { Fraction }
-import ./samples { equality, plain_frame, searched, term }
+import ./samples { equality, plain_frame, searched, summand }
 
 fn plain_mismatch(all: [Series], relations: [Relation], terms: Size) -> Mismatch? {
   first_mismatch(Field(101), plain_frame(all.size), all, relations, terms, 3)
@@ -16,8 +16,12 @@ test "the earliest mismatch is reported, whichever relation has it" {
   expect plain_mismatch(searched, relations, 8)?.term == 1
 }
 
-test "relations are grouped if a chain of shared terms links them" {
-  both = Relation { lead: Monomial([7]), terms: equality([], [0]).terms + equality([], [1]).terms }
+test "relations are grouped if a chain of shared summands links them" {
+  both = Relation {
+    lead: Monomial([7]),
+    summands: equality([], [0]).summands + equality([], [1]).summands,
+  }
+
   expect groups([equality([4], [0]), equality([5], [2]), equality([6], [1]), both])
     == [[0, 2, 3], [1]]
 }
@@ -40,11 +44,11 @@ test "a sum of the largest values doesn't wrap, however many parts and places it
     == values.map(value => field.multiply(field.of(count * Int(coefficient)), field.of(value)))
 }
 
-test "a relation whose terms share a tail is compared at every place" {
+test "a relation whose summands share a tail is compared at every place" {
   // With f = 1 + q and g = f^2, this is h = 5*f + (2 + 3*f)*g.
-  terms = [term(5, [0]), term(2, [1]), term(3, [0, 1])]
-  relation = Relation { lead: Monomial([2]), terms }
-  expect bracket_tails(Aligned(plain_frame(3), relation).terms).brackets.size == 1
+  summands = [summand(5, [0]), summand(2, [1]), summand(3, [0, 1])]
+  relation = Relation { lead: Monomial([2]), summands }
+  expect bracket_tails(Aligned(plain_frame(3), relation).summands).brackets.size == 1
 
   var h: Series = [10, 18, 11, 3, 0, 0, 0, 0]
   changed = each(0..=8)
@@ -66,7 +70,7 @@ test "a relation is compared from its deepest pole up, whether alone or in a gro
   frame = Frame([Fraction.of(-1), Fraction.of(-2)])
   relation = Relation {
     lead: Monomial([0, 0]),
-    terms: [term(96, []), term(100, [0]), term(1, [1])],
+    summands: [summand(96, []), summand(100, [0]), summand(1, [1])],
   }
 
   var g: Series = [1, 3, 7, 0, 0, 0, 0, 0, 0]

@@ -1,12 +1,12 @@
 import random
 import ./field { Field, Residue }
-import ./relations { Term }
+import ./relations { Summand }
 
 // Reads a product of the series a, b, c and so on, such as "aab".
 fn product(letters: Str) -> Monomial { Monomial(letters.bytes.map(letter => Size(letter - 'a'))) }
 
 fn rule(lead: Str, coefficient: Residue, other: Str) -> Relation {
-  Relation { lead: product(lead), terms: [Term { monomial: product(other), coefficient }] }
+  Relation { lead: product(lead), summands: [Summand { monomial: product(other), coefficient }] }
 }
 
 fn verdicts(relations: [Relation]) -> List<Bool> { follows(Image { field: Field(101), relations }) }
@@ -39,16 +39,16 @@ fn plain_follows(image: Image) -> List<Bool> {
   var ideal = PlainIdeal { field: image.field }
   image.relations.map(relation => {
     ideal.close_up_to(relation.lead.degree + 1)
-    ideal.add([Term { monomial: relation.lead, coefficient: 1 }], Monomial([]), -1)
-    ideal.add(relation.terms, Monomial([]), 1)
+    ideal.add([Summand { monomial: relation.lead, coefficient: 1 }], Monomial([]), -1)
+    ideal.add(relation.summands, Monomial([]), 1)
     not ideal.make_rule()
   })
 }
 
-fn PlainIdeal.add(edit self, terms: [Term], by: Monomial, factor: Int) {
-  for term in terms {
-    edit sum = @sum.get_or_insert(term.monomial.times(by), 0)
-    sum = @field.of(Int(sum) + factor * Int(term.coefficient))
+fn PlainIdeal.add(edit self, summands: [Summand], by: Monomial, factor: Int) {
+  for summand in summands {
+    edit sum = @sum.get_or_insert(summand.monomial.times(by), 0)
+    sum = @field.of(Int(sum) + factor * Int(summand.coefficient))
   }
 }
 
@@ -59,7 +59,7 @@ fn PlainIdeal.close_up_to(edit self, degree: Int) {
     (multiple, first, second) = @overlaps.remove(at)
     for (index, sign) in [(first, 1), (second, -1)] {
       used = copy @rules[index]
-      @add(used.terms, multiple.without(used.lead), sign)
+      @add(used.summands, multiple.without(used.lead), sign)
     }
 
     _ = @make_rule()
@@ -68,25 +68,28 @@ fn PlainIdeal.close_up_to(edit self, degree: Int) {
 
 // Rewrites the sum, and makes a rule that it's zero. Returns false if nothing is left of it.
 fn PlainIdeal.make_rule(edit self) -> Bool {
-  var left = List<Term>()
+  var left = List<Summand>()
   while @sum.keys().max() is some(monomial) {
     coefficient = @sum.swap_remove(monomial) else panic("it's a key")
     if coefficient == 0 { continue }
 
     match copy @rules.last_where(each => each.lead.divides(monomial)) {
-      some(used) => @add(used.terms, monomial.without(used.lead), coefficient)
-      none => left.insert(0, Term { monomial, coefficient })
+      some(used) => @add(used.summands, monomial.without(used.lead), coefficient)
+      none => left.insert(0, Summand { monomial, coefficient })
     }
   }
 
   top = left.pop() else return false
-  scale = @field.negate(@field.inverse(top.coefficient) else panic("a term isn't zero"))
-  for edit term in left { term.coefficient = @field.multiply(term.coefficient, scale) }
+  scale = @field.negate(@field.inverse(top.coefficient) else panic("a summand isn't zero"))
+  for edit summand in left {
+    summand.coefficient = @field.multiply(summand.coefficient, scale)
+  }
+
   for index, earlier in @rules {
     @overlaps.push((top.monomial.times(earlier.lead.without(top.monomial)), index, @rules.size))
   }
 
-  @rules.push(Relation { lead: top.monomial, terms: left })
+  @rules.push(Relation { lead: top.monomial, summands: left })
   true
 }
 
@@ -103,8 +106,9 @@ fn any_relations(prime: Int, count: Size, seed: u64) -> List<Relation> {
 
     var lower = used.keys().sorted()
     lead = lower.pop() else panic("some were added")
-    terms = lower.map(monomial => Term { monomial, coefficient: u32(1 + rng.below(prime - 1)) })
-    all.push(Relation { lead, terms })
+    summands =
+      lower.map(monomial => Summand { monomial, coefficient: u32(1 + rng.below(prime - 1)) })
+    all.push(Relation { lead, summands })
   }
 
   all.sorted_by(relation => relation.lead.degree)

@@ -82,9 +82,9 @@ fn Parser.sum(edit self) -> Expression {
   // This keeps a damaged file from overflowing the stack. The outermost sum has no brackets.
   max_depth 201
 
-  var terms: List<Expression> = [@term()]
-  while @sign() is some(sign) { terms.push(signed(sign, @term())) }
-  if terms.size == 1 { terms.remove(0) } else { :sum(terms) }
+  var parts: List<Expression> = [@product()]
+  while @sign() is some(sign) { parts.push(signed(sign, @product())) }
+  if parts.size == 1 { parts.remove(0) } else { :sum(parts) }
 }
 
 fn Parser.sign(edit self) -> Sign? {
@@ -95,7 +95,7 @@ fn signed(sign: Sign, take expression: Expression) -> Expression {
   if sign is :minus { :negated(expression) } else { expression }
 }
 
-fn Parser.term(edit self) -> Expression {
+fn Parser.product(edit self) -> Expression {
   var factors: List<Expression> = [@factor()]
   loop {
     if @input.eat_token("*") {

@@ -8,26 +8,26 @@ import ./fractions { Fraction }
 import ./frames { Frame }
 import ./layouts { Layout }
 import ./monomials { Monomial }
-import ./relations { Image, Relation }
+import ./relations { Image, Relation, Summand }
 import ./series { Series }
 
-pub data Term { monomial: Monomial, coefficient: Fraction }
+pub data ExactSummand { monomial: Monomial, coefficient: Fraction }
 
-// The lead equals the sum of the terms, whose monomials come before it and are in order.
-pub data Equation { lead: Monomial, terms: List<Term> }
+// The lead equals the sum of the summands, whose monomials come before it and are in order.
+pub data Equation { lead: Monomial, summands: List<ExactSummand> }
 
-// Shows the equation in the notation of the definitions, with its highest terms first.
+// Shows the equation in the notation of the definitions, with its highest summands first.
 pub fn Equation.show(self, names: [Text]) -> Text {
   var right = ""
-  for term in reverse @terms {
-    is_negative = term.coefficient.numerator.negative
+  for summand in reverse @summands {
+    is_negative = summand.coefficient.numerator.negative
     if right.is_empty() {
       if is_negative { right.add("-") }
     } else {
       right.add(if is_negative { " - " } else { " + " })
     }
 
-    right.add(show_product(term.coefficient.abs(), term.monomial, names))
+    right.add(show_product(summand.coefficient.abs(), summand.monomial, names))
   }
 
   "{@lead.show(names)} = {if right.is_empty() { "0" } else { right }}"
@@ -41,32 +41,34 @@ fn show_product(coefficient: Fraction, monomial: Monomial, names: [Text]) -> Tex
 
 // The two sides have the same coefficient in slot n, modulo the prime.
 spec fn Equation.holds_at(self, field: Field, frame: Frame, searched: [Series], n: Int) -> Bool {
-  right = @terms.sum(
-    term => Int(term.coefficient.residue(field) else 0)
-      * specs.in_slot(frame, searched, term.monomial, n)
+  right = @summands.sum(
+    summand => Int(summand.coefficient.residue(field) else 0)
+      * specs.in_slot(frame, searched, summand.monomial, n)
   )
-  (every term in @terms { term.coefficient.residue(field) is not none })
+  (every summand in @summands { summand.coefficient.residue(field) is not none })
     and right % field.prime == specs.in_slot(frame, searched, @lead, n) % field.prime
 }
 
 spec fn Equation.has_image(self, field: Field, relation: Relation) -> Bool {
-  relation.lead == @lead and relation.terms.size == @terms.size and every i, term in @terms {
-    relation.terms[i].monomial == term.monomial
-      and term.coefficient.residue(field) == relation.terms[i].coefficient
-  }
+  relation.lead == @lead
+    and relation.summands.size == @summands.size
+    and every i, summand in @summands {
+      relation.summands[i].monomial == summand.monomial
+        and summand.coefficient.residue(field) == relation.summands[i].coefficient
+    }
 }
 
 // Returns none if the prime divides a denominator.
 fn Equation.modulo(self, field: Field) -> Relation? {
   claim if result is some(relation) { @has_image(field, relation) }
 
-  var terms = List<relations.Term>()
-  for term in @terms {
-    coefficient = try term.coefficient.residue(field)
-    terms.push(relations.Term { monomial: term.monomial, coefficient })
+  var summands = List<Summand>()
+  for summand in @summands {
+    coefficient = try summand.coefficient.residue(field)
+    summands.push(Summand { monomial: summand.monomial, coefficient })
   }
 
-  Relation { lead: @lead, terms }
+  Relation { lead: @lead, summands }
 }
 
 fn modulo(field: Field, equations: [Equation]) -> Image? {

@@ -5,25 +5,30 @@ import ./definitions
 
 const largest_prime = 8_388_593
 
-fn term(numerator: Int, denominator: u64, factors: [Size]) -> Term {
+fn summand(numerator: Int, denominator: u64, factors: [Size]) -> ExactSummand {
   coefficient = Fraction {
     numerator: Integer.from_int(numerator),
     denominator: Nat.from_u64(denominator),
   }
 
-  Term { monomial: Monomial(factors), coefficient }
+  ExactSummand { monomial: Monomial(factors), coefficient }
 }
 
-fn shown(terms: [Term]) -> Text { Equation { lead: Monomial([1, 1]), terms }.show(["f", "g"]) }
+fn shown(summands: [ExactSummand]) -> Text {
+  Equation { lead: Monomial([1, 1]), summands }.show(["f", "g"])
+}
 
 expect shown([]) == "g^2 = 0"
-expect shown([term(1, 1, []), term(-3, 4, [0]), term(1, 1, [0, 1])]) == "g^2 = f*g - 3/4*f + 1"
-expect shown([term(-1, 1, []), term(-1, 1, [1])]) == "g^2 = -g - 1"
+
+expect shown([summand(1, 1, []), summand(-3, 4, [0]), summand(1, 1, [0, 1])])
+  == "g^2 = f*g - 3/4*f + 1"
+
+expect shown([summand(-1, 1, []), summand(-1, 1, [1])]) == "g^2 = -g - 1"
 
 // Checks that g is this multiple of f, on 40 coefficients.
 fn check_multiple(text: Str, numerator: Int, denominator: u64) -> Checked {
   var primes = Primes(0)
-  equation = Equation { lead: Monomial([1]), terms: [term(numerator, denominator, [0])] }
+  equation = Equation { lead: Monomial([1]), summands: [summand(numerator, denominator, [0])] }
   defined = definitions.parse(text)
   check(
     beginnings.translate(defined, 0).layout(),

@@ -93,10 +93,10 @@ fn evaluate(field: Field, formula: Formula, earlier: [Series], size: Size) -> Se
       classical.divisor_sum(field, power, try residues(field, a), try residues(field, b), size)
     }
     :infinite_product(factors) => classical.infinite_product(field, factors, size)
-    :sum(terms) => {
-      var total = try evaluate(field, terms[0], earlier, size)
-      for term in terms[1..] {
-        total = series.add(field, total, try evaluate(field, term, earlier, size))
+    :sum(parts) => {
+      var total = try evaluate(field, parts[0], earlier, size)
+      for part in parts[1..] {
+        total = series.add(field, total, try evaluate(field, part, earlier, size))
       }
 
       total

@@ -6,7 +6,7 @@ import ./frames { Frame }
 import ./monomials { Monomial }
 import ./panels { Column }
 import ./products { Products, Recipes }
-import ./relations { Relation, Term }
+import ./relations { Relation, Summand }
 import ./series { Series }
 
 // Returns a relation for each product that depends on earlier ones to O(q^terms), unless it's a
@@ -66,14 +66,14 @@ pub fn find(
     product = products[matrix[dependent.index].index]
     if product.is_above_any(leads) { continue }
 
-    var right = List<Term>()
+    var right = List<Summand>()
     for row, coefficient in dependent.multiples {
       if coefficient == 0 { continue }
-      right.push(Term { monomial: products[matrix[pivots[row]].index], coefficient })
+      right.push(Summand { monomial: products[matrix[pivots[row]].index], coefficient })
     }
 
     leads.push(product)
-    relations.push(Relation { lead: product, terms: right })
+    relations.push(Relation { lead: product, summands: right })
   }
 
   relations

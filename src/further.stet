@@ -5,7 +5,7 @@ import ./expansion
 import ./fractions { Fraction }
 import ./layouts { Layout }
 import ./monomials { Monomial }
-import ./relations { Image, Relation, Term }
+import ./relations { Image, Relation, Summand }
 
 // Returns the earliest mismatch below q^1000 that a check of the relation's own series would find,
 // if they were searched alone. The relations have to have been checked to O(q^checked).
@@ -49,9 +49,9 @@ fn series_in(all: [Relation]) -> List<Size> {
 fn among(positions: [Size], relation: Relation) -> Relation {
   Relation {
     lead: renumber(positions, relation.lead),
-    terms: relation.terms.map(term => Term {
-      ..term,
-      monomial: renumber(positions, term.monomial),
+    summands: relation.summands.map(summand => Summand {
+      ..summand,
+      monomial: renumber(positions, summand.monomial),
     }),
   }
 }

@@ -6,10 +6,10 @@ import ./frames { Frame }
 import ./monomials { Monomial }
 import ./series { Series }
 
-pub data Term { monomial: Monomial, coefficient: Residue }
+pub data Summand { monomial: Monomial, coefficient: Residue }
 
-// The lead equals the sum of the terms, whose monomials come before it and are in order.
-pub data Relation { lead: Monomial, terms: List<Term> }
+// The lead equals the sum of the summands, whose monomials come before it and are in order.
+pub data Relation { lead: Monomial, summands: List<Summand> }
 
 // Relations as they are modulo one prime.
 pub data Image { field: Field, relations: List<Relation> }
@@ -21,8 +21,9 @@ pub spec fn Relation.holds_at(
   searched: [Series],
   n: Int,
 ) -> Bool {
-  right =
-    @terms.sum(term => Int(term.coefficient) * specs.in_slot(frame, searched, term.monomial, n))
+  right = @summands.sum(
+    summand => Int(summand.coefficient) * specs.in_slot(frame, searched, summand.monomial, n)
+  )
   right % field.prime == specs.in_slot(frame, searched, @lead, n) % field.prime
 }
 
@@ -31,7 +32,7 @@ pub fn support(relations: [Relation]) -> List<Monomial> {
   var all = Set<Monomial>()
   for relation in relations {
     all.add(relation.lead)
-    for term in relation.terms { all.add(term.monomial) }
+    for summand in relation.summands { all.add(summand.monomial) }
   }
 
   all.keys().sorted()

@@ -1,4 +1,4 @@
-// Rewrites polynomials modulo a prime, by rules that each replace a monomial with lower terms.
+// Rewrites polynomials modulo a prime, by rules that each replace a monomial with lower ones.
 //
 // Monomials are numbered as they're met, so that adding to a coefficient needs no hashing.
 import random
@@ -6,13 +6,13 @@ import ./field { Field, Residue }
 import ./monomials { Monomial }
 import ./relations { Relation }
 
-// A term whose monomial is known by its number.
+// A summand whose monomial is known by its number.
 pub data Entry { number: u32, coefficient: Residue }
 
 pub type Polynomial = List<Entry>
 
 // The rule that's used on a monomial, and what that makes of it.
-data Rewrite { rule: Size, terms: Polynomial }
+data Rewrite { rule: Size, entries: Polynomial }
 
 type Numbered {
   monomial: Monomial,
@@ -47,12 +47,12 @@ pub fn Rules.new(field: Field) -> Rules { Rules { field } }
 
 // Returns the relation's right side less its left.
 pub fn Rules.polynomial(edit self, relation: Relation) -> Polynomial {
-  var terms = relation.terms.map(term => {
-    Entry { number: @number(term.monomial), coefficient: term.coefficient }
+  var entries = relation.summands.map(summand => {
+    Entry { number: @number(summand.monomial), coefficient: summand.coefficient }
   })
 
-  terms.push(Entry { number: @number(relation.lead), coefficient: @field.of(-1) })
-  terms
+  entries.push(Entry { number: @number(relation.lead), coefficient: @field.of(-1) })
+  entries
 }
 
 fn Rules.number(edit self, monomial: Monomial) -> u32 {
@@ -79,7 +79,7 @@ pub fn Rules.add(edit self, take zero: Polynomial) {
   require zero.size > 0
 
   top = zero.remove(0)
-  scale = @field.negate(@field.inverse(top.coefficient) else panic("a term isn't zero"))
+  scale = @field.negate(@field.inverse(top.coefficient) else panic("an entry isn't zero"))
   for edit entry in zero {
     entry.coefficient = @field.multiply(entry.coefficient, scale)
   }
@@ -111,25 +111,25 @@ pub simd fn Rules.fitting(self, monomial: Monomial, first: Size = 0) -> List<Siz
 }
 
 fn Rules.apply(edit self, rule: Size, monomial: Monomial) -> Polynomial {
-  var terms = copy @right_sides[rule]
-  if monomial.degree == @leads[rule].degree { return terms }
+  var entries = copy @right_sides[rule]
+  if monomial.degree == @leads[rule].degree { return entries }
 
   cofactor = @number(monomial.without(@leads[rule]))
-  for edit entry in terms { entry.number = @product(entry.number, cofactor) }
-  terms
+  for edit entry in entries { entry.number = @product(entry.number, cofactor) }
+  entries
 }
 
-// Applies the rules until none fits, and returns the terms that are left, from the highest down.
-pub fn Rules.rewrite(edit self, terms: [Entry]) -> Polynomial {
-  @add_terms(terms, 1)
+// Applies the rules until none fits, and returns the entries that are left, from the highest down.
+pub fn Rules.rewrite(edit self, entries: [Entry]) -> Polynomial {
+  @add_entries(entries, 1)
   @finish()
 }
 
 // Rewrites the monomial beginning with each of two rules that fit it, and returns the difference.
 pub fn Rules.difference(edit self, monomial: Monomial, first: Size, second: Size) -> Polynomial {
   for (rule, sign) in [(first, 1), (second, -1)] {
-    terms = @apply(rule, monomial)
-    @add_terms(terms, @field.of(sign))
+    entries = @apply(rule, monomial)
+    @add_entries(entries, @field.of(sign))
   }
 
   @finish()
@@ -138,7 +138,7 @@ pub fn Rules.difference(edit self, monomial: Monomial, first: Size, second: Size
 // A monomial, and one way to begin rewriting it.
 data Origin { rule: Size, multiple: Monomial }
 
-// A rule for the wanted monomial usually comes from an overlap that one step rewrites into terms
+// A rule for the wanted monomial usually comes from an overlap that one step rewrites into entries
 // which include it. This tries those up to a degree, cheapest first, and returns any difference.
 pub fn Rules.search_near(edit self, wanted: Monomial, degree: Int) -> Polynomial? {
   var origins = @origins(wanted, degree)
@@ -166,9 +166,9 @@ fn Rules.origins(self, wanted: Monomial, degree: Int) -> List<Origin> {
     for entry in @right_sides[rule] {
       if (@masks[entry.number] & absent) != 0 { continue }
 
-      term = @numbered[entry.number].monomial
-      if 0 < wanted.degree - term.degree <= degree - lead.degree and term.divides(wanted) {
-        origins.push(Origin { rule, multiple: wanted.without(term).times(lead) })
+      lower = @numbered[entry.number].monomial
+      if 0 < wanted.degree - lower.degree <= degree - lead.degree and lower.divides(wanted) {
+        origins.push(Origin { rule, multiple: wanted.without(lower).times(lead) })
       }
     }
   }
@@ -182,33 +182,33 @@ fn Rules.add_origin(edit self, origin: Origin, weight: Residue) {
   @find_step(number)
   if @numbered[number].step?.rule == origin.rule { return }
 
-  var terms = @apply(origin.rule, origin.multiple)
-  terms.push(Entry { number, coefficient: @field.of(-1) })
-  @add_terms(terms, weight)
+  var entries = @apply(origin.rule, origin.multiple)
+  entries.push(Entry { number, coefficient: @field.of(-1) })
+  @add_entries(entries, weight)
 }
 
-fn Rules.add_terms(edit self, terms: [Entry], factor: Residue) {
-  accumulate(@field, terms, factor, edit @sums, edit @arrived)
+fn Rules.add_entries(edit self, entries: [Entry], factor: Residue) {
+  accumulate(@field, entries, factor, edit @sums, edit @arrived)
 }
 
-// Adds a multiple of the terms to the sums, and lists each sum that's no longer zero.
+// Adds a multiple of the entries to the sums, and lists each sum that's no longer zero.
 fn accumulate(
   field: Field,
-  terms: [Entry],
+  entries: [Entry],
   factor: Residue,
   edit sums: [u64],
   edit arrived: List<u32>,
 ) {
   prime = u64(field.prime)
   var count = arrived.size
-  arrived.grow_by(terms.size, 0)
-  for term in terms {
-    // Whether a term is new can't be predicted, so this doesn't branch on it.
-    edit sum = sums[term.number]
-    arrived[count] = term.number
+  arrived.grow_by(entries.size, 0)
+  for entry in entries {
+    // Whether an entry is new can't be predicted, so this doesn't branch on it.
+    edit sum = sums[entry.number]
+    arrived[count] = entry.number
     count += Int(sum == 0)
     if sum >= 1 << 63 { sum %= prime }
-    sum += u64(term.coefficient) * u64(factor) + prime
+    sum += u64(entry.coefficient) * u64(factor) + prime
   }
 
   arrived.truncate(count)
@@ -246,7 +246,7 @@ fn Rules.finish(edit self) -> Polynomial {
     coefficient = @take_sum(top.number)
     step = @numbered[top.number].step else panic("only a monomial with a step is queued")
     if coefficient != 0 {
-      accumulate(@field, step.terms, coefficient, edit @sums, edit @arrived)
+      accumulate(@field, step.entries, coefficient, edit @sums, edit @arrived)
     }
   }
 
@@ -256,7 +256,7 @@ fn Rules.finish(edit self) -> Polynomial {
   remainder
 }
 
-// Gives the monomial a step if any rule fits, by the rule that has the fewest terms.
+// Gives the monomial a step if any rule fits, by the rule that has the fewest entries.
 inline fn Rules.find_step(edit self, number: u32) {
   if @numbered[number].rules_tried < @leads.size { @try_new_rules(number) }
 }
@@ -265,8 +265,10 @@ fn Rules.try_new_rules(edit self, number: u32) {
   first = replace(edit @numbered[number].rules_tried, @leads.size)
   fitting = @fitting(@numbered[number].monomial, first)
   rule = fitting.min_by(each => @right_sides[each].size) else return
-  if @numbered[number].step is some(step) and step.terms.size <= @right_sides[rule].size { return }
+  if @numbered[number].step is some(step) and step.entries.size <= @right_sides[rule].size {
+    return
+  }
 
-  terms = @apply(rule, @numbered[number].monomial)
-  @numbered[number].step = Rewrite { rule, terms }
+  entries = @apply(rule, @numbered[number].monomial)
+  @numbered[number].step = Rewrite { rule, entries }
 }

@@ -10,7 +10,7 @@ import ./budget { Split }
 import ./checker { Mismatch }
 import ./consequences
 import ./elimination
-import ./equations { Checked, Equation, Term }
+import ./equations { Checked, Equation, ExactSummand }
 import ./expansion
 import ./field { Field, Primes, Residue }
 import ./finder
@@ -280,7 +280,7 @@ fn Search.reconstruct(edit self, first: Field, survey: Survey, edit primes: Prim
   largest = too_large.checked_sub(Nat.from_u64(1)) else panic("a power of 10 is at least 1")
 
   var lifting = Lifting(), prime_count = 1
-  var values = List.filled(survey.relations.sum(relation => relation.terms.size), Nat.zero())
+  var values = List.filled(survey.relations.sum(relation => relation.summands.size), Nat.zero())
   lifting.add(first, edit values, coefficients(survey.relations, survey.relations))
   loop {
     invariant @request == old @request and @limit == old @limit and @wanted == old @wanted
@@ -348,7 +348,7 @@ fn Search.look_further(self, image: Image, split: Split) {
   }
 }
 
-// Lists one prime's coefficients in the places of the first prime's terms. If they don't fit
+// Lists one prime's coefficients in the places of the first prime's summands. If they don't fit
 // there, one of the two primes is unlucky, and the search has to start again.
 fn coefficients(first: [Relation], found: [Relation]) -> List<Residue> {
   if found.size != first.size { fail StartAgain {} }
@@ -357,10 +357,10 @@ fn coefficients(first: [Relation], found: [Relation]) -> List<Residue> {
   for index, relation in first {
     if found[index].lead != relation.lead { fail StartAgain {} }
 
-    var left = Map.of(found[index].terms, term => (term.monomial, term.coefficient))
+    var left = Map.of(found[index].summands, summand => (summand.monomial, summand.coefficient))
 
-    // A term is missing if this prime divides its numerator.
-    for term in relation.terms { all.push(left.swap_remove(term.monomial) else 0) }
+    // A summand is missing if this prime divides its numerator.
+    for summand in relation.summands { all.push(left.swap_remove(summand.monomial) else 0) }
     if not left.is_empty() { fail StartAgain {} }
   }
 
@@ -370,14 +370,14 @@ fn coefficients(first: [Relation], found: [Relation]) -> List<Residue> {
 fn as_equations(first: [Relation], lifting: Lifting, values: [Nat], bound: Nat) -> List<Equation>? {
   var all = List<Equation>(), at = 0
   for relation in first {
-    var terms = List<Term>()
-    for term in relation.terms {
+    var summands = List<ExactSummand>()
+    for summand in relation.summands {
       coefficient = try lifting.fraction(values[at], bound)
-      terms.push(Term { monomial: term.monomial, coefficient })
+      summands.push(ExactSummand { monomial: summand.monomial, coefficient })
       at += 1
     }
 
-    all.push(Equation { lead: relation.lead, terms })
+    all.push(Equation { lead: relation.lead, summands })
   }
 
   all

@@ -101,8 +101,8 @@ pub proof fn associates(searched: [Series], head: [Size], tail: [Size], shift: I
   } else {
     first = series_at(searched, head[0])
     rest = head[1..]
-    terms = range_list(0, first.size)
-    prove every k in terms {
+    exponents = range_list(0, first.size)
+    prove every k in exponents {
       entry(first, k) * coefficient(searched, rest + tail, n - shift - k) == places.sum(
         j => entry(first, k) * coefficient(searched, rest, j - shift - k)
           * coefficient(searched, tail, n - j)
@@ -119,13 +119,13 @@ pub proof fn associates(searched: [Series], head: [Size], tail: [Size], shift: I
     }
 
     prove every j in places {
-      coefficient(searched, head, j - shift) * coefficient(searched, tail, n - j) == terms.sum(
+      coefficient(searched, head, j - shift) * coefficient(searched, tail, n - j) == exponents.sum(
         k => entry(first, k) * coefficient(searched, rest, j - shift - k)
           * coefficient(searched, tail, n - j)
       )
     } by {
       sum_scaled(
-        terms,
+        exponents,
         coefficient(searched, tail, n - j),
         k => entry(first, k) * coefficient(searched, rest, j - shift - k),
         k => entry(first, k) * coefficient(searched, rest, j - shift - k)
@@ -134,7 +134,7 @@ pub proof fn associates(searched: [Series], head: [Size], tail: [Size], shift: I
     }
 
     sum_by_rows_or_columns(
-      terms,
+      exponents,
       places,
       (k, j) => entry(first, k) * coefficient(searched, rest, j - shift - k)
         * coefficient(searched, tail, n - j),
@@ -144,7 +144,7 @@ pub proof fn associates(searched: [Series], head: [Size], tail: [Size], shift: I
   }
 }
 
-// Sums whose terms have the same remainders have the same remainder.
+// Sums whose summands have the same remainders have the same remainder.
 pub proof fn same_sums<T: Exact>(items: [T], f: fn(T) -> Int, g: fn(T) -> Int, prime: Int) {
   require prime > 0
   require every item in items {

@@ -126,14 +126,14 @@ fn Thinner.sum(edit self, take parts: List<Thinned>) -> Thinned {
   var spacing = common_spacing(parts)
   for part in parts { spacing = spacing.gcd(part.offset - offset) }
 
-  var terms = List<Formula>()
+  var summands = List<Formula>()
   for part in take parts {
     gap = part.offset - offset
     formula = @spread(part, spacing)
-    terms.push(if gap == 0 { formula } else { :raised(formula, gap / spacing) })
+    summands.push(if gap == 0 { formula } else { :raised(formula, gap / spacing) })
   }
 
-  Thinned { formula: :sum(terms), spacing, offset }
+  Thinned { formula: :sum(summands), spacing, offset }
 }
 
 // Coefficient n is multiplied by start + offset + spacing * n. That's done in two parts, since

@@ -1,22 +1,22 @@
 // Lines up a relation's products, so that it can be checked as one among power series.
 part of checker
 
-// A term whose product is moved this many places later.
+// A summand whose product is moved this many places later.
 data Placed { monomial: Monomial, coefficient: Residue, shift: Size }
 
 // A relation whose place 0 is the slot `first`, where the earliest of its products is held from.
-data Aligned { first: Int, lead: Monomial, lead_shift: Size, terms: List<Placed> }
+data Aligned { first: Int, lead: Monomial, lead_shift: Size, summands: List<Placed> }
 
-// The coefficient at place n in the sum of the terms.
-spec fn value_at(searched: [Series], terms: [Placed], n: Int) -> Int {
-  terms.sum(
-    term => Int(term.coefficient)
-      * specs.coefficient(searched, term.monomial.factors, n - term.shift)
+// The coefficient at place n in the sum of the summands.
+spec fn value_at(searched: [Series], summands: [Placed], n: Int) -> Int {
+  summands.sum(
+    summand => Int(summand.coefficient)
+      * specs.coefficient(searched, summand.monomial.factors, n - summand.shift)
   )
 }
 
 spec fn Aligned.holds_at(self, field: Field, searched: [Series], n: Int) -> Bool {
-  value_at(searched, @terms, n) % field.prime
+  value_at(searched, @summands, n) % field.prime
     == specs.coefficient(searched, @lead.factors, n - @lead_shift) % field.prime
 }
 
@@ -35,11 +35,11 @@ spec fn is_verdict(
 spec fn Aligned.is_of(self, frame: Frame, relation: Relation) -> Bool {
   @lead == relation.lead
     and @first + @lead_shift == frame.first_slot(@lead)
-    and @terms.size == relation.terms.size
-    and every i, term in relation.terms {
-      @terms[i].monomial == term.monomial
-        and @terms[i].coefficient == term.coefficient
-        and @first + @terms[i].shift == frame.first_slot(term.monomial)
+    and @summands.size == relation.summands.size
+    and every i, summand in relation.summands {
+      @summands[i].monomial == summand.monomial
+        and @summands[i].coefficient == summand.coefficient
+        and @first + @summands[i].shift == frame.first_slot(summand.monomial)
     }
 }
 
@@ -47,18 +47,18 @@ fn Aligned.new(frame: Frame, relation: Relation) -> Aligned {
   claim result.is_of(frame, relation)
 
   lead = frame.place(relation.lead)
-  places = relation.terms.map(term => frame.place(term.monomial))
+  places = relation.summands.map(summand => frame.place(summand.monomial))
   if not places.all(place => place.phase == lead.phase) {
     panic("a relation's exponents differ by whole numbers")
   }
 
   first = min(lead.slot, places.map(place => place.slot).min() else lead.slot)
-  terms = List.filled_by(places.size, at => {
-    Term { monomial, coefficient } = relation.terms[at]
+  summands = List.filled_by(places.size, at => {
+    Summand { monomial, coefficient } = relation.summands[at]
     Placed { monomial, coefficient, shift: places[at].slot - first }
   })
 
-  Aligned { first, lead: relation.lead, lead_shift: lead.slot - first, terms }
+  Aligned { first, lead: relation.lead, lead_shift: lead.slot - first, summands }
 }
 
 // Returns the slot that a difference among `size` places is in, if that's below the end.

@@ -1,11 +1,11 @@
-// Checks one relation with few multiplications, by taking out the tails that its terms share.
+// Checks one relation with few multiplications, by taking out the tails that its summands share.
 part of checker
 
 // The tail times the sum of the heads.
 data Bracket { tail: Monomial, heads: List<Placed> }
 
-// The sum of the terms and the brackets.
-data Bracketed { terms: List<Placed> = [], brackets: List<Bracket> = [] }
+// The sum of the summands and the brackets.
+data Bracketed { summands: List<Placed> = [], brackets: List<Bracket> = [] }
 
 spec fn Bracket.value_at(self, searched: [Series], n: Int) -> Int {
   with_tail(searched, @heads, @tail.factors, n)
@@ -29,16 +29,18 @@ spec fn with_tail(searched: [Series], heads: [Placed], tail: [Size], n: Int) -> 
 }
 
 spec fn Bracketed.value_at(self, searched: [Series], n: Int) -> Int {
-  value_at(searched, @terms, n) + @brackets.sum(bracket => bracket.value_at(searched, n))
+  value_at(searched, @summands, n) + @brackets.sum(bracket => bracket.value_at(searched, n))
 }
 
-fn bracket_tails(terms: [Placed]) -> Bracketed {
+fn bracket_tails(summands: [Placed]) -> Bracketed {
   claim every searched: List<Series> {
-    every n: Int { result.value_at(searched, n) == value_at(searched, terms, n) }
+    every n: Int {
+      result.value_at(searched, n) == value_at(searched, summands, n)
+    }
   }
 
   var bracketed = Bracketed {}
-  by_tail = terms.group_by(term => term.monomial.tail())
+  by_tail = summands.group_by(summand => summand.monomial.tail())
   for done, entry in by_tail.entry_list() {
     invariant every searched: List<Series> {
       every n: Int {
@@ -50,7 +52,7 @@ fn bracket_tails(terms: [Placed]) -> Bracketed {
     spec before = bracketed
     (tail, alike) = (entry.key, entry.value)
     if alike.size == 1 {
-      bracketed.terms.push(alike[0])
+      bracketed.summands.push(alike[0])
     } else {
       bracketed.brackets.push(Bracket(tail, alike))
     }
@@ -66,34 +68,36 @@ fn bracket_tails(terms: [Placed]) -> Bracketed {
   prove every searched: List<Series> {
     every n: Int {
       by_tail.entry_list().sum(each => value_at(searched, each.value, n))
-        == value_at(searched, terms, n)
+        == value_at(searched, summands, n)
     }
   } by {
     sum_by_groups(
-      terms,
-      term => term.monomial.tail(),
+      summands,
+      summand => summand.monomial.tail(),
       by_tail,
-      term => Int(term.coefficient)
-        * specs.coefficient(searched, term.monomial.factors, n - term.shift),
+      summand => Int(summand.coefficient)
+        * specs.coefficient(searched, summand.monomial.factors, n - summand.shift),
     )
   }
 
   bracketed
 }
 
-fn Bracket.new(tail: Monomial, terms: [Placed]) -> Bracket {
-  proved require every term in terms { term.monomial.tail() == tail }
+fn Bracket.new(tail: Monomial, summands: [Placed]) -> Bracket {
+  proved require every summand in summands { summand.monomial.tail() == tail }
   claim every searched: List<Series> {
-    every n: Int { result.value_at(searched, n) == value_at(searched, terms, n) }
+    every n: Int {
+      result.value_at(searched, n) == value_at(searched, summands, n)
+    }
   }
 
-  heads = terms.map(term => Placed { ..term, monomial: term.monomial.head() })
+  heads = summands.map(summand => Placed { ..summand, monomial: summand.monomial.head() })
   Bracket { tail, heads }
 }
 
 fn Bracketed.monomials(self, lead: Monomial) -> List<Monomial> {
   var all = Set.of([lead])
-  for term in @terms { all.add(term.monomial) }
+  for summand in @summands { all.add(summand.monomial) }
   for bracket in @brackets {
     all.add(bracket.tail)
     for head in bracket.heads { all.add(head.monomial) }
@@ -107,21 +111,21 @@ fn bracketed_difference(field: Field, searched: [Series], relation: Aligned, siz
     is_verdict(field, searched, relation, size, result)
   }
 
-  bracketed = bracket_tails(relation.terms)
+  bracketed = bracket_tails(relation.summands)
   columns = products.multiply_out(field, searched, bracketed.monomials(relation.lead), size)
   prove if specs.multiplies(field, searched, size) {
     specs.are_products(field, searched, size, columns)
   }
 
   brackets = parallel.map(bracketed.brackets, bracket => expand(field, bracket, columns, size))
-  terms = parts_of(bracketed.terms, columns)
+  summands = parts_of(bracketed.summands, columns)
   sums = brackets.map(values => Part { coefficient: 1, values })
   proof if specs.multiplies(field, searched, size) {
-    parts_add_up(field, searched, size, columns, bracketed.terms, terms)
-    bracketed_adds_up(field, searched, size, bracketed, terms, sums, relation.terms)
+    parts_add_up(field, searched, size, columns, bracketed.summands, summands)
+    bracketed_adds_up(field, searched, size, bracketed, summands, sums, relation.summands)
   }
 
-  first_difference(field, relation.left(columns), terms + sums)
+  first_difference(field, relation.left(columns), summands + sums)
 }
 
 fn expand(field: Field, bracket: Bracket, columns: Columns, size: Size) -> Series {

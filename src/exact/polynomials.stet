@@ -4,7 +4,7 @@ import big { Integer, Nat }
 // Returns as many coefficients as the shorter of the two has.
 pub fn multiply(a: [Integer], b: [Integer]) -> List<Integer> {
   size = min(a.size, b.size)
-  (left, right) = (Terms(a[..size]), Terms(b[..size]))
+  (left, right) = (Support(a[..size]), Support(b[..size]))
 
   // Series in q^step are multiplied without the zeros between their terms.
   step = max(left.step.gcd(right.step), 1)
@@ -30,11 +30,11 @@ pub fn zeros(size: Size) -> List<Integer> { List.filled(size, Integer.from_int(0
 const term_cost = 9             // besides one for each of its limbs
 const packed_cost = i128(1000)  // for each limb of a packed series
 
-// Those that aren't zero.
-type Terms { exponents: List<Size> = [], step: Size = 0, cost: i128 = 0 }
+// The terms that aren't zero.
+type Support { exponents: List<Size> = [], step: Size = 0, cost: i128 = 0 }
 
-fn Terms.new(all: [Integer]) -> Terms {
-  var terms = Terms {}
+fn Support.new(all: [Integer]) -> Support {
+  var terms = Support {}
   for exponent, value in all {
     if value.is_zero() { continue }
 

@@ -28,7 +28,7 @@ fn expand(formula: Formula, earlier: [Formula], size: Size) -> ExactSeries {
   values.evaluate(formula, size)
 }
 
-// What's been worked out so far. A polynomial has the same powers of its series in many terms.
+// What's been worked out so far. A polynomial has the same powers of its series in many parts.
 type Values {
   earlier: List<ExactSeries> = [],
   powers: Map<(Formula, Size), ExactSeries> = Map(),  // by base and exponent

@@ -71,7 +71,7 @@ const common_factors: List<Text> = [
   "h^2", "h^3", "h^7", "h^-2", "h(-q^2)^2", "list^2", "list", "q^3", "2/3",
 ]
 
-test "so do those of a sum whose terms share factors and powers" (seed: u64) {
+test "so do those of a sum whose parts share factors and powers" (seed: u64) {
   var rng = random.new(seed), sum = "0"
   for _ in 0..12 {
     factors =

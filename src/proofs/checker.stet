@@ -1,25 +1,25 @@
 // Why the check, with its brackets and remainders, adds up to what the relation says.
 part of checker
 
-// The parts have the remainders of the terms' sum.
+// The parts have the remainders of the summands' sum.
 spec fn add_up_to(
   field: Field,
   searched: [Series],
   size: Int,
   parts: [Part],
-  terms: [Placed],
+  summands: [Placed],
 ) -> Bool {
   every n in 0..size {
-    sum_at(parts, n) % field.prime == value_at(searched, terms, n) % field.prime
+    sum_at(parts, n) % field.prime == value_at(searched, summands, n) % field.prime
   }
 }
 
-// Each part is its term's coefficient and column.
-spec fn are_parts(terms: [Placed], columns: Columns, parts: [Part]) -> Bool {
-  parts.size == terms.size and every i, term in terms {
-    parts[i].coefficient == term.coefficient
-      and parts[i].shift == term.shift
-      and columns.get(term.monomial) is some(column)
+// Each part is its summand's coefficient and column.
+spec fn are_parts(summands: [Placed], columns: Columns, parts: [Part]) -> Bool {
+  parts.size == summands.size and every i, summand in summands {
+    parts[i].coefficient == summand.coefficient
+      and parts[i].shift == summand.shift
+      and columns.get(summand.monomial) is some(column)
       and parts[i].values == column
   }
 }
@@ -29,16 +29,16 @@ proof fn parts_add_up(
   searched: [Series],
   size: Int,
   columns: Columns,
-  terms: [Placed],
+  summands: [Placed],
   parts: [Part],
 ) {
-  require specs.are_products(field, searched, size, columns), are_parts(terms, columns, parts)
-  claim add_up_to(field, searched, size, parts, terms)
+  require specs.are_products(field, searched, size, columns), are_parts(summands, columns, parts)
+  claim add_up_to(field, searched, size, parts, summands)
 
   prove every n in 0..size {
-    sum_at(parts, n) % field.prime == value_at(searched, terms, n) % field.prime
+    sum_at(parts, n) % field.prime == value_at(searched, summands, n) % field.prime
   } by {
-    parts_add_up_at(field, searched, size, columns, terms, parts, n)
+    parts_add_up_at(field, searched, size, columns, summands, parts, n)
   }
 }
 
@@ -47,27 +47,27 @@ proof fn parts_add_up_at(
   searched: [Series],
   size: Int,
   columns: Columns,
-  terms: [Placed],
+  summands: [Placed],
   parts: [Part],
   n: Int,
 ) {
   require specs.are_products(field, searched, size, columns),
-    are_parts(terms, columns, parts),
+    are_parts(summands, columns, parts),
     0 <= n < size
-  decreases terms.size
-  claim sum_at(parts, n) >= 0 and value_at(searched, terms, n) >= 0
-  claim sum_at(parts, n) % field.prime == value_at(searched, terms, n) % field.prime
+  decreases summands.size
+  claim sum_at(parts, n) >= 0 and value_at(searched, summands, n) >= 0
+  claim sum_at(parts, n) % field.prime == value_at(searched, summands, n) % field.prime
 
-  if not terms.is_empty() {
-    parts_add_up_at(field, searched, size, columns, terms[1..], parts[1..], n)
-    (term, part) = (terms[0], parts[0])
+  if not summands.is_empty() {
+    parts_add_up_at(field, searched, size, columns, summands[1..], parts[1..], n)
+    (summand, part) = (summands[0], parts[0])
     specs.same_remainders(
       sum_at(parts[1..], n),
-      value_at(searched, terms[1..], n),
+      value_at(searched, summands[1..], n),
       part.coefficient,
-      term.coefficient,
+      summand.coefficient,
       specs.entry(part.values, n - part.shift),
-      specs.coefficient(searched, term.monomial.factors, n - term.shift),
+      specs.coefficient(searched, summand.monomial.factors, n - summand.shift),
       field.prime,
     )
   }
@@ -78,11 +78,11 @@ proof fn bracketed_adds_up(
   searched: [Series],
   size: Size,
   bracketed: Bracketed,
-  terms: [Part],
+  summands: [Part],
   sums: [Part],
   whole: [Placed],
 ) {
-  require add_up_to(field, searched, size, terms, bracketed.terms),
+  require add_up_to(field, searched, size, summands, bracketed.summands),
     sums.size == bracketed.brackets.size
   require every i, sum in sums {
     sum.coefficient == 1
@@ -94,10 +94,10 @@ proof fn bracketed_adds_up(
     bracketed.value_at(searched, n) == value_at(searched, whole, n)
   }
 
-  claim add_up_to(field, searched, size, terms + sums, whole)
+  claim add_up_to(field, searched, size, summands + sums, whole)
 
   prove every n in 0..size {
-    sum_at(terms + sums, n) % field.prime == value_at(searched, whole, n) % field.prime
+    sum_at(summands + sums, n) % field.prime == value_at(searched, whole, n) % field.prime
   } by {
     brackets_add_up_at(field, searched, bracketed.brackets, sums, n)
   }
@@ -221,8 +221,8 @@ proof fn aligned_agrees(
   claim relation.holds_at(field, frame, searched, n)
     == (n < aligned.first or aligned.holds_at(field, searched, n - aligned.first))
 
-  prove value_at(searched, aligned.terms, n - aligned.first) == relation.terms.sum(
-    term => Int(term.coefficient) * specs.in_slot(frame, searched, term.monomial, n)
+  prove value_at(searched, aligned.summands, n - aligned.first) == relation.summands.sum(
+    summand => Int(summand.coefficient) * specs.in_slot(frame, searched, summand.monomial, n)
   )
 }
 
