@@ -98,7 +98,7 @@ fn draw_image(layout: Layout, equations: [Equation], edit primes: Primes) -> Ima
   }
 }
 
-// Equations that held on all of the split's coefficients modulo the prime. Only a check makes one.
+// Equations that held on all of the split's terms modulo the prime. Only a check makes one.
 pub type Checked {
   pub readonly equations: List<Equation>,
   pub readonly split: Split,

@@ -21,10 +21,10 @@ pub fn find(
 ) -> List<Relation> {
   spec height = frame.size(terms, monomials.highest_degree(products))
 
-  // The later coefficients can't be used, since they aren't passed on.
+  // The later terms can't be used, since they aren't passed on.
   claim before reduce_products(_, known, _, _, rows, _) {
     rows == height
-      and ((rows - 1) * frame.spacing < terms or not frame.is_without_poles())
+      and ((rows - 1) * frame.step < terms or not frame.is_without_poles())
       and every each in known { each.size == rows }
   }
 

@@ -4,23 +4,24 @@
 // have without passing the deepest pole. A product is held from the sum of those exponents. With no
 // poles and exponents that are whole steps, everything is held from q^0.
 //
-// A step is q^k if every series goes up in powers of that, and otherwise q. Slot n is from n steps
-// up to n + 1. Orders are given in terms whatever the step, and term n is from q^n up to q^(n + 1).
+// A step is k terms if every series goes up in powers of q^k, and otherwise 1. Slot n is from n
+// steps up to n + 1. Orders are given in terms whatever the step, and term n is from q^n up to
+// q^(n + 1).
 import big { Integer, Nat }
 import ./fractions { Fraction }
 import ./monomials { Monomial }
 
 // Exponents are counted in parts of a term. Only they are fine, and not the coefficients.
 pub type Frame {
-  pub readonly spacing: Size where it > 0,  // how many terms make a step
-  unit: Integer,                            // how many parts make a term
-  parts: Integer,                           // how many make a step
-  pole: Integer,                            // the order of the deepest pole, or 0 if there's none
-  offsets: List<Integer>,                   // the exponent that each searched series is held from
-  is_plain: Bool,                           // whether those are all 0
+  pub readonly step: Size where it > 0,  // how many terms make a step
+  unit: Integer,                         // how many parts make a term
+  parts: Integer,                        // how many make a step
+  pole: Integer,                         // the order of the deepest pole, or 0 if there's none
+  offsets: List<Integer>,                // the exponent that each searched series is held from
+  is_plain: Bool,                        // whether those are all 0
 }
   claim @unit.value() > 0 and @parts.value() > 0 and @pole.value() >= 0
-  claim @parts.value() == @unit.value() * @spacing
+  claim @parts.value() == @unit.value() * @step
   claim every offset in @offsets { 0 <= offset.value() + @pole.value() < @parts.value() }
   claim if @is_plain {
     every offset in @offsets { offset.value() == 0 }
@@ -62,14 +63,14 @@ pub spec fn Frame.matters(self, lead: Monomial, n: Int, terms: Int, degree: Int)
 pub spec fn Frame.is_without_poles(self) -> Bool { @pole.value() == 0 }
 
 // Takes where each searched series begins. Any but a pole may really begin steps later.
-pub fn Frame.new(starts: [Fraction], spacing: Size = 1) -> Frame {
-  require spacing > 0
+pub fn Frame.new(starts: [Fraction], step: Size = 1) -> Frame {
+  require step > 0
   claim if starts.all(start => start.numerator.value() >= 0) { result.is_without_poles() }
 
   unit = fractions.common_denominator(starts).to_integer()
   if unit.is_zero() { panic("no denominator is zero") }
 
-  parts = unit.mul_int(spacing)
+  parts = unit.mul_int(step)
   exponents = starts.map(start => start.numerator_over(unit.magnitude))
   var pole = Integer.from_int(0)
   for exponent in exponents {
@@ -77,7 +78,7 @@ pub fn Frame.new(starts: [Fraction], spacing: Size = 1) -> Frame {
   }
 
   offsets = exponents.map(exponent => divide(exponent.add(pole), parts).remainder.sub(pole))
-  Frame { spacing, unit, parts, pole, offsets, is_plain: offsets.all(offset => offset.is_zero()) }
+  Frame { step, unit, parts, pole, offsets, is_plain: offsets.all(offset => offset.is_zero()) }
 }
 
 fn divide(n: Integer, parts: Integer) -> big.Division {
@@ -137,7 +138,7 @@ fn Frame.beyond(self, terms: Size, poles: Int) -> Integer {
 
 // Returns how many coefficients hold any product up to the degree, to O(q^terms).
 pub fn Frame.size(self, terms: Size, degree: Size) -> Size {
-  claim if @is_without_poles() { (result - 1) * @spacing < terms <= result * @spacing }
+  claim if @is_without_poles() { (result - 1) * @step < terms <= result * @step }
 
   @round_up(@beyond(terms, degree))
 }

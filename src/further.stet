@@ -1,5 +1,4 @@
 // One short list limits a whole search, so this tries each relation as far as its own series go.
-import ./budget
 import ./checker { Mismatch }
 import ./expansion
 import ./fractions { Fraction }
@@ -7,16 +6,19 @@ import ./layouts { Layout }
 import ./monomials { Monomial }
 import ./relations { Image, Relation, Summand }
 
+// A fault at this power of q or later is ignored.
+const furthest = 1000
+
 // Returns the earliest mismatch below q^1000 that a check of the relation's own series would find,
 // if they were searched alone. The relations have to have been checked to O(q^checked).
 pub fn first_mismatch(layout: Layout, image: Image, checked: Size, degree: Size) -> Mismatch? {
-  if checked >= budget.least_checked { return none }
+  if checked >= furthest { return none }
 
   // Relations with the same order and deepest pole are checked just as far together as alone.
   var alike = Map<(Size, Fraction), List<Relation>>()
   for relation in image.relations {
     own = layout.with_only(series_in([relation]))
-    terms = min(own.terms_allowed(degree) else budget.least_checked, budget.least_checked)
+    terms = min(own.terms_allowed(degree) else furthest, furthest)
     if terms > checked {
       alike.get_or_insert((terms, own.frame.deepest_pole()), []).push(relation)
     }
@@ -33,7 +35,7 @@ pub fn first_mismatch(layout: Layout, image: Image, checked: Size, degree: Size)
     ) else continue
 
     // A pole takes the check a little past its order.
-    if term >= budget.least_checked { continue }
+    if term >= furthest { continue }
     mismatches.push(Mismatch { lead: Monomial(lead.factors.map(at => positions[at])), term })
   }
 

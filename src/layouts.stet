@@ -14,7 +14,7 @@ pub data Layout {
 pub fn Layout.new(
   take formulas: Frozen<List<Formula>>,
   take searched: List<Searched>,
-  spacing: Size = 1,
+  step: Size = 1,
 ) -> Layout {
   var least_known: Known? = none
   for each in searched {
@@ -22,13 +22,13 @@ pub fn Layout.new(
     if least_known.map(least => known.order.is_below(least.order)) else true { least_known = known }
   }
 
-  frame = Frame(searched.map(each => each.start), spacing)
+  frame = Frame(searched.map(each => each.start), step)
   Layout { formulas, searched, frame, least_known }
 }
 
 // Lays out the searched series at these positions as if they were searched alone.
 pub fn Layout.with_only(self, positions: [Size]) -> Layout {
-  Layout(@formulas, positions.map(at => @searched[at]), @frame.spacing)
+  Layout(@formulas, positions.map(at => @searched[at]), @frame.step)
 }
 
 // What the poles cost the lists in a search up to the degree.
@@ -45,7 +45,7 @@ pub fn Layout.least_sizes(self) -> List<Size> {
   formulas.least_sizes(@formulas, @searched.map(each => each.index))
 }
 
-// A searched series is q^start times the formula at its index, with the frame's step for q.
+// A searched series is q^start times the formula at its index, with q^step for q.
 pub data Searched { index: Size, start: Fraction, known: Known? }
 
 // A searched series that comes from a list, and so is only known to O(q^order).

@@ -3,7 +3,7 @@
 // An attempt surveys the products modulo one prime, and leaves out the relations that follow from
 // earlier ones. It solves for the rest modulo more primes until their coefficients can be read as
 // fractions, and has those checked. If a prime turns out to be unlucky, or a relation fails on
-// later coefficients, the search starts again with new primes.
+// later terms, the search starts again with new primes.
 import big { Nat }
 import parallel
 import ./budget { Split }
@@ -30,7 +30,7 @@ pub data Request {
 
 pub type Refusal =
   | too_few(degree: Size, products: Size)
-  | unsettled(Mismatch)      // a relation failed, and there are too few coefficients to search more
+  | unsettled(Mismatch)      // a relation failed, and there are too few terms to search more
   | fails_further(Mismatch)  // it held as far as the search goes, but its own series go further
   | too_many_digits
   | divides_denominator(Field)  // an identity can't be taken modulo the named prime
@@ -38,13 +38,13 @@ pub type Refusal =
 type StartAgain {}
 
 type Search { layout: read Layout, request: Request, limit: Size?, wanted: Size = 0 }
-  // A coefficient that's unused in the end was never used.
+  // A term that's unused in the end was never used.
   claim every method { @spent() >= (old self).spent() }
   claim every method {
     @request == old @request and @limit == old @limit and identical(@layout, old @layout)
   }
 
-// No elimination so far has used more than this many coefficients, a prime below this one, or the
+// No elimination so far has used more than this many terms, a prime below this one, or the
 // prime that's named.
 spec fn kept_to(terms: Int, least_prime: Int, named: Field?) -> Bool {
   every finder.find(field, _, _, _, size, _) returned _ {
@@ -53,13 +53,13 @@ spec fn kept_to(terms: Int, least_prime: Int, named: Field?) -> Bool {
 }
 
 // The check's prime is the one that's named, or else is below all that any elimination has used.
-// None of them has used it, or more coefficients than are reported as searched.
+// None of them has used it, or more terms than are reported as searched.
 pub spec fn is_fresh(checked: Checked, named: Field?) -> Bool {
   least_prime = if named is none { checked.field.prime + 1 } else { 0 }
   (named is none or checked.field == named) and kept_to(checked.split.searched, least_prime, named)
 }
 
-// The coefficients that may have been searched, which every later split searches too.
+// The terms that may have been searched, which every later split searches too.
 spec fn Search.spent(self) -> Int {
   if @limit is some(terms) { min(@wanted, terms / 2) } else { @wanted }
 }
@@ -114,7 +114,7 @@ data Survey { relations: List<Relation>, split: Split }
 fn Search.survey(edit self, field: Field) -> Survey {
   proved require field != @request.prime
 
-  // With fewer coefficients than products, there would be relations among any series at all.
+  // With fewer terms than products, there would be relations among any series at all.
   claim before finder.find(_, _, _, products, size, _) { products.size <= size }
   claim before finder.find(_, _, _, _, _, has_checksum) { has_checksum }
   claim kept_to(@spent(), field.prime, @request.prime)
@@ -141,7 +141,7 @@ fn Search.survey(edit self, field: Field) -> Survey {
     survey = @solve(field, products, split, degree)
     found = leads_of(survey.relations)
 
-    // With more coefficients a relation may be gone, and then its multiples have been missed.
+    // With more terms a relation may be gone, and then its multiples have been missed.
     if not Set.of(found).has_all(Set.of(leads)) { fail StartAgain {} }
 
     leads = found
@@ -157,7 +157,7 @@ fn with_margin(terms: Size) -> Size { terms + terms / 16 + 16 }
 
 fn Search.split(edit self, products: Size, degree: Size) -> Split {
   least = with_margin(products)
-  wanted = budget.in_steps(max(@wanted, least), least, @layout.frame.spacing)
+  wanted = budget.in_steps(max(@wanted, least), least, @layout.frame.step)
   split = budget.split(products, wanted, @limit) else fail Refusal.too_few(degree, products)
   @wanted = split.searched
   split
@@ -320,7 +320,7 @@ fn Search.screen(edit self, field: Field, found: [Relation], split: Split) {
   }
 }
 
-// Returns none for a mismatch among the searched coefficients, which only means that the fractions
+// Returns none for a mismatch among the searched terms, which only means that the fractions
 // were misread.
 fn Search.check(edit self, candidates: [Equation], split: Split, edit primes: Primes) -> Checked? {
   proved require split.searched == @spent()

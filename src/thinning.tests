@@ -21,7 +21,7 @@ fn layout_of(text: Str) -> Layout {
 }
 
 test "the step is the longest that the series are written with" {
-  (text, spacing) = each(
+  (text, step) = each(
     ("f = E4(q^24)\ng = 7 + list(q^36)", 12),
     ("f = E4(q^24)\ng = E4", 1),
     ("f = eta(q^24)\ng = q^5", 24),
@@ -34,7 +34,7 @@ test "the step is the longest that the series are written with" {
     ("let h = E4(q^72057594037927936)\nf = h(q^9)", 1 << 56),
   )
 
-  expect thin(layout_of(text)).frame.spacing == spacing
+  expect thin(layout_of(text)).frame.step == step
 }
 
 // Each goes up in powers of q^3, from wherever it begins.
@@ -102,6 +102,6 @@ test "thinning changes no small search, wherever its order falls" (seed: u64) {
     """)
 
   thinned = thin(layout)
-  expect thinned.frame.spacing == step
+  expect thinned.frame.step == step
   expect outcome(thinned, terms) == outcome(layout, terms)
 }
