@@ -3,10 +3,12 @@ import fnv
 import scan
 import ./beginnings { Invalid }
 import ./definitions { Definition }
+import ./equations { Checked }
 import ./field { Primes }
 import ./obstacles { Obstacle }
 import ./search { Refusal, Request }
 import ./thinning
+import ./translations { Translation }
 import ./wording
 
 // Each holds the message for the user.
@@ -17,24 +19,23 @@ pub type Failure = invalid(Text) | refused(Text)
 pub fn run(text: Str, request: Request, is_brief: Bool = false) -> Text {
   // What's shown was checked to the order that was asked for, on the series that thinning makes of
   // the text's. That those have the same terms as the text's is only tested.
-  claim if succeeds {
+  claim before wording.show(checked, names, degree, brief) {
     any definitions.parse(source) returned found {
       any beginnings.translate(defined, _) returned translation {
-        layout = translation.layout()
-        any wording.show(checked, names, degree, brief) returned shown {
-          source == text
-            and defined == found
-            and result == shown
-            and names == names_of(found)
-            and degree == request.degree
-            and brief == is_brief
-            and checked.holds_for(thinning.thin(layout))
-            and checked.degree == request.degree
-            and search.is_fresh(checked, request.prime)
-            and (request.terms is none or request.terms == checked.split.checked)
-            and is_within(checked.split.checked, layout.terms_allowed(request.degree))
-        }
+        source == text
+          and defined == found
+          and names == names_of(found)
+          and degree == request.degree
+          and brief == is_brief
+          and answers(checked, request, translation)
       }
+    }
+  }
+
+  // Nothing else is returned, and the search had no use of the check's prime or its unused terms.
+  claim if succeeds {
+    any wording.show(checked, _, _, _) returned shown {
+      result == shown and search.is_fresh(checked, request.prime)
     }
   }
 
@@ -70,10 +71,20 @@ pub fn run(text: Str, request: Request, is_brief: Bool = false) -> Text {
     )
   }
 
+  prove answers(checked, request, translation)
   wording.show(checked, names, request.degree, is_brief)
 }
 
-spec fn is_within(terms: Int, allowed: Size?) -> Bool { terms <= (allowed else terms) }
+// It holds to the degree and the order that were asked for, and no further than the lists allow.
+spec fn answers(checked: Checked, request: Request, translation: Translation) -> Bool {
+  opaque
+  layout = translation.layout()
+  order = checked.split.checked
+  checked.holds_for(thinning.thin(layout))
+    and checked.degree == request.degree
+    and (request.terms is none or request.terms == order)
+    and order <= (layout.terms_allowed(request.degree) else order)
+}
 
 fn names_of(found: [Definition]) -> List<Text> {
   found.filter_map(each => if each.is_searched { copy each.name } else { none })
