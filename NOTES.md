@@ -26,30 +26,31 @@
 - The primes are chosen by a hash of the input, so a run repeats exactly.
 
 ### How many terms
-- In asking whether there are twice as many terms as products, products count together whatever their
-  exponents, but multiples of a left side that's been found don't count. The refusal names the degree
-  that the search had reached.
+- In asking whether there are twice as many terms as products, products count together whatever
+  their exponents, but multiples of a left side that's been found don't count. The refusal names the
+  degree that the search had reached.
+- A pole's terms all go to the search, so a list of 120 entries that begins at q^-100 may have just
+  10 kept back for the check.
 - If a relation fails on later terms, the search takes more, and refuses once it has taken half of
-  those available. The refusal names where some relation failed, which may be a power of a near miss:
-  a typo at q^30 in a list of 100 can be reported at q^60, where the square of the error begins.
+  those available. The refusal names where some relation failed, which may be a power of a near
+  miss: a typo at q^30 in a list of 100 can be reported at q^60, where the square of the error
+  begins.
 - With a pole, a relation has to hold further than the order that's printed, so that its multiples
   hold to that order: by the deepest pole, for each degree that it's below `--degree`. Failing there
   is like failing on any later term.
 - An identity's own series are those that appear in it. Alone, they'd be searched at the same
   `--degree`, with their own deepest pole. Of several identities that fail in that check, the one
   that fails first is named.
-- A sum is known as far as its shortest part, and `f(q^k)` k times as far as `f`. A product's factors
-  are taken from left to right, so `q/q*f` is known as far as `f`, and `f*q/q` one term less. `f^-n`
-  is `(1/f)^n`. A helper that isn't used limits nothing.
-- Series are in q^k only if they're written that way, with any power of q in front. A list with zeros
-  between its entries, or a `sigma` whose weights make them, is in q. A search in q^k that needs more
-  than 500 terms takes k for each product at once, unless that's over 10^12.
+- A sum is known as far as its shortest part, and `f(q^k)` k times as far as `f`. A product's
+  factors are taken from left to right, so `q/q*f` is known as far as `f`, and `f*q/q` one term
+  less. `f^-n` is `(1/f)^n`. A helper that isn't used limits nothing.
+- Series are in q^k only if they're written that way, with any power of q in front. A list with
+  zeros between its entries, or a `sigma` whose weights make them, is in q. A search in q^k that
+  needs more than 500 terms takes k for each product at once, unless that's over 10^12.
 - In asking whether powers of q put a series' start past what's known, zeros that are written count
-  toward the start, so `q^19*[0, 1, …]` with 20 entries is refused. Terms that cancel don't count, and
-  nor do zeros that would reach that far by themselves, so `q*f - q*f` and `q*[0, …, 0]` are 0.
+  toward the start, so `q^19*[0, 1, …]` with 20 entries is refused. Terms that cancel don't count,
+  and nor do zeros that would reach that far by themselves, so `q*f - q*f` and `q*[0, …, 0]` are 0.
   A sum starts with its earliest part, even if that's 0, so `q^20*f + 0` isn't refused either.
-- Nothing caps a search's size, so one that needs more memory than there is ends with 102, unless
-  the system kills it first.
 
 ### Which refusal comes first
 - A series that can't be taken modulo a named prime is refused ahead of any refusal for too few
