@@ -84,6 +84,7 @@ pub fn of_staircase(rows: Size, starts: [Size]) -> Reduced? {
 
   var is_taken = List.filled(rows, false), pivots = List<Size>(), zeros = List<Size>()
   for index, start in starts {
+    // The columns so far are a staircase, or it would have returned.
     invariant is_taken.size == rows and is_staircase(rows, starts[..index])
     invariant every row in 0..rows {
       is_taken[row] == any i in 0..index { starts[i] == row }
