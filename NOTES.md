@@ -38,9 +38,9 @@
 - With a pole, a relation has to hold further than the order that's printed, so that its multiples
   hold to that order: by the deepest pole, for each degree that it's below `--degree`. Failing there
   is like failing on any later term.
-- An identity's own series are those that appear in it. Alone, they'd be searched at the same
-  `--degree`, with their own deepest pole. Of several identities that fail in that check, the one
-  that fails first is named.
+- When an identity is tried past the end of a list that it doesn't need, its own series are those
+  that appear in it, at the same `--degree` and with their own deepest pole. Of several identities
+  that fail there, the one that fails first is named.
 - A sum is known as far as its shortest part, and `f(q^k)` k times as far as `f`. A product's
   factors are taken from left to right, so `q/q*f` is known as far as `f`, and `f*q/q` one term
   less. `f^-n` is `(1/f)^n`. A helper that isn't used limits nothing.
